@@ -1,0 +1,55 @@
+// Divides page events into visits.
+
+// One view of one page.
+pub data Event { visitor: Text, time: Moment, page: Text }
+
+// One visitor's page views, from arriving to leaving.
+pub type Visit { pub readonly events: List<Event> }
+  claim @events.size > 0
+  claim every event in @events { event.visitor == @events[0].visitor }
+  claim every later in 0..@events.size {
+    every earlier in 0..later { @events[earlier].time <= @events[later].time }
+  }
+
+pub fn Visit.first(self) -> read Event { @events[0] }
+pub fn Visit.last(self) -> read Event { @events[@events.size - 1] }
+
+// Whether `next` can come straight after `event` in one visit.
+fn continues(event: Event, next: Event, max_pause: Duration) -> Bool {
+  next.visitor == event.visitor and event.time <= next.time and next.time - event.time <= max_pause
+}
+
+// A visit ends when its visitor pauses for longer than `max_pause`. The events may be in any order,
+// and those that have the same time stay in the order that they were given.
+pub fn divide(events: [Event], max_pause: Duration) -> List<Visit> {
+  // No event is lost, or put in two visits.
+  claim is_permutation(result.flat_map(visit => visit.events), events)
+  claim every visit in result { has_no_long_pause(visit, max_pause) }
+  claim every i in 1..result.size { are_apart(result[i - 1], result[i], max_pause) }
+
+  sorted = events.sorted_by(event => (event.visitor[..], event.time))
+  var visits = List<Visit>()
+  var start = 0
+  for end in 1..=sorted.size {
+    invariant visits.flat_map(visit => visit.events) == sorted[..start]
+
+    if end < sorted.size and continues(sorted[end - 1], sorted[end], max_pause) { continue }
+    visits.push(Visit { events: sorted[start..end] })
+    start = end
+  }
+
+  visits
+}
+
+spec fn has_no_long_pause(visit: Visit, max_pause: Duration) -> Bool {
+  every i in 1..visit.events.size { visit.events[i].time - visit.events[i - 1].time <= max_pause }
+}
+
+// Each visitor's visits are listed together, with a long pause between one and the next.
+spec fn are_apart(visit: Visit, next: Visit, max_pause: Duration) -> Bool {
+  if visit.last().visitor == next.first().visitor {
+    next.first().time - visit.last().time > max_pause
+  } else {
+    visit.last().visitor < next.first().visitor
+  }
+}
