@@ -1,0 +1,69 @@
+// What someone who reads the counts can rely on. Nothing here runs: it's all for the prover.
+import ./route { earliest_route, is_route }
+import ./tally { buys_later, follows, last_purchase, outcome, tally }
+import ./trail { Link, Side, Trail }
+import ./visits { Visit }
+
+// This holds at either end of the trail, with either kind of link.
+pub proof fn adding_a_step_never_raises_a_count(
+  visits: [Visit],
+  trail: Trail,
+  purchase_pages: [Text],
+  side: Side,
+  link: Link,
+  page: Text,
+) {
+  spec shorter = tally(visits, trail, purchase_pages)
+  spec longer = tally(visits, trail.extended(side, link, page), purchase_pages)
+  claim longer.visits <= shorter.visits
+  claim longer.bought <= shorter.bought
+
+  prove every visit in visits {
+    (if follows(visit, trail.extended(side, link, page)) { follows(visit, trail) })
+      and (if buys_later(visit, trail.extended(side, link, page), purchase_pages) {
+        buys_later(visit, trail, purchase_pages)
+      })
+  } by {
+    longer_trail_holds_shorter(visit, trail, purchase_pages, side, link, page)
+  }
+}
+
+// By the clock, a credited visit made a purchase when it had already seen every page of the trail.
+pub proof fn credit_needs_every_page_first(visit: Visit, trail: Trail, purchase_pages: [Text]) {
+  require outcome(visit, trail, purchase_pages) == :bought_later
+  claim any purchase in visit.events {
+    purchase_pages.has(purchase.page) and every page in trail.pages {
+      any event in visit.events { event.page == page and event.time <= purchase.time }
+    }
+  }
+
+  spec route = earliest_route(visit, trail) else []
+  spec paid_at = last_purchase(visit, purchase_pages) else 0
+  prove every step in reverse 0..route.size { route[step] <= paid_at }
+  prove every step, page in trail.pages {
+    visit.events[route[step]].page == page
+      and visit.events[route[step]].time <= visit.events[paid_at].time
+  }
+}
+
+pub proof fn longer_trail_holds_shorter(
+  visit: Visit,
+  trail: Trail,
+  purchase_pages: [Text],
+  side: Side,
+  link: Link,
+  page: Text,
+) {
+  spec longer = trail.extended(side, link, page)
+  claim if follows(visit, longer) {
+    follows(visit, trail) and any event in visit.events { event.page == page }
+  }
+
+  claim if buys_later(visit, longer, purchase_pages) { buys_later(visit, trail, purchase_pages) }
+
+  prove every route: List<Int> {
+    if is_route(route, visit, longer) {
+      is_route(if side == :before { route[1..] } else { route[..route.size - 1] }, visit, trail)
+    }
+  }
+}

@@ -1,0 +1,72 @@
+// Counts the visits that followed a trail, and those that went on to buy. A purchase is a view of
+// one of the `purchase_pages`, such as an order's confirmation.
+import ./route { earliest_route, is_route }
+import ./trail { Link, Side, Trail }
+import ./visits { Visit }
+
+pub spec fn follows(visit: Visit, trail: Trail) -> Bool {
+  any route: List<Int> { is_route(route, visit, trail) }
+}
+
+// The purchase may be the trail's own last step, but can't come before that.
+pub spec fn buys_later(visit: Visit, trail: Trail, purchase_pages: [Text]) -> Bool {
+  any route: List<Int> {
+    is_route(route, visit, trail) and any at in route[trail.links.size]..visit.events.size {
+      purchase_pages.has(visit.events[at].page)
+    }
+  }
+}
+
+// What became of a visit that followed a trail.
+pub type Outcome = bought_later | bought_only_before | did_not_buy
+
+// Returns none if the visit didn't follow the trail.
+pub fn outcome(visit: Visit, trail: Trail, purchase_pages: [Text]) -> Outcome? {
+  claim (result is not none) == follows(visit, trail)
+  claim (result == :bought_later) == buys_later(visit, trail, purchase_pages)
+  claim (result == :did_not_buy)
+    == (follows(visit, trail)
+      and every event in visit.events { not purchase_pages.has(event.page) })
+
+  route = try earliest_route(visit, trail)
+  purchase = last_purchase(visit, purchase_pages) else return :did_not_buy
+  if purchase >= route[trail.links.size] { :bought_later } else { :bought_only_before }
+}
+
+pub fn last_purchase(visit: Visit, purchase_pages: [Text]) -> Size? {
+  visit.events.find_last_where(event => purchase_pages.has(event.page))
+}
+
+pub data Tally { visits: Int = 0, bought: Int = 0 }
+
+pub fn Tally.add(edit self, outcome: Outcome?) {
+  if outcome is not none { @visits += 1 }
+  if outcome == :bought_later { @bought += 1 }
+}
+
+// Each visit is counted once, however many times it followed the trail or bought.
+pub spec fn is_tally(tally: Tally, visits: [Visit], trail: Trail, purchase_pages: [Text]) -> Bool {
+  tally.visits == visits.count(visit => follows(visit, trail))
+    and tally.bought == visits.count(visit => buys_later(visit, trail, purchase_pages))
+}
+
+pub fn tally(visits: [Visit], trail: Trail, purchase_pages: [Text]) -> Tally {
+  claim is_tally(result, visits, trail, purchase_pages)
+  claim 0 <= result.bought <= result.visits <= visits.size
+
+  var total = Tally {}
+  for visit in visits { total.add(outcome(visit, trail, purchase_pages)) }
+  total
+}
+
+// All the visits, and those of them that bought at any point.
+pub fn overall(visits: [Visit], purchase_pages: [Text]) -> Tally {
+  claim result.visits == visits.size
+  claim result.bought
+    == visits.count(visit => visit.events.any(event => purchase_pages.has(event.page)))
+
+  Tally {
+    visits: visits.size,
+    bought: visits.count(visit => last_purchase(visit, purchase_pages) is not none),
+  }
+}
