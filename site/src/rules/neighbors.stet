@@ -1,0 +1,122 @@
+// The pages that could be added to one end of a trail, and what each would count.
+import ./promises { longer_trail_holds_shorter }
+import ./tally { Outcome, Tally, buys_later, follows, is_tally, outcome }
+import ./trail { Link, Side, Trail }
+import ./visits { Visit }
+
+pub data Neighbor { key page: Text, tally: Tally }
+
+// `dead_end` has the visits that followed the trail and count for no neighbor, because they ended
+// with the trail, or on the other side began with it.
+pub data Branches { neighbors: List<Neighbor>, dead_end: Tally }
+
+// One end of a trail, and the kind of link that would be added there. The limit is far out of
+// reach, and only tells the prover that a list has room for one more page.
+pub data Tip { trail: Trail, side: Side, link: Link } where trail.pages.size < 1 << 32
+
+pub fn Tip.grown(self, page: Str) -> Trail { @trail.extended(@side, @link, page) }
+
+pub fn branches(visits: [Visit], tip: Tip, purchase_pages: [Text]) -> Branches {
+  // A neighbor's figures are those of the whole longer trail, and not just of its last two pages.
+  claim every neighbor in result.neighbors {
+    is_tally(neighbor.tally, visits, tip.grown(neighbor.page), purchase_pages)
+  }
+
+  // A page is listed if and only if some visit went that way.
+  claim every page: Text {
+    result.neighbors.any(neighbor => neighbor.page == page)
+      == (visits.count(visit => follows(visit, tip.grown(page))) > 0)
+  }
+
+  var tallies = Map<Text, Tally>()
+  var dead_end = Tally {}
+  for done, visit in visits {
+    invariant every page: Text {
+      is_tally(tallies.get(page) else Tally {}, visits[..done], tip.grown(page), purchase_pages)
+    }
+
+    invariant every _, tally in tallies { tally.visits > 0 }
+
+    taken = steps_taken(visit, tip, purchase_pages)
+    if taken.is_empty() { dead_end.add(outcome(visit, tip.trail, purchase_pages)) }
+    add_each(edit tallies, taken)
+  }
+
+  Branches { neighbors: busiest_first(tallies), dead_end }
+}
+
+// The pages by which one visit went on from the tip, and what became of it by each.
+fn steps_taken(visit: Visit, tip: Tip, purchase_pages: [Text]) -> Map<Text, Outcome> {
+  claim every page: Text { result.has(page) == follows(visit, tip.grown(page)) }
+  claim every page: Text {
+    (result.get(page) == :bought_later) == buys_later(visit, tip.grown(page), purchase_pages)
+  }
+
+  // Only this visit's own pages are worth trying, and only if it followed the trail so far.
+  prove every page: Text {
+    if follows(visit, tip.grown(page)) {
+      follows(visit, tip.trail) and any event in visit.events { event.page == page }
+    }
+  } by {
+    longer_trail_holds_shorter(visit, tip.trail, purchase_pages, tip.side, tip.link, page)
+  }
+
+  var taken = Map<Text, Outcome>()
+  if outcome(visit, tip.trail, purchase_pages) is none { return taken }
+  var tried = Set<Text>()
+  for done, event in visit.events {
+    invariant every earlier in visit.events[..done] { tried.has(earlier.page) }
+    invariant every page: Text {
+      taken.get(page)
+        == if tried.has(page) { outcome(visit, tip.grown(page), purchase_pages) } else { none }
+    }
+
+    if tried.has(event.page) { continue }
+    tried.add(event.page)
+    if outcome(visit, tip.grown(event.page), purchase_pages) is some(found) {
+      taken[event.page] = found
+    }
+  }
+
+  taken
+}
+
+fn add_each(edit tallies: Map<Text, Tally>, taken: Map<Text, Outcome>) {
+  claim every page: Text { is_counted(old tallies, tallies, page, taken.get(page)) }
+
+  for page, found in taken {
+    invariant every other: Text {
+      is_counted(
+        old tallies,
+        tallies,
+        other,
+        if _rest.has(other) { none } else { taken.get(other) },
+      )
+    }
+
+    tallies.get_or_insert(page, Tally {}).add(found)
+  }
+}
+
+spec fn is_counted(
+  before: Map<Text, Tally>,
+  after: Map<Text, Tally>,
+  page: Text,
+  found: Outcome?,
+) -> Bool {
+  earlier = before.get(page) else Tally {}
+  if found is none { return after.get(page) == before.get(page) }
+  after.get(page) is some(tally)
+    and tally.visits == earlier.visits + 1
+    and tally.bought == earlier.bought + Int(found == :bought_later)
+}
+
+fn busiest_first(tallies: Map<Text, Tally>) -> List<Neighbor> {
+  claim every neighbor in result { tallies.get(neighbor.page) == neighbor.tally }
+  claim every page, _ in tallies { result.any(neighbor => neighbor.page == page) }
+
+  var neighbors = List<Neighbor>()
+  for page, tally in tallies { neighbors.push(Neighbor { page, tally }) }
+  neighbors.sort_by(neighbor => (-neighbor.tally.visits, neighbor.page[..]))
+  neighbors
+}

@@ -1,0 +1,80 @@
+import ./helpers { trail_of, visit_of }
+
+// Each line is a page, its visits and its purchases. The last is for the dead end.
+fn listed(visits: [Str], trail: Str, side: Side, link: Link) -> List<Text> {
+  tip = Tip { trail: trail_of(trail), side, link }
+  found = branches(visits.map(pages => visit_of(pages)), tip, ["paid"])
+  found.neighbors.map(neighbor => "{neighbor.page} {neighbor.tally.visits} {neighbor.tally.bought}")
+    + ["none {found.dead_end.visits} {found.dead_end.bought}"]
+}
+
+test "a neighbor counts only the visits that followed the whole trail to it" {
+  visits = ["a b c paid", "x b c", "x b d", "a b d", "a b d", "a b"]
+  expect listed(visits, "a → b", :after, :direct) == ["d 2 0", "c 1 1", "none 1 0"]
+}
+
+test "a loose link reaches past other pages, in both directions" {
+  visits = ["a b c paid", "b c"]
+  expect listed(visits, "b", :after, :loose) == ["c 2 1", "paid 1 1", "none 0 0"]
+  expect listed(visits, "c", :before, :loose) == ["b 2 1", "a 1 1", "none 0 0"]
+  expect listed(visits, "b", :before, :direct) == ["a 1 1", "none 1 0"]
+}
+
+test "a visit that follows the trail twice counts once for each way that it went" {
+  visits = ["a b a b paid a c"]
+  expect listed(visits, "a", :after, :direct) == ["b 1 1", "c 1 0", "none 0 0"]
+}
+
+test "growing backward can move the trail's end past a purchase" {
+  expect listed(["a paid x a"], "a", :before, :direct) == ["x 1 0", "none 0 0"]
+}
+
+// The model tries every way of placing a trail in a visit, and shares no code with the rules.
+// It returns the position of the last step in each.
+fn model_ends(pages: [Text], trail: Trail) -> List<Int> {
+  var ends = List.filled_by(pages.size, at => at).filter(at => pages[at] == trail.pages[0])
+  for step, link in trail.links {
+    ends = List.filled_by(pages.size, at => at).filter(at => {
+      pages[at] == trail.pages[step + 1]
+        and ends.any(end => if link == :direct { at == end + 1 } else { at > end })
+    })
+  }
+
+  ends
+}
+
+fn model_tally(visits: [List<Text>], trail: Trail) -> Tally {
+  Tally {
+    visits: visits.count(pages => not model_ends(pages, trail).is_empty()),
+    bought: visits.count(pages => model_ends(pages, trail).any(end => pages[end..].has("paid"))),
+  }
+}
+
+type Page = a | b | paid
+type Pages = List<Page> where 1 <= it.size <= 9
+type Steps = List<(Link, Page)> where it.size <= 3
+
+test "the branches agree with a plain model" (
+  drawn: List<Pages>,
+  first: Page,
+  steps: Steps,
+  side: Side,
+  link: Link,
+) {
+  var trail = Trail(first.name)
+  for (step_link, page) in steps { trail = trail.extended(:after, step_link, page.name) }
+  tip = Tip { trail, side, link }
+  visits = drawn.map(pages => pages.map(page => Text(page.name)))
+  found = branches(visits.map(pages => visit_of(pages.join(" "))), tip, ["paid"])
+
+  all = Page.all.map(page => Neighbor {
+    page: page.name,
+    tally: model_tally(visits, tip.grown(page.name)),
+  })
+
+  expect found.neighbors == all.filter(it => it.tally.visits > 0).sorted_by(it => -it.tally.visits)
+
+  stuck =
+    visits.filter(pages => Page.all.all(page => model_ends(pages, tip.grown(page.name)).is_empty()))
+  expect found.dead_end == model_tally(stuck, trail)
+}
