@@ -1,0 +1,54 @@
+// Turns a tally into a buying rate, and says how far that rate can be trusted.
+import ./tally { Tally }
+
+pub const small_sample_limit = 30
+
+// How many standard deviations hold 95% of a normal distribution.
+const z = 1.96
+
+pub fn is_small(tally: Tally) -> Bool { tally.visits < small_sample_limit }
+
+// A fraction from 0 to 1, which is 0 if there's no whole.
+pub fn share(part: Int, whole: Int) -> F64 {
+  if whole == 0 { 0.0 } else { F64(part) / F64(whole) }
+}
+
+pub fn rate(tally: Tally) -> F64 { share(tally.bought, tally.visits) }
+
+pub data Range { low: F64, high: F64 }
+
+// Wilson's 95% interval for the rate, which stays sensible for a few visits or no purchases.
+pub fn likely_range(tally: Tally) -> Range {
+  if tally.visits == 0 { return Range { low: 0.0, high: 1.0 } }
+  (n, p) = (F64(tally.visits), rate(tally))
+  middle = p + z * z / (2.0 * n)
+  spread = z * (p * (1.0 - p) / n + z * z / (4.0 * n * n)).sqrt()
+  scale = 1.0 + z * z / n
+
+  // The ends are exact when nobody or everybody bought, whatever the rounding.
+  Range {
+    low: if tally.bought == 0 { 0.0 } else { (middle - spread) / scale },
+    high: if tally.bought == tally.visits { 1.0 } else { (middle + spread) / scale },
+  }
+}
+
+pub type Verdict = too_few | lower | unclear | higher
+
+// A rate is only called lower or higher if the baseline is outside its likely range.
+pub fn verdict(tally: Tally, baseline: Tally) -> Verdict {
+  claim (result == :too_few) == (tally.visits < 30)
+
+  if is_small(tally) { return :too_few }
+  range = likely_range(tally)
+  if range.high < rate(baseline) { return :lower }
+  if range.low > rate(baseline) { :higher } else { :unclear }
+}
+
+// A whole percentage, which never rounds a few down to none or most up to all.
+pub fn percent(fraction: F64) -> Text {
+  if 0.0 < fraction < 0.005 { return "<1%" }
+  if 0.995 <= fraction < 1.0 { return ">99%" }
+  "{(fraction * 100.0).round().to_fixed(0)}%"
+}
+
+pub fn Range.text(self) -> Text { "{percent(@low)} to {percent(@high)}" }
