@@ -1,0 +1,68 @@
+// The answer at the top of the page: how often the trail's visits went on to buy.
+import ../rules/finding { Finding }
+import ../rules/rates { likely_range, percent, rate, share, verdict }
+import ../rules/tally { Tally }
+import ../state/dataset
+import ../state/explorer
+import ./figures { SmallSampleBadge, TrailWords, counted }
+
+pub view FindingCard() {
+  live tally = explorer.finding.tally
+
+  <section class="finding" aria-label="Finding">
+    <div class="answer" aria-live="polite">
+      <h2>
+        if @tally.visits == 0 {
+          "No visit saw " <TrailWords trail={explorer.trail}/> "."
+        } else {
+          "{counted(@tally.visits, "visit")} saw " <TrailWords trail={explorer.trail}/> ". "
+          <em>"{percent(rate(@tally))} later bought."</em>
+        }
+      </h2>
+      if @tally.visits > 0 {
+        <p class="verdict">
+          <SmallSampleBadge tally={@tally}/>
+          <span>{verdict_text(@tally, dataset.baseline)}</span>
+        </p>
+      }
+    </div>
+    if @tally.visits > 0 { <Outcomes finding={explorer.finding}/> }
+  </section>
+}
+
+fn verdict_text(tally: Tally, baseline: Tally) -> Text {
+  all_visits = "the {percent(rate(baseline))} of all visits that bought"
+  comparison = match verdict(tally, baseline) {
+    :too_few => "That's too few visits to compare with {all_visits}."
+    :lower => "That's lower than {all_visits}."
+    :higher => "That's higher than {all_visits}."
+    :unclear => "That's too close to tell apart from {all_visits}."
+  }
+
+  "{comparison} Allowing for chance, the rate is likely {likely_range(tally).text()}."
+}
+
+view Outcomes(finding: Finding) {
+  live parts: [(Literal, Str, Int); 3] = [
+    ("bought", "Bought later", finding.tally.bought),
+    ("earlier", "Bought only before, so not credited", finding.bought_only_before),
+    ("unbought", "Didn't buy", finding.did_not_buy()),
+  ]
+
+  <div class="outcomes">
+    <div class="outcome-bar" aria-hidden="true">
+      for (kind, _, count) in @parts key kind {
+        <span class={kind} style.width="{100.0 * share(count, finding.tally.visits)}%"></span>
+      }
+    </div>
+    <dl>
+      for (kind, label, count) in @parts key kind {
+        <div class={kind}><dt>{label}</dt><dd>{count.with_commas()}</dd></div>
+      }
+      <div class="returned">
+        <dt>"of those, bought on a later visit"</dt>
+        <dd>{finding.bought_on_return.with_commas()}</dd>
+      </div>
+    </dl>
+  </div>
+}
