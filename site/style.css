@@ -9,21 +9,36 @@
   --glide: 350ms ease;
 
   /* Blue always means visits, green purchases that are credited, and plum those that aren't. */
-  --paper: light-dark(#f8f5ef, #16151a);
-  --sheet: light-dark(#fff, #201f26);
-  --visits: light-dark(#b7bfee, #4b5496);
-  --bought: light-dark(#12936a, #3cc79a);
-  --bought-text: light-dark(#0a7150, #5ad8ae);
-  --earlier: light-dark(#b5649f, #cf8bbd);
-  --unbought: light-dark(#d8d3c8, #4a4852);
-  --caution: light-dark(#b97a0a, #e5b04c);
+  --paper: #f8f5ef;
+  --sheet: #fff;
+  --step: #2b3585;
+  --visits: #b7bfee;
+  --bought: #12936a;
+  --bought-text: #0a7150;
+  --earlier: #b5649f;
+  --unbought: #d8d3c8;
+  --caution: #b97a0a;
+}
+
+@media screen and (prefers-color-scheme: dark) {
+  :root {
+    --paper: #16151a;
+    --sheet: #201f26;
+    --step: #363f8f;
+    --visits: #4b5496;
+    --bought: #3cc79a;
+    --bought-text: #5ad8ae;
+    --earlier: #cf8bbd;
+    --unbought: #4a4852;
+    --caution: #e5b04c;
+  }
 }
 
 @media (prefers-reduced-motion: reduce) {
   :root { --glide: 0s; }
 }
 
-body { background: var(--paper); }
+html, body { background: var(--paper); }
 
 .app { max-width: 82rem; margin-inline: auto; padding: 0 clamp(1rem, 3vw, 2.5rem) 3rem; }
 .app > main { display: grid; grid-template-columns: minmax(0, 1fr); gap: 1.25rem; }

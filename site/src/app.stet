@@ -1,5 +1,6 @@
 import icons { Icon }
 import widgets/tooltips
+import ./views/map { TrailMap }
 import ./views/finding { FindingCard }
 
 view Page() {
@@ -9,6 +10,7 @@ view Page() {
     </header>
     <main>
       <FindingCard/>
+      <TrailMap/>
     </main>
     <tooltips.Tooltips/>
   </div>

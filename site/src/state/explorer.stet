@@ -1,8 +1,38 @@
 // The trail that's being explored, and what the visits say about it.
 import ../rules/finding { find }
-import ../rules/trail { Trail }
+import ../rules/neighbors { Tip, branches }
+import ../rules/tally { tally }
+import ../rules/trail { Link, Side, Trail }
 import ./dataset
 
 pub var trail = Trail("/shipping")
 
+// The kind of link with which the next step would be added at each end.
+var link_before = Link.direct
+var link_after = Link.direct
+
 pub live finding = find(dataset.visits, @trail, dataset.purchase_pages)
+pub live branches_before = branches(dataset.visits, tip(:before), dataset.purchase_pages)
+pub live branches_after = branches(dataset.visits, tip(:after), dataset.purchase_pages)
+
+// For each step, the tally of the trail as far as that step.
+pub live step_tallies = List.filled_by(
+  @trail.size(),
+  step => tally(dataset.visits, @trail.through(step), dataset.purchase_pages),
+)
+
+pub fn link_at(side: Side) -> Link {
+  if side == :before { @link_before } else { @link_after }
+}
+
+pub fn set_link(side: Side, link: Link) {
+  if side == :before { @link_before = link } else { @link_after = link }
+}
+
+fn tip(side: Side) -> Tip { Tip { trail: @trail, side, link: link_at(side) } }
+
+pub fn show(next: Trail) { @trail = next }
+
+pub fn add_step(side: Side, page: Str) { show(tip(side).grown(page)) }
+pub fn remove_step(step: Size) { show(@trail.without(step)) }
+pub fn switch_link(at: Size) { show(@trail.with_link_switched(at)) }

@@ -1,10 +1,37 @@
 // The small pieces with which figures and trails are shown all over the page.
-import ../rules/rates { is_small, small_sample_limit }
+import ../rules/rates { is_small, likely_range, percent, rate, small_sample_limit }
 import ../rules/tally { Tally }
 import ../rules/trail { Trail }
 
 pub fn counted(count: Int, noun: Str) -> Text {
   "{count.with_commas()} {noun}{if count == 1 { "" } else { "s" }}"
+}
+
+pub fn bought_text(tally: Tally) -> Text {
+  if tally.visits == 0 { return "0 later bought" }
+  "{tally.bought.with_commas()} later bought · {percent(rate(tally))}"
+}
+
+// The buying rate as a dot on a scale from 0 to 100%, with its likely range and the baseline.
+pub view RatePlot(tally: Tally, baseline: Tally) {
+  live range = likely_range(tally)
+  live description = "Likely {@range.text()}"
+
+  <span
+    class="rate-plot"
+    class.uncertain={is_small(tally)}
+    role="img"
+    aria-label={@description}
+    data-tip={@description}
+  >
+    <span class="baseline" style.left="{100.0 * rate(baseline)}%"></span>
+    <span
+      class="range"
+      style.left="{100.0 * @range.low}%"
+      style.right="{100.0 - 100.0 * @range.high}%"
+    ></span>
+    <span class="dot" style.left="{100.0 * rate(tally)}%"></span>
+  </span>
 }
 
 pub view SmallSampleBadge(tally: Tally) {
