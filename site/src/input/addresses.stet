@@ -1,0 +1,25 @@
+// Makes the different addresses of one page into one name.
+
+// Drops the site's name, the query, the place on the page and a closing slash. A fragment such as
+// "#/cart" is kept, since that's how some shops name their pages, and so is anything that isn't an
+// address at all, such as "Need help?".
+pub fn tidy(page: Str) -> Text {
+  is_full = page.starts_with("https://") or page.starts_with("http://")
+  if not is_full and not page.starts_with("/") { return page }
+
+  (address, fragment) = page.cut('#')
+  var path = address.cut('?').0
+  if is_full { path = without_site(path) }
+  if fragment is some(route) and route.starts_with("/") { return "{path}#{route.cut('?').0}" }
+  if path.size > 1 { path.strip_suffix("/") else path } else { path }
+}
+
+fn without_site(address: Str) -> Str {
+  rest = address.cut_text("://").1 else address
+  rest[(rest.find('/') else return "/")..]
+}
+
+expect tidy("https://shop.example/cart/?utm_source=mail#top") == "/cart"
+expect tidy("https://shop.example") == "/" and tidy("http://shop.example?from=/ad") == "/"
+expect tidy("https://shop.example/#/cart?step=2") == "/#/cart"
+expect tidy("/") == "/" and tidy("Need help?") == "Need help?"

@@ -1,0 +1,71 @@
+// Reads times as analytics tools and spreadsheets write them. One that has no zone is taken as UTC.
+import time
+import zone
+
+// `is_day_first` says whether 3/4/2026 is in April. A date with no time of day is refused, since it
+// can't put pages in order.
+pub fn read_time(text: Str, is_day_first: Bool) -> Moment? {
+  if not text.has(':') { return read_unix(text) }
+  bare = text.strip_suffix(" UTC") else text
+  if zone.parse_iso8601(bare) is some(parsed) {
+    local = parsed.local_time()
+    return parsed.moment() else local.date.at(local.time)
+  }
+
+  (date_text, some(clock_text)) = bare.cut(' ') else return none
+  date = try read_date(date_text, is_day_first)
+  date.at(try read_clock(clock_text))
+}
+
+// The first two numbers of a date whose year comes last, which may be the day and month either way.
+pub fn day_and_month(text: Str) -> (Int, Int)? {
+  (first, second, year) = try date_numbers(text.cut(' ').0)
+  if first <= 31 and year >= 0 { (first, second) } else { none }
+}
+
+// The number of digits tells seconds from milliseconds and microseconds, for the years 2001 to
+// 2286.
+fn read_unix(text: Str) -> Moment? {
+  (whole, fraction) = text.cut('.')
+  number = try whole.parse_digits(10)
+  micros = try "{fraction else ""}000000".first_bytes(6).parse_digits(10)
+  match whole.size {
+    10 => Moment.checked_from_micros(number * 1_000_000 + micros)
+    13 => Moment.checked_from_ms(number)
+    16 => Moment.checked_from_micros(number)
+    else => none
+  }
+}
+
+fn date_numbers(text: Str) -> (Int, Int, Int)? {
+  evened = text.replace(",", "").replace(".", "/").replace("-", "/")
+  [a, b, c] = evened.split('/').list() else return none
+  (try a.parse_digits(10), try b.parse_digits(10), try c.parse_digits(10))
+}
+
+fn read_date(text: Str, is_day_first: Bool) -> time.Date? {
+  (a, b, c) = try date_numbers(text)
+  if a > 31 { return time.Date.of(a, b, c) }
+  year = if c < 100 { 2000 + c } else { c }
+  if is_day_first { time.Date.of(year, b, a) } else { time.Date.of(year, a, b) }
+}
+
+// Reads 9:05, 21:05:30 or 9:05 PM.
+fn read_clock(text: Str) -> time.TimeOfDay? {
+  lower = text.lower_ascii()
+  is_afternoon = lower.ends_with("pm")
+  twelve_hour = lower.strip_suffix("pm") else lower.strip_suffix("am")
+  (hour_text, some(rest)) = (twelve_hour else lower).trim().cut(':') else return none
+  (minute_text, second_text) = rest.cut(':')
+  var hour = try hour_text.parse_digits(10)
+  if twelve_hour is not none {
+    if not (1 <= hour <= 12) { return none }
+    hour = hour % 12 + if is_afternoon { 12 } else { 0 }
+  }
+
+  time.TimeOfDay.of(
+    hour,
+    try minute_text.parse_digits(10),
+    try (second_text else "0").parse_digits(10),
+  )
+}

@@ -1,0 +1,47 @@
+fn shown(text: Str, is_day_first: Bool = false) -> Text {
+  "{read_time(text, is_day_first) else return "refused"}"
+}
+
+test "the usual ways to write a time all mean the same moment" {
+  text = each(
+    "2026-12-03T14:05:00Z",
+    "2026-12-03T15:05:00+01:00",
+    "2026-12-03 14:05",
+    "2026-12-03 14:05:00 UTC",
+    "1796306700",
+    "1796306700000",
+    "1796306700000000",
+    "2026/12/3 14:05",
+    "12/3/2026 2:05 PM",
+    "12/3/26, 2:05:00pm",
+  )
+  expect shown(text) == "2026-12-03T14:05:00.000Z"
+}
+
+expect shown("3.12.2026 9:05", is_day_first: true) == "2026-12-03T09:05:00.000Z"
+expect shown("12/3/2026 12:05 AM") == "2026-12-03T00:05:00.000Z"
+expect shown("12/3/2026 12:05 PM") == "2026-12-03T12:05:00.000Z"
+expect shown("1796306700.25") == "2026-12-03T14:05:00.250Z"
+
+test "what isn't clearly a time is refused" {
+  text = each(
+    "",
+    "time",
+    "42",
+    "20261203",
+    "202612031405",
+    "2026-12-03",
+    "14:05",
+    "2026-02-30 10:00",
+    "13/13/2026 10:00",
+    "12/3/2026 13:05 PM",
+    "-179630670",
+  )
+  expect shown(text) == "refused"
+}
+
+test "no text can crash the reader" (text: Text, is_day_first: Bool) {
+  _ = read_time(text, is_day_first)
+}
+
+expect day_and_month("25/3/2026 10:00") == (25, 3) and day_and_month("2026-03-25 10:00") is none
