@@ -1,0 +1,45 @@
+import ./format { guess_format }
+import ./sheet { split_rows }
+
+fn log_of(text: Str) -> EventLog {
+  rows = split_rows(text)
+  read_log(rows, guess_format(rows))
+}
+
+fn pages_in(text: Str) -> Text { log_of(text).events.map(event => event.page).join(" ") }
+
+test "a bad line is reported by its number, and the rest are read" {
+  log = log_of("""
+    visitor,time,page
+    ann,2026-12-03 10:00,/a?from=mail
+
+    ,2026-12-03 10:01,/b
+    ann,yesterday,/c
+    ann,2026-12-03 10:03
+    ann,"2026-12-03 10:04,/d
+    """)
+  expect log.events
+    == [Event { visitor: "ann", time: Moment.from_seconds(1_796_292_000), page: "/a" }]
+  expect log.skipped.map(it => (it.line, it.fault))
+    == [(4, :no_visitor), (5, :bad_time("yesterday")), (6, :no_page), (7, :broken_quotes)]
+}
+
+test "an event column gives purchases a page of their own, and leaves out clicks" {
+  text = """
+    visitor,time,event,page
+    ann,1796306700,page_view,/a
+    ann,1796306701,click,/a
+    ann,1796306702,Purchase,
+    """
+  expect pages_in(text) == "/a purchase"
+  expect log_of(text).skipped == [Skipped { line: 3, fault: :other_event("click") }]
+}
+
+test "a log that's newest first doesn't put a purchase after a page seen in the same minute" {
+  text = "ann,2026-12-03 10:05,/shipping\nann,2026-12-03 10:05,/paid\nann,2026-12-03 10:00,/cart"
+  expect pages_in(text) == "/cart /paid /shipping"
+}
+
+expect pages_in("a,1796306701,/y\na,1796306700,/x\na,1796306702,/z") == "/y /x /z"
+
+test "no text can crash the reader" (text: Text) { _ = log_of(text) }

@@ -1,0 +1,102 @@
+// Works out which column holds what. It's only a guess, which the person can correct.
+import ./sheet { Row }
+import ./timestamps { day_and_month, read_time }
+
+// The first three are the positions of columns. `action` is that of a column which tells page views
+// from purchases and other events, if there is one.
+pub data Format {
+  visitor: Int = 0,
+  time: Int = 1,
+  page: Int = 2,
+  action: Int? = none,
+  is_day_first: Bool = false,
+  tidies_addresses: Bool = true,
+}
+
+pub type Action = page_view | purchase | other
+
+pub fn read_action(cell: Str) -> Action {
+  match cell.lower_ascii().replace("_", "").replace(" ", "") {
+    "" | "page" | "view" | "pageview" | "$pageview" | "pageviewed" | "screenview" => :page_view
+    "purchase" | "purchased" | "buy" | "order" | "ordercompleted" | "transaction" => :purchase
+    else => :other
+  }
+}
+
+// What a column's name may contain, with the likeliest first.
+const time_words: List<Text> = ["timestamp", "time", "date", "when"]
+const page_words: List<Text> = ["path", "location", "url", "page", "screen"]
+const visitor_words: List<Text> = ["visitor", "pseudo", "anonym", "client", "user", "session", "id"]
+const action_words: List<Text> = ["event", "action", "type"]
+
+const rows_to_look_at = 50
+
+// A first row names the columns if there's no time anywhere in it.
+pub fn has_header(rows: [Row]) -> Bool {
+  rows.first() is some(row) and row.cells.size > 1 and not row.cells.any(cell => is_time(cell))
+}
+
+pub fn guess_format(rows: [Row]) -> Format {
+  first = rows[..min(rows.size, rows_to_look_at)]
+  names = if has_header(rows) { rows[0].cells.map(name => name.lower_ascii()) } else { [] }
+  var free = List.filled_by(column_count(rows), column => column)
+
+  // Each column is chosen by its name if it has one, and otherwise by what it holds.
+  times = columns_with(first, free, cell => is_time(cell))
+  written_times = columns_with(first, times, cell => cell.has(':'))
+  time = named(names, times, time_words) else written_times.first() else times.last() else 1
+  free.retain(column => column != time)
+
+  addresses = columns_with(first, free, cell => cell.starts_with("/") or cell.starts_with("http"))
+  page = named(names, addresses, page_words)
+    else named(names, free, page_words)
+    else addresses.first()
+    else free.get(1)
+    else 2
+  free.retain(column => column != page)
+
+  visitor = named(names, free, visitor_words) else free.first() else 0
+  free.retain(column => column != visitor)
+
+  actions = columns_with(first, free, cell => cell != "" and read_action(cell) != :other)
+  action = named(names, actions, action_words)
+  Format { visitor, time, page, action, is_day_first: looks_day_first(rows, time) }
+}
+
+pub fn column_count(rows: [Row]) -> Size {
+  rows[..min(rows.size, rows_to_look_at)].map(row => row.cells.size).max() else 0
+}
+
+// Whether the times have dates such as 3/4/2026, which can be read in two ways.
+pub fn has_year_last(rows: [Row], time: Int) -> Bool {
+  rows[..min(rows.size, rows_to_look_at)].any(row => day_and_month(row.cell(time)) is not none)
+}
+
+fn looks_day_first(rows: [Row], time: Int) -> Bool {
+  if not has_year_last(rows, time) { return false }
+  for row in rows {
+    (first, second) = day_and_month(row.cell(time)) else continue
+    if first > 12 or row.cell(time).cut(' ').0.has('.') { return true }
+    if second > 12 { return false }
+  }
+
+  false
+}
+
+fn is_time(cell: Str) -> Bool {
+  read_time(cell, false) is not none or read_time(cell, true) is not none
+}
+
+fn columns_with(rows: [Row], columns: [Int], fits: fn(Str) -> Bool) -> List<Int> {
+  columns.filter(column => rows.any(row => fits(row.cell(column))))
+}
+
+fn named(names: [Text], columns: [Int], words: [Text]) -> Int? {
+  for word in words {
+    for column in columns {
+      if names.get(column) is some(name) and name.contains(word) { return column }
+    }
+  }
+
+  none
+}

@@ -1,0 +1,32 @@
+import ./sheet { split_rows }
+
+fn guess(text: Str) -> Format { guess_format(split_rows(text)) }
+
+expect guess("") == Format {}
+expect guess("ann,2026-12-03 10:00,home") == Format { visitor: 0, time: 1, page: 2 }
+expect guess("1796306700,/home,ann") == Format { visitor: 2, time: 0, page: 1 }
+expect guess("page,who,at\nhome,ann,1796306700") == Format { visitor: 1, time: 2, page: 0 }
+
+test "a visitor's number isn't taken for a time" {
+  expect guess("1234567890.1796306700,2026-12-03 10:00,/a")
+    == Format { visitor: 0, time: 1, page: 2 }
+  expect guess("1234567890,1796306700,/a") == Format { visitor: 0, time: 1, page: 2 }
+}
+
+test "the columns of a Google Analytics export are found" {
+  text = """
+    event_date,event_timestamp,event_name,user_id,user_pseudo_id,page_title,page_location
+    20261203,1796306700000000,page_view,,1234567890.1796306700,Home,https://shop.example/
+    """
+  expect guess(text) == Format { visitor: 4, time: 1, page: 6, action: 2 }
+}
+
+test "a column of some other type isn't taken for the event's" {
+  expect guess("user,time,page,device_type\nann,1796306700,/a,phone").action is none
+}
+
+test "one date that can only be read one way settles the order of the rest" {
+  expect guess("a,3/4/2026 10:00,/x\na,13/4/2026 10:00,/x").is_day_first
+  expect not guess("a,3/4/2026 10:00,/x\na,3/13/2026 10:00,/x").is_day_first
+  expect guess("a;3.4.2026 10:00;/x").is_day_first
+}
