@@ -22,3 +22,20 @@ test "a double click adds one step" {
   tab.double_click(css(".after li:first-child button"))
   expect tab.count(css(".step")) == 2
 }
+
+test "a new sample has other visits, and keeps the trail" {
+  tab = open_tab("/")
+  tab.click(css(".before li:first-child button"))
+  source = tab.texts(css(".source"))
+  tab.click("New sample")
+  expect tab.texts(css(".source")) != source
+  expect tab.texts(css(".step .name")) == ["/cart", "/shipping"]
+}
+
+test "with no purchase page, nobody buys and the page says why" {
+  tab = open_tab("/")
+  expect tab.count(css(".alert")) == 0
+  tab.click(css(".chip-remove"))
+  expect tab.texts(css(".step .bought")) == ["0 later bought · 0%"]
+  expect tab.has_text(css(".alert"), "No page marks a purchase yet")
+}

@@ -12,7 +12,7 @@ test "no page's choices add up to more than certainty" (place: Place, memory: Me
 
 test "what came before the shipping page matters to the sample's shoppers" {
   visits = divide(generate(each(1, 2, 3), 3000), 30m)
-  from_cart = tally(visits, trail_of("/cart → /shipping"), ["/order-confirmed"])
-  from_product = tally(visits, trail_of("/product → /shipping"), ["/order-confirmed"])
+  from_cart = tally(visits, trail_of("/cart → /shipping"), Set.of(["/order-confirmed"]))
+  from_product = tally(visits, trail_of("/product → /shipping"), Set.of(["/order-confirmed"]))
   expect rate(from_cart) * 1.5 < rate(from_product)
 }

@@ -12,7 +12,7 @@ pub data Finding {
 
 pub fn Finding.did_not_buy(self) -> Int { @tally.visits - @tally.bought - @bought_only_before }
 
-pub fn find(visits: [Visit], trail: Trail, purchase_pages: [Text]) -> Finding {
+pub fn find(visits: [Visit], trail: Trail, purchase_pages: Set<Text>) -> Finding {
   last_bought = last_buying_visits(visits, purchase_pages)
   var finding = Finding {
     tally: tally(visits, trail, purchase_pages),
@@ -34,7 +34,7 @@ pub fn find(visits: [Visit], trail: Trail, purchase_pages: [Text]) -> Finding {
 }
 
 // For each visitor who ever bought, the start of the last visit in which they did.
-fn last_buying_visits(visits: [Visit], purchase_pages: [Text]) -> Map<Text, Moment> {
+fn last_buying_visits(visits: [Visit], purchase_pages: Set<Text>) -> Map<Text, Moment> {
   var latest = Map<Text, Moment>()
   for visit in visits {
     if last_purchase(visit, purchase_pages) is none { continue }

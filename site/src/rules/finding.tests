@@ -17,7 +17,7 @@ test "purchases before the trail, or on another visit, are counted apart from it
   visits = visits_of([
     "ann a", "ann x", "ann paid", "bo paid", "bo a", "cy paid a", "cy paid", "di a paid", "di paid",
   ])
-  finding = find(visits, Trail("a"), ["paid"])
+  finding = find(visits, Trail("a"), Set.of(["paid"]))
   expect finding.tally == Tally { visits: 4, bought: 1 }
   expect (finding.bought_only_before, finding.did_not_buy(), finding.bought_on_return) == (1, 2, 1)
 }

@@ -16,7 +16,7 @@ pub data Tip { trail: Trail, side: Side, link: Link } where trail.pages.size < 1
 
 pub fn Tip.grown(self, page: Str) -> Trail { @trail.extended(@side, @link, page) }
 
-pub fn branches(visits: [Visit], tip: Tip, purchase_pages: [Text]) -> Branches {
+pub fn branches(visits: [Visit], tip: Tip, purchase_pages: Set<Text>) -> Branches {
   // A neighbor's figures are those of the whole longer trail, and not just of its last two pages.
   claim every neighbor in result.neighbors {
     is_tally(neighbor.tally, visits, tip.grown(neighbor.page), purchase_pages)
@@ -46,7 +46,7 @@ pub fn branches(visits: [Visit], tip: Tip, purchase_pages: [Text]) -> Branches {
 }
 
 // The pages by which one visit went on from the tip, and what became of it by each.
-fn steps_taken(visit: Visit, tip: Tip, purchase_pages: [Text]) -> Map<Text, Outcome> {
+fn steps_taken(visit: Visit, tip: Tip, purchase_pages: Set<Text>) -> Map<Text, Outcome> {
   claim every page: Text { result.has(page) == follows(visit, tip.grown(page)) }
   claim every page: Text {
     (result.get(page) == :bought_later) == buys_later(visit, tip.grown(page), purchase_pages)

@@ -3,7 +3,7 @@ import ./helpers { trail_of, visit_of }
 // Each line is a page, its visits and its purchases. The last is for the dead end.
 fn listed(visits: [Str], trail: Str, side: Side, link: Link) -> List<Text> {
   tip = Tip { trail: trail_of(trail), side, link }
-  found = branches(visits.map(pages => visit_of(pages)), tip, ["paid"])
+  found = branches(visits.map(pages => visit_of(pages)), tip, Set.of(["paid"]))
   found.neighbors.map(neighbor => "{neighbor.page} {neighbor.tally.visits} {neighbor.tally.bought}")
     + ["none {found.dead_end.visits} {found.dead_end.bought}"]
 }
@@ -65,7 +65,7 @@ test "the branches agree with a plain model" (
   for (step_link, page) in steps { trail = trail.extended(:after, step_link, page.name) }
   tip = Tip { trail, side, link }
   visits = drawn.map(pages => pages.map(page => Text(page.name)))
-  found = branches(visits.map(pages => visit_of(pages.join(" "))), tip, ["paid"])
+  found = branches(visits.map(pages => visit_of(pages.join(" "))), tip, Set.of(["paid"]))
 
   all = Page.all.map(page => Neighbor {
     page: page.name,

@@ -8,7 +8,7 @@ import ./visits { Visit }
 pub proof fn adding_a_step_never_raises_a_count(
   visits: [Visit],
   trail: Trail,
-  purchase_pages: [Text],
+  purchase_pages: Set<Text>,
   side: Side,
   link: Link,
   page: Text,
@@ -29,7 +29,7 @@ pub proof fn adding_a_step_never_raises_a_count(
 }
 
 // By the clock, a credited visit made a purchase when it had already seen every page of the trail.
-pub proof fn credit_needs_every_page_first(visit: Visit, trail: Trail, purchase_pages: [Text]) {
+pub proof fn credit_needs_every_page_first(visit: Visit, trail: Trail, purchase_pages: Set<Text>) {
   require outcome(visit, trail, purchase_pages) == :bought_later
   claim any purchase in visit.events {
     purchase_pages.has(purchase.page) and every page in trail.pages {
@@ -49,7 +49,7 @@ pub proof fn credit_needs_every_page_first(visit: Visit, trail: Trail, purchase_
 pub proof fn longer_trail_holds_shorter(
   visit: Visit,
   trail: Trail,
-  purchase_pages: [Text],
+  purchase_pages: Set<Text>,
   side: Side,
   link: Link,
   page: Text,

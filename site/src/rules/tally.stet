@@ -9,7 +9,7 @@ pub spec fn follows(visit: Visit, trail: Trail) -> Bool {
 }
 
 // The purchase may be the trail's own last step, but can't come before that.
-pub spec fn buys_later(visit: Visit, trail: Trail, purchase_pages: [Text]) -> Bool {
+pub spec fn buys_later(visit: Visit, trail: Trail, purchase_pages: Set<Text>) -> Bool {
   any route: List<Int> {
     is_route(route, visit, trail) and any at in route[trail.links.size]..visit.events.size {
       purchase_pages.has(visit.events[at].page)
@@ -21,7 +21,7 @@ pub spec fn buys_later(visit: Visit, trail: Trail, purchase_pages: [Text]) -> Bo
 pub type Outcome = bought_later | bought_only_before | did_not_buy
 
 // Returns none if the visit didn't follow the trail.
-pub fn outcome(visit: Visit, trail: Trail, purchase_pages: [Text]) -> Outcome? {
+pub fn outcome(visit: Visit, trail: Trail, purchase_pages: Set<Text>) -> Outcome? {
   claim (result is not none) == follows(visit, trail)
   claim (result == :bought_later) == buys_later(visit, trail, purchase_pages)
   claim (result == :did_not_buy)
@@ -33,7 +33,7 @@ pub fn outcome(visit: Visit, trail: Trail, purchase_pages: [Text]) -> Outcome? {
   if purchase >= route[trail.links.size] { :bought_later } else { :bought_only_before }
 }
 
-pub fn last_purchase(visit: Visit, purchase_pages: [Text]) -> Size? {
+pub fn last_purchase(visit: Visit, purchase_pages: Set<Text>) -> Size? {
   visit.events.find_last_where(event => purchase_pages.has(event.page))
 }
 
@@ -45,12 +45,17 @@ pub fn Tally.add(edit self, outcome: Outcome?) {
 }
 
 // Each visit is counted once, however many times it followed the trail or bought.
-pub spec fn is_tally(tally: Tally, visits: [Visit], trail: Trail, purchase_pages: [Text]) -> Bool {
+pub spec fn is_tally(
+  tally: Tally,
+  visits: [Visit],
+  trail: Trail,
+  purchase_pages: Set<Text>,
+) -> Bool {
   tally.visits == visits.count(visit => follows(visit, trail))
     and tally.bought == visits.count(visit => buys_later(visit, trail, purchase_pages))
 }
 
-pub fn tally(visits: [Visit], trail: Trail, purchase_pages: [Text]) -> Tally {
+pub fn tally(visits: [Visit], trail: Trail, purchase_pages: Set<Text>) -> Tally {
   claim is_tally(result, visits, trail, purchase_pages)
   claim 0 <= result.bought <= result.visits <= visits.size
 
@@ -60,7 +65,7 @@ pub fn tally(visits: [Visit], trail: Trail, purchase_pages: [Text]) -> Tally {
 }
 
 // All the visits, and those of them that bought at any point.
-pub fn overall(visits: [Visit], purchase_pages: [Text]) -> Tally {
+pub fn overall(visits: [Visit], purchase_pages: Set<Text>) -> Tally {
   claim result.visits == visits.size
   claim result.bought
     == visits.count(visit => visit.events.any(event => purchase_pages.has(event.page)))

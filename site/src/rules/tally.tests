@@ -1,7 +1,7 @@
 import ./helpers { trail_of, visit_of }
 
 fn outcome_of(visit: Str, trail: Str) -> Outcome? {
-  outcome(visit_of(visit), trail_of(trail), ["paid", "gift"])
+  outcome(visit_of(visit), trail_of(trail), Set.of(["paid", "gift"]))
 }
 
 test "a purchase is credited only from the trail's last step on" {
@@ -27,6 +27,6 @@ test "an earlier purchase doesn't hide a later one" {
 
 test "a visit counts once, however often it follows the trail or buys" {
   visits = ["a b a b paid paid", "a b", "paid a b", "b a paid"].map(pages => visit_of(pages))
-  expect tally(visits, trail_of("a → b"), ["paid"]) == Tally { visits: 3, bought: 1 }
-  expect overall(visits, ["paid"]) == Tally { visits: 4, bought: 3 }
+  expect tally(visits, trail_of("a → b"), Set.of(["paid"])) == Tally { visits: 3, bought: 1 }
+  expect overall(visits, Set.of(["paid"])) == Tally { visits: 4, bought: 3 }
 }

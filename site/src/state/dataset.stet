@@ -1,10 +1,33 @@
 // The events that are being explored, and the visits that they make.
 import ../input/sample
+import ../rules/pages { guess_purchase_pages, list_pages }
 import ../rules/tally { overall }
-import ../rules/visits { divide }
+import ../rules/visits { Event, divide }
 
-var events = sample.generate(1, 3000)
-pub var purchase_pages: List<Text> = ["/order-confirmed"]
+const sample_visitors = 3000
 
-pub live visits = divide(@events, 30m)
+pub var name = "Sample shop"
+pub var events = sample.generate(1, sample_visitors)
+pub var pause_minutes = 30
+pub var purchase_pages: Set<Text> = Set.of(["/order-confirmed"])
+
+pub live visits = divide(@events, 1m * @pause_minutes)
+pub live pages = list_pages(@visits)
 pub live baseline = overall(@visits, @purchase_pages)
+
+pub fn set_pause(minutes: Int) { @pause_minutes = minutes }
+pub fn set_purchase_pages(names: [Text]) { @purchase_pages = Set.of(names) }
+
+pub fn has_page(page: Str) -> Bool { @pages.any(other => other.name == page) }
+
+// The purchase pages stay as they are if the new events have them all too.
+pub fn load(new_name: Str, take new_events: List<Event>) {
+  (@name, @events) = (new_name, new_events)
+  if @purchase_pages.is_empty() or not @purchase_pages.all(page => has_page(page)) {
+    @purchase_pages = guess_purchase_pages(@pages)
+  }
+}
+
+pub fn load_new_sample() {
+  load("Sample shop", sample.generate(Random.below(1_000_000), sample_visitors))
+}

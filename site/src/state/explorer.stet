@@ -1,6 +1,7 @@
 // The trail that's being explored, and what the visits say about it.
 import ../rules/finding { find }
 import ../rules/neighbors { Tip, branches }
+import ../rules/pages { guess_start }
 import ../rules/tally { tally }
 import ../rules/trail { Link, Side, Trail }
 import ./dataset
@@ -36,3 +37,9 @@ pub fn show(next: Trail) { @trail = next }
 pub fn add_step(side: Side, page: Str) { show(tip(side).grown(page)) }
 pub fn remove_step(step: Size) { show(@trail.without(step)) }
 pub fn switch_link(at: Size) { show(@trail.with_link_switched(at)) }
+
+// Keeps the trail for new events if they have all of its pages, and otherwise starts afresh.
+pub fn adapt_to_dataset() {
+  if @trail.pages.all(page => dataset.has_page(page)) { return }
+  if guess_start(dataset.pages) is some(page) { @trail = Trail(page) }
+}

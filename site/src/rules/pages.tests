@@ -1,0 +1,16 @@
+import ./helpers { visit_of }
+
+fn pages_of(visits: [Str]) -> List<Page> { list_pages(visits.map(pages => visit_of(pages))) }
+
+expect pages_of(["a a a b", "c b"]).map(page => "{page.name} {page.visits}")
+  == ["b 2", "a 1", "c 1"]
+
+test "the surest sign of a purchase wins" {
+  expect guess_purchase_pages(pages_of(["/news/thanks /Order_Confirmed"]))
+    == Set.of(["/Order_Confirmed"])
+  expect guess_purchase_pages(pages_of(["/order-confirmed purchase"])) == Set.of(["purchase"])
+  expect guess_purchase_pages(pages_of(["/cart /checkout"])).is_empty()
+}
+
+expect guess_start(pages_of(["a /help/shipping", "a"])) == "/help/shipping"
+expect guess_start(pages_of(["a b", "b"])) == "b" and guess_start([]) is none
