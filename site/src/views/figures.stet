@@ -1,7 +1,10 @@
 // The small pieces with which figures and trails are shown all over the page.
+import locale
 import ../rules/rates { is_small, likely_range, percent, rate, small_sample_limit }
 import ../rules/tally { Tally }
 import ../rules/trail { Trail }
+
+pub fn utc_text(at: Moment) -> Text { locale.date_time(at, zone: "UTC") }
 
 pub fn counted(count: Int, noun: Str) -> Text {
   "{count.with_commas()} {noun}{if count == 1 { "" } else { "s" }}"

@@ -1,0 +1,55 @@
+// Events that have been pasted or opened, but not loaded yet. They outlast the dialog, so closing
+// it by mistake loses nothing.
+import ../input/event_log { read_log }
+import ../input/format { Format, guess_format }
+import ../input/sheet { split_rows }
+import ./dataset
+import ./explorer
+
+const max_file_megabytes = 50
+
+// A file's text isn't put in the field, which would be slow for a large one.
+pub data OpenedFile { name: Text, text: Text }
+
+// A choice of columns only holds for text that begins with the row that it was made for.
+data Correction { first_row: List<Text>, format: Format }
+
+pub var pasted = ""
+pub var file: OpenedFile? = none
+pub var file_problem: Text? = none
+var correction: Correction? = none
+
+pub live rows = split_rows(@file?.text else @pasted)
+live first_row = @rows.first()?.cells else []
+
+pub live format = match @correction {
+  some(made) if made.first_row == @first_row => made.format
+  else => guess_format(@rows)
+}
+
+pub live log = read_log(@rows, @format)
+
+pub fn paste(text: Str) { (@pasted, @file, @file_problem) = (text, none, none) }
+pub fn close_file() { @file = none }
+
+pub fn correct(chosen: Format) {
+  @correction = Correction { first_row: @first_row, format: chosen }
+}
+
+pub action open_file(chosen: File) {
+  restart if running
+
+  name = Files.name(chosen)
+  if Files.size(chosen) > max_file_megabytes * 1_000_000 {
+    @file_problem = "{name} is over {max_file_megabytes} MB. Export fewer days, and try again."
+  } else if await Files.read_text(chosen) is some(text) {
+    (@file, @file_problem) = (OpenedFile { name, text }, none)
+  } else {
+    @file_problem = "{name} isn't plain text. Save it as CSV in UTF-8, and try again."
+  }
+}
+
+pub fn load() {
+  dataset.load(@file?.name else "Your events", @log.events)
+  explorer.adapt_to_dataset()
+}

@@ -1,0 +1,81 @@
+import test_tabs { BrowserTab, css, open_tab }
+import ./helpers { events_text, load, open_small_shop }
+
+with test_tabs
+
+fn open_dialog() -> BrowserTab {
+  tab = open_tab("/")
+  tab.click("Use your own events")
+  tab
+}
+
+test "the example loads as three visits" {
+  tab = open_dialog()
+  expect tab.is_disabled("Explore these events")
+  tab.click("Show an example")
+  tab.click("Explore these events")
+  expect tab.texts(css("p.source")) == ["Your events: 9 page events in 3 visits"]
+  expect tab.texts(css(".finding h2")) == ["3 visits saw /shipping. 33% later bought."]
+}
+
+test "bad lines are listed before anything is loaded" {
+  tab = open_dialog()
+  tab.type("Page events", "a,2026-12-03 09:00,/x\n,2026-12-03 09:01,/y\na,2026-12-03 09:02")
+  expect tab.texts(css(".read b")) == ["1 page event read."]
+  expect tab.texts(css(".skipped b")) == ["2 lines will be left out."]
+  expect tab.texts(css(".skipped li")) == ["Line 2 has no visitor.", "Line 3 has no page."]
+}
+
+test "text that has no events can't replace what's loaded" {
+  tab = open_dialog()
+  tab.type("Page events", "hello there")
+  expect tab.is_disabled("Explore these events") and tab.is_visible("No page events yet.")
+  tab.click("Cancel")
+  expect tab.texts(css("p.source b")) == ["Sample shop"]
+}
+
+test "closing the dialog keeps what was pasted" {
+  tab = open_dialog()
+  tab.type("Page events", "half a line")
+  tab.press("escape")
+  tab.click("Use your own events")
+  expect tab.value("Page events") == "half a line"
+}
+
+test "a choice of columns outlasts an edit, but not different text" {
+  tab = open_dialog()
+  tab.type("Page events", "home,2026-12-03 09:00,ann")
+  tab.type("Visitor", "Column 3")
+  tab.type("Page", "Column 1")
+  tab.type("Page events", "home,2026-12-03 09:00,ann\ncart,2026-12-03 09:01,ann")
+  expect tab.has_text(css(".read"), "visitor ann viewing home on Dec 3, 2026")
+  tab.type("Page events", "bo,2026-12-03 09:00,faq")
+  expect tab.has_text(css(".read"), "visitor bo viewing faq")
+}
+
+test "dates and addresses can be read the other way" {
+  tab = open_dialog()
+  tab.type("Page events", "ann,3/4/2026 9:00,/a?b")
+  expect tab.has_text(css(".read"), "viewing /a on Mar 4, 2026")
+  tab.click("Dates have the day before the month")
+  tab.click("Ignore the site's name and the ?query in addresses")
+  expect tab.has_text(css(".read"), "viewing /a?b on Apr 3, 2026")
+}
+
+test "a dropped file is read, and one that isn't text is refused" {
+  tab = open_dialog()
+  tab.add_file("book.xlsx", "application/zip", [0xff, 0xfe, 0x80])
+  tab.drop_files("Page events", ["book.xlsx"])
+  expect tab.has_text(css(".alert"), "book.xlsx isn't plain text")
+  tab.add_file("may.csv", "text/csv", events_text(["ann a b", "bo b"]).bytes)
+  tab.drop_files("Page events", ["may.csv"])
+  expect tab.count(css(".alert")) == 0
+  tab.click("Explore these events")
+  expect tab.texts(css("p.source")) == ["may.csv: 3 page events in 2 visits"]
+}
+
+test "new events that lack the trail's pages start a new trail" {
+  tab = open_small_shop()
+  load(tab, ["ann a b", "bo b receipt"])
+  expect tab.texts(css(".finding h2")) == ["2 visits saw b. 50% later bought."]
+}
