@@ -15,6 +15,9 @@ pub fn bought_text(tally: Tally) -> Text {
   "{tally.bought.with_commas()} later bought · {percent(rate(tally))}"
 }
 
+// A fraction as a percentage for a style, to one decimal place.
+pub fn hundredths(fraction: F64) -> F64 { (fraction * 1000.0).round() / 10.0 }
+
 // The buying rate as a dot on a scale from 0 to 100%, with its likely range and the baseline.
 pub view RatePlot(tally: Tally, baseline: Tally) {
   live range = likely_range(tally)
@@ -27,13 +30,13 @@ pub view RatePlot(tally: Tally, baseline: Tally) {
     aria-label={@description}
     data-tip={@description}
   >
-    <span class="baseline" style.left="{100.0 * rate(baseline)}%"></span>
+    <span class="baseline" style.left="{hundredths(rate(baseline))}%"></span>
     <span
       class="range"
-      style.left="{100.0 * @range.low}%"
-      style.right="{100.0 - 100.0 * @range.high}%"
+      style.left="{hundredths(@range.low)}%"
+      style.right="{hundredths(1.0 - @range.high)}%"
     ></span>
-    <span class="dot" style.left="{100.0 * rate(tally)}%"></span>
+    <span class="dot" style.left="{hundredths(rate(tally))}%"></span>
   </span>
 }
 

@@ -4,7 +4,7 @@ import ../rules/rates { likely_range, percent, rate, share, verdict }
 import ../rules/tally { Tally }
 import ../state/dataset
 import ../state/explorer
-import ./figures { SmallSampleBadge, TrailWords, counted }
+import ./figures { SmallSampleBadge, TrailWords, counted, hundredths }
 
 pub view FindingCard() {
   live tally = explorer.finding.tally
@@ -52,7 +52,7 @@ view Outcomes(finding: Finding) {
   <div class="outcomes">
     <div class="outcome-bar" aria-hidden="true">
       for (kind, _, count) in @parts key kind {
-        <span class={kind} style.width="{100.0 * share(count, finding.tally.visits)}%"></span>
+        <span class={kind} style.width="{hundredths(share(count, finding.tally.visits))}%"></span>
       }
     </div>
     <dl>

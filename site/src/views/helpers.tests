@@ -17,7 +17,8 @@ pub fn events_text(visits: [Str]) -> Text {
 
 pub fn load(tab: BrowserTab, visits: [Str]) {
   tab.click("Use your own events")
-  tab.type("Page events", events_text(visits))
+  tab.type("Page events", "")
+  tab.paste("Page events", events_text(visits))
   tab.click("Explore these events")
 }
 

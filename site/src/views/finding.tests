@@ -1,0 +1,26 @@
+import test_tabs { css }
+import ./helpers { open_small_shop, open_with }
+
+with test_tabs
+
+test "a purchase before the trail is shown, but isn't credited" {
+  tab = open_small_shop()
+  expect tab.texts(css(".finding h2")) == ["5 visits saw shipping. 40% later bought."]
+  expect tab.texts(css(".outcomes .bought dd")) == ["2"]
+  expect tab.texts(css(".outcomes .earlier dd")) == ["1"]
+  expect tab.texts(css(".outcomes .unbought dd")) == ["2"]
+  expect tab.attribute(css(".outcome-bar .earlier"), "style") == "width: 20%;"
+  expect tab.has_text(css(".verdict"), "too few visits to compare with the 57% of all visits")
+}
+
+test "visitors who came back to buy are counted apart" {
+  tab = open_with(["ann shipping", "ann thanks", "bo shipping", "cy shipping", "di shipping"])
+  expect tab.texts(css(".outcomes dd")) == ["0", "0", "4", "1"]
+}
+
+test "a clear difference is called lower or higher" {
+  (visit, other, word) =
+    each(("a shipping", "b thanks", "lower"), ("a shipping thanks", "b x", "higher"))
+  tab = open_with(List.filled(30, visit) + List.filled(30, other))
+  expect tab.has_text(css(".verdict"), "That's {word} than the 50% of all visits that bought.")
+}
