@@ -1,4 +1,5 @@
 import icons { Icon }
+import widgets/shortcuts { Command }
 import widgets/tooltips
 import ./state/dataset
 import ./state/explorer
@@ -6,13 +7,28 @@ import ./views/definitions { Definitions }
 import ./views/finding { FindingCard }
 import ./views/import_dialog { ImportDialog }
 import ./views/map { TrailMap }
+import ./views/start_picker { StartPicker }
+
+type Shortcut = undo | redo
+
+const commands = [
+  Command { id: Shortcut.undo, label: "Undo", keys: "mod+z" },
+  Command { id: Shortcut.redo, label: "Redo", keys: "mod+shift+z" },
+]
 
 view Page() {
   var is_importing = false
+  var listener = shortcuts.Listener()
 
-  <div class="app">
+  fn press(key: KeyEvent) {
+    shortcut = @listener.press(key, commands) else return
+    if shortcut == :undo { explorer.undo_change() } else { explorer.redo_change() }
+  }
+
+  <div class="app" on.keydown={press(event)}>
     <header class="masthead">
       <h1><Icon name={icons.route}/>"Where Visitors Go Next"</h1>
+      <StartPicker/>
       <button
         on.click={
           dataset.load_new_sample()

@@ -1,10 +1,12 @@
 // The events that are being explored, and the visits that they make.
+import text_search
 import ../input/sample
-import ../rules/pages { guess_purchase_pages, list_pages }
+import ../rules/pages { Page, guess_purchase_pages, list_pages }
 import ../rules/tally { overall }
 import ../rules/visits { Event, divide }
 
 const sample_visitors = 3000
+const most_matches = 50
 
 pub var name = "Sample shop"
 pub var events = sample.generate(1, sample_visitors)
@@ -19,6 +21,15 @@ pub fn set_pause(minutes: Int) { @pause_minutes = minutes }
 pub fn set_purchase_pages(names: [Text]) { @purchase_pages = Set.of(names) }
 
 pub fn has_page(page: Str) -> Bool { @pages.any(other => other.name == page) }
+
+// The busiest of the pages whose names have this text, after any that has exactly that name.
+pub fn search_pages(text: Str) -> List<Page> {
+  wanted = text.trim()
+  var found = @pages.filter(page => text_search.contains(page.name, wanted))
+  found.sort_by(page => page.name != wanted)
+  found.truncate(most_matches)
+  found
+}
 
 // The purchase pages stay as they are if the new events have them all too.
 pub fn load(new_name: Str, take new_events: List<Event>) {

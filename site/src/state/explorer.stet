@@ -1,4 +1,5 @@
 // The trail that's being explored, and what the visits say about it.
+import extra/undo
 import ../rules/finding { find }
 import ../rules/neighbors { Tip, branches }
 import ../rules/pages { guess_start }
@@ -7,6 +8,7 @@ import ../rules/trail { Link, Side, Trail }
 import ./dataset
 
 pub var trail = Trail("/shipping")
+pub var history = undo.History<Trail>.new()
 
 // The kind of link with which the next step would be added at each end.
 var link_before = Link.direct
@@ -32,7 +34,12 @@ pub fn set_link(side: Side, link: Link) {
 
 fn tip(side: Side) -> Tip { Tip { trail: @trail, side, link: link_at(side) } }
 
-pub fn show(next: Trail) { @trail = next }
+pub fn show(next: Trail) {
+  if next != @trail { @history.record(replace(edit @trail, next)) }
+}
+
+pub fn undo_change() { @history.undo(edit @trail) }
+pub fn redo_change() { @history.redo(edit @trail) }
 
 pub fn add_step(side: Side, page: Str) { show(tip(side).grown(page)) }
 pub fn remove_step(step: Size) { show(@trail.without(step)) }
@@ -40,6 +47,7 @@ pub fn switch_link(at: Size) { show(@trail.with_link_switched(at)) }
 
 // Keeps the trail for new events if they have all of its pages, and otherwise starts afresh.
 pub fn adapt_to_dataset() {
+  @history.clear()
   if @trail.pages.all(page => dataset.has_page(page)) { return }
   if guess_start(dataset.pages) is some(page) { @trail = Trail(page) }
 }

@@ -1,11 +1,9 @@
 // Says what's loaded, and lets someone choose what counts as a visit and as a purchase.
-import text_search
 import widgets/combobox { MultiSelect, Option }
 import ../state/dataset
 import ./figures { counted }
 
 const pause_choices = [5, 15, 30, 60, 120, 1440]
-const most_options = 50
 
 pub view Definitions() {
   <section class="definitions" aria-label="Visits and purchases">
@@ -41,14 +39,13 @@ view PurchasePages() {
   live chosen = dataset.pages
     .filter(page => dataset.purchase_pages.has(page.name))
     .map(page => option_for(page.name))
-  live matches = dataset.pages.filter(page => text_search.contains(page.name, @search))
 
   <div class="purchase-pages">
     <label for="purchase-pages">"A purchase is a view of"</label>
     <MultiSelect
       id="purchase-pages"
       chosen={@chosen}
-      options={@matches[..min(@matches.size, most_options)].map(page => option_for(page.name))}
+      options={dataset.search_pages(@search).map(page => option_for(page.name))}
       no_options="No page has that name."
       on.search={@search = value}
       on.change={dataset.set_purchase_pages(value.map(option => option.value))}

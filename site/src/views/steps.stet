@@ -10,7 +10,25 @@ pub view Steps() {
 
   <div class="trail">
     <header>
+      <button
+        class="ghost icon small"
+        aria-label="Undo"
+        data-tip="Undo"
+        disabled={not explorer.history.can_undo()}
+        on.click={explorer.undo_change()}
+      >
+        <Icon name={icons.undo_2}/>
+      </button>
       <h3>"Your trail"</h3>
+      <button
+        class="ghost icon small"
+        aria-label="Redo"
+        data-tip="Redo"
+        disabled={not explorer.history.can_redo()}
+        on.click={explorer.redo_change()}
+      >
+        <Icon name={icons.redo_2}/>
+      </button>
     </header>
     <ol tabindex="-1">
       for step, tally in explorer.step_tallies key step {
@@ -22,7 +40,9 @@ pub view Steps() {
         </li>
       }
     </ol>
-    <p class="hint">"Each step counts the visits that got that far."</p>
+    <p class="hint">
+      "Pick a page on either side to grow the trail. Each step counts the visits that got that far."
+    </p>
   </div>
 }
 

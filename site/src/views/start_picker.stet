@@ -1,0 +1,30 @@
+// The search field that starts a new trail from any page.
+import widgets/combobox { Combobox }
+import ../rules/trail { Trail }
+import ../state/dataset
+import ../state/explorer
+import ./figures { counted }
+
+pub view StartPicker() {
+  var search = ""
+
+  <div class="start-picker">
+    <Combobox
+      aria-label="Start from any page"
+      placeholder="Start from any page…"
+      text={@search}
+      options={dataset.search_pages(@search)}
+      mode={:auto_highlight}
+      no_options="No page has that name."
+      on.input={@search = value}
+      on.pick={
+        explorer.show(Trail(value.name))
+        @search = ""
+      }
+    >
+      view row(page) {
+        <span class="match"><b>{page.name}</b><small>{counted(page.visits, "visit")}</small></span>
+      }
+    </Combobox>
+  </div>
+}
