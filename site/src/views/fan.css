@@ -66,6 +66,7 @@ button:is(:hover, :focus-visible) .add { background: var(--primary); color: var(
 .visits { margin-inline-start: auto; font-size: 0.875rem; font-variant-numeric: tabular-nums; }
 .bought { color: var(--bought-text); font-size: 0.8rem; }
 :is(.dead-end, .uncertain) .bought { color: var(--muted-foreground); }
+.more { grid-area: 3 / var(--rows-column); place-self: start; margin-top: 0.5rem; font-size: 0.85rem; }
 .nothing { padding-block: 1rem; color: var(--muted-foreground); }
 
 .ribbons { grid-area: 2 / var(--ribbons-column); width: 100%; height: 100%; }

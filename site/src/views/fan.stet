@@ -1,11 +1,11 @@
 // The neighbors on one side of the trail, each of which is a button that adds it.
 import icons { Icon }
-import ../rules/neighbors { Branches }
+import ../rules/neighbors { Branches, Neighbor }
 import ../rules/rates { is_small }
 import ../rules/tally { Tally }
 import ../rules/trail { Link, Side }
-import ../state/dataset
 import ../state/explorer
+import ./all_neighbors { AllNeighbors }
 import ./figures { RatePlot, SmallSampleBadge, bought_text, counted }
 import ./map_layout { ribbons }
 
@@ -70,7 +70,29 @@ pub view Fan(side: Side, branches: Branches, height: F64, middle: F64) {
         <li class="nothing">"No visit followed this trail, so it leads nowhere."</li>
       }
     </ul>
+    if branches.neighbors.size > most_neighbors {
+      <MoreNeighbors side={side} neighbors={branches.neighbors}/>
+    }
   </div>
+}
+
+view MoreNeighbors(side: Side, neighbors: List<Neighbor>) {
+  var is_open = false
+
+  <button class="link more" on.click={@is_open = true}>
+    "See all {neighbors.size.with_commas()} pages {side.name}"
+  </button>
+  if @is_open {
+    <AllNeighbors
+      title="{link_label(side, explorer.link_at(side))} {explorer.trail.end(side)}"
+      neighbors={neighbors}
+      on.pick={
+        @is_open = false
+        explorer.add_step(side, value)
+      }
+      on.close={@is_open = false}
+    />
+  }
 }
 
 // A double click adds one step, even if the same page is still a neighbor after the first click.
@@ -96,7 +118,7 @@ view Figures(name: Str, tally: Tally) {
     </span>
     <span class="line">
       <span class="bought">{bought_text(tally)}</span>
-      <RatePlot tally={tally} baseline={dataset.baseline}/>
+      <RatePlot tally={tally}/>
     </span>
   </span>
 }

@@ -17,3 +17,5 @@
 
 .uncertain { --mark: var(--caution); }
 .uncertain .dot { background: var(--sheet); }
+
+.cell { display: inline-flex; gap: 0.75rem; align-items: center; }

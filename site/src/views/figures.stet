@@ -3,6 +3,7 @@ import locale
 import ../rules/rates { is_small, likely_range, percent, rate, small_sample_limit }
 import ../rules/tally { Tally }
 import ../rules/trail { Trail }
+import ../state/dataset
 
 pub fn utc_text(at: Moment) -> Text { locale.date_time(at, zone: "UTC") }
 
@@ -18,8 +19,9 @@ pub fn bought_text(tally: Tally) -> Text {
 // A fraction as a percentage for a style, to one decimal place.
 pub fn hundredths(fraction: F64) -> F64 { (fraction * 1000.0).round() / 10.0 }
 
-// The buying rate as a dot on a scale from 0 to 100%, with its likely range and the baseline.
-pub view RatePlot(tally: Tally, baseline: Tally) {
+// The buying rate as a dot on a scale from 0 to 100%, with its likely range and the rate for
+// all visits.
+pub view RatePlot(tally: Tally) {
   live range = likely_range(tally)
   live description = "Likely {@range.text()}"
 
@@ -30,7 +32,7 @@ pub view RatePlot(tally: Tally, baseline: Tally) {
     aria-label={@description}
     data-tip={@description}
   >
-    <span class="baseline" style.left="{hundredths(rate(baseline))}%"></span>
+    <span class="baseline" style.left="{hundredths(rate(dataset.baseline))}%"></span>
     <span
       class="range"
       style.left="{hundredths(@range.low)}%"
@@ -48,6 +50,18 @@ pub view SmallSampleBadge(tally: Tally) {
     >
       "Small sample"
     </span>
+  }
+}
+
+pub view VisitsCell(tally: Tally) {
+  <span class="cell">
+    <SmallSampleBadge tally={tally}/><span class="count">{tally.visits.with_commas()}</span>
+  </span>
+}
+
+pub view RateCell(tally: Tally) {
+  if tally.visits > 0 {
+    <span class="cell"><b class="rate">{percent(rate(tally))}</b><RatePlot tally={tally}/></span>
   }
 }
 
