@@ -57,3 +57,15 @@ html, body { background: var(--paper); }
 .masthead h1 svg { color: var(--primary-text); }
 
 .page { color: var(--primary-text); }
+
+.panel {
+  display: grid;
+  grid-template-columns: minmax(0, 1fr);
+  gap: 0.75rem;
+  padding: clamp(0.9rem, 2vw, 1.5rem);
+  border: 1px solid var(--border);
+  border-radius: 0.9rem;
+  background: var(--sheet);
+}
+
+.panel h2 { margin: 0; font: 700 1.35rem var(--font-serif); }

@@ -4,6 +4,7 @@ import widgets/tooltips
 import ./state/dataset
 import ./state/explorer
 import ./views/definitions { Definitions }
+import ./views/evidence { Evidence }
 import ./views/finding { FindingCard }
 import ./views/import_dialog { ImportDialog }
 import ./views/map { TrailMap }
@@ -45,6 +46,7 @@ view Page() {
       <Definitions/>
       <FindingCard/>
       <TrailMap/>
+      <Evidence/>
     </main>
     if @is_importing { <ImportDialog on.close={@is_importing = false}/> }
     <tooltips.Tooltips/>
