@@ -3,6 +3,7 @@ import widgets/shortcuts { Command }
 import widgets/tooltips
 import ./state/dataset
 import ./state/explorer
+import ./views/comparison { Comparison }
 import ./views/definitions { Definitions }
 import ./views/evidence { Evidence }
 import ./views/finding { FindingCard }
@@ -46,6 +47,7 @@ view Page() {
       <Definitions/>
       <FindingCard/>
       <TrailMap/>
+      <Comparison/>
       <Evidence/>
     </main>
     if @is_importing { <ImportDialog on.close={@is_importing = false}/> }

@@ -15,12 +15,13 @@ pub var purchase_pages: Set<Text> = Set.of(["/order-confirmed"])
 
 pub live visits = divide(@events, 1m * @pause_minutes)
 pub live pages = list_pages(@visits)
+live page_names = Set.of(@pages.map(page => page.name))
 pub live baseline = overall(@visits, @purchase_pages)
 
 pub fn set_pause(minutes: Int) { @pause_minutes = minutes }
 pub fn set_purchase_pages(names: [Text]) { @purchase_pages = Set.of(names) }
 
-pub fn has_page(page: Str) -> Bool { @pages.any(other => other.name == page) }
+pub fn has_pages(names: [Text]) -> Bool { names.all(wanted => @page_names.has(wanted)) }
 
 // The busiest of the pages whose names have this text, after any that has exactly that name.
 pub fn search_pages(text: Str) -> List<Page> {
@@ -34,7 +35,7 @@ pub fn search_pages(text: Str) -> List<Page> {
 // The purchase pages stay as they are if the new events have them all too.
 pub fn load(new_name: Str, take new_events: List<Event>) {
   (@name, @events) = (new_name, new_events)
-  if @purchase_pages.is_empty() or not @purchase_pages.all(page => has_page(page)) {
+  if @purchase_pages.is_empty() or not @purchase_pages.all(page => @page_names.has(page)) {
     @purchase_pages = guess_purchase_pages(@pages)
   }
 }

@@ -48,6 +48,6 @@ pub fn switch_link(at: Size) { show(@trail.with_link_switched(at)) }
 // Keeps the trail for new events if they have all of its pages, and otherwise starts afresh.
 pub fn adapt_to_dataset() {
   @history.clear()
-  if @trail.pages.all(page => dataset.has_page(page)) { return }
+  if dataset.has_pages(@trail.pages) { return }
   if guess_start(dataset.pages) is some(page) { @trail = Trail(page) }
 }

@@ -9,7 +9,7 @@ import ./figures { SmallSampleBadge, TrailWords, counted, hundredths }
 pub view FindingCard() {
   live tally = explorer.finding.tally
 
-  <section class="finding" aria-label="Finding">
+  <section id="finding" class="finding" aria-label="Finding">
     <div class="answer" aria-live="polite">
       <h2>
         if @tally.visits == 0 {

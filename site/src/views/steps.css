@@ -65,10 +65,12 @@ li { margin: 0; }
 
 .joint button:hover { border-color: var(--primary); }
 
-.hint { margin: 0.6rem 0 0; color: var(--muted-foreground); font-size: 0.8rem; text-align: center; }
+footer { display: grid; gap: 0.4rem; justify-items: center; padding-top: 0.5rem; }
+.hint { margin: 0; color: var(--muted-foreground); font-size: 0.8rem; text-align: center; }
 
 @media (width < 60rem) {
   .trail { display: block; order: -1; }
   header { justify-content: start; }
+  footer { justify-items: start; }
   .hint { text-align: start; }
 }

@@ -3,6 +3,7 @@ import icons { Icon }
 import ../rules/tally { Tally }
 import ../rules/trail { Link }
 import ../state/explorer
+import ./comparison { PinButton }
 import ./figures { bought_text, counted }
 
 pub view Steps() {
@@ -40,9 +41,12 @@ pub view Steps() {
         </li>
       }
     </ol>
-    <p class="hint">
-      "Pick a page on either side to grow the trail. Each step counts the visits that got that far."
-    </p>
+    <footer>
+      <PinButton/>
+      <p class="hint">
+        "Pick a neighbor to grow the trail. Each step counts the visits that got that far."
+      </p>
+    </footer>
   </div>
 }
 

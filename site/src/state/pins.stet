@@ -1,0 +1,25 @@
+// The trails that have been pinned, to be compared side by side.
+import ../rules/tally { Tally, tally }
+import ../rules/trail { Trail }
+import ./dataset
+
+pub data Pin { trail: Trail, tally: Tally }
+
+// These three tell the sample's story.
+pub var trails: List<Trail> = [
+  Trail { pages: ["/product", "/shipping"], links: [:direct] },
+  Trail { pages: ["/cart", "/shipping"], links: [:direct] },
+  Trail { pages: ["/cart", "/checkout"], links: [:direct] },
+]
+
+// A pin that names a page which these events lack is out of sight until some that have it are
+// loaded.
+pub live shown = @trails
+  .filter(trail => dataset.has_pages(trail.pages))
+  .map(trail => Pin { trail, tally: tally(dataset.visits, trail, dataset.purchase_pages) })
+
+pub fn unpin(trail: Trail) { @trails.retain(other => other != trail) }
+
+pub fn toggle(trail: Trail) {
+  if @trails.has(trail) { unpin(trail) } else { @trails.push(trail) }
+}

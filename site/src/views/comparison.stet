@@ -1,0 +1,130 @@
+// The pinned trails in one table, on a shared scale.
+import browser
+import csv
+import fields
+import icons { Icon }
+import extra/data_table { column }
+import ../rules/rates { is_small, likely_range, percent, rate }
+import ../rules/trail { Trail }
+import ../state/dataset
+import ../state/explorer
+import ../state/pins { Pin }
+import ./figures { RateCell, TrailWords, VisitsCell }
+
+// `index` is the pin's place among those that are shown.
+data Row { index: Int, trail: Text, visits: Int, bought: Int, rate: F64 }
+pub Row is fields.Fields
+
+fn row_for(index: Int, pin: Pin) -> Row {
+  Row {
+    index,
+    trail: pin.trail.text(),
+    visits: pin.tally.visits,
+    bought: pin.tally.bought,
+    rate: rate(pin.tally),
+  }
+}
+
+pub view PinButton() {
+  live is_pinned = pins.trails.has(explorer.trail)
+
+  <button class="small" on.click={pins.toggle(explorer.trail)}>
+    if @is_pinned {
+      <Icon name={icons.pin_off}/>"Unpin this trail"
+    } else {
+      <Icon name={icons.pin}/>"Pin to compare"
+    }
+  </button>
+}
+
+pub view Comparison() {
+  live columns = [
+    column("trail", "Trail", cell_class: "wrap"),
+    column("visits", "Visits"),
+    column("bought", "Later bought"),
+    column("rate", "Rate"),
+    data_table.actions_column("Unpin"),
+  ]
+  live rows = List.filled_by(pins.shown.size, index => row_for(index, pins.shown[index]))
+  live table = data_table.table(@rows, row => row.trail, @columns, is_paged: false)
+
+  <section class="panel comparison" aria-label="Pinned trails" tabindex="-1">
+    <header>
+      <hgroup>
+        <h2>"Compare trails"</h2>
+        <p>
+          "The upright line is the {percent(rate(dataset.baseline))} of all visits that bought. A gap between trails doesn't show what caused it."
+        </p>
+      </hgroup>
+      <button
+        class="ghost"
+        disabled={pins.shown.is_empty()}
+        on.click={Files.download(File([csv_text(pins.shown)], "trails.csv"))}
+      >
+        <Icon name={icons.download}/>"Download CSV"
+      </button>
+    </header>
+    <data_table.Table
+      table={@table}
+      label="Pinned trails"
+      empty="Pin a trail, and it will be listed here."
+    >
+      view cell(row, field) {
+        if pins.shown.get(row.index) is some(pin) { <PinCell pin={pin} field={field}/> }
+      }
+    </data_table.Table>
+  </section>
+}
+
+view PinCell(pin: Pin, field: Str) {
+  match field {
+    "trail" => <button
+      class="plain open"
+      aria-label="Open {pin.trail.text()}"
+      aria-current={pin.trail == explorer.trail}
+      on.click={open(pin.trail)}
+    >
+      <TrailWords trail={pin.trail}/>
+    </button>
+    "visits" => <VisitsCell tally={pin.tally}/>
+    "bought" => <span class="bought">{pin.tally.bought.with_commas()}</span>
+    "rate" => <RateCell tally={pin.tally}/>
+    else => <button
+      class="ghost icon small"
+      aria-label="Unpin {pin.trail.text()}"
+      on.click={pins.unpin(pin.trail)}
+    >
+      <Icon name={icons.x}/>
+    </button>
+  }
+}
+
+fn open(trail: Trail) {
+  explorer.show(trail)
+  Window.scroll_to("finding")
+}
+
+fn csv_text(shown: [Pin]) -> Text {
+  var sheet = csv.Writer.for_people(',')
+  sheet.write_row(["Trail", "Visits", "Later bought", "Rate", "Likely range", "Small sample"])
+  for pin in shown {
+    tally = pin.tally
+    (rate_text, range) = if tally.visits == 0 {
+      ("", "")
+    } else {
+      (percent(rate(tally)), likely_range(tally).text())
+    }
+
+    sheet.write_row([
+      pin.trail.text(),
+      "{tally.visits}",
+      "{tally.bought}",
+      rate_text,
+      range,
+      if is_small(tally) { "yes" } else { "no" },
+    ])
+  }
+
+  // Excel needs this mark to read the arrows.
+  "\u{feff}{sheet.take_text()}"
+}
