@@ -56,9 +56,16 @@ html, body { background: var(--paper); }
 .masthead h1 { display: flex; gap: 0.55rem; align-items: center; margin: 0 auto 0 0; font-size: 1.1rem; }
 .masthead h1 svg { color: var(--primary-text); }
 
+@media (width < 48rem) {
+  .masthead { column-gap: 0.5rem; }
+  .masthead h1 { width: 100%; }
+  .masthead > button { flex: 1 1 auto; }
+}
+
 .page { color: var(--primary-text); }
 
 .panel {
+  --background: var(--sheet);
   display: grid;
   grid-template-columns: minmax(0, 1fr);
   gap: 0.75rem;

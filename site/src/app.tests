@@ -1,4 +1,5 @@
 import test_tabs { css, open_tab }
+import ./views/helpers { open_with }
 
 with test_tabs
 
@@ -38,4 +39,13 @@ test "with no purchase page, nobody buys and the page says why" {
   tab.click(css(".chip-remove"))
   expect tab.texts(css(".step .bought")) == ["0 later bought · 0%"]
   expect tab.has_text(css(".alert"), "No page marks a purchase yet")
+}
+
+test "the page fits a phone, even with a very long page name" {
+  tab = open_with(["ann shipping {"/very-long".repeat(20)} thanks"])
+  tab.resize(360, 800)
+  expect not tab.overflows_horizontally(css("html"))
+  tab.click(css(".after li:first-child button"))
+  tab.click("Pin")
+  expect not tab.overflows_horizontally(css("html"))
 }

@@ -28,12 +28,14 @@ fn row_for(index: Int, pin: Pin) -> Row {
 pub view PinButton() {
   live is_pinned = pins.trails.has(explorer.trail)
 
-  <button class="small" on.click={pins.toggle(explorer.trail)}>
-    if @is_pinned {
-      <Icon name={icons.pin_off}/>"Unpin this trail"
-    } else {
-      <Icon name={icons.pin}/>"Pin to compare"
-    }
+  <button
+    class="small"
+    aria-pressed={@is_pinned}
+    data-tip="Keep this trail in the comparison below"
+    on.click={pins.toggle(explorer.trail)}
+  >
+    <Icon name={icons.pin}/>
+    if @is_pinned { "Pinned" } else { "Pin" }
   </button>
 }
 
@@ -46,7 +48,7 @@ pub view Comparison() {
     data_table.actions_column("Unpin"),
   ]
   live rows = List.filled_by(pins.shown.size, index => row_for(index, pins.shown[index]))
-  live table = data_table.table(@rows, row => row.trail, @columns, is_paged: false)
+  live table = data_table.table(@rows, row => row.trail, @columns)
 
   <section class="panel comparison" aria-label="Pinned trails" tabindex="-1">
     <header>
@@ -73,6 +75,7 @@ pub view Comparison() {
         if pins.shown.get(row.index) is some(pin) { <PinCell pin={pin} field={field}/> }
       }
     </data_table.Table>
+    if @table.page_count > 1 { <data_table.Footer table={@table}/> }
   </section>
 }
 

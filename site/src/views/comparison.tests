@@ -5,9 +5,9 @@ with test_tabs
 
 fn open_with_two_pins() -> BrowserTab {
   tab = open_small_shop()
-  tab.click("Pin to compare")
+  tab.click("Pin")
   add(tab, "before", "cart")
-  tab.click("Pin to compare")
+  tab.click("Pin")
   tab
 }
 
@@ -29,7 +29,7 @@ test "the right trail is opened or unpinned after the table is sorted" {
   expect tab.texts(css(".step .name")) == ["shipping"]
   tab.click("Unpin cart → shipping")
   expect tab.texts(css(".comparison .open")) == ["shipping"]
-  tab.click("Unpin this trail")
+  tab.click("Pinned")
   expect tab.is_visible("Pin a trail, and it will be listed here.")
     and tab.is_disabled("Download CSV")
 }

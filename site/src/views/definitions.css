@@ -1,7 +1,7 @@
 .definitions {
   display: flex;
   flex-wrap: wrap;
-  gap: 0.4rem 1.5rem;
+  gap: 0.4rem 1.25rem;
   align-items: center;
   margin-top: -0.7rem;
   color: var(--muted-foreground);
@@ -15,7 +15,7 @@ label, .purchase-pages { display: flex; gap: 0.5rem; align-items: center; max-wi
 label { flex: none; color: inherit; font-size: inherit; font-weight: 400; }
 select { width: auto; background-color: var(--sheet); }
 
-.purchase-pages :global(.multi-select) { width: 16rem; max-height: 6rem; overflow-y: auto; background: var(--sheet); }
+.purchase-pages :global(.multi-select) { width: 13.5rem; max-height: 6rem; overflow-y: auto; background: var(--sheet); }
 .purchase-pages :global(input) { width: 2rem; min-width: 2rem; flex-basis: 2rem; }
 
 .alert { margin: 0; }

@@ -12,7 +12,7 @@ pub view Definitions() {
       ": {counted(dataset.events.size, "page event")} in {counted(dataset.visits.size, "visit")}"
     </p>
     <label>
-      "A visit ends after a pause of over"
+      "Visits split at pauses over"
       <select value={dataset.pause_minutes} on.change={dataset.set_pause(value)}>
         for minutes in pause_choices {
           <option value={minutes}>

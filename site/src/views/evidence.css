@@ -20,3 +20,7 @@ li small { color: inherit; font-size: inherit; }
 .credited { background: color-mix(in srgb, var(--bought) 18%, transparent); color: var(--bought-text); font-weight: 600; }
 .too-early { background: color-mix(in srgb, var(--earlier) 20%, transparent); color: var(--foreground); }
 .taken { background: var(--step); color: #fff; }
+
+/* On a phone, each visit is a card, across which its story runs. */
+:global(.evidence td:has(.story)) { grid-column: 1 / -1; flex-basis: 100%; }
+.evidence :global([role="tablist"]) { flex-wrap: wrap; }

@@ -18,4 +18,6 @@
 .uncertain { --mark: var(--caution); }
 .uncertain .dot { background: var(--sheet); }
 
-.cell { display: inline-flex; gap: 0.75rem; align-items: center; }
+.cell { display: inline-flex; gap: 0.75rem; align-items: center; white-space: nowrap; }
+.cell .rate-plot { margin-inline-end: 0.3rem; }
+.rate { min-width: 2.4em; }

@@ -10,6 +10,7 @@ h2 {
   margin: 0;
   font: 400 clamp(1.45rem, 2.6vw, 2.1rem) / 1.25 var(--font-serif);
   overflow-wrap: anywhere;
+  text-wrap: pretty;
 }
 
 em { color: var(--bought-text); font-style: normal; font-weight: 700; white-space: nowrap; }

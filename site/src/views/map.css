@@ -2,7 +2,7 @@
 
 .map-columns {
   display: grid;
-  grid-template-columns: minmax(0, 1fr) clamp(14rem, 21vw, 17rem) minmax(0, 1fr);
+  grid-template-columns: minmax(0, 1fr) clamp(15.5rem, 21vw, 17rem) minmax(0, 1fr);
   grid-template-rows: auto var(--map-height) auto;
 }
 

@@ -69,6 +69,7 @@ test "a neighbor with 29 visits is marked as a small sample, and one with 30 isn
   expect tab.count(css(".finding .small-sample")) == 0
   add(tab, "after", "few")
   expect tab.count(css(".finding .small-sample")) == 1
+  expect tab.count(css(".step .small-sample")) == 1
 }
 
 test "ribbons run from the trail's ends to their rows, as thick as their visits" {
