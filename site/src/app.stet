@@ -1,8 +1,9 @@
 import icons { Icon }
 import widgets/shortcuts { Command }
+import widgets/toasts
 import widgets/tooltips
-import ./state/dataset
 import ./state/explorer
+import ./state/session
 import ./views/comparison { Comparison }
 import ./views/definitions { Definitions }
 import ./views/evidence { Evidence }
@@ -31,12 +32,7 @@ view Page() {
     <header class="masthead">
       <h1><Icon name={icons.route}/>"Where Visitors Go Next"</h1>
       <StartPicker/>
-      <button
-        on.click={
-          dataset.load_new_sample()
-          explorer.adapt_to_dataset()
-        }
-      >
+      <button on.click={session.load_new_sample()}>
         <Icon name={icons.dices}/>"New sample"
       </button>
       <button class="primary" on.click={@is_importing = true}>
@@ -51,6 +47,7 @@ view Page() {
       <Evidence/>
     </main>
     if @is_importing { <ImportDialog on.close={@is_importing = false}/> }
+    <toasts.ToastList/>
     <tooltips.Tooltips/>
   </div>
 }

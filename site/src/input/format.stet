@@ -1,4 +1,5 @@
 // Works out which column holds what. It's only a guess, which the person can correct.
+import json { Json }
 import ./sheet { Row }
 import ./timestamps { day_and_month, read_time }
 
@@ -12,6 +13,8 @@ pub data Format {
   is_day_first: Bool = false,
   tidies_addresses: Bool = true,
 }
+
+pub Format is Json
 
 pub type Action = page_view | purchase | other
 

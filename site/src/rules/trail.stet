@@ -1,13 +1,16 @@
 // A trail is the sequence of pages that someone is asking about.
+import json { Json }
 
 // How a step follows the one before it. A loose link lets other pages fall between the two.
 pub type Link = direct | loose
+pub Link is Json
 
 // The end at which a trail grows.
 pub type Side = before | after
 
 // `links[i]` joins `pages[i]` to `pages[i + 1]`.
 pub data Trail { pages: List<Text>, links: List<Link> } where pages.size == links.size + 1
+pub Trail is Json
 
 pub fn Trail.new(page: Str) -> Trail { Trail { pages: [page], links: [] } }
 

@@ -1,21 +1,28 @@
 // The events that are being explored, and the visits that they make.
+import json { Json }
 import text_search
 import ../input/sample
 import ../rules/pages { Page, guess_purchase_pages, list_pages }
 import ../rules/tally { overall }
 import ../rules/visits { Event, divide }
 
+const first_seed = 1
 const sample_visitors = 3000
 const most_matches = 50
 
-pub var name = "Sample shop"
-pub var events = sample.generate(1, sample_visitors)
+pub type Origin = sample(seed: Int) | own(name: Text)
+pub Origin is Json
+
+pub var origin = Origin.sample(first_seed)
+pub var events = sample.generate(first_seed, sample_visitors)
 pub var pause_minutes = 30
 pub var purchase_pages: Set<Text> = Set.of(["/order-confirmed"])
 
+pub live name: Text = if @origin is :own(own_name) { own_name } else { "Sample shop" }
 pub live visits = divide(@events, 1m * @pause_minutes)
 pub live pages = list_pages(@visits)
 live page_names = Set.of(@pages.map(page => page.name))
+pub live purchase_names = @pages.map(page => page.name).filter(page => @purchase_pages.has(page))
 pub live baseline = overall(@visits, @purchase_pages)
 
 pub fn set_pause(minutes: Int) { @pause_minutes = minutes }
@@ -33,13 +40,11 @@ pub fn search_pages(text: Str) -> List<Page> {
 }
 
 // The purchase pages stay as they are if the new events have them all too.
-pub fn load(new_name: Str, take new_events: List<Event>) {
-  (@name, @events) = (new_name, new_events)
+pub fn load(new_origin: Origin, take new_events: List<Event>) {
+  (@origin, @events) = (new_origin, new_events)
   if @purchase_pages.is_empty() or not @purchase_pages.all(page => @page_names.has(page)) {
     @purchase_pages = guess_purchase_pages(@pages)
   }
 }
 
-pub fn load_new_sample() {
-  load("Sample shop", sample.generate(Random.below(1_000_000), sample_visitors))
-}
+pub fn load_sample(seed: Int) { load(:sample(seed), sample.generate(seed, sample_visitors)) }

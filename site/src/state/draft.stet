@@ -1,5 +1,6 @@
 // Events that have been pasted or opened, but not loaded yet. They outlast the dialog, so closing
 // it by mistake loses nothing.
+import json { Json }
 import ../input/event_log { read_log }
 import ../input/format { Format, guess_format }
 import ../input/sheet { split_rows }
@@ -10,6 +11,10 @@ const max_file_megabytes = 50
 
 // A file's text isn't put in the field, which would be slow for a large one.
 pub data OpenedFile { name: Text, text: Text }
+OpenedFile is Json
+
+pub data Snapshot { pasted: Text, file: OpenedFile?, format: Format }
+pub Snapshot is Json { is_saved = true }
 
 // A choice of columns only holds for text that begins with the row that it was made for.
 data Correction { first_row: List<Text>, format: Format }
@@ -50,6 +55,13 @@ pub action open_file(chosen: File) {
 }
 
 pub fn load() {
-  dataset.load(@file?.name else "Your events", @log.events)
+  dataset.load(:own(@file?.name else "Your events"), @log.events)
   explorer.adapt_to_dataset()
+}
+
+pub fn snapshot() -> Snapshot { Snapshot { pasted: @pasted, file: @file, format: @format } }
+
+pub fn restore(saved: Snapshot) {
+  (@pasted, @file) = (saved.pasted, saved.file)
+  correct(saved.format)
 }

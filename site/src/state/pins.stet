@@ -18,6 +18,8 @@ pub live shown = @trails
   .filter(trail => dataset.has_pages(trail.pages))
   .map(trail => Pin { trail, tally: tally(dataset.visits, trail, dataset.purchase_pages) })
 
+pub fn restore(saved: List<Trail>) { @trails = saved }
+
 pub fn unpin(trail: Trail) { @trails.retain(other => other != trail) }
 
 pub fn toggle(trail: Trail) {

@@ -36,15 +36,12 @@ pub view Definitions() {
 
 view PurchasePages() {
   var search = ""
-  live chosen = dataset.pages
-    .filter(page => dataset.purchase_pages.has(page.name))
-    .map(page => option_for(page.name))
 
   <div class="purchase-pages">
     <label for="purchase-pages">"A purchase is a view of"</label>
     <MultiSelect
       id="purchase-pages"
-      chosen={@chosen}
+      chosen={dataset.purchase_names.map(page => option_for(page))}
       options={dataset.search_pages(@search).map(page => option_for(page.name))}
       no_options="No page has that name."
       on.search={@search = value}

@@ -4,6 +4,7 @@ import uploads
 import widgets/dialog
 import ../input/event_log { EventLog }
 import ../state/draft
+import ../state/session
 import ./figures { counted, utc_text }
 import ./format_fields { FormatFields }
 
@@ -28,7 +29,7 @@ pub view ImportDialog(on.close) {
   <dialog.Dialog class="import" aria-label="Use your own events" on.close={on.close()}>
     <form
       on.submit={
-        draft.load()
+        session.load_draft()
         on.close()
       }
     >

@@ -1,0 +1,82 @@
+// Keeps the work through a reload. It's stored for this tab alone, and goes when the tab is closed.
+import json { Json }
+import widgets/toasts
+import ../rules/trail { Trail }
+import ./dataset { Origin }
+import ./draft { Snapshot }
+import ./explorer
+import ./pins
+
+const workspace_key = "workspace"
+const events_key = "events"
+
+data Workspace {
+  origin: Origin,
+  pause_minutes: Int,
+  purchase_pages: List<Text>,
+  trail: Trail,
+  pins: List<Trail>,
+}
+
+Workspace is Json { is_saved = true }
+
+var is_restored = false
+
+live workspace = Workspace {
+  origin: dataset.origin,
+  pause_minutes: dataset.pause_minutes,
+  purchase_pages: dataset.purchase_names,
+  trail: explorer.trail,
+  pins: pins.trails,
+}
+
+task restore {
+  if read_saved<Snapshot>(events_key) is some(snapshot) { draft.restore(snapshot) }
+  if read_saved<Workspace>(workspace_key) is some(saved) { restore_workspace(saved) }
+  @is_restored = true
+}
+
+task save {
+  run while @is_restored
+  restart on @workspace
+
+  _ = Storage.set(:session, workspace_key, json.encode(@workspace))
+}
+
+fn read_saved<T: Json + Owned>(key: Str) -> T? {
+  json.try_decode<T>(try Storage.get(:session, key))
+}
+
+fn restore_workspace(saved: Workspace) {
+  match saved.origin {
+    :sample(seed) => dataset.load_sample(seed)
+    :own(name) if draft.log.events.is_empty() => {
+      toasts.show("{name} couldn't be kept, so this is the sample again.", kind: :warning)
+      return
+    }
+    :own(_) => draft.load()
+  }
+
+  dataset.set_pause(saved.pause_minutes)
+  dataset.set_purchase_pages(saved.purchase_pages)
+  pins.restore(saved.pins)
+  explorer.show(saved.trail)
+  explorer.adapt_to_dataset()
+}
+
+pub fn load_draft() {
+  draft.load()
+  if Storage.set(:session, events_key, json.encode(draft.snapshot())) { return }
+
+  // A reload mustn't bring back some earlier events in place of these.
+  _ = Storage.set(:session, events_key, none)
+  toasts.show(
+    "The browser has no room to keep these events, so a reload will lose them.",
+    kind: :warning,
+  )
+}
+
+pub fn load_new_sample() {
+  dataset.load_sample(Random.below(1_000_000))
+  explorer.adapt_to_dataset()
+}

@@ -1,0 +1,50 @@
+import test_tabs { css, open_tab }
+import ../views/helpers { add, load, open_small_shop, rows }
+
+with test_tabs
+
+test "a reload keeps the events, the definitions, the trail and the pins" {
+  tab = open_small_shop()
+  tab.type(css(".definitions select"), "2 hours")
+  tab.type("A purchase is a view of", "faq")
+  tab.click(css("[role=option]", text: "faq"))
+  tab.click("Pin")
+  add(tab, "before", "cart")
+  kept = css("p.source, .chip, .finding, .step, .fan, .comparison, .story")
+  before = tab.texts(kept)
+  tab.reload()
+  expect tab.texts(kept) == before
+  expect rows(tab, "step")[1] == "shipping: 2 visits, 2 later bought · 100%"
+  expect tab.value(css(".definitions select")) == "120"
+}
+
+test "a new sample outlasts a reload, and doesn't throw away what was pasted" {
+  tab = open_small_shop()
+  tab.click("New sample")
+  source = tab.texts(css("p.source"))
+  tab.reload()
+  expect tab.texts(css("p.source")) == source
+  tab.click("Use your own events")
+  tab.click("Explore these events")
+  expect tab.texts(css("p.source")) == ["Your events: 22 page events in 7 visits"]
+}
+
+test "events that can't be kept say so, and a reload doesn't bring back earlier ones" {
+  tab = open_small_shop()
+  tab.set_storage_full(true)
+  load(tab, ["ann a b"])
+  expect tab.has_text(css(".toast"), "a reload will lose them")
+  expect tab.texts(css("p.source")) == ["Your events: 2 page events in 1 visit"]
+  tab.reload()
+  expect tab.has_text(css(".toast"), "Your events couldn't be kept")
+  expect tab.texts(css("p.source b")) == ["Sample shop"]
+}
+
+test "saved work that's damaged is ignored" {
+  tab = open_tab("/")
+  saved = tab.stored(:session, "workspace") else panic("the page saves as it opens")
+  expect saved.contains(`"pages":["/shipping"]`)
+  tab.store(:session, "workspace", saved.replace(`"pages":["/shipping"]`, `"pages":[]`))
+  tab.reload()
+  expect tab.texts(css(".step .name")) == ["/shipping"]
+}
