@@ -75,6 +75,8 @@ fn open_first(files: [File]) {
   if files.first() is some(file) { draft.open_file(file) }
 }
 
+// Cells that are copied from a spreadsheet come with a picture of themselves. The drop zone would
+// take that as a file in place of the text, so the field keeps its pastes to itself.
 view TextOrFile() {
   if draft.file is some(file) {
     <p class="file">
@@ -90,6 +92,7 @@ view TextOrFile() {
       autofocus
       value={draft.pasted}
       on.input={draft.paste(value)}
+      on.paste={event.stop_propagation()}
     ></textarea>
   }
 }
