@@ -1,5 +1,5 @@
 import test_tabs { css, open_tab }
-import ./views/helpers { open_with }
+import ./views/helpers { open_small_shop, open_with }
 
 with test_tabs
 
@@ -48,4 +48,10 @@ test "the page fits a phone, even with a very long page name" {
   tab.click(css(".after li:first-child button"))
   tab.click("Pin")
   expect not tab.overflows_horizontally(css("html"))
+}
+
+test "random use never breaks the page" {
+  set_time_limit(120s)
+  tab = if each(true, false) { open_small_shop() } else { open_tab("/") }
+  tab.run_random_steps(60)
 }

@@ -61,6 +61,8 @@ pub fn guess_format(rows: [Row]) -> Format {
   visitor = named(names, free, visitor_words) else free.first() else 0
   free.retain(column => column != visitor)
 
+  // A column such as "page_type" may hold the word "order" without being about events.
+  free.retain(column => named(names, [column], page_words) is none)
   actions = columns_with(first, free, cell => cell != "" and read_action(cell) != :other)
   action = named(names, actions, action_words)
   Format { visitor, time, page, action, is_day_first: looks_day_first(rows, time) }

@@ -23,6 +23,7 @@ test "the columns of a Google Analytics export are found" {
 
 test "a column of some other type isn't taken for the event's" {
   expect guess("user,time,page,device_type\nann,1796306700,/a,phone").action is none
+  expect guess("user,time,page,page_type\nann,1796306700,/a,order").action is none
 }
 
 test "one date that can only be read one way settles the order of the rest" {

@@ -3,6 +3,7 @@ import icons { Icon }
 import uploads
 import widgets/dialog
 import ../input/event_log { EventLog }
+import ../input/format { has_header }
 import ../state/draft
 import ../state/session
 import ./figures { counted, utc_text }
@@ -107,6 +108,11 @@ view Preview(log: EventLog) {
     } else {
       <p class="read">
         <b>"No page events yet."</b>" A line should look like a1,2026-12-03 09:00,/cart"
+      </p>
+    }
+    if has_header(draft.rows) {
+      <p class="muted">
+        "Line {draft.rows[0].line} has no time in it, so it's taken as the columns' names."
       </p>
     }
     if not log.skipped.is_empty() {

@@ -26,6 +26,15 @@ test "bad lines are listed before anything is loaded" {
   expect tab.texts(css(".skipped li")) == ["Line 2 has no visitor.", "Line 3 has no page."]
 }
 
+test "a first line that's taken as a header doesn't go unmentioned" {
+  tab = open_dialog()
+  notice = "Line 1 has no time in it, so it's taken as the columns' names."
+  tab.type("Page events", "a,noon,/x\na,2026-12-03 09:01,/y")
+  expect tab.is_visible(notice)
+  tab.type("Page events", "a,2026-12-03 09:01,/y")
+  expect not tab.is_visible(notice)
+}
+
 test "text that has no events can't replace what's loaded" {
   tab = open_dialog()
   tab.type("Page events", "hello there")
