@@ -5,6 +5,7 @@
   <meta name="viewport" content="width=device-width, initial-scale=1">
   <title>Where Visitors Go Next</title>
   <meta name="description" content="Grow a trail of pages, and see how many visits really followed it and how many later bought.">
+  <link rel="icon" href="/icon.svg">
   %SCRIPTS%
   %STYLES%
 </head>

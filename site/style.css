@@ -53,7 +53,14 @@ html, body { background: var(--paper); }
   border-bottom: 1px solid var(--border);
 }
 
-.masthead h1 { display: flex; gap: 0.55rem; align-items: center; margin: 0 auto 0 0; font-size: 1.1rem; }
+.masthead h1 {
+  display: flex;
+  gap: 0.55rem;
+  align-items: center;
+  margin: 0 auto 0 0;
+  font-size: 1.1rem;
+}
+
 .masthead h1 svg { color: var(--primary-text); }
 
 @media (width < 48rem) {

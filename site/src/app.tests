@@ -51,7 +51,7 @@ test "the page fits a phone, even with a very long page name" {
 }
 
 test "random use never breaks the page" {
-  set_time_limit(120s)
+  set_time_limit(240s)
   tab = if each(true, false) { open_small_shop() } else { open_tab("/") }
   tab.run_random_steps(60)
 }

@@ -15,7 +15,13 @@ label, .purchase-pages { display: flex; gap: 0.5rem; align-items: center; max-wi
 label { flex: none; color: inherit; font-size: inherit; font-weight: 400; }
 select { width: auto; background-color: var(--sheet); }
 
-.purchase-pages :global(.multi-select) { width: 13.5rem; max-height: 6rem; overflow-y: auto; background: var(--sheet); }
+.purchase-pages :global(.multi-select) {
+  width: 13.5rem;
+  max-height: 6rem;
+  overflow-y: auto;
+  background: var(--sheet);
+}
+
 .purchase-pages :global(input) { width: 2rem; min-width: 2rem; flex-basis: 2rem; }
 
 .alert { margin: 0; }

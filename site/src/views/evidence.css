@@ -1,6 +1,14 @@
 .started { color: var(--muted-foreground); }
 
-.story { display: flex; flex-wrap: wrap; gap: 0.3rem 0; margin: 0; padding: 0.2rem 0; list-style: none; font-size: 0.8rem; }
+.story {
+  display: flex;
+  flex-wrap: wrap;
+  gap: 0.3rem 0;
+  margin: 0;
+  padding: 0.2rem 0;
+  list-style: none;
+  font-size: 0.8rem;
+}
 
 li {
   position: relative;
@@ -12,13 +20,36 @@ li {
   overflow-wrap: anywhere;
 }
 
-li:not(:last-child)::after { content: "›" / ""; position: absolute; top: 0.05rem; right: -0.5rem; color: var(--muted-foreground); }
-li :global(svg) { width: 0.85rem; height: 0.85rem; margin-right: 0.25rem; vertical-align: -0.12rem; }
+li:not(:last-child)::after {
+  content: "›" / "";
+  position: absolute;
+  top: 0.05rem;
+  right: -0.5rem;
+  color: var(--muted-foreground);
+}
+
+li :global(svg) {
+  width: 0.85rem;
+  height: 0.85rem;
+  margin-right: 0.25rem;
+  vertical-align: -0.12rem;
+}
+
 li small { color: inherit; font-size: inherit; }
 
 .folded { background: none; font-style: italic; }
-.credited { background: color-mix(in srgb, var(--bought) 18%, transparent); color: var(--bought-text); font-weight: 600; }
-.too-early { background: color-mix(in srgb, var(--earlier) 20%, transparent); color: var(--foreground); }
+
+.credited {
+  background: color-mix(in srgb, var(--bought) 18%, transparent);
+  color: var(--bought-text);
+  font-weight: 600;
+}
+
+.too-early {
+  background: color-mix(in srgb, var(--earlier) 20%, transparent);
+  color: var(--foreground);
+}
+
 .taken { background: var(--step); color: #fff; }
 
 /* On a phone, each visit is a card, across which its story runs. */

@@ -1,6 +1,16 @@
 .fan { display: grid; grid-row: 1 / -1; grid-template-rows: subgrid; }
-.before { --rows-column: 1; --ribbons-column: 2; grid-template-columns: minmax(0, 1fr) var(--ribbon-width); }
-.after { --rows-column: 2; --ribbons-column: 1; grid-template-columns: var(--ribbon-width) minmax(0, 1fr); }
+
+.before {
+  --rows-column: 1;
+  --ribbons-column: 2;
+  grid-template-columns: minmax(0, 1fr) var(--ribbon-width);
+}
+
+.after {
+  --rows-column: 2;
+  --ribbons-column: 1;
+  grid-template-columns: var(--ribbon-width) minmax(0, 1fr);
+}
 
 header {
   display: flex;
@@ -58,15 +68,39 @@ button.branch:hover { border-color: var(--primary); box-shadow: 0 0.15rem 0.6rem
   color: var(--primary-text);
 }
 
-button:is(:hover, :focus-visible) .add { background: var(--primary); color: var(--primary-foreground); }
+button:is(:hover, :focus-visible) .add {
+  background: var(--primary);
+  color: var(--primary-foreground);
+}
 
-.figures { display: grid; flex: 1; grid-template-columns: minmax(0, 1fr); gap: 0.1rem; min-width: 0; }
-.line { display: flex; gap: 0.4rem; align-items: center; justify-content: space-between; white-space: nowrap; }
+.figures {
+  display: grid;
+  flex: 1;
+  grid-template-columns: minmax(0, 1fr);
+  gap: 0.1rem;
+  min-width: 0;
+}
+
+.line {
+  display: flex;
+  gap: 0.4rem;
+  align-items: center;
+  justify-content: space-between;
+  white-space: nowrap;
+}
+
 .name { overflow: hidden; font-size: 0.95rem; text-overflow: ellipsis; }
 .visits { margin-inline-start: auto; font-size: 0.875rem; font-variant-numeric: tabular-nums; }
 .bought { color: var(--bought-text); font-size: 0.8rem; }
 :is(.dead-end, .uncertain) .bought { color: var(--muted-foreground); }
-.more { grid-area: 3 / var(--rows-column); place-self: start; margin-top: 0.5rem; font-size: 0.85rem; }
+
+.more {
+  grid-area: 3 / var(--rows-column);
+  place-self: start;
+  margin-top: 0.5rem;
+  font-size: 0.85rem;
+}
+
 .nothing { padding-block: 1rem; color: var(--muted-foreground); }
 
 .ribbons { grid-area: 2 / var(--ribbons-column); width: 100%; height: 100%; }

@@ -10,10 +10,24 @@
   background: linear-gradient(var(--unbought), var(--unbought)) center / 100% 1px no-repeat;
 }
 
-.rate-plot > span { position: absolute; top: 50%; translate: 0 -50%; transition: left var(--glide), right var(--glide); }
+.rate-plot > span {
+  position: absolute;
+  top: 50%;
+  translate: 0 -50%;
+  transition: left var(--glide), right var(--glide);
+}
+
 .baseline { width: 1px; height: 100%; background: var(--muted-foreground); }
 .range { height: 0.35rem; border-radius: 1rem; background: var(--mark); opacity: 0.35; }
-.dot { width: 0.55rem; height: 0.55rem; margin-left: -0.275rem; border: 2px solid var(--mark); border-radius: 50%; background: var(--mark); }
+
+.dot {
+  width: 0.55rem;
+  height: 0.55rem;
+  margin-left: -0.275rem;
+  border: 2px solid var(--mark);
+  border-radius: 50%;
+  background: var(--mark);
+}
 
 .uncertain { --mark: var(--caution); }
 .uncertain .dot { background: var(--sheet); }

@@ -25,9 +25,24 @@ em { color: var(--bought-text); font-style: normal; font-weight: 700; white-spac
 .outcome-bar { display: flex; height: 0.8rem; overflow: hidden; border-radius: 1rem; }
 .outcome-bar span { background: var(--swatch); transition: width var(--glide); }
 
-dl { display: grid; grid-template-columns: 1fr; gap: 0.15rem; margin: 0.7rem 0 0; font-size: 0.875rem; }
+dl {
+  display: grid;
+  grid-template-columns: 1fr;
+  gap: 0.15rem;
+  margin: 0.7rem 0 0;
+  font-size: 0.875rem;
+}
+
 dl div { display: flex; gap: 0.5rem; align-items: center; }
-dl div::before { content: ""; width: 0.65rem; height: 0.65rem; border-radius: 50%; background: var(--swatch); }
+
+dl div::before {
+  content: "";
+  width: 0.65rem;
+  height: 0.65rem;
+  border-radius: 50%;
+  background: var(--swatch);
+}
+
 dt { flex: 1; color: inherit; font-weight: 400; }
 dd { margin: 0; font-weight: 600; font-variant-numeric: tabular-nums; }
 .returned, .returned dd { color: var(--muted-foreground); font-weight: 400; }

@@ -11,7 +11,15 @@ textarea {
   white-space: pre;
 }
 
-.file { display: flex; gap: 0.5rem; align-items: center; padding: 0.75rem; border: 1px solid var(--border); border-radius: var(--radius); }
+.file {
+  display: flex;
+  gap: 0.5rem;
+  align-items: center;
+  padding: 0.75rem;
+  border: 1px solid var(--border);
+  border-radius: var(--radius);
+}
+
 .file b { flex: 1; overflow-wrap: anywhere; }
 
 .preview { display: grid; gap: 0.6rem; overflow-wrap: anywhere; }

@@ -3,7 +3,17 @@
 header { display: flex; gap: 0.1rem; align-items: center; padding-bottom: 0.6rem; }
 h3 { margin: 0 auto 0 0; white-space: nowrap; font-size: 1rem; }
 
-ol { display: flex; grid-area: 2 / 1; flex-direction: column; justify-content: center; margin: 0; padding: 0; list-style: none; outline: none; }
+ol {
+  display: flex;
+  grid-area: 2 / 1;
+  flex-direction: column;
+  justify-content: center;
+  margin: 0;
+  padding: 0;
+  list-style: none;
+  outline: none;
+}
+
 li { margin: 0; }
 
 .step {
@@ -16,7 +26,12 @@ li { margin: 0; }
   background: color-mix(in srgb, var(--visits) 45%, var(--sheet));
 }
 
-.step.last { --bought-text: #8deccb; background: var(--step); color: #fff; box-shadow: 0 0.3rem 1rem #1c225533; }
+.step.last {
+  --bought-text: #8deccb;
+  background: var(--step);
+  color: #fff;
+  box-shadow: 0 0.3rem 1rem #1c225533;
+}
 
 .number-mark {
   display: grid;
@@ -37,7 +52,15 @@ li { margin: 0; }
 .line :global(.badge) { min-height: 0; height: 1.05rem; padding-block: 0; font-size: 0.72rem; }
 .bought { color: var(--bought-text); }
 
-.remove { display: grid; place-items: center; width: 1.9rem; height: 1.9rem; border-radius: 50%; color: inherit; }
+.remove {
+  display: grid;
+  place-items: center;
+  width: 1.9rem;
+  height: 1.9rem;
+  border-radius: 50%;
+  color: inherit;
+}
+
 .remove:hover { background: color-mix(in srgb, currentColor 14%, transparent); }
 
 .joint {
