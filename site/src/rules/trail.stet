@@ -24,6 +24,15 @@ pub fn Trail.end(self, side: Side) -> Str {
 }
 
 pub fn Trail.extended(self, side: Side, link: Link, page: Str) -> Trail {
+  claim result.size() == @size() + 1 and result.end(side) == page
+  claim if side == :before {
+    result.links[0] == link and result.pages[1..] == @pages and result.links[1..] == @links
+  } else {
+    result.links[@links.size] == link
+      and result.pages[..@size()] == @pages
+      and result.links[..@links.size] == @links
+  }
+
   match side {
     :before => Trail { pages: [Text(page)] + @pages, links: [link] + @links }
     :after => Trail { pages: @pages + [Text(page)], links: @links + [link] }
