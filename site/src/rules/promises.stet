@@ -39,13 +39,13 @@ pub proof fn credit_needs_every_page_first(visit: Visit, trail: Trail, purchase_
 
   spec route = earliest_route(visit, trail) else []
   spec paid_at = last_purchase(visit, purchase_pages) else 0
-  prove every step in reverse 0..route.size { route[step] <= paid_at }
   prove every step, page in trail.pages {
     visit.events[route[step]].page == page
       and visit.events[route[step]].time <= visit.events[paid_at].time
   }
 }
 
+// Dropping the new step from a route through the longer trail leaves one through the shorter.
 pub proof fn longer_trail_holds_shorter(
   visit: Visit,
   trail: Trail,

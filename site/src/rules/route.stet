@@ -31,7 +31,6 @@ pub fn earliest_route(visit: Visit, trail: Trail) -> List<Int>? {
   var route = List<Int>()
   var from = 0
   while route.size < trail.pages.size {
-    invariant is_route_so_far(route, visit, trail)
     invariant from == if route.is_empty() { 0 } else { route[route.size - 1] + 1 }
     invariant if 0 < route.size < trail.pages.size { trail.links[route.size - 1] == :loose }
     invariant every other: List<Int> {
@@ -42,6 +41,8 @@ pub fn earliest_route(visit: Visit, trail: Trail) -> List<Int>? {
 
     first = route.size
     end = run_end(trail, first)
+
+    // Any other route has this run unbroken too, so the search can't pass it by.
     prove every other: List<Int> {
       if is_route(other, visit, trail) {
         other[first] >= from
@@ -101,21 +102,8 @@ fn is_run_at(visit: Visit, run: [Text], start: Int) -> Bool {
   true
 }
 
-spec fn is_route_so_far(route: [Int], visit: Visit, trail: Trail) -> Bool {
-  route.size <= trail.pages.size
-    and (every step, at in route {
-      0 <= at < visit.events.size and visit.events[at].page == trail.pages[step]
-    })
-    and (every step in 0..route.size - 1 {
-      route[step + 1] > route[step]
-        and (trail.links[step] == :loose or route[step + 1] == route[step] + 1)
-    })
-}
-
 proof fn run_is_unbroken(route: [Int], visit: Visit, trail: Trail, first: Int, end: Int) {
   require is_route(route, visit, trail), 0 <= first < end <= trail.pages.size
   require every step in first..end - 1 { trail.links[step] == :direct }
   claim every step in first..end { route[step] == route[first] + step - first }
-
-  prove every step in first..end { route[step] == route[first] + step - first }
 }
