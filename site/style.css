@@ -10,7 +10,7 @@
 
   /* Blue always means visits, green purchases that are credited, and plum those that aren't. */
   --paper: #f8f5ef;
-  --sheet: #fff;
+  --sheet: var(--card);
   --step: #2b3585;
   --visits: #b7bfee;
   --bought: #12936a;
@@ -22,8 +22,7 @@
 
 @media screen and (prefers-color-scheme: dark) {
   :root {
-    --paper: #16151a;
-    --sheet: #201f26;
+    --paper: #131210;
     --step: #363f8f;
     --visits: #4b5496;
     --bought: #3cc79a;
@@ -72,14 +71,10 @@ html, body { background: var(--paper); }
 .page { color: var(--primary-text); }
 
 .panel {
-  --background: var(--sheet);
   display: grid;
   grid-template-columns: minmax(0, 1fr);
   gap: 0.75rem;
   padding: clamp(0.9rem, 2vw, 1.5rem);
-  border: 1px solid var(--border);
-  border-radius: 0.9rem;
-  background: var(--sheet);
 }
 
 .panel h2 { margin: 0; font: 700 1.35rem var(--font-serif); }

@@ -50,7 +50,7 @@ pub view Comparison() {
   live rows = List.filled_by(pins.shown.size, index => row_for(index, pins.shown[index]))
   live table = data_table.table(@rows, row => row.trail, @columns)
 
-  <section class="panel comparison" aria-label="Pinned trails" tabindex="-1">
+  <section class="card panel comparison" aria-label="Pinned trails" tabindex="-1">
     <header>
       <hgroup>
         <h2>"Compare trails"</h2>

@@ -25,3 +25,7 @@ select { width: auto; background-color: var(--sheet); }
 .purchase-pages :global(input) { width: 2rem; min-width: 2rem; flex-basis: 2rem; }
 
 .alert { margin: 0; }
+
+@media (width < 70rem) {
+  .source { width: 100%; }
+}

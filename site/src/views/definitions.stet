@@ -41,6 +41,7 @@ view PurchasePages() {
     <label for="purchase-pages">"A purchase is a view of"</label>
     <MultiSelect
       id="purchase-pages"
+      placeholder={if dataset.purchase_pages.is_empty() { "Choose a page…" }}
       chosen={dataset.purchase_names.map(page => option_for(page))}
       options={dataset.search_pages(@search).map(page => option_for(page.name))}
       no_options="No page has that name."

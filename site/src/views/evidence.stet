@@ -43,7 +43,7 @@ pub view Evidence() {
   var group = Group.everyone
   live rows = trail_rows()
 
-  <section class="panel evidence" aria-label="Visits">
+  <section class="card panel evidence" aria-label="Visits">
     <hgroup>
       <h2>"The visits behind the numbers"</h2>
       <p>

@@ -53,7 +53,7 @@ li { margin: 0; }
 
 button.branch:hover { border-color: var(--primary); box-shadow: 0 0.15rem 0.6rem #1c22551f; }
 .branch.uncertain { border: 1px dashed var(--caution); }
-.dead-end { padding-inline-start: 2.6rem; background: none; color: var(--muted-foreground); }
+.dead-end { padding-inline-start: 0.75rem; background: none; color: var(--muted-foreground); }
 .dead-end .name { font-weight: 400; font-style: italic; }
 .after .dead-end :global(.rate-plot) { display: none; }
 
@@ -90,6 +90,7 @@ button:is(:hover, :focus-visible) .add {
 }
 
 .name { overflow: hidden; font-size: 0.95rem; text-overflow: ellipsis; }
+.line :global(.badge) { padding-inline: 0.35rem; font-size: 0.7rem; }
 .visits { margin-inline-start: auto; font-size: 0.875rem; font-variant-numeric: tabular-nums; }
 .bought { color: var(--bought-text); font-size: 0.8rem; }
 :is(.dead-end, .uncertain) .bought { color: var(--muted-foreground); }
