@@ -18,6 +18,17 @@ test "a reload keeps the events, the definitions, the trail and the pins" {
   expect tab.value(css(".definitions select")) == "120"
 }
 
+test "a reload reads the events by the columns that were chosen" {
+  tab = open_tab("/")
+  tab.click("Use your own events")
+  tab.type("Page events", "home,2026-12-03 09:00,ann")
+  tab.type("Visitor", "Column 3")
+  tab.type("Page", "Column 1")
+  tab.click("Explore these events")
+  tab.reload()
+  expect tab.texts(css(".step .name")) == ["home"]
+}
+
 test "a new sample outlasts a reload, and doesn't throw away what was pasted" {
   tab = open_small_shop()
   tab.click("New sample")

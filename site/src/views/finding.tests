@@ -11,6 +11,7 @@ test "a purchase before the trail is shown, but isn't credited" {
   expect tab.texts(css(".outcomes .unbought dd")) == ["2"]
   expect tab.attribute(css(".outcome-bar .earlier"), "style") == "width: 20%;"
   expect tab.has_text(css(".verdict"), "too few visits to compare with the 57% of all visits")
+  expect tab.has_text(css(".verdict"), "the rate is likely 12% to 77%.")
 }
 
 test "visitors who came back to buy are counted apart" {

@@ -81,6 +81,8 @@ test "ribbons run from the trail's ends to their rows, as thick as their visits"
     == "M 0 4.450 C 5 4.450 5 0.900 10 0.900 V 2.600 C 5 2.600 5 6.150 0 6.150 Z"
   expect tab.attribute(css(".after g:last-child .went"), "d")
     == "M 0 12.950 C 5 12.950 5 4.800 10 4.800 V 6.500 C 5 6.500 5 14.650 0 14.650 Z"
+  expect tab.attribute(css(".after g:first-child .paid"), "d")
+    == "M 0 11.250 C 5 11.250 5 0.900 10 0.900 V 2.600 C 5 2.600 5 12.950 0 12.950 Z"
   expect tab.attribute(css(".after g:last-child .paid"), "d")
     == "M 0 12.950 C 5 12.950 5 4.800 10 4.800 V 4.800 C 5 4.800 5 12.950 0 12.950 Z"
 }
