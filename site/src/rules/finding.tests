@@ -21,3 +21,14 @@ test "purchases before the trail, or on another visit, are counted apart from it
   expect finding.tally == Tally { visits: 4, bought: 1 }
   expect (finding.bought_only_before, finding.did_not_buy(), finding.bought_on_return) == (1, 2, 1)
 }
+
+test "a return to buy counts for each earlier visit of that visitor, in whatever order they come" {
+  visits = visits_of(["ann paid", "ann a", "ann a", "bo a", "ann paid", "ann a", "cy paid"])
+  ordered = if each(true, false) { visits } else { visits.reversed() }
+  finding = find(ordered, Trail("a"), Set.of(["paid"]))
+  expect finding
+    == Finding { tally: Tally { visits: 4 }, bought_only_before: 0, bought_on_return: 2 }
+}
+
+expect find([], Trail("a"), Set.of(["paid"]))
+  == Finding { tally: Tally {}, bought_only_before: 0, bought_on_return: 0 }

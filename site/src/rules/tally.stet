@@ -8,6 +8,10 @@ pub spec fn follows(visit: Visit, trail: Trail) -> Bool {
   any route: List<Int> { is_route(route, visit, trail) }
 }
 
+pub spec fn buys(visit: Visit, purchase_pages: Set<Text>) -> Bool {
+  any event in visit.events { purchase_pages.has(event.page) }
+}
+
 // The purchase may be the trail's own last step, but can't come before that.
 pub spec fn buys_later(visit: Visit, trail: Trail, purchase_pages: Set<Text>) -> Bool {
   any route: List<Int> {
