@@ -1,8 +1,13 @@
 // What someone who reads the counts can rely on. Nothing here runs: it's all for the prover.
 import ./route { earliest_route, is_route }
-import ./tally { buys_later, follows, last_purchase, outcome, tally }
+import ./tally { Tally, buys_later, follows, last_purchase, outcome, tally }
 import ./trail { Link, Side, Trail }
 import ./visits { Visit }
+
+// Neither of the first tally's counts is above the second's.
+pub spec fn is_within(part: Tally, limit: Tally) -> Bool {
+  part.visits <= limit.visits and part.bought <= limit.bought
+}
 
 // This holds at either end of the trail, with either kind of link.
 pub proof fn adding_a_step_never_raises_a_count(
@@ -25,6 +30,71 @@ pub proof fn adding_a_step_never_raises_a_count(
       })
   } by {
     longer_trail_holds_shorter(visit, trail, purchase_pages, side, link, page)
+  }
+}
+
+// Each step is shown with the figures of the trail as far as that step.
+pub proof fn the_next_step_never_counts_more(
+  visits: [Visit],
+  trail: Trail,
+  purchase_pages: Set<Text>,
+  step: Size,
+) {
+  require 1 <= step < trail.pages.size
+  claim is_within(
+    tally(visits, trail.through(step), purchase_pages),
+    tally(visits, trail.through(step - 1), purchase_pages),
+  )
+
+  prove every visit in visits {
+    every route: List<Int> {
+      if is_route(route, visit, trail.through(step)) {
+        is_route(route[..step], visit, trail.through(step - 1))
+      }
+    }
+  }
+}
+
+// This holds for a step in the middle too.
+pub proof fn removing_a_step_never_lowers_a_count(
+  visits: [Visit],
+  trail: Trail,
+  purchase_pages: Set<Text>,
+  step: Size,
+) {
+  require step < trail.pages.size, trail.pages.size > 1
+  claim is_within(
+    tally(visits, trail, purchase_pages),
+    tally(visits, trail.without(step), purchase_pages),
+  )
+
+  prove every visit in visits {
+    every route: List<Int> {
+      if is_route(route, visit, trail) {
+        is_route(route[..step] + route[step + 1..], visit, trail.without(step))
+      }
+    }
+  }
+}
+
+// Letting pages fall between two steps never lowers a count, and forbidding them never raises one.
+pub proof fn a_loose_link_never_counts_less(
+  visits: [Visit],
+  trail: Trail,
+  purchase_pages: Set<Text>,
+  at: Size,
+) {
+  require at < trail.links.size
+
+  spec switched = trail.with_link_switched(at)
+  spec direct = if trail.links[at] == :direct { trail } else { switched }
+  spec loose = if trail.links[at] == :direct { switched } else { trail }
+  claim is_within(tally(visits, direct, purchase_pages), tally(visits, loose, purchase_pages))
+
+  prove every visit in visits {
+    every route: List<Int> {
+      if is_route(route, visit, direct) { is_route(route, visit, loose) }
+    }
   }
 }
 

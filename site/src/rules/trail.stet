@@ -42,6 +42,7 @@ pub fn Trail.extended(self, side: Side, link: Link, page: Str) -> Trail {
 // The trail as far as one of its steps.
 pub fn Trail.through(self, step: Size) -> Trail {
   require step < @pages.size
+  claim result.pages == @pages[..step + 1] and result.links == @links[..step]
 
   Trail { pages: @pages[..step + 1], links: @links[..step] }
 }
@@ -49,6 +50,11 @@ pub fn Trail.through(self, step: Size) -> Trail {
 // Taking out a middle step leaves a loose link, since that page still falls between its neighbors.
 pub fn Trail.without(self, step: Size) -> Trail {
   require step < @pages.size, @pages.size > 1
+  claim result.pages == @pages[..step] + @pages[step + 1..]
+  claim every at, link in result.links {
+    link
+      == if at < step - 1 { @links[at] } else if at == step - 1 { :loose } else { @links[at + 1] }
+  }
 
   pages = @pages[..step] + @pages[step + 1..]
   if step == 0 { return Trail { pages, links: @links[1..] } }
@@ -58,6 +64,8 @@ pub fn Trail.without(self, step: Size) -> Trail {
 
 pub fn Trail.with_link_switched(self, at: Size) -> Trail {
   require at < @links.size
+  claim result.pages == @pages
+  claim every other, link in result.links { (link != @links[other]) == (other == at) }
 
   var links = @links
   links[at] = if links[at] == :direct { :loose } else { :direct }

@@ -3,7 +3,7 @@ import extra/undo
 import ../rules/finding { find }
 import ../rules/neighbors { Tip, branches }
 import ../rules/pages { guess_start }
-import ../rules/tally { tally }
+import ../rules/steps { tally_steps }
 import ../rules/trail { Link, Side, Trail }
 import ./dataset
 
@@ -17,12 +17,7 @@ var link_after = Link.direct
 pub live finding = find(dataset.visits, @trail, dataset.purchase_pages)
 pub live branches_before = branches(dataset.visits, tip(:before), dataset.purchase_pages)
 pub live branches_after = branches(dataset.visits, tip(:after), dataset.purchase_pages)
-
-// For each step, the tally of the trail as far as that step.
-pub live step_tallies = List.filled_by(
-  @trail.size(),
-  step => tally(dataset.visits, @trail.through(step), dataset.purchase_pages),
-)
+pub live step_tallies = tally_steps(dataset.visits, @trail, dataset.purchase_pages)
 
 pub fn link_at(side: Side) -> Link {
   if side == :before { @link_before } else { @link_after }
