@@ -1,5 +1,6 @@
 // Retells one visit, marking where it took each step of a trail and where it bought.
-import ./route { earliest_route }
+import ./route { earliest_route, is_route }
+import ./tally { follows, outcome }
 import ./trail { Trail }
 import ./visits { Visit }
 
@@ -16,8 +17,59 @@ pub data View { page: Text, step: Int? = none, purchase: Purchase? = none }
 
 pub type Beat = view(View) | folded(count: Int)
 
+fn View.is_marked(self) -> Bool { @step is not none or @purchase is not none }
+
+// One item for each view that the beats stand for, which is none if that view is folded up.
+spec fn unfolded(beats: [Beat]) -> [View?] {
+  beats.flat_map(beat => match beat {
+    :view(shown) => [some(shown)]
+    :folded(count) => range_list(0, count).map(_ => none)
+  })
+}
+
+spec fn shows(beats: [Beat], purchase: Purchase) -> Bool {
+  any beat in beats { beat is :view(shown) and shown.purchase == purchase }
+}
+
+// Whether the visit had taken every step of the trail by this position.
+spec fn is_complete_by(at: Int, visit: Visit, trail: Trail) -> Bool {
+  any route: List<Int> {
+    is_route(route, visit, trail) and route[trail.links.size] <= at
+  }
+}
+
+spec fn purchase_at(at: Int, visit: Visit, trail: Trail, purchase_pages: Set<Text>) -> Purchase? {
+  if not purchase_pages.has(visit.events[at].page) { return none }
+  if is_complete_by(at, visit, trail) { :credited } else { :too_early }
+}
+
 // A visit that didn't follow the trail has no story.
 pub fn tell(visit: Visit, trail: Trail, purchase_pages: Set<Text>) -> List<Beat> {
+  // The marks agree with the outcome that the visit is counted under.
+  claim outcome(visit, trail, purchase_pages)
+    == if result.is_empty() {
+      none
+    } else if shows(result, :credited) {
+      :bought_later
+    } else if shows(result, :too_early) {
+      :bought_only_before
+    } else {
+      :did_not_buy
+    }
+
+  // Each view is in its place, and no purchase is folded up or wrongly marked.
+  claim if follows(visit, trail) {
+    unfolded(result).size == visit.events.size and every at, told in unfolded(result) {
+      told?.purchase == purchase_at(at, visit, trail, purchase_pages)
+        and if told is some(shown) { shown.page == visit.events[at].page }
+    }
+  }
+
+  // The steps are numbered where the visit first took them, and nowhere else.
+  claim if earliest_route(visit, trail) is some(route) {
+    every at, told in unfolded(result) { told?.step == route.find(at) }
+  }
+
   route = earliest_route(visit, trail) else return []
   var views = List<View>()
   for at, event in visit.events {
@@ -33,11 +85,24 @@ pub fn tell(visit: Visit, trail: Trail, purchase_pages: Set<Text>) -> List<Beat>
 }
 
 fn fold(views: [View]) -> List<Beat> {
+  claim unfolded(result).size == views.size
+  claim every at, told in unfolded(result) {
+    if told is some(shown) { shown == views[at] } else { not views[at].is_marked() }
+  }
+
   var beats = List<Beat>()
   for at, shown in views {
+    invariant unfolded(beats).size == at
+    invariant every earlier, told in unfolded(beats) {
+      if told is some(kept) { kept == views[earlier] } else { not views[earlier].is_marked() }
+    }
+
+    invariant every beat in beats {
+      if beat is :folded(count) { count > 0 }
+    }
+
     nearby = views[max(0, at - context)..min(views.size, at + context + 1)]
-    matters = nearby.any(it => it.step is not none or it.purchase is not none)
-    if matters or views.size <= longest_told_in_full {
+    if nearby.any(it => it.is_marked()) or views.size <= longest_told_in_full {
       beats.push(:view(shown))
     } else if beats.last() is some(:folded(count)) {
       beats[beats.size - 1] = :folded(count + 1)

@@ -15,3 +15,5 @@ expect told("a paid a b paid", "a → b") == "a paid:too_early a#0 b#1 paid:cred
 expect told("a paid", "a → paid") == "a#0 paid#1:credited"
 expect told("b a", "a → b") == ""
 expect told("x x x x x a x x x x x x x x paid", "a") == "(3) x x a#0 x x (4) x x paid:credited"
+expect told("x x x x x x x paid x x x x x x x a", "a") == "(5) x x paid:too_early x x (3) x x a#0"
+expect told("paid paid a", "paid → paid") == "paid#0:too_early paid#1:credited a"
