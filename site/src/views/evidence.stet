@@ -3,8 +3,9 @@ import fields
 import icons { Icon }
 import extra/data_table { Query, column }
 import widgets/tabs
+import ../rules/followers { list_followers }
 import ../rules/story { Beat, View, tell }
-import ../rules/tally { Outcome, outcome }
+import ../rules/tally { Outcome }
 import ../state/dataset
 import ../state/explorer
 import ./figures { counted, utc_text }
@@ -25,18 +26,15 @@ table Group | title: Str           | outcome: Outcome? {
 fn Group.has(self, row: Row) -> Bool { @outcome is none or @outcome == row.outcome }
 
 fn trail_rows() -> List<Row> {
-  var rows = List<Row>()
-  for index, visit in dataset.visits {
-    found = outcome(visit, explorer.trail, dataset.purchase_pages) else continue
-    rows.push(Row {
-      index,
-      visitor: visit.first().visitor,
-      started: visit.first().time,
-      outcome: found,
-    })
-  }
-
-  rows
+  list_followers(dataset.visits, explorer.trail, dataset.purchase_pages).map(follower => {
+    first = dataset.visits[follower.index].first()
+    Row {
+      index: follower.index,
+      visitor: first.visitor,
+      started: first.time,
+      outcome: follower.outcome,
+    }
+  })
 }
 
 pub view Evidence() {
