@@ -1,5 +1,6 @@
 // The pages that could be added to one end of a trail, and what each would count.
 import ./promises { longer_trail_holds_shorter }
+import ./route { is_route }
 import ./tally { Outcome, Tally, buys_later, follows, is_tally, outcome }
 import ./trail { Link, Side, Trail }
 import ./visits { Visit }
@@ -16,6 +17,11 @@ pub data Tip { trail: Trail, side: Side, link: Link } where trail.pages.size < 1
 
 pub fn Tip.grown(self, page: Str) -> Trail { @trail.extended(@side, @link, page) }
 
+// The visit followed the trail, and no page can be added to it at this tip.
+pub spec fn is_dead_end(visit: Visit, tip: Tip) -> Bool {
+  follows(visit, tip.trail) and every page: Text { not follows(visit, tip.grown(page)) }
+}
+
 pub fn branches(visits: [Visit], tip: Tip, purchase_pages: Set<Text>) -> Branches {
   // A neighbor's figures are those of the whole longer trail, and not just of its last two pages.
   claim every neighbor in result.neighbors {
@@ -28,6 +34,16 @@ pub fn branches(visits: [Visit], tip: Tip, purchase_pages: Set<Text>) -> Branche
       == (visits.count(visit => follows(visit, tip.grown(page))) > 0)
   }
 
+  // No page is listed twice. The map has room for just the first few, so they have to be the
+  // busiest.
+  claim result.neighbors.all_distinct(neighbor => neighbor.page)
+  claim is_busiest_first(result.neighbors)
+
+  claim result.dead_end.visits == visits.count(visit => is_dead_end(visit, tip))
+  claim result.dead_end.bought == visits.count(
+    visit => is_dead_end(visit, tip) and buys_later(visit, tip.trail, purchase_pages)
+  )
+
   var tallies = Map<Text, Tally>()
   var dead_end = Tally {}
   for done, visit in visits {
@@ -36,6 +52,10 @@ pub fn branches(visits: [Visit], tip: Tip, purchase_pages: Set<Text>) -> Branche
     }
 
     invariant every _, tally in tallies { tally.visits > 0 }
+    invariant dead_end.visits == visits[..done].count(earlier => is_dead_end(earlier, tip))
+    invariant dead_end.bought == visits[..done].count(
+      earlier => is_dead_end(earlier, tip) and buys_later(earlier, tip.trail, purchase_pages)
+    )
 
     taken = steps_taken(visit, tip, purchase_pages)
     if taken.is_empty() { dead_end.add(outcome(visit, tip.trail, purchase_pages)) }
@@ -43,6 +63,51 @@ pub fn branches(visits: [Visit], tip: Tip, purchase_pages: Set<Text>) -> Branche
   }
 
   Branches { neighbors: busiest_first(tallies), dead_end }
+}
+
+// The page calls a dead end "Visit began here" or "Visit ended here". That's true of every way in
+// which such a visit followed the trail, and of no other visit, whichever the link.
+pub proof fn a_dead_end_is_the_edge_of_its_visit(visit: Visit, tip: Tip) {
+  require follows(visit, tip.trail)
+  claim is_dead_end(visit, tip) == every route: List<Int> {
+    if is_route(route, visit, tip.trail) { is_at_edge(route, visit, tip.side) }
+  }
+
+  prove every route: List<Int> {
+    if is_route(route, visit, tip.trail) and not is_at_edge(route, visit, tip.side) {
+      not is_dead_end(visit, tip)
+    }
+  } by {
+    if is_route(route, visit, tip.trail) and not is_at_edge(route, visit, tip.side) {
+      the_view_beside_a_route_extends_it(route, visit, tip)
+    }
+  }
+
+  prove every page: Text {
+    every longer: List<Int> {
+      if is_route(longer, visit, tip.grown(page)) {
+        route = if tip.side == :before { longer[1..] } else { longer[..longer.size - 1] }
+        is_route(route, visit, tip.trail) and not is_at_edge(route, visit, tip.side)
+      }
+    }
+  }
+}
+
+spec fn is_at_edge(route: [Int], visit: Visit, side: Side) -> Bool {
+  match side {
+    :before => route.first() == 0
+    :after => route.last() == visit.events.size - 1
+  }
+}
+
+proof fn the_view_beside_a_route_extends_it(route: [Int], visit: Visit, tip: Tip) {
+  require is_route(route, visit, tip.trail), not is_at_edge(route, visit, tip.side)
+  claim not is_dead_end(visit, tip)
+
+  spec at = if tip.side == :before { route[0] - 1 } else { route[route.size - 1] + 1 }
+  spec longer = if tip.side == :before { [at] + route } else { route + [at] }
+  prove is_route(longer, visit, tip.grown(visit.events[at].page))
+  prove follows(visit, tip.grown(visit.events[at].page))
 }
 
 // The pages by which one visit went on from the tip, and what became of it by each.
@@ -111,7 +176,16 @@ spec fn is_counted(
     and tally.bought == earlier.bought + Int(found == :bought_later)
 }
 
+spec fn is_busiest_first(neighbors: [Neighbor]) -> Bool {
+  every later in 0..neighbors.size {
+    every earlier in 0..later {
+      neighbors[earlier].tally.visits >= neighbors[later].tally.visits
+    }
+  }
+}
+
 fn busiest_first(tallies: Map<Text, Tally>) -> List<Neighbor> {
+  claim result.all_distinct(neighbor => neighbor.page) and is_busiest_first(result)
   claim every neighbor in result { tallies.get(neighbor.page) == neighbor.tally }
   claim every page, _ in tallies { result.any(neighbor => neighbor.page == page) }
 
