@@ -27,6 +27,14 @@ pub fn divide(events: [Event], max_pause: Duration) -> List<Visit> {
   claim every visit in result { has_no_long_pause(visit, max_pause) }
   claim every i in 1..result.size { are_apart(result[i - 1], result[i], max_pause) }
 
+  // One visitor's events with the same time keep their order. Nothing else says whether a purchase
+  // came before a page that was seen in the same second.
+  claim keeps_ties(
+    result.flat_map(visit => visit.events),
+    events,
+    (a, b) => (a.visitor[..], a.time) < (b.visitor[..], b.time),
+  )
+
   sorted = events.sorted_by(event => (event.visitor[..], event.time))
   var visits = List<Visit>()
   var start = 0

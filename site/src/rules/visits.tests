@@ -22,3 +22,9 @@ test "events with the same time stay in the order that they were given" {
   events = [seen("ann", 5, "z"), seen("ann", 5, "a"), seen("ann", 5, "m"), seen("ann", 1, "q")]
   expect pages_by_visit(events) == ["q z a m"]
 }
+
+test "a long run of events with the same time keeps its order among another visitor's" {
+  pages = List.filled_by(100, number => "{number * 37 % 100}")
+  events = pages.flat_map(page => [seen("bo", 5, page), seen("ann", 5, page)])
+  expect pages_by_visit(events) == [pages.join(" "), pages.join(" ")]
+}
