@@ -40,7 +40,8 @@ it, undo that, and add `/product`.
   only called higher or lower if the rate for all visits is outside that. It treats visits as
   independent, even if they have the same visitor.
 - Times can be ISO 8601, Unix or a spreadsheet's. One with no zone is taken as UTC. Events with the
-  same time keep their order, which is reversed first if the whole log is newest first.
+  same time keep their order, which is reversed first if the log is newest first. It is if its times
+  fall somewhere and never rise, either through the whole log or within each visitor's events.
 - Your work outlasts a reload, and goes when the tab is closed. Events beyond the browser's limit of
   about 5 MB can be explored but not kept, and the page says so.
 

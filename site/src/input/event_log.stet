@@ -28,8 +28,15 @@ pub fn read_log(rows: [Row], format: Format) -> EventLog {
   // Every row but the header is either an event or reported.
   claim result.events.size + result.skipped.size == rows.size - Int(has_header(rows))
 
+  // The events are in the order of their rows, or just the opposite if those are newest first.
+  spec written = rows[Int(has_header(rows))..].filter_map(row => event_in(row, format))
+  claim result.events == if runs_backward(written) { written.reversed() } else { written }
+
   var events = List<Event>(), skipped = List<Skipped>()
-  for row in rows[Int(has_header(rows))..] {
+  body = rows[Int(has_header(rows))..]
+  for done, row in body {
+    invariant events == body[..done].filter_map(earlier => event_in(earlier, format))
+
     event = read_event(row, format) catch fault {
       skipped.push(Skipped { line: row.line, fault })
       continue
@@ -41,6 +48,10 @@ pub fn read_log(rows: [Row], format: Format) -> EventLog {
   // Only their order tells apart two events with the same time, so it has to be the true one.
   if is_newest_first(events) { events.reverse() }
   EventLog { events, skipped }
+}
+
+spec fn event_in(row: Row, format: Format) -> Event? {
+  read_event(row, format) catch _ { return none }
 }
 
 fn read_event(row: Row, format: Format) -> Event fails Fault {
@@ -64,10 +75,61 @@ fn read_page(row: Row, format: Format) -> Text fails Fault {
   if format.tidies_addresses { tidy(page) } else { page }
 }
 
-// Whether some visitor's times run backward, and nobody's run forward.
+// Either the whole log is newest first, or each visitor's part of it is. Times that are all the
+// same show neither.
+spec fn runs_backward(events: [Event]) -> Bool {
+  whole_log = (every i in 1..events.size { events[i].time <= events[i - 1].time })
+    and any i in 1..events.size { events[i].time < events[i - 1].time }
+  whole_log or (some_visitor_falls(events) and not some_visitor_rises(events))
+}
+
+spec fn some_visitor_falls(events: [Event]) -> Bool {
+  any j in 0..events.size {
+    any i in 0..j {
+      events[i].visitor == events[j].visitor and events[i].time > events[j].time
+    }
+  }
+}
+
+spec fn some_visitor_rises(events: [Event]) -> Bool {
+  any j in 0..events.size {
+    any i in 0..j {
+      events[i].visitor == events[j].visitor and events[i].time < events[j].time
+    }
+  }
+}
+
 fn is_newest_first(events: [Event]) -> Bool {
+  claim result == runs_backward(events)
+
+  is_whole_log_newest_first(events) or is_each_visitor_newest_first(events)
+}
+
+fn is_whole_log_newest_first(events: [Event]) -> Bool {
+  var has_fallen = false
+  for at in 1..events.size {
+    if events[at].time > events[at - 1].time { return false }
+    if events[at].time < events[at - 1].time { has_fallen = true }
+  }
+
+  has_fallen
+}
+
+fn is_each_visitor_newest_first(events: [Event]) -> Bool {
+  claim result == (some_visitor_falls(events) and not some_visitor_rises(events))
+
   var previous = Map<Text, Moment>(), has_fallen = false
-  for event in events {
+  for done, event in events {
+    invariant has_fallen == some_visitor_falls(events[..done])
+      and not some_visitor_rises(events[..done])
+    invariant every earlier in events[..done] {
+      previous.get(earlier.visitor) is some(time) and time <= earlier.time
+    }
+
+    invariant every visitor, time in previous {
+      any earlier in events[..done] { earlier.visitor == visitor and earlier.time == time }
+    }
+
     if previous.get(event.visitor) is some(time) {
       if event.time > time { return false }
       if event.time < time { has_fallen = true }

@@ -40,6 +40,22 @@ test "a log that's newest first doesn't put a purchase after a page seen in the 
   expect pages_in(text) == "/cart /paid /shipping"
 }
 
+test "a log is newest first even if each visitor was only there for a minute" {
+  text = "bo,2026-12-03 10:05,/paid\nbo,2026-12-03 10:05,/shipping\nann,2026-12-03 10:00,/cart"
+  expect pages_in(text) == "/cart /shipping /paid"
+}
+
+test "a log that takes one visitor at a time is reversed if their times run backward" {
+  text = "a,1796306701,/x\na,1796306700,/w\nb,1796306709,/z\nb,1796306709,/y"
+  expect pages_in(text) == "/y /z /w /x"
+}
+
+test "a log that shows no direction keeps its order" {
+  expect pages_in("a,1796306700,/x\na,1796306700,/y\nb,1796306700,/z") == "/x /y /z"
+  expect pages_in("a,1796306705,/x\na,1796306705,/y\nb,1796306700,/z\nc,1796306709,/w")
+    == "/x /y /z /w"
+}
+
 expect pages_in("a,1796306701,/y\na,1796306700,/x\na,1796306702,/z") == "/y /x /z"
 
 test "no text can crash the reader" (text: Text) { _ = log_of(text) }
