@@ -9,7 +9,9 @@ pub fn read_time(text: Str, is_day_first: Bool) -> Moment? {
   bare = text.strip_suffix(" UTC") else text
   if zone.parse_iso8601(bare) is some(parsed) {
     local = parsed.local_time()
-    return parsed.moment() else local.date.at(local.time)
+
+    // A local time leaves out what's below a millisecond, which may be all that orders two events.
+    return parsed.moment() else (local.date.at(local.time) + 1us * (parsed.extra_nanos / 1000))
   }
 
   (date_text, some(clock_text)) = bare.cut(' ') else return none
@@ -31,7 +33,7 @@ fn read_unix(text: Str) -> Moment? {
   micros = try "{fraction else ""}000000".first_bytes(6).parse_digits(10)
   match whole.size {
     10 => Moment.checked_from_micros(number * 1_000_000 + micros)
-    13 => Moment.checked_from_ms(number)
+    13 => Moment.checked_from_micros(number * 1000 + micros / 1000)
     16 => Moment.checked_from_micros(number)
     else => none
   }

@@ -45,3 +45,48 @@ test "no text can crash the reader" (text: Text, is_day_first: Bool) {
 }
 
 expect day_and_month("25/3/2026 10:00") == (25, 3) and day_and_month("2026-03-25 10:00") is none
+
+test "two times in the same millisecond aren't taken for a tie" {
+  text = each(
+    "2026-12-03 14:05:00.123456 UTC",
+    "2026-12-03T15:05:00.123456789+01:00",
+    "1796306700.123456",
+    "1796306700123.456",
+    "1796306700123456",
+  )
+  expect shown(text) == "2026-12-03T14:05:00.123456Z"
+}
+
+type Day = Int where 1 <= it <= 28
+type Month = Int where 1 <= it <= 12
+type Hour = Int where 0 <= it <= 23
+type Sixtieth = Int where 0 <= it <= 59
+
+test "any time reads the same, however it's written" (
+  years: Sixtieth,
+  month: Month,
+  day: Day,
+  hour: Hour,
+  minute: Sixtieth,
+  second: Sixtieth,
+) {
+  year = 2002 + years
+  date = "{year}-{month.zero_pad(2)}-{day.zero_pad(2)}"
+  rest = "{minute.zero_pad(2)}:{second.zero_pad(2)}"
+  iso = "{date}T{hour.zero_pad(2)}:{rest}.000Z"
+  seconds = (time.parse(iso) else panic("this is RFC 3339")).seconds()
+  twelve_hour = "{(hour + 11) % 12 + 1}:{rest} {if hour < 12 { "AM" } else { "PM" }}"
+  for text in [
+    iso,
+    "{date} {hour.zero_pad(2)}:{rest}",
+    "{year}/{month}/{day} {hour}:{rest}",
+    "{seconds}",
+    "{seconds}000",
+    "{seconds}000000",
+  ] {
+    expect shown(text) == iso and shown(text, is_day_first: true) == iso
+  }
+
+  expect shown("{month}/{day}/{(year - 2000).zero_pad(2)} {twelve_hour}") == iso
+  expect shown("{day}.{month}.{year} {hour}:{rest}", is_day_first: true) == iso
+}
