@@ -31,6 +31,10 @@ it, undo that, and add `/product`.
 - A visit ends after a pause of more than 30 minutes, unless you choose another length.
 - A purchase is a view of one of the pages that you choose. If the events have a column for their
   type, a `purchase` row becomes a page of that name, and clicks and the like are left out.
+- When new events or a new sample are loaded, the purchase pages stay as they are if there's at least
+  one and the new events have them all. That holds whether they were chosen, guessed or the sample's
+  own `/order-confirmed`. Otherwise they're all dropped and guessed afresh: the page `purchase` if
+  there is one, or else pages with a name like "order-confirmed" or "thank-you", or else none.
 - "Later bought" means in the same visit, once the trail has first been completed. A purchase that
   is itself the trail's last step counts, since it wasn't made before. Purchases on a later visit
   are shown apart, and never credited.

@@ -3,11 +3,33 @@ import ./visits { Visit }
 
 pub data Page { key name: Text, visits: Int }
 
+spec fn sees(visit: Visit, name: Text) -> Bool {
+  any event in visit.events { event.page == name }
+}
+
+spec fn lists(pages: [Page], name: Text) -> Bool {
+  any page in pages { page.name == name }
+}
+
 // The busiest page comes first, and a visit counts once for each page that it saw.
 pub fn list_pages(visits: [Visit]) -> List<Page> {
+  claim every name: Text {
+    lists(result, name) == any visit in visits { sees(visit, name) }
+  }
+
+  claim every page in result { page.visits == visits.count(visit => sees(visit, page.name)) }
+  claim result.all_distinct(page => page.name)
+  claim every i in 1..result.size { result[i - 1].visits >= result[i].visits }
+
   var counts = Map<Text, Int>()
-  for visit in visits {
-    for name in Set.of(visit.events.map(event => event.page)) { counts.get_or_insert(name, 0) += 1 }
+  for done, visit in visits {
+    invariant every name: Text {
+      (counts.get(name) else 0) == visits[..done].count(earlier => sees(earlier, name))
+    }
+
+    invariant every _, count in counts { count > 0 }
+
+    count_each_page(edit counts, visit)
   }
 
   var pages = List<Page>()
@@ -16,13 +38,49 @@ pub fn list_pages(visits: [Visit]) -> List<Page> {
   pages
 }
 
+fn count_each_page(edit counts: Map<Text, Int>, visit: Visit) {
+  claim every name: Text {
+    counts.get(name) == plus_one_if(sees(visit, name), (old counts).get(name))
+  }
+
+  seen = Set.of(visit.events.map(event => event.page))
+  for name in seen {
+    invariant every other: Text {
+      counts.get(other)
+        == plus_one_if(seen.has(other) and not _rest.has(other), (old counts).get(other))
+    }
+
+    counts.get_or_insert(name, 0) += 1
+  }
+}
+
+spec fn plus_one_if(is_seen: Bool, count: Int?) -> Int? {
+  if is_seen { (count else 0) + 1 } else { count }
+}
+
 // What a purchase page's name may contain, leaving out its punctuation. The surest come first.
 const purchase_words: List<Text> = [
   "orderconfirm", "ordercomplete", "orderreceived", "ordersuccess", "checkoutsuccess",
   "checkoutcomplete", "purchase", "thankyou", "thanks", "confirmation", "receipt",
 ]
 
-pub fn guess_purchase_pages(pages: [Page]) -> Set<Text> {
+// The purchase pages for newly loaded events, which have these `pages`. Those that were chosen
+// carry over if the events have them all. Otherwise, or if there were none, they're guessed afresh.
+pub fn next_purchase_pages(chosen: Set<Text>, pages: [Page]) -> Set<Text> {
+  spec carries_over = chosen.size > 0 and every name in chosen { lists(pages, name) }
+  claim result == if carries_over { chosen } else { guess_purchase_pages(pages) }
+
+  // The page only shows the purchase pages that the events have, so no other may be left in force.
+  claim every name in result { lists(pages, name) }
+
+  names = Set.of(pages.map(page => page.name))
+  if not chosen.is_empty() and chosen.all(name => names.has(name)) { return chosen }
+  guess_purchase_pages(pages)
+}
+
+fn guess_purchase_pages(pages: [Page]) -> Set<Text> {
+  claim every name in result { lists(pages, name) }
+
   if pages.any(page => page.name == "purchase") { return Set.of(["purchase"]) }
   for word in purchase_words {
     found = pages.filter(page => plain(page.name).contains(word))

@@ -2,7 +2,7 @@
 import json { Json }
 import text_search
 import ../input/sample
-import ../rules/pages { Page, guess_purchase_pages, list_pages }
+import ../rules/pages { Page, list_pages, next_purchase_pages }
 import ../rules/tally { overall }
 import ../rules/visits { Event, divide }
 
@@ -39,12 +39,9 @@ pub fn search_pages(text: Str) -> List<Page> {
   found
 }
 
-// The purchase pages stay as they are if the new events have them all too.
 pub fn load(new_origin: Origin, take new_events: List<Event>) {
   (@origin, @events) = (new_origin, new_events)
-  if @purchase_pages.is_empty() or not @purchase_pages.all(page => @page_names.has(page)) {
-    @purchase_pages = guess_purchase_pages(@pages)
-  }
+  @purchase_pages = next_purchase_pages(@purchase_pages, @pages)
 }
 
 pub fn load_sample(seed: Int) { load(:sample(seed), sample.generate(seed, sample_visitors)) }

@@ -1,5 +1,5 @@
 import test_tabs { css }
-import ./helpers { open_small_shop, rows }
+import ./helpers { load, open_small_shop, open_with, rows }
 
 with test_tabs
 
@@ -21,4 +21,34 @@ test "a second purchase page counts too" {
   tab.type("A purchase is a view of", "car")
   tab.click(css("[role=option]", text: "cart"))
   expect rows(tab, "step") == ["shipping: 5 visits, 3 later bought · 60%"]
+}
+
+test "the purchase pages carry over to events that have them all, and are otherwise guessed" {
+  tab = open_small_shop()
+  tab.type("A purchase is a view of", "faq")
+  tab.click(css("[role=option]", text: "faq"))
+  load(tab, ["ann shipping faq", "bo shipping thanks", "cy shipping purchase", "di shipping"])
+  expect tab.texts(css(".chip")) == ["faq ×", "thanks ×"]
+  expect rows(tab, "step") == ["shipping: 4 visits, 2 later bought · 50%"]
+
+  load(tab, ["ann shipping faq", "bo shipping faq", "cy shipping purchase", "di shipping"])
+  expect tab.texts(css(".chip")) == ["purchase ×"]
+  expect rows(tab, "step") == ["shipping: 4 visits, 1 later bought · 25%"]
+
+  tab.click("New sample")
+  expect tab.texts(css(".chip")) == ["/order-confirmed ×"]
+}
+
+test "the sample's purchase page carries over too" {
+  tab = open_with(["ann shipping /order-confirmed", "bo shipping purchase"])
+  expect tab.texts(css(".chip")) == ["/order-confirmed ×"]
+}
+
+test "choosing no purchase page outlasts a reload, but not new events" {
+  tab = open_small_shop()
+  tab.click(css(".chip-remove"))
+  tab.reload()
+  expect tab.count(css(".chip")) == 0
+  load(tab, ["ann shipping thanks"])
+  expect tab.texts(css(".chip")) == ["thanks ×"]
 }
