@@ -1,4 +1,4 @@
-// Short ways to write visits and trails in tests.
+// Short ways to write visits and trails in tests, and a plain model of following a trail.
 import ./trail { Link, Trail }
 import ./visits { Event, Visit, divide }
 
@@ -24,4 +24,18 @@ pub fn trail_of(text: Str) -> Trail {
   }
 
   Trail { pages, links }
+}
+
+// The model tries every way of placing a trail in a visit, and shares no code with the rules.
+// It returns the position of the last step in each.
+pub fn model_ends(pages: [Text], trail: Trail) -> List<Int> {
+  var ends = List.filled_by(pages.size, at => at).filter(at => pages[at] == trail.pages[0])
+  for step, link in trail.links {
+    ends = List.filled_by(pages.size, at => at).filter(at => {
+      pages[at] == trail.pages[step + 1]
+        and ends.any(end => if link == :direct { at == end + 1 } else { at > end })
+    })
+  }
+
+  ends
 }

@@ -1,4 +1,4 @@
-import ./helpers { trail_of, visit_of }
+import ./helpers { model_ends, trail_of, visit_of }
 
 // Each line is a page, its visits and its purchases. The last is for the dead end.
 fn listed(visits: [Str], trail: Str, side: Side, link: Link) -> List<Text> {
@@ -27,20 +27,6 @@ test "a visit that follows the trail twice counts once for each way that it went
 
 test "growing backward can move the trail's end past a purchase" {
   expect listed(["a paid x a"], "a", :before, :direct) == ["x 1 0", "none 0 0"]
-}
-
-// The model tries every way of placing a trail in a visit, and shares no code with the rules.
-// It returns the position of the last step in each.
-fn model_ends(pages: [Text], trail: Trail) -> List<Int> {
-  var ends = List.filled_by(pages.size, at => at).filter(at => pages[at] == trail.pages[0])
-  for step, link in trail.links {
-    ends = List.filled_by(pages.size, at => at).filter(at => {
-      pages[at] == trail.pages[step + 1]
-        and ends.any(end => if link == :direct { at == end + 1 } else { at > end })
-    })
-  }
-
-  ends
 }
 
 fn model_tally(visits: [List<Text>], trail: Trail) -> Tally {

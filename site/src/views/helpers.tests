@@ -15,10 +15,12 @@ pub fn events_text(visits: [Str]) -> Text {
   text
 }
 
-pub fn load(tab: BrowserTab, visits: [Str]) {
+pub fn load(tab: BrowserTab, visits: [Str]) { load_text(tab, events_text(visits)) }
+
+pub fn load_text(tab: BrowserTab, text: Str) {
   tab.click("Use your own events")
   tab.type("Page events", "")
-  tab.paste("Page events", events_text(visits))
+  tab.paste("Page events", text)
   tab.click("Explore these events")
 }
 
