@@ -12,6 +12,10 @@ import ./views/import_dialog { ImportDialog }
 import ./views/map { TrailMap }
 import ./views/start_picker { StartPicker }
 
+// What's kept goes when the tab is closed.
+claim before Storage.set(area, _, _) { area == :session }
+claim never uses Storage except [Storage.get, Storage.set]
+
 type Shortcut = undo | redo
 
 const commands = [
