@@ -1,5 +1,5 @@
 import test_tabs { BrowserTab, css }
-import ./helpers { add, load, open_small_shop }
+import ./helpers { add, load, open_small_shop, open_with }
 
 with test_tabs
 
@@ -47,4 +47,24 @@ test "the download has the table's figures" {
   tab.click("Download CSV")
   expect tab.downloads()[0].text().lines()[1..]
     == ["shipping,5,2,40%,12% to 77%,yes", "cart → shipping,2,1,50%,9% to 91%,yes"]
+}
+
+test "small samples are marked in the table and the download, and no visits have no rate" {
+  tab = open_with(List.filled(29, "ann shipping faq thanks") + ["bo shipping"])
+  tab.click("Pin")
+  tab.click("Any time after")
+  add(tab, "after", "thanks")
+  tab.click("Pin")
+  tab.click("any time after step 1")
+  tab.click("Pin")
+  expect tab.texts(css(".comparison .count")) == ["30", "29", "0"]
+  expect tab.texts(css(".comparison .rate")) == ["97%", "100%"]
+  expect tab.count(css(".comparison tbody tr:first-child .small-sample")) == 0
+  expect tab.count(css(".comparison .small-sample")) == 2
+  tab.click("Download CSV")
+  expect tab.downloads()[0].text().lines()[1..] == [
+    "shipping,30,29,97%,83% to 99%,no",
+    "shipping … thanks,29,29,100%,88% to 100%,yes",
+    "shipping → thanks,0,0,,,yes",
+  ]
 }

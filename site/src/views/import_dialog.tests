@@ -1,5 +1,5 @@
 import test_tabs { BrowserTab, css, open_tab }
-import ./helpers { events_text, load, open_small_shop }
+import ./helpers { events_text, load, load_text, open_small_shop }
 
 with test_tabs
 
@@ -87,4 +87,45 @@ test "new events that lack the trail's pages start a new trail" {
   tab = open_small_shop()
   load(tab, ["ann a b", "bo b receipt"])
   expect tab.texts(css(".finding h2")) == ["2 visits saw b. 50% later bought."]
+}
+
+test "choosing the time's column, or the event type's, changes what's credited" {
+  tab = open_dialog()
+  tab.type(
+    "Page events",
+    """
+      visitor,time,sent,page,kind
+      ann,2026-12-03 09:00,2026-12-03 09:05,shipping,view
+      ann,2026-12-03 09:01,2026-12-03 09:04,cart,purchase
+      """,
+  )
+  tab.type("Event type", "kind")
+  tab.click("Explore these events")
+  expect tab.texts(css(".story li")) == ["1 shipping", "purchase"]
+  tab.click("Use your own events")
+  tab.type("Time", "sent")
+  tab.click("Explore these events")
+  expect tab.texts(css(".story li")) == ["purchase (not credited)", "1 shipping"]
+}
+
+test "a purchase just before a page isn't credited, if only the lines' order or microseconds say so" {
+  text = each(
+    "bo,2026-12-03 09:00,faq\nann,2026-12-03 09:05,thanks\nann,2026-12-03 09:05,shipping",
+    "ann,2026-12-03 09:05,shipping\nann,2026-12-03 09:05,thanks\nbo,2026-12-03 09:00,faq",
+    "ann,2026-12-03 09:05:00.0001,thanks\nann,2026-12-03 09:05:00.0009,shipping\nann,2026-12-03 09:00,faq",
+  )
+  tab = open_tab("/")
+  load_text(tab, text)
+  expect tab.texts(css(".outcomes dd")) == ["0", "1", "0", "0"]
+}
+
+test "removing an opened file goes back to what was pasted" {
+  tab = open_dialog()
+  tab.type("Page events", events_text(["ann a"]))
+  tab.add_file("may.csv", "text/csv", events_text(["ann a b", "bo b"]).bytes)
+  tab.drop_files("Page events", ["may.csv"])
+  expect tab.texts(css(".read b")) == ["3 page events read."]
+  tab.click("Remove file")
+  tab.click("Explore these events")
+  expect tab.texts(css("p.source")) == ["Your events: 1 page event in 1 visit"]
 }
