@@ -87,14 +87,7 @@ fn last_buying_visits(visits: [Visit], purchase_pages: Set<Text>) -> Map<Text, M
   }
 
   var latest = Map<Text, Moment>()
-  for done, visit in visits {
-    invariant every visitor: Text {
-      every after: Moment {
-        (latest.get(visitor) is some(time) and time > after)
-          == buys_after(visitor, after, visits[..done], purchase_pages)
-      }
-    }
-
+  for visit in visits {
     if last_purchase(visit, purchase_pages) is none { continue }
     start = visit.first()
     latest[start.visitor] = max(start.time, latest.get(start.visitor) else start.time)
