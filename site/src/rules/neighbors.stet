@@ -15,7 +15,16 @@ pub data Branches { neighbors: List<Neighbor>, dead_end: Tally }
 // reach, and only tells the prover that a list has room for one more page.
 pub data Tip { trail: Trail, side: Side, link: Link } where trail.pages.size < 1 << 32
 
-pub fn Tip.grown(self, page: Str) -> Trail { @trail.extended(@side, @link, page) }
+pub fn Tip.grown(self, page: Str) -> Trail {
+  // The claims below share this with the code, so they wouldn't notice a slip in it.
+  claim if @side == :before {
+    result.pages == [Text(page)] + @trail.pages and result.links == [@link] + @trail.links
+  } else {
+    result.pages == @trail.pages + [Text(page)] and result.links == @trail.links + [@link]
+  }
+
+  @trail.extended(@side, @link, page)
+}
 
 // The visit followed the trail, and no page can be added to it at this tip.
 pub spec fn is_dead_end(visit: Visit, tip: Tip) -> Bool {

@@ -12,7 +12,6 @@ pub type Visit { pub readonly events: List<Event> }
   }
 
 pub fn Visit.first(self) -> read Event { @events[0] }
-pub fn Visit.last(self) -> read Event { @events[@events.size - 1] }
 
 // Whether `next` can come straight after `event` in one visit.
 fn continues(event: Event, next: Event, max_pause: Duration) -> Bool {
@@ -55,9 +54,10 @@ spec fn has_no_long_pause(visit: Visit, max_pause: Duration) -> Bool {
 
 // Each visitor's visits are listed together, with a long pause between one and the next.
 spec fn are_apart(visit: Visit, next: Visit, max_pause: Duration) -> Bool {
-  if visit.last().visitor == next.first().visitor {
-    next.first().time - visit.last().time > max_pause
+  (last, first) = (visit.events[visit.events.size - 1], next.events[0])
+  if last.visitor == first.visitor {
+    first.time - last.time > max_pause
   } else {
-    visit.last().visitor < next.first().visitor
+    last.visitor < first.visitor
   }
 }
