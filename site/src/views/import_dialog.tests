@@ -129,3 +129,12 @@ test "removing an opened file goes back to what was pasted" {
   tab.click("Explore these events")
   expect tab.texts(css("p.source")) == ["Your events: 1 page event in 1 visit"]
 }
+
+test "a file that's a byte over the limit is refused" {
+  set_time_limit(120s)
+  tab = open_dialog()
+  tab.add_file("big.csv", "text/csv", List.filled(50_000_001, u8('a')))
+  tab.drop_files("Page events", ["big.csv"])
+  expect tab.texts(css(".alert")) == ["big.csv is over 50 MB. Export fewer days, and try again."]
+  expect tab.is_disabled("Explore these events")
+}
