@@ -31,49 +31,83 @@ it, undo that, and add `/product`.
 - A visit ends after a pause of more than 30 minutes, unless you choose another length.
 - A purchase is a view of one of the pages that you choose. If the events have a column for their
   type, a `purchase` row becomes a page of that name, and clicks and the like are left out.
-- When new events or a new sample are loaded, the purchase pages stay as they are if there's at least
-  one and the new events have them all. That holds whether they were chosen, guessed or the sample's
-  own `/order-confirmed`. Otherwise they're all dropped and guessed afresh: the page `purchase` if
-  there is one, or else pages with a name like "order-confirmed" or "thank-you", or else none.
+- When new events or a new sample are loaded, the purchase pages stay as they are if there's at
+  least one and the new events have them all. That holds whether they were chosen, guessed or the
+  sample's own `/order-confirmed`. Otherwise they're all dropped and guessed afresh: the page
+  `purchase` if there is one, or else pages with a name like "order-confirmed" or "thank-you", or
+  else none.
+- New events keep the trail if they have all its pages, and hide any pin whose pages they don't all
+  have.
 - "Later bought" means in the same visit, once the trail has first been completed. A purchase that
-  is itself the trail's last step counts, since it wasn't made before. Purchases on a later visit
-  are shown apart, and never credited.
+  is itself the trail's last step counts, since it wasn't made before.
+- "Bought on a later visit" counts each of the trail's visits that had no purchase at all, if its
+  visitor bought on any visit that began later. Those are shown apart, and never credited.
+- Removing a step from the middle lets other pages fall between its two neighbors.
 - A visit that goes several ways counts once for each neighbor, so the neighbors can add up to more
   than the trail. A page that's viewed twice running is two views.
 - Fewer than 30 visits is a small sample. A rate's likely range is its 95% Wilson interval, and it's
   only called higher or lower if the rate for all visits is outside that. It treats visits as
   independent, even if they have the same visitor.
-- Times can be ISO 8601, Unix or a spreadsheet's. One with no zone is taken as UTC. Events with the
-  same time keep their order, which is reversed first if the log is newest first. It is if its times
-  fall somewhere and never rise, either through the whole log or within each visitor's events.
+- Times can be ISO 8601, Unix or a spreadsheet's, and are kept to the microsecond. One with no zone
+  is taken as UTC.
+- Events with the same time keep their order, which is reversed first if the log is newest first.
+  That means that its times fall somewhere and never rise, either through the whole log or from one
+  of a visitor's events to their next.
 - Your work outlasts a reload, and goes when the tab is closed. Events beyond the browser's limit of
   about 5 MB can be explored but not kept, and the page says so.
 
 ## The rules, and how they're checked
 
-These are proved for all inputs, for calls that return, in `site/src/rules`:
+These are proved for all inputs, for calls that return. The files are in `site/src/rules`, unless
+another folder is named.
 
 - **A visit counts if and only if it contains the entire trail in order, and it counts once.** The
   definition is `is_route` in route.stet, and the count is in tally.stet.
 - **Adding a step never raises the count** of visits, or of those that later bought, at either end
-  and with either kind of link (promises.stet).
+  and with either kind of link. Removing a step, or letting pages fall between two, never lowers
+  either (promises.stet). Each edit changes just what it should (trail.stet).
 - **Purchases made before the trail was completed are never credited to it.** A visit is credited if
   and only if it has a purchase at or after the trail's last step (tally.stet). By the clock, it had
   seen every page of the trail by then (promises.stet).
-- **A neighbor's figures are those of the whole longer trail,** and a page is a neighbor if and only
-  if some visit went that way (neighbors.stet).
+- **The headline's counts are the trail's.** Its three outcomes, and "bought on a later visit", each
+  count just the visits that they should (finding.stet).
+- **Each step's figures are those of the trail as far as that step.** They never rise down the
+  trail, and the last step's are the headline's (steps.stet).
+- **A neighbor's figures are those of the whole longer trail.** A page is a neighbor if and only if
+  some visit went that way, and they're listed once each, busiest first. "Visit began here" and
+  "Visit ended here" count the visits that began or ended with the trail every time that they
+  followed it, which are just those that count for no neighbor on that side (neighbors.stet).
+- **The list of visits agrees with the counts.** It has each visit that followed the trail once,
+  under the outcome that it's counted for (followers.stet). A purchase is marked "not credited" if
+  and only if the trail wasn't yet complete, and the steps are numbered where they were first taken.
+  Folding up a long visit hides no step or purchase (story.stet).
 - **Every event is in exactly one visit.** A visit has one visitor and is in time order, and a
   visitor's events are split at every long pause and nowhere else (visits.stet).
+- **Events with the same time keep their order** when they're divided into visits (visits.stet).
+  Before that, the rows that can be read keep theirs, or are reversed if and only if the log is
+  newest first. The events and the lines left out add up to the rows below any header
+  (input/event_log.stet).
+- **The purchase pages carry over just as described above,** and new events never start with one
+  that they lack. The list of pages has each page that was seen once, with its visits (pages.stet).
 
-The rest is only tested:
+Whatever the page puts in the browser's storage is for its tab alone (`site/src/app.stet`). That's
+proved on Stet's experimental model of pages. The compiler also refuses code that sends a request,
+navigates, or draws a link or a picture with an address (`package.stet`). That doesn't cover style
+sheets or index.html.
 
-- Reading pasted text, and the order of events with the same time. All that's proved about reading
-  is that the events and the lines left out add up to the rows below any header.
-- The neighbors' order, the "Visit began here" and "Visit ended here" rows, and purchases on a later
-  visit. The first two are compared with a plain model on generated visits.
-- Rates, likely ranges and the small sample marks.
-- All that's drawn or saved. Page tests read the figures, lists and ribbons back, and compare them
-  with a shop that was counted by hand.
+The proofs stop at those functions, and don't say that a call never panics. The rest is only tested:
+
+- What the page passes to the rules, and all that it draws or saves. `site/src/model.tests` pastes
+  generated events, edits the trail and the definitions at random, and compares the counts with a
+  plain model after each action. Other page tests read the figures, lists and ribbons back, and
+  compare them with a shop that was counted by hand.
+- Reading text: its rows, header and columns, and each row's visitor, time and page.
+- Which purchase pages and which starting page are guessed, and what new events do to the trail and
+  the pins.
+- The order of neighbors that are equally busy, and which other views of a long visit are folded up.
+- Rates, likely ranges, "higher" and "lower", and the small sample marks.
+
+A saved trail's shape is checked at run time, when it's read back.
 
 Two things were only checked by hand, in Chromium. Cells that are pasted along with a picture, as a
 spreadsheet's are, go into the field as text. And with 200,000 events, loading took about a second
