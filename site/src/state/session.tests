@@ -1,5 +1,5 @@
 import test_tabs { css, open_tab }
-import ../views/helpers { add, load, open_small_shop, rows }
+import ../views/helpers { add, load, load_text, open_small_shop, rows }
 
 with test_tabs
 
@@ -58,4 +58,44 @@ test "saved work that's damaged is ignored" {
   tab.store(:session, "workspace", saved.replace(`"pages":["/shipping"]`, `"pages":[]`))
   tab.reload()
   expect tab.texts(css(".step .name")) == ["/shipping"]
+}
+
+// One visitor's events on one day, each of which is a page and its type.
+data Export { day: Text, events: List<Text>, purchase_pages: List<Text> }
+
+// These have pages in common, but each calls for a different guess.
+const exports: List<Export> = [
+  Export { day: "12/3/2026", events: ["/thanks,view"], purchase_pages: ["/thanks"] },
+  Export {
+    day: "13/12/2026",
+    events: ["/thanks,view", "/order-confirmed,view"],
+    purchase_pages: ["/order-confirmed"],
+  },
+  Export {
+    day: "12/3/2026",
+    events: ["/order-confirmed,view", "/order-confirmed/2,view"],
+    purchase_pages: ["/order-confirmed", "/order-confirmed/2"],
+  },
+  Export {
+    day: "12/13/2026",
+    events: ["/order-confirmed,view", "/order-confirmed,purchase"],
+    purchase_pages: ["purchase"],
+  },
+]
+
+test "if nobody has chosen anything, events read the same whatever was loaded before them" {
+  set_time_limit(120s)
+  is_reloaded = each(false, true)
+  tab = open_tab("/")
+  for earlier in exports {
+    for later in exports {
+      for export in [earlier, later] {
+        lines = export.events.map(event => "ann,{export.day} 9:00,{event}")
+        load_text(tab, "visitor,time,page,event\n{lines.join("\n")}")
+        expect tab.has_text(css("p.source"), ": {lines.size} page event")
+        expect tab.texts(css(".chip")) == export.purchase_pages.map(page => "{page} ×")
+        if is_reloaded { tab.reload() }
+      }
+    }
+  }
 }
