@@ -31,11 +31,10 @@ it, undo that, and add `/product`.
 - A visit ends after a pause of more than 30 minutes, unless you choose another length.
 - A purchase is a view of one of the pages that you choose. If the events have a column for their
   type, a `purchase` row becomes a page of that name, and clicks and the like are left out.
-- When new events or a new sample are loaded, the purchase pages stay as they are if there's at
-  least one and the new events have them all. That holds whether they were chosen, guessed or the
-  sample's own `/order-confirmed`. Otherwise they're all dropped and guessed afresh: the page
-  `purchase` if there is one, or else pages with a name like "order-confirmed" or "thank-you", or
-  else none.
+- The purchase pages are guessed afresh for each set of events: the page `purchase` if there is one,
+  or else pages with a name like "order-confirmed" or "thank-you", or else none. Once you change
+  them, your choice holds for any events that have all its pages. Choosing none only holds until
+  other events are loaded.
 - New events keep the trail if they have all its pages, and hide any pin whose pages they don't all
   have.
 - "Later bought" means in the same visit, once the trail has first been completed. A purchase that
@@ -87,8 +86,9 @@ another folder is named.
   Before that, the rows that can be read keep theirs, or are reversed if and only if the log is
   newest first. The events and the lines left out add up to the rows below any header
   (input/event_log.stet).
-- **The purchase pages carry over just as described above,** and new events never start with one
-  that they lack. The list of pages has each page that was seen once, with its visits (pages.stet).
+- **Your choice of purchase pages is used whenever the events have them all,** and the guess is used
+  otherwise. Neither has a page that the events lack. The list of pages has each page that was seen
+  once, with its visits (pages.stet).
 
 Whatever the page puts in the browser's storage is for its tab alone (`site/src/app.stet`). That's
 proved on Stet's experimental model of pages. The compiler also refuses code that sends a request,

@@ -64,17 +64,20 @@ const purchase_words: List<Text> = [
   "checkoutcomplete", "purchase", "thankyou", "thanks", "confirmation", "receipt",
 ]
 
-// The purchase pages for newly loaded events, which have these `pages`. Those that were chosen
-// carry over if the events have them all. Otherwise, or if there were none, they're guessed afresh.
-pub fn next_purchase_pages(chosen: Set<Text>, pages: [Page]) -> Set<Text> {
-  spec carries_over = chosen.size > 0 and every name in chosen { lists(pages, name) }
-  claim result == if carries_over { chosen } else { guess_purchase_pages(pages) }
+// The purchase pages for events that have these `pages`. They're those that were chosen by hand, if
+// the events have them all, and are otherwise guessed from these events alone.
+pub fn purchase_pages_among(pages: [Page], chosen: List<Text>?) -> Set<Text> {
+  claim if chosen is some(names) and every name in names { lists(pages, name) } {
+    every name: Text { result.has(name) == names.has(name) }
+  } else {
+    result == guess_purchase_pages(pages)
+  }
 
   // The page only shows the purchase pages that the events have, so no other may be left in force.
   claim every name in result { lists(pages, name) }
 
-  names = Set.of(pages.map(page => page.name))
-  if not chosen.is_empty() and chosen.all(name => names.has(name)) { return chosen }
+  present = Set.of(pages.map(page => page.name))
+  if chosen is some(names) and names.all(name => present.has(name)) { return Set.of(names) }
   guess_purchase_pages(pages)
 }
 

@@ -15,10 +15,11 @@ test "the surest sign of a purchase wins" {
 expect guess_start(pages_of(["a /help/shipping", "a"])) == "/help/shipping"
 expect guess_start(pages_of(["a b", "b"])) == "b" and guess_start([]) is none
 
-test "purchase pages carry over only if there are some, and the new events have them all" {
+test "purchase pages that were chosen are used only if the events have them all" {
   pages = pages_of(["cart gift receipt"])
-  expect next_purchase_pages(Set.of(["cart", "gift"]), pages) == Set.of(["cart", "gift"])
-  expect next_purchase_pages(Set.of(["cart", "paid"]), pages) == Set.of(["receipt"])
-  expect next_purchase_pages(Set(), pages) == Set.of(["receipt"])
-  expect next_purchase_pages(Set.of(["paid"]), pages_of(["cart"])).is_empty()
+  expect purchase_pages_among(pages, ["cart", "gift"]) == Set.of(["cart", "gift"])
+  expect purchase_pages_among(pages, ["cart", "paid"]) == Set.of(["receipt"])
+  expect purchase_pages_among(pages, none) == Set.of(["receipt"])
+  expect purchase_pages_among(pages, some([])).is_empty()
+  expect purchase_pages_among(pages_of(["cart"]), ["paid"]).is_empty()
 }

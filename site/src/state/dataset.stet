@@ -2,7 +2,7 @@
 import json { Json }
 import text_search
 import ../input/sample
-import ../rules/pages { Page, list_pages, next_purchase_pages }
+import ../rules/pages { Page, list_pages, purchase_pages_among }
 import ../rules/tally { overall }
 import ../rules/visits { Event, divide }
 
@@ -16,17 +16,20 @@ pub Origin is Json
 pub var origin = Origin.sample(first_seed)
 pub var events = sample.generate(first_seed, sample_visitors)
 pub var pause_minutes = 30
-pub var purchase_pages: Set<Text> = Set.of(["/order-confirmed"])
+
+// The purchase pages that were chosen by hand, which outlast any events that lack them.
+pub var chosen_pages: List<Text>? = none
 
 pub live name: Text = if @origin is :own(own_name) { own_name } else { "Sample shop" }
 pub live visits = divide(@events, 1m * @pause_minutes)
 pub live pages = list_pages(@visits)
 live page_names = Set.of(@pages.map(page => page.name))
+pub live purchase_pages = purchase_pages_among(@pages, @chosen_pages)
 pub live purchase_names = @pages.map(page => page.name).filter(page => @purchase_pages.has(page))
 pub live baseline = overall(@visits, @purchase_pages)
 
 pub fn set_pause(minutes: Int) { @pause_minutes = minutes }
-pub fn set_purchase_pages(names: [Text]) { @purchase_pages = Set.of(names) }
+pub fn choose_purchase_pages(take names: List<Text>?) { @chosen_pages = names }
 
 pub fn has_pages(names: [Text]) -> Bool { names.all(wanted => @page_names.has(wanted)) }
 
@@ -41,7 +44,9 @@ pub fn search_pages(text: Str) -> List<Page> {
 
 pub fn load(new_origin: Origin, take new_events: List<Event>) {
   (@origin, @events) = (new_origin, new_events)
-  @purchase_pages = next_purchase_pages(@purchase_pages, @pages)
+
+  // Clearing the purchase pages says nothing about other events.
+  if @chosen_pages is some([]) { @chosen_pages = none }
 }
 
 pub fn load_sample(seed: Int) { load(:sample(seed), sample.generate(seed, sample_visitors)) }

@@ -63,5 +63,7 @@ pub fn snapshot() -> Snapshot { Snapshot { pasted: @pasted, file: @file, format:
 
 pub fn restore(saved: Snapshot) {
   (@pasted, @file) = (saved.pasted, saved.file)
-  correct(saved.format)
+
+  // A mere guess mustn't be applied to the next text that has the same columns.
+  if saved.format != @format { correct(saved.format) }
 }

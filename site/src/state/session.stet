@@ -13,7 +13,7 @@ const events_key = "events"
 data Workspace {
   origin: Origin,
   pause_minutes: Int,
-  purchase_pages: List<Text>,
+  purchase_pages: List<Text>?,  // This is none unless they were chosen by hand.
   trail: Trail,
   pins: List<Trail>,
 }
@@ -25,7 +25,7 @@ var is_restored = false
 live workspace = Workspace {
   origin: dataset.origin,
   pause_minutes: dataset.pause_minutes,
-  purchase_pages: dataset.purchase_names,
+  purchase_pages: dataset.chosen_pages,
   trail: explorer.trail,
   pins: pins.trails,
 }
@@ -58,7 +58,7 @@ fn restore_workspace(saved: Workspace) {
   }
 
   dataset.set_pause(saved.pause_minutes)
-  dataset.set_purchase_pages(saved.purchase_pages)
+  dataset.choose_purchase_pages(saved.purchase_pages)
   pins.restore(saved.pins)
   explorer.show(saved.trail)
   explorer.adapt_to_dataset()

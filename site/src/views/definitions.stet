@@ -46,7 +46,7 @@ view PurchasePages() {
       options={dataset.search_pages(@search).map(page => option_for(page.name))}
       no_options="No page has that name."
       on.search={@search = value}
-      on.change={dataset.set_purchase_pages(value.map(option => option.value))}
+      on.change={dataset.choose_purchase_pages(value.map(option => option.value))}
     />
   </div>
 }

@@ -23,7 +23,7 @@ test "a second purchase page counts too" {
   expect rows(tab, "step") == ["shipping: 5 visits, 3 later bought · 60%"]
 }
 
-test "the purchase pages carry over to events that have them all, and are otherwise guessed" {
+test "chosen purchase pages hold for any events that have them all, and are otherwise guessed" {
   tab = open_small_shop()
   tab.type("A purchase is a view of", "faq")
   tab.click(css("[role=option]", text: "faq"))
@@ -37,11 +37,15 @@ test "the purchase pages carry over to events that have them all, and are otherw
 
   tab.click("New sample")
   expect tab.texts(css(".chip")) == ["/order-confirmed ×"]
+
+  tab.reload()
+  load(tab, ["ann shipping faq", "bo shipping thanks"])
+  expect tab.texts(css(".chip")) == ["faq ×", "thanks ×"]
 }
 
-test "the sample's purchase page carries over too" {
+test "the sample's purchase page doesn't carry over" {
   tab = open_with(["ann shipping /order-confirmed", "bo shipping purchase"])
-  expect tab.texts(css(".chip")) == ["/order-confirmed ×"]
+  expect tab.texts(css(".chip")) == ["purchase ×"]
 }
 
 test "choosing no purchase page outlasts a reload, but not new events" {
