@@ -99,3 +99,14 @@ test "if nobody has chosen anything, events read the same whatever was loaded be
     }
   }
 }
+
+test "the pins outlast a reload even if the events couldn't be kept" {
+  tab = open_tab("/")
+  tab.set_storage_full(true)
+  load(tab, ["ann shipping thanks"])
+  tab.set_storage_full(false)
+  tab.click("Pin")
+  tab.reload()
+  load(tab, ["ann shipping thanks"])
+  expect tab.texts(css(".comparison .open")) == ["shipping"]
+}
