@@ -1,4 +1,4 @@
-import test_tabs { css, open_tab }
+import test_tabs { css, open_tab, wait }
 import ../views/helpers { add, load, load_text, open_small_shop, rows }
 
 with test_tabs
@@ -109,4 +109,31 @@ test "the pins outlast a reload even if the events couldn't be kept" {
   tab.reload()
   load(tab, ["ann shipping thanks"])
   expect tab.texts(css(".comparison .open")) == ["shipping"]
+}
+
+test "whichever write the browser refuses, work outlasts a reload or the page says that it won't" {
+  set_time_limit(120s)
+  (are_events_refused, is_work_refused) = (each(false, true), each(false, true))
+  visits: List<Str> = ["ann cart shipping faq", "ann cart shipping thanks"]
+  tab = open_tab("/")
+  tab.set_storage_full(are_events_refused)
+  load(tab, visits)
+  wait(1m)  // Any warning about the events goes away.
+
+  tab.set_storage_full(is_work_refused)
+  tab.type(css(".definitions select"), "2 hours")
+  tab.type("A purchase is a view of", "faq")
+  tab.click(css("[role=option]", text: "faq"))
+  add(tab, "before", "cart")
+  tab.click("Pin")
+  expect tab.texts(css(".toast")).count(text => text.contains("a reload will lose"))
+    == Int(is_work_refused)
+  if is_work_refused { return }
+
+  work = css("p.source, .chip, .finding, .step, .comparison")
+  before = tab.texts(work)
+  tab.reload()
+  tab.reload()
+  if are_events_refused { load(tab, visits) }
+  expect tab.texts(work) == before
 }
