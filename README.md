@@ -52,8 +52,9 @@ it, undo that, and add `/product`.
 - Events with the same time keep their order, which is reversed first if the log is newest first.
   That means that its times fall somewhere and never rise, either through the whole log or from one
   of a visitor's events to their next.
-- Your work outlasts a reload, and goes when the tab is closed. Events beyond the browser's limit of
-  about 5 MB can be explored but not kept, and the page says so.
+- The loaded events, the pause, the purchase pages, the trail and the pins outlast a reload, and go
+  when the tab is closed. The page says so if the browser won't keep something. Events beyond its
+  limit of about 5 MB can be explored, but after a reload you have to load them again to carry on.
 
 ## The rules, and how they're checked
 

@@ -45,6 +45,11 @@ view Page() {
     </header>
     <main>
       <Definitions/>
+      if not session.is_saved {
+        <p class="alert warning" role="alert">
+          "The browser can't keep your changes, so a reload will lose them."
+        </p>
+      }
       <FindingCard/>
       <TrailMap/>
       <Comparison/>

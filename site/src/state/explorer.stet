@@ -33,6 +33,8 @@ pub fn show(next: Trail) {
   if next != @trail { @history.record(replace(edit @trail, next)) }
 }
 
+pub fn restore(saved: Trail) { @trail = saved }
+
 pub fn undo_change() { @history.undo(edit @trail) }
 pub fn redo_change() { @history.redo(edit @trail) }
 

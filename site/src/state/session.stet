@@ -21,6 +21,7 @@ data Workspace {
 Workspace is Json { is_saved = true }
 
 var is_restored = false
+pub var is_saved = true
 
 live workspace = Workspace {
   origin: dataset.origin,
@@ -40,7 +41,7 @@ task save {
   run while @is_restored
   restart on @workspace
 
-  _ = Storage.set(:session, workspace_key, json.encode(@workspace))
+  @is_saved = Storage.set(:session, workspace_key, json.encode(@workspace))
 }
 
 fn read_saved<T: Json + Owned>(key: Str) -> T? {
@@ -50,18 +51,17 @@ fn read_saved<T: Json + Owned>(key: Str) -> T? {
 fn restore_workspace(saved: Workspace) {
   match saved.origin {
     :sample(seed) => dataset.load_sample(seed)
-    :own(name) if draft.log.events.is_empty() => {
-      toasts.show("{name} couldn't be kept, so this is the sample again.", kind: :warning)
-      return
-    }
+    :own(name) if draft.log.events.is_empty() => toasts.show(
+      "{name} couldn't be kept, so this is the sample again. Load the same events to carry on.",
+      kind: :warning,
+    )
     :own(_) => draft.load()
   }
 
   dataset.set_pause(saved.pause_minutes)
   dataset.choose_purchase_pages(saved.purchase_pages)
   pins.restore(saved.pins)
-  explorer.show(saved.trail)
-  explorer.adapt_to_dataset()
+  explorer.restore(saved.trail)
 }
 
 pub fn load_draft() {

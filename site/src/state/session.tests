@@ -126,7 +126,7 @@ test "whichever write the browser refuses, work outlasts a reload or the page sa
   tab.click(css("[role=option]", text: "faq"))
   add(tab, "before", "cart")
   tab.click("Pin")
-  expect tab.texts(css(".toast")).count(text => text.contains("a reload will lose"))
+  expect tab.texts(css(".toast, .alert")).count(text => text.contains("a reload will lose"))
     == Int(is_work_refused)
   if is_work_refused { return }
 
