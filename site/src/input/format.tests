@@ -31,3 +31,8 @@ test "one date that can only be read one way settles the order of the rest" {
   expect not guess("a,3/4/2026 10:00,/x\na,3/13/2026 10:00,/x").is_day_first
   expect guess("a;3.4.2026 10:00;/x").is_day_first
 }
+
+test "the page that someone came from isn't taken for the page that they viewed" {
+  expect guess("visitor,time,page,referrer_url\nann,1796306700,/shipping,https://shop.example/cart")
+    == Format { visitor: 0, time: 1, page: 2 }
+}
