@@ -1,3 +1,4 @@
+import random
 import ./sheet { split_rows }
 
 fn guess(text: Str) -> Format { guess_format(split_rows(text)) }
@@ -35,4 +36,40 @@ test "one date that can only be read one way settles the order of the rest" {
 test "the page that someone came from isn't taken for the page that they viewed" {
   expect guess("visitor,time,page,referrer_url\nann,1796306700,/shipping,https://shop.example/cart")
     == Format { visitor: 0, time: 1, page: 2 }
+}
+
+// Columns that exports have beside the three that matter, each with a value.
+const other_columns: List<(Text, Text)> = [
+  ("referrer_url", "https://search.example/"),
+  ("page_referrer", "https://shop.example/cart"),
+  ("Landing page", "/home"),
+  ("exit_path", "/faq"),
+  ("previous_page_path", "/cart"),
+  ("page_type", "help"),
+  ("location", "Berlin"),
+  ("user_agent", "Mozilla/5.0"),
+  ("visitor_type", "returning"),
+  ("user_country", "DE"),
+  ("event_id", "e17"),
+  ("uuid", "u17"),
+  ("user_first_touch_timestamp", "1796000000"),
+  ("session_start_time", "2026-12-03 13:00"),
+]
+
+test "other columns never displace the visitor, the time or the page" (seed: Int) {
+  var rng = random.new(seed)
+  visitors: List<Text> = ["visitor", "User ID", "distinct_id", "session_id", "customer_id"]
+  times: List<Text> = ["time", "event_timestamp", "Date"]
+  pages: List<Text> = ["page", "Page path", "$current_url", "screen"]
+  views: List<Text> = ["/shipping", "shipping"]
+  var columns = other_columns.filter(_ => rng.chance(0.3)) + [
+    (visitors[rng.below(visitors.size)], Text("ann")),
+    (times[rng.below(times.size)], Text("2026-12-03 14:05")),
+    (pages[rng.below(pages.size)], views[rng.below(views.size)]),
+  ]
+  rng.shuffle(edit columns)
+  values = columns.map(column => column.1)
+  format = guess("{columns.map(column => column.0).join(",")}\n{values.join(",")}")
+  expect values[format.visitor] == "ann" and values[format.time] == "2026-12-03 14:05"
+  expect views.has(values[format.page])
 }
