@@ -19,7 +19,7 @@ pub Format is Json
 pub type Action = page_view | purchase | other
 
 pub fn read_action(cell: Str) -> Action {
-  match cell.lower_ascii().replace("_", "").replace(" ", "") {
+  match plain(cell) {
     "" | "page" | "view" | "pageview" | "$pageview" | "pageviewed" | "screenview" => :page_view
     "purchase" | "purchased" | "buy" | "order" | "ordercompleted" | "transaction" => :purchase
     else => :other
@@ -28,9 +28,21 @@ pub fn read_action(cell: Str) -> Action {
 
 // What a column's name may contain, with the likeliest first.
 const time_words: List<Text> = ["timestamp", "time", "date", "when"]
-const page_words: List<Text> = ["path", "location", "url", "page", "screen"]
-const visitor_words: List<Text> = ["visitor", "pseudo", "anonym", "client", "user", "session", "id"]
+const page_words: List<Text> = ["path", "url", "page", "screen"]
+const address_words: List<Text> = ["path", "location", "url", "page", "screen"]
+
+const visitor_words: List<Text> = [
+  "visitor", "pseudo", "anonym", "distinct", "client", "user", "session", "customer", "id",
+]
+
 const action_words: List<Text> = ["event", "action", "type"]
+
+// A name with one of these is about something other than who viewed which page and when, as
+// "referrer_url" and "user_agent" are.
+const misleading_words: List<Text> = [
+  "refer", "landing", "entry", "exit", "prev", "first", "start", "agent", "type", "country",
+  "eventid",
+]
 
 const rows_to_look_at = 50
 
@@ -41,28 +53,29 @@ pub fn has_header(rows: [Row]) -> Bool {
 
 pub fn guess_format(rows: [Row]) -> Format {
   first = rows[..min(rows.size, rows_to_look_at)]
-  names = if has_header(rows) { rows[0].cells.map(name => name.lower_ascii()) } else { [] }
+  names = if has_header(rows) { rows[0].cells.map(name => plain(name)) } else { [] }
+  fair_names: List<Text> = names.map(name => if is_misleading(name) { "" } else { name })
   var free = List.filled_by(column_count(rows), column => column)
 
   // Each column is chosen by its name if it has one, and otherwise by what it holds.
   times = columns_with(first, free, cell => is_time(cell))
   written_times = columns_with(first, times, cell => cell.has(':'))
-  time = named(names, times, time_words) else written_times.first() else times.last() else 1
+  time = named(fair_names, times, time_words) else written_times.first() else times.last() else 1
   free.retain(column => column != time)
 
   addresses = columns_with(first, free, cell => cell.starts_with("/") or cell.starts_with("http"))
-  page = named(names, addresses, page_words)
-    else named(names, free, page_words)
+  page = named(fair_names, addresses, address_words)
+    else named(fair_names, free, page_words)
     else addresses.first()
     else free.get(1)
     else 2
   free.retain(column => column != page)
 
-  visitor = named(names, free, visitor_words) else free.first() else 0
+  visitor = named(fair_names, free, visitor_words) else free.first() else 0
   free.retain(column => column != visitor)
 
   // A column such as "page_type" may hold the word "order" without being about events.
-  free.retain(column => named(names, [column], page_words) is none)
+  free.retain(column => named(names, [column], address_words) is none)
   actions = columns_with(first, free, cell => cell != "" and read_action(cell) != :other)
   action = named(names, actions, action_words)
   Format { visitor, time, page, action, is_day_first: looks_day_first(rows, time) }
@@ -87,6 +100,10 @@ fn looks_day_first(rows: [Row], time: Int) -> Bool {
 
   false
 }
+
+fn plain(name: Str) -> Text { name.lower_ascii().replace("_", "").replace(" ", "") }
+
+fn is_misleading(name: Str) -> Bool { misleading_words.any(word => name.contains(word)) }
 
 fn is_time(cell: Str) -> Bool {
   read_time(cell, false) is not none or read_time(cell, true) is not none
