@@ -64,3 +64,16 @@ test "a purchase far down the file is read, where page views have no type" {
   text = "visitor,time,page,event\n{"ann,1796306700,/a,\n".repeat(60)}ann,1796306800,/a,purchase"
   expect log_of(text).events.last()?.page == "purchase"
 }
+
+type RowCount = Int where 0 <= it <= 200
+
+test "the event's type is heeded, however many rows come before one that shows it" (
+  count: RowCount,
+) {
+  (early, late) = (each("", "click", "page_view"), each("page_view", "purchase"))
+  log = log_of(
+    "visitor,time,page,event\n{"a,1796306700,/a,{early}\n".repeat(count)}a,1796306800,/b,{late}"
+  )
+  expect log.skipped.size == if early == "click" { count } else { 0 }
+  expect log.events.last()?.page == if late == "purchase" { "purchase" } else { "/b" }
+}
