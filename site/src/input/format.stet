@@ -76,9 +76,16 @@ pub fn guess_format(rows: [Row]) -> Format {
 
   // A column such as "page_type" may hold the word "order" without being about events.
   free.retain(column => named(names, [column], address_words) is none)
-  actions = columns_with(first, free, cell => cell != "" and read_action(cell) != :other)
-  action = named(names, actions, action_words)
+  free.retain(column => named(names, [column], action_words) is not none)
+
+  // Page views may leave this column blank, and the first purchase can be a long way down.
+  action = action_column(first, names, free) else action_column(rows, names, free)
   Format { visitor, time, page, action, is_day_first: looks_day_first(rows, time) }
+}
+
+fn action_column(rows: [Row], names: [Text], columns: [Int]) -> Int? {
+  actions = columns_with(rows, columns, cell => cell != "" and read_action(cell) != :other)
+  named(names, actions, action_words)
 }
 
 pub fn column_count(rows: [Row]) -> Size {
