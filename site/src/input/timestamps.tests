@@ -90,3 +90,8 @@ test "any time reads the same, however it's written" (
   expect shown("{month}/{day}/{(year - 2000).zero_pad(2)} {twelve_hour}") == iso
   expect shown("{day}.{month}.{year} {hour}:{rest}", is_day_first: true) == iso
 }
+
+test "a spreadsheet's time may have a fraction of a second, or a narrow space before PM" {
+  expect shown("2026-12-03 9:05:00.123") == "2026-12-03T09:05:00.123Z"
+  expect shown("12/3/2026, 2:05:00\u{202f}PM") == "2026-12-03T14:05:00.000Z"
+}
