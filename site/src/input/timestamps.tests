@@ -95,3 +95,19 @@ test "a spreadsheet's time may have a fraction of a second, or a narrow space be
   expect shown("2026-12-03 9:05:00.123") == "2026-12-03T09:05:00.123Z"
   expect shown("12/3/2026, 2:05:00\u{202f}PM") == "2026-12-03T14:05:00.000Z"
 }
+
+type Micros = Int where 0 <= it <= 999_999
+
+test "any way to write the date goes with any way to write the clock" (hour: Hour, micros: Micros) {
+  date = each("2026-12-03", "2026/12/3", "12/3/2026", "12/3/26,")
+  rest = "05:09.{micros.zero_pad(6)}"
+  space = each("", " ", "\u{a0}", "\u{202f}")
+  for clock in [
+    "{hour}:{rest}",
+    "{hour.zero_pad(2)}:{rest}",
+    "{(hour + 11) % 12 + 1}:{rest}{space}{if hour < 12 { "AM" } else { "PM" }}",
+  ] {
+    expect read_time("{date} {clock}", false)
+      == Moment.from_seconds(1_796_256_000 + hour * 3600 + 5 * 60 + 9) + 1us * micros
+  }
+}
