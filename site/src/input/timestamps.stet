@@ -1,5 +1,6 @@
 // Reads times as analytics tools and spreadsheets write them. One that has no zone is taken as UTC.
 import time
+import unicode
 import zone
 
 // `is_day_first` says whether 3/4/2026 is in April. A date with no time of day is refused, since it
@@ -16,7 +17,8 @@ pub fn read_time(text: Str, is_day_first: Bool) -> Moment? {
 
   (date_text, some(clock_text)) = bare.cut(' ') else return none
   date = try read_date(date_text, is_day_first)
-  date.at(try read_clock(clock_text))
+  (clock, micros) = try read_clock(clock_text)
+  date.at(clock) + 1us * micros
 }
 
 // The first two numbers of a date whose year comes last, which may be the day and month either way.
@@ -28,15 +30,22 @@ pub fn day_and_month(text: Str) -> (Int, Int)? {
 // The number of digits tells seconds from milliseconds and microseconds, for the years 2001 to
 // 2286.
 fn read_unix(text: Str) -> Moment? {
-  (whole, fraction) = text.cut('.')
+  (whole, micros) = try cut_fraction(text)
   number = try whole.parse_digits(10)
-  micros = try "{fraction else ""}000000".first_bytes(6).parse_digits(10)
   match whole.size {
     10 => Moment.checked_from_micros(number * 1_000_000 + micros)
     13 => Moment.checked_from_micros(number * 1000 + micros / 1000)
     16 => Moment.checked_from_micros(number)
     else => none
   }
+}
+
+// The part of a number before its point, and the millionths that come after.
+fn cut_fraction(text: Str) -> (Str, Int)? {
+  (whole, fraction) = text.cut('.')
+  digits = "{fraction else ""}000000"
+  if not digits.bytes.all(byte => byte.is_digit()) { return none }
+  (whole, try digits.first_bytes(6).parse_digits(10))
 }
 
 fn date_numbers(text: Str) -> (Int, Int, Int)? {
@@ -52,12 +61,12 @@ fn read_date(text: Str, is_day_first: Bool) -> time.Date? {
   if is_day_first { time.Date.of(year, b, a) } else { time.Date.of(year, a, b) }
 }
 
-// Reads 9:05, 21:05:30 or 9:05 PM.
-fn read_clock(text: Str) -> time.TimeOfDay? {
+// Reads 9:05, 21:05:30.25 or 9:05 PM, as a time to the second and the microseconds after that.
+fn read_clock(text: Str) -> (time.TimeOfDay, Int)? {
   lower = text.lower_ascii()
   is_afternoon = lower.ends_with("pm")
   twelve_hour = lower.strip_suffix("pm") else lower.strip_suffix("am")
-  (hour_text, some(rest)) = (twelve_hour else lower).trim().cut(':') else return none
+  (hour_text, some(rest)) = unicode.trim(twelve_hour else lower).cut(':') else return none
   (minute_text, second_text) = rest.cut(':')
   var hour = try hour_text.parse_digits(10)
   if twelve_hour is not none {
@@ -65,9 +74,9 @@ fn read_clock(text: Str) -> time.TimeOfDay? {
     hour = hour % 12 + if is_afternoon { 12 } else { 0 }
   }
 
-  time.TimeOfDay.of(
-    hour,
-    try minute_text.parse_digits(10),
-    try (second_text else "0").parse_digits(10),
+  (second, micros) = try cut_fraction(second_text else "0")
+  (
+    try time.TimeOfDay.of(hour, try minute_text.parse_digits(10), try second.parse_digits(10)),
+    micros,
   )
 }

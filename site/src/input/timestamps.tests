@@ -36,6 +36,8 @@ test "what isn't clearly a time is refused" {
     "13/13/2026 10:00",
     "12/3/2026 13:05 PM",
     "-179630670",
+    "12/3/2026 9:05:00.123456+01:00",
+    "1796306700.123456 EST",
   )
   expect shown(text) == "refused"
 }
