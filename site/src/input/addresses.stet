@@ -23,3 +23,4 @@ expect tidy("https://shop.example/cart/?utm_source=mail#top") == "/cart"
 expect tidy("https://shop.example") == "/" and tidy("http://shop.example?from=/ad") == "/"
 expect tidy("https://shop.example/#/cart?step=2") == "/#/cart"
 expect tidy("/") == "/" and tidy("Need help?") == "Need help?"
+expect tidy("https://shop.example/#!/cart") == "/#!/cart"
