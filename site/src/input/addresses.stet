@@ -24,3 +24,10 @@ expect tidy("https://shop.example") == "/" and tidy("http://shop.example?from=/a
 expect tidy("https://shop.example/#/cart?step=2") == "/#/cart"
 expect tidy("/") == "/" and tidy("Need help?") == "Need help?"
 expect tidy("https://shop.example/#!/cart") == "/#!/cart"
+
+test "each page has one name, and its own, however its address is written" {
+  (site, mark) = (each("", "https://shop.example"), each("/", "/#/", "/#!/", "/shop/#/"))
+  ending = each("", "/", "?from=mail", "/?from=mail")
+  expect tidy("{site}{mark}cart{ending}") == tidy("{mark}cart")
+  expect tidy("{site}{mark}cart{ending}") != tidy("{mark}shipping")
+}
