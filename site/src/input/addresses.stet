@@ -1,8 +1,8 @@
 // Makes the different addresses of one page into one name.
 
 // Drops the site's name, the query, the place on the page and a closing slash. A fragment such as
-// "#/cart" is kept, since that's how some shops name their pages, and so is anything that isn't an
-// address at all, such as "Need help?".
+// "#/cart" or "#!/cart" is kept, since that's how some shops name their pages, and so is anything
+// that isn't an address at all, such as "Need help?".
 pub fn tidy(page: Str) -> Text {
   is_full = page.starts_with("https://") or page.starts_with("http://")
   if not is_full and not page.starts_with("/") { return page }
@@ -10,7 +10,14 @@ pub fn tidy(page: Str) -> Text {
   (address, fragment) = page.cut('#')
   var path = address.cut('?').0
   if is_full { path = without_site(path) }
-  if fragment is some(route) and route.starts_with("/") { return "{path}#{route.cut('?').0}" }
+  if fragment is some(route) and (route.starts_with("/") or route.starts_with("!/")) {
+    return "{path}#{without_closing_slash(route.cut('?').0)}"
+  }
+
+  without_closing_slash(path)
+}
+
+fn without_closing_slash(path: Str) -> Str {
   if path.size > 1 { path.strip_suffix("/") else path } else { path }
 }
 
