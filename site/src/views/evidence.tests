@@ -35,3 +35,8 @@ test "a later page of visits doesn't outlast the events that filled it" {
   load(tab, ["bo shipping"])
   expect tab.texts(css(".visitor")) == ["bo"]
 }
+
+test "a long visitor's name can be read without a mouse" {
+  tab = open_with(["3f2b8c1e9d4a4e7b8c550a1b2c3d4e5f shipping"])
+  expect tab.bounding_box(css(".visitor")).width <= tab.bounding_box(css("td:has(.visitor)")).width
+}
