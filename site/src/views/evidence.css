@@ -1,3 +1,4 @@
+.visitor { overflow-wrap: anywhere; }
 .started { color: var(--muted-foreground); }
 
 .story {

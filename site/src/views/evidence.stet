@@ -71,7 +71,7 @@ pub view Evidence() {
 view VisitTable(rows: List<Row>) {
   var query = Query { page_size: rows_on_a_page }
   live columns = [
-    column("visitor", "Visitor", width: 130),
+    column("visitor", "Visitor", width: 130, cell_class: "wrap"),
     column("started", "Began (UTC)", width: 200),
     column("pages", "Pages", cell_class: "wrap", has_data: false),
   ]
@@ -81,7 +81,7 @@ view VisitTable(rows: List<Row>) {
   <data_table.Table table={@table} label="Visits" empty="There are no such visits.">
     view cell(row, field) {
       match field {
-        "visitor" => <span class="visitor" title={row.visitor}>{row.visitor}</span>
+        "visitor" => <span class="visitor">{row.visitor}</span>
         "started" => <span class="started">{utc_text(row.started)}</span>
         else => <Story index={row.index}/>
       }
