@@ -64,3 +64,8 @@ test "the branches agree with a plain model" (
     visits.filter(pages => Page.all.all(page => model_ends(pages, tip.grown(page.name)).is_empty()))
   expect found.dead_end == model_tally(stuck, trail)
 }
+
+test "a crawler's visit doesn't freeze the page" {
+  pages = List.filled_by(100_000, at => if at == 50_000 { "shipping" } else { "product/{at}" })
+  expect listed([pages.join(" ")], "shipping", :after, :direct) == ["product/50001 1 0", "none 0 0"]
+}
