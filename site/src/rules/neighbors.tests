@@ -69,3 +69,17 @@ test "a crawler's visit doesn't freeze the page" {
   pages = List.filled_by(100_000, at => if at == 50_000 { "shipping" } else { "product/{at}" })
   expect listed([pages.join(" ")], "shipping", :after, :direct) == ["product/50001 1 0", "none 0 0"]
 }
+
+// Work that grew with the square of a visit's length would pass stet's limit on a test's steps.
+test "a very long visit is quick to count, whatever its pages and the trail" {
+  (side, link) = (each(Side.before, Side.after), each(Link.direct, Link.loose))
+  trail = each("a", "hub … a", "a … hub")
+
+  // The pages are all different, or every second one is the hub, or they all are.
+  hub_every = each(100_000, 2, 1)
+  half =
+    List.filled_by(50_000, at => if at % hub_every == 0 { "hub" } else { "page/{at}" }).join(" ")
+  found = listed(["start {half} a {half.replace("page", "other")} paid"], trail, side, link)
+  expect found.size > 1 and found.last() == "none 0 0"
+  expect found[..found.size - 1].all(line => line.ends_with(" 1 1"))
+}
