@@ -111,9 +111,9 @@ The proofs stop at those functions, and don't say that a call never panics. The 
 A saved trail's shape is checked at run time, when it's read back.
 
 Two things were only checked by hand, in Chromium. Cells that are pasted along with a picture, as a
-spreadsheet's are, go into the field as text. And with 200,000 events, loading took about a second
-and a step a fifth of one. A visit's cost grows with its length times its different pages, so one
-crawler's visit of 10,000 views adds about a second to a step.
+spreadsheet's are, go into the field as text. And with 200,000 events, loading took about half a
+second and a step a tenth of one, even with half of them in one crawler's visit. With a 50 MB file,
+that was three seconds and under one.
 
 ## The code
 

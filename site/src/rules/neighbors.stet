@@ -1,7 +1,8 @@
 // The pages that could be added to one end of a trail, and what each would count.
 import ./promises { longer_trail_holds_shorter }
+import ./reach { next_pages }
 import ./route { is_route }
-import ./tally { Outcome, Tally, buys_later, follows, is_tally, outcome }
+import ./tally { Outcome, Tally, buys_later, follows, is_tally, last_purchase, outcome }
 import ./trail { Link, Side, Trail }
 import ./visits { Visit }
 
@@ -125,30 +126,20 @@ fn steps_taken(visit: Visit, tip: Tip, purchase_pages: Set<Text>) -> Map<Text, O
     (result.get(page) == :bought_later) == buys_later(visit, tip.grown(page), purchase_pages)
   }
 
-  // Only this visit's own pages are worth trying, and only if it followed the trail so far.
+  // Most visits didn't follow the trail so far, and so can't follow a longer one.
   prove every page: Text {
-    if follows(visit, tip.grown(page)) {
-      follows(visit, tip.trail) and any event in visit.events { event.page == page }
-    }
+    if follows(visit, tip.grown(page)) { follows(visit, tip.trail) }
   } by {
     longer_trail_holds_shorter(visit, tip.trail, purchase_pages, tip.side, tip.link, page)
   }
 
   var taken = Map<Text, Outcome>()
   if outcome(visit, tip.trail, purchase_pages) is none { return taken }
-  var tried = Set<Text>()
-  for done, event in visit.events {
-    invariant every earlier in visit.events[..done] { tried.has(earlier.page) }
-    invariant every page: Text {
-      taken.get(page)
-        == if tried.has(page) { outcome(visit, tip.grown(page), purchase_pages) } else { none }
-    }
-
-    if tried.has(event.page) { continue }
-    tried.add(event.page)
-    if outcome(visit, tip.grown(event.page), purchase_pages) is some(found) {
-      taken[event.page] = found
-    }
+  purchase = last_purchase(visit, purchase_pages)
+  credited = next_pages(visit, tip, if purchase is some(at) { at + 1 } else { 0 })
+  uncredited = if purchase is none { Outcome.did_not_buy } else { :bought_only_before }
+  for page in next_pages(visit, tip, visit.events.size) {
+    taken[page] = if credited.has(page) { :bought_later } else { uncredited }
   }
 
   taken
