@@ -160,9 +160,7 @@ proof fn the_new_step_was_at_an_opening(
   proof the_last_step_is_latest(route, visit, longer, 0)
 
   spec rest = if tip.side == :before { route[1..] } else { route[..route.size - 1] }
-  prove is_route(rest, visit, tip.trail)
   prove ends_at(visit, tip.trail, size, tip.side, end_of(rest, tip.side))
-  prove joins(end_of(rest, tip.side), end_of(route, tip.side), tip.side, tip.link)
 }
 
 proof fn the_last_step_is_latest(route: [Int], visit: Visit, trail: Trail, from: Int) {
