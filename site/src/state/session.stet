@@ -54,6 +54,7 @@ fn restore_workspace(saved: Workspace) {
     :own(name) if draft.log.events.is_empty() => toasts.show(
       "{name} couldn't be kept, so this is the sample again. Load the same events to carry on.",
       kind: :warning,
+      duration: 0s,  // It stays, since the person's own trail now shows the sample's figures.
     )
     :own(_) => draft.load()
   }

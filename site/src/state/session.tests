@@ -47,6 +47,7 @@ test "events that can't be kept say so, and a reload doesn't bring back earlier 
   expect tab.has_text(css(".toast"), "a reload will lose them")
   expect tab.texts(css("p.source")) == ["Your events: 2 page events in 1 visit"]
   tab.reload()
+  wait(1m)
   expect tab.has_text(css(".toast"), "Your events couldn't be kept")
   expect tab.texts(css("p.source b")) == ["Sample shop"]
 }
