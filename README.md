@@ -56,6 +56,20 @@ it, undo that, and add `/product`.
   when the tab is closed. The page says so if the browser won't keep something. Events beyond its
   limit of about 5 MB can be explored, but after a reload you have to load them again to carry on.
 
+## What can mislead it
+
+The page takes the events as they're given, and doesn't warn of these:
+
+- A line that's there twice is two views, so overlapping exports break "right after" links.
+- A stand-in for a missing visitor, such as `null`, is one visitor, which joins strangers' visits.
+- Only the lines' order separates events with the same time. If a spreadsheet has sorted times that
+  go only to the minute, a purchase can land on the wrong side of a page.
+- The event's type is only found under a column name, so without a header you have to choose it.
+- A comma inside a cell needs quotes round it, or the later columns shift.
+- Purchase pages are guessed by name alone, so `/thanksgiving-sale` can be taken for one.
+- If each order has its own confirmation page and you change the guess, a later export's new orders
+  aren't added to your choice.
+
 ## The rules, and how they're checked
 
 These are proved for all inputs, for calls that return. The files are in `site/src/rules`, unless
@@ -103,8 +117,9 @@ The proofs stop at those functions, and don't say that a call never panics. The 
   plain model after each action. Other page tests read the figures, lists and ribbons back, and
   compare them with a shop that was counted by hand.
 - Reading text: its rows, header and columns, and each row's visitor, time and page.
-- Which purchase pages and which starting page are guessed, and what new events do to the trail and
-  the pins.
+- Which purchase pages and which starting page are guessed, what new events do to the trail and the
+  pins, and what a reload keeps.
+- That a very long visit is quick to count.
 - The order of neighbors that are equally busy, and which other views of a long visit are folded up.
 - Rates, likely ranges, "higher" and "lower", and the small sample marks.
 

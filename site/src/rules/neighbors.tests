@@ -70,7 +70,7 @@ test "a crawler's visit doesn't freeze the page" {
   expect listed([pages.join(" ")], "shipping", :after, :direct) == ["product/50001 1 0", "none 0 0"]
 }
 
-// Work that grew with the square of a visit's length would pass stet's limit on a test's steps.
+// Work that grew with the square of a visit's length would exceed stet's limit on a test's steps.
 test "a very long visit is quick to count, whatever its pages and the trail" {
   (side, link) = (each(Side.before, Side.after), each(Link.direct, Link.loose))
   trail = each("a", "hub … a", "a … hub")
