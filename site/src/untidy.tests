@@ -1,0 +1,30 @@
+// Pastes untidy exports into a fresh page, and reads back what it says before and after loading.
+import test_tabs { BrowserTab, css, open_tab }
+
+with test_tabs
+
+const header = "visitor,time,page"
+
+// Semicolons separate the lines, and a time such as 09:00 is on December 3.
+fn paste(lines: Str) -> BrowserTab {
+  tab = open_tab("/")
+  tab.click("Use your own events")
+  tab.type("Page events", lines.replace("; ", "\n").replace(",09:", ",2026-12-03 09:"))
+  tab
+}
+
+// Loads what was pasted, and returns the headline.
+fn explore(tab: BrowserTab) -> Text {
+  tab.click("Explore these events")
+  tab.texts(css(".finding h2"))[0]
+}
+
+test "strangers with no visitor don't become one visit" {
+  tab = paste(
+    "{header}; null,09:00,/shipping; null,09:01,/thanks; (not set),09:00,/shipping; "
+      + "NULL,09:02,/cart; a,09:00,/shipping; nullah,09:00,/shipping"
+  )
+  expect tab.texts(css(".preview b")) == ["2 page events read.", "4 lines will be left out."]
+  expect tab.texts(css(".skipped li"))[0] == "Line 2 has no visitor."
+  expect explore(tab) == "2 visits saw /shipping. 0% later bought."
+}
