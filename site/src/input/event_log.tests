@@ -1,3 +1,4 @@
+import random
 import ./format { guess_format }
 import ./sheet { split_rows }
 
@@ -76,4 +77,20 @@ test "the event's type is heeded, however many rows come before one that shows i
   )
   expect log.skipped.size == if early == "click" { count } else { 0 }
   expect log.events.last()?.page == if late == "purchase" { "purchase" } else { "/b" }
+}
+
+test "a stand-in for a visitor is left out however it's written, and a longer name isn't" (
+  seed: Int,
+) {
+  var rng = random.new(seed)
+  stand_in = each("null", "undefined", "none", "n/a", "(not set)", "-", `\N`)
+  var name = ""
+  for letter in stand_in.chars {
+    name.push_char(if rng.chance(0.5) { letter.upper_ascii() } else { letter.lower_ascii() })
+  }
+
+  visitors: List<Text> = [name, " {name} ", "\"{name}\"", "{name}1", "x{name}", "{name}{name}"]
+  log = log_of(visitors.map(visitor => "{visitor},1796306700,/a").join("\n"))
+  expect log.events.map(event => event.visitor) == visitors[3..]
+  expect log.skipped == List.filled_by(3, at => Skipped { line: at + 1, fault: :no_visitor })
 }
