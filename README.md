@@ -56,12 +56,17 @@ it, undo that, and add `/product`.
   when the tab is closed. The page says so if the browser won't keep something. Events beyond its
   limit of about 5 MB can be explored, but after a reload you have to load them again to carry on.
 
-## What can mislead it
+## Untidy exports
 
-The page takes the events as they're given, and doesn't warn of these:
+The events can't always settle what happened, so each of these rules has a limit.
+
+- **A line with no visitor is left out.** That includes one whose visitor is just `null`,
+  `undefined`, `none`, `n/a`, `(not set)`, `-` or `\N`, in any case of letters. Any other stand-in,
+  such as `0` or `anonymous`, is taken for one visitor, and joins strangers' visits.
+
+The page doesn't warn of these:
 
 - A line that's there twice is two views, so overlapping exports break "right after" links.
-- A stand-in for a missing visitor, such as `null`, is one visitor, which joins strangers' visits.
 - Only the lines' order separates events with the same time. If a spreadsheet has sorted times that
   go only to the minute, a purchase can land on the wrong side of a page.
 - The event's type is only found under a column name, so without a header you have to choose it.

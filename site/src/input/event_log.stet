@@ -8,6 +8,18 @@ import ./timestamps { read_time }
 // The page that stands for a row whose event is a purchase.
 pub const purchase_page = "purchase"
 
+// What exports write where they don't know the visitor, in lower case.
+const missing_visitors: List<Text> = [
+  "",
+  "null",
+  "undefined",
+  "none",
+  "n/a",
+  "(not set)",
+  "-",
+  `\n`,
+]
+
 pub type Fault = broken_quotes | no_visitor | no_page | bad_time(Text) | other_event(Text)
 
 pub fn Fault.text(self) -> Text {
@@ -57,7 +69,7 @@ spec fn event_in(row: Row, format: Format) -> Event? {
 fn read_event(row: Row, format: Format) -> Event fails Fault {
   if row.cells.is_empty() { fail Fault.broken_quotes }
   visitor = row.cell(format.visitor)
-  if visitor.is_empty() { fail Fault.no_visitor }
+  if missing_visitors.has(visitor.lower_ascii()) { fail Fault.no_visitor }
   written = row.cell(format.time)
   time = read_time(written, format.is_day_first) else fail Fault.bad_time(written)
   Event { visitor, time, page: read_page(row, format) }
