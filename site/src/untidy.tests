@@ -1,5 +1,6 @@
 // Pastes untidy exports into a fresh page, and reads back what it says before and after loading.
 import test_tabs { BrowserTab, css, open_tab }
+import ./views/helpers { add }
 
 with test_tabs
 
@@ -27,4 +28,24 @@ test "strangers with no visitor don't become one visit" {
   expect tab.texts(css(".preview b")) == ["2 page events read.", "4 lines will be left out."]
   expect tab.texts(css(".skipped li"))[0] == "Line 2 has no visitor."
   expect explore(tab) == "2 visits saw /shipping. 0% later bought."
+}
+
+test "overlapping exports don't break a trail of pages right after each other" {
+  export = "a,09:00,/shipping; a,09:01,/cart; a,09:02,/thanks"
+  tab = paste("{header}; {export}; {export}")
+  expect tab.texts(css(".preview b")) == ["3 page events read.", "3 lines will be left out."]
+  expect tab.texts(css(".skipped li"))[0] == "Line 5 repeats the view just before it."
+  _ = explore(tab)
+  add(tab, "after", "/cart")
+  add(tab, "after", "/thanks")
+  expect tab.texts(css(".finding h2"))
+    == ["1 visit saw /shipping, then /cart, then /thanks. 100% later bought."]
+}
+
+test "a view isn't a repeat after another page, at another time or by another visitor" {
+  tab = paste(
+    "{header}; a,09:00,/shipping; a,09:00,/cart; a,09:00,/shipping; a,09:01,/shipping; "
+      + "b,09:01,/shipping"
+  )
+  expect tab.texts(css(".preview b")) == ["5 page events read."]
 }
