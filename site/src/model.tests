@@ -47,6 +47,8 @@ fn Model.visits(self) -> List<ModelVisit> {
     var latest = -99
     for quarter_hour in 0..quarter_hours_in_log {
       for seen in @log.filter(it => it.visitor == visitor and it.quarter_hour == quarter_hour) {
+        is_repeat = quarter_hour == latest and visits.last()?.pages.last() == seen.place.name
+        if is_repeat { continue }
         if quarter_hour - latest > @pause.quarter_hours {
           visits.push(ModelVisit { visitor, pages: [] })
         }

@@ -1,4 +1,5 @@
 import random
+import ../rules/visits { divide }
 import ./format { guess_format }
 import ./sheet { split_rows }
 
@@ -93,4 +94,55 @@ test "a stand-in for a visitor is left out however it's written, and a longer na
   log = log_of(visitors.map(visitor => "{visitor},1796306700,/a").join("\n"))
   expect log.events.map(event => event.visitor) == visitors[3..]
   expect log.skipped == List.filled_by(3, at => Skipped { line: at + 1, fault: :no_visitor })
+}
+
+// With so few visitors, times and pages, many lines are alike.
+type Few = Int where 0 <= it <= 2
+data Line { is_ann: Bool, slot: Few, page: Few, has_query: Bool }
+
+fn Line.event(self) -> Event {
+  Event {
+    visitor: if @is_ann { "ann" } else { "bo" },
+    time: Moment.from_seconds(1_796_306_700) + [0s, 1us, 1h][@slot],
+    page: "/{@page}",
+  }
+}
+
+fn Line.text(self) -> Text {
+  event = @event()
+  "{event.visitor},{event.time},{event.page}{if @has_query { "?from=mail" } else { "" }}"
+}
+
+test "the visits are the lines' own, but for each view that's the same as the one before it" (
+  drawn: List<Line>,
+  overlap: Few,
+) {
+  // One visitor's opening lines settle which way the log runs.
+  is_newest_first = each(false, true)
+  opening = List.filled_by(2, slot => Line { is_ann: true, slot, page: 0, has_query: false })
+  overlapping = opening + drawn + drawn[..drawn.size * overlap / 2]
+  lines = if is_newest_first { overlapping.sorted_by(line => line.slot) } else { overlapping }
+  written = if is_newest_first { lines.reversed() } else { lines }
+  log = log_of(written.map(line => line.text()).join("\n"))
+
+  var visits = List<List<Event>>()
+  for visit in divide(lines.map(line => line.event()), 30m) {
+    var views = List<Event>()
+    for event in visit.events {
+      if views.last() != event { views.push(event) }
+    }
+
+    visits.push(views)
+  }
+
+  expect divide(log.events, 30m).map(visit => visit.events) == visits
+
+  // The lines that aren't reported are just those events.
+  var unreported = List<Event>()
+  for at, line in written {
+    if not log.skipped.any(skipped => skipped.line == at + 1) { unreported.push(line.event()) }
+  }
+
+  expect log.events == if is_newest_first { unreported.reversed() } else { unreported }
+  expect log.events.size + log.skipped.size == written.size
 }
