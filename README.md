@@ -43,7 +43,7 @@ it, undo that, and add `/product`.
   visitor bought on any visit that began later. Those are shown apart, and never credited.
 - Removing a step from the middle lets other pages fall between its two neighbors.
 - A visit that goes several ways counts once for each neighbor, so the neighbors can add up to more
-  than the trail. A page that's viewed twice running is two views.
+  than the trail. A page that's viewed twice running, at different times, is two views.
 - Fewer than 30 visits is a small sample. A rate's likely range is its 95% Wilson interval, and it's
   only called higher or lower if the rate for all visits is outside that. It treats visits as
   independent, even if they have the same visitor.
@@ -63,10 +63,13 @@ The events can't always settle what happened, so each of these rules has a limit
 - **A line with no visitor is left out.** That includes one whose visitor is just `null`,
   `undefined`, `none`, `n/a`, `(not set)`, `-` or `\N`, in any case of letters. Any other stand-in,
   such as `0` or `anonymous`, is taken for one visitor, and joins strangers' visits.
+- **A repeat is left out.** With a visitor's events in order, that's one with the same page, after
+  any tidying, and exactly the same time as the one just before it. So a real reload goes too, if
+  times go only to the minute. And where exports overlap on different pages with the same time, as
+  in A, B, A, B, all four views stay.
 
 The page doesn't warn of these:
 
-- A line that's there twice is two views, so overlapping exports break "right after" links.
 - Only the lines' order separates events with the same time. If a spreadsheet has sorted times that
   go only to the minute, a purchase can land on the wrong side of a page.
 - The event's type is only found under a column name, so without a header you have to choose it.
@@ -106,6 +109,10 @@ another folder is named.
   Before that, the rows that can be read keep theirs, or are reversed if and only if the log is
   newest first. The events and the lines left out add up to the rows below any header
   (input/event_log.stet).
+- **Of the rows that can be read, just the repeats are left out, and that loses no visit or move.**
+  Each visitor still has each of their pages at each of its times, and whoever went straight from
+  one page to a different one still does (input/repeats.stet). That's proved of the events, and
+  that the visits made from them are the same but for the repeats is only tested.
 - **Your choice of purchase pages is used whenever the events have them all,** and the guess is used
   otherwise. Neither has a page that the events lack. The list of pages has each page that was seen
   once, with its visits (pages.stet).

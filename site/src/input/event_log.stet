@@ -2,6 +2,7 @@
 import ../rules/visits { Event }
 import ./addresses { tidy }
 import ./format { Action, Format, has_header, read_action }
+import ./repeats { split_repeats, without_repeats }
 import ./sheet { Row }
 import ./timestamps { read_time }
 
@@ -20,7 +21,7 @@ const missing_visitors: List<Text> = [
   `\n`,
 ]
 
-pub type Fault = broken_quotes | no_visitor | no_page | bad_time(Text) | other_event(Text)
+pub type Fault = broken_quotes | no_visitor | no_page | bad_time(Text) | other_event(Text) | repeat
 
 pub fn Fault.text(self) -> Text {
   match self {
@@ -30,6 +31,7 @@ pub fn Fault.text(self) -> Text {
     :bad_time("") => "has no time"
     :bad_time(cell) => "has “{cell.first_bytes(40)}” for a time, and not one like 2026-12-03 14:05"
     :other_event(cell) => "is a “{cell.first_bytes(40)}” event, and not a page view or a purchase"
+    :repeat => "repeats the view just before it"
   }
 }
 
@@ -41,10 +43,12 @@ pub fn read_log(rows: [Row], format: Format) -> EventLog {
   claim result.events.size + result.skipped.size == rows.size - Int(has_header(rows))
 
   // The events are in the order of their rows, or just the opposite if those are newest first.
+  // Of those that can be read, only repeats are left out.
   spec written = rows[Int(has_header(rows))..].filter_map(row => event_in(row, format))
-  claim result.events == if runs_backward(written) { written.reversed() } else { written }
+  claim result.events
+    == without_repeats(if runs_backward(written) { written.reversed() } else { written })
 
-  var events = List<Event>(), skipped = List<Skipped>()
+  var events = List<Event>(), lines = List<Int>(), skipped = List<Skipped>()
   body = rows[Int(has_header(rows))..]
   for done, row in body {
     invariant events == body[..done].filter_map(earlier => event_in(earlier, format))
@@ -55,11 +59,18 @@ pub fn read_log(rows: [Row], format: Format) -> EventLog {
     }
 
     events.push(event)
+    lines.push(row.line)
   }
 
   // Only their order tells apart two events with the same time, so it has to be the true one.
-  if is_newest_first(events) { events.reverse() }
-  EventLog { events, skipped }
+  if is_newest_first(events) {
+    events.reverse()
+    lines.reverse()
+  }
+
+  (kept, repeats) = split_repeats(events)
+  skipped += repeats.map(at => Skipped { line: lines[at], fault: :repeat })
+  EventLog { events: kept, skipped: skipped.sorted_by(left_out => left_out.line) }
 }
 
 spec fn event_in(row: Row, format: Format) -> Event? {

@@ -73,9 +73,8 @@ test "the event's type is heeded, however many rows come before one that shows i
   count: RowCount,
 ) {
   (early, late) = (each("", "click", "page_view"), each("page_view", "purchase"))
-  log = log_of(
-    "visitor,time,page,event\n{"a,1796306700,/a,{early}\n".repeat(count)}a,1796306800,/b,{late}"
-  )
+  rows = List.filled_by(count, second => "a,{1_796_306_500 + second},/a,{early}\n")
+  log = log_of("visitor,time,page,event\n{rows.join("")}a,1796306800,/b,{late}")
   expect log.skipped.size == if early == "click" { count } else { 0 }
   expect log.events.last()?.page == if late == "purchase" { "purchase" } else { "/b" }
 }
