@@ -49,3 +49,23 @@ test "a view isn't a repeat after another page, at another time or by another vi
   )
   expect tab.texts(css(".preview b")) == ["5 page events read."]
 }
+
+test "the headline says in how many visits only the lines' order decides" {
+  tab = paste(
+    "{header}; a,09:05,/thanks; a,09:05,/shipping; b,09:03,/thanks; b,09:02,/shipping; "
+      + "c,09:01,/shipping; c,09:01,/thanks; a,09:00,/home"
+  )
+  expect explore(tab) == "3 visits saw /shipping. 67% later bought."
+  expect tab.texts(css(".finding .order b"))
+    == ["In 2 visits, only the order of the lines decides whether they later bought."]
+  add(tab, "after", "/thanks")
+  expect tab.texts(css(".finding h2"))
+    == ["2 visits saw /shipping, then /thanks. 100% later bought."]
+  expect tab.count(css(".order")) == 0
+}
+
+test "the lines' order decides nothing if there's another purchase later" {
+  tab = paste("{header}; d,09:00,/shipping; d,09:00,/thanks; d,09:04,/thanks")
+  expect explore(tab) == "1 visit saw /shipping. 100% later bought."
+  expect tab.count(css(".order")) == 0
+}
