@@ -30,7 +30,7 @@ type Action =
   | pin
   | reload
 
-data ModelVisit { visitor: Visitor, pages: List<Text> }
+data ModelVisit { visitor: Visitor, pages: List<Text>, quarter_hours: List<Int> }
 
 data Model {
   log: List<Seen>,
@@ -50,10 +50,11 @@ fn Model.visits(self) -> List<ModelVisit> {
         is_repeat = quarter_hour == latest and visits.last()?.pages.last() == seen.place.name
         if is_repeat { continue }
         if quarter_hour - latest > @pause.quarter_hours {
-          visits.push(ModelVisit { visitor, pages: [] })
+          visits.push(ModelVisit { visitor, pages: [], quarter_hours: [] })
         }
 
         visits[visits.size - 1].pages.push(seen.place.name)
+        visits[visits.size - 1].quarter_hours.push(quarter_hour)
         latest = quarter_hour
       }
     }
@@ -135,6 +136,15 @@ fn Model.outcomes(self) -> List<Int> {
   counts
 }
 
+// Whether shuffling the views that have the same time as the trail's end could change its credit.
+fn Model.hangs_on_order(self, visit: ModelVisit) -> Bool {
+  end = model_ends(visit.pages, @trail)[0]
+  time = visit.quarter_hours[end]
+  from_then = visit.pages[visit.quarter_hours.count(other => other < time)..]
+  after_then = visit.pages[visit.quarter_hours.count(other => other <= time)..]
+  @purchases([visit.pages[end]]) == 0 and @purchases(from_then) > 0 and @purchases(after_then) == 0
+}
+
 table link_label(side: Side, link: Link) -> Str {
   :before | :direct => "Right before"
   :before | :loose  => "Any time before"
@@ -208,6 +218,10 @@ fn compare(tab: BrowserTab, model: Model) {
     == if followers.is_empty() { "No" } else { "{followers.size}" }
   expect tab.texts(css(".outcomes dd")) == if followers.is_empty() { [] } else { written(outcomes) }
   expect tab.texts(css(".evidence [role=tab] .badge")) == written([followers.size] + outcomes[..3])
+
+  in_doubt = followers.count(visit => model.hangs_on_order(visit))
+  expect tab.texts(css(".finding .order b")).map(notice => Text(notice.words().list()[1]))
+    == if in_doubt == 0 { [] } else { written([in_doubt]) }
 
   listed = followers[..min(followers.size, 10)]
   credited = listed.sum(visit => model.credited(visit, model.trail))
