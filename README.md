@@ -67,11 +67,13 @@ The events can't always settle what happened, so each of these rules has a limit
   any tidying, and exactly the same time as the one just before it. So a real reload goes too, if
   times go only to the minute. And where exports overlap on different pages with the same time, as
   in A, B, A, B, all four views stay.
+- **A notice by the headline counts the visits in which only the lines' order decides "later
+  bought".** Those are the ones whose last purchase has exactly the same time as the view that first
+  completed the trail, unless that view is itself a purchase. The figures still go by that order.
+  It doesn't cover ties among the trail's own steps, or the figures of neighbors and pins.
 
 The page doesn't warn of these:
 
-- Only the lines' order separates events with the same time. If a spreadsheet has sorted times that
-  go only to the minute, a purchase can land on the wrong side of a page.
 - The event's type is only found under a column name, so without a header you have to choose it.
 - A comma inside a cell needs quotes round it, or the later columns shift.
 - Purchase pages are guessed by name alone, so `/thanksgiving-sale` can be taken for one.
@@ -93,6 +95,9 @@ another folder is named.
   seen every page of the trail by then (promises.stet).
 - **The headline's counts are the trail's.** Its three outcomes, and "bought on a later visit", each
   count just the visits that they should (finding.stet).
+- **The notice about order counts just the visits described above.** In any other visit that's
+  credited, a purchase is later by the clock than the view that first completed the trail, or the
+  trail ends in a purchase (finding.stet).
 - **Each step's figures are those of the trail as far as that step.** They never rise down the
   trail, and the last step's are the headline's (steps.stet).
 - **A neighbor's figures are those of the whole longer trail.** A page is a neighbor if and only if

@@ -1,4 +1,5 @@
 // What became of the visits that followed a trail, including the purchases that it isn't given.
+import ./route { earliest_route, is_route }
 import ./tally { Tally, buys, buys_later, follows, is_tally, last_purchase, outcome, tally }
 import ./trail { Trail }
 import ./visits { Visit }
@@ -8,6 +9,8 @@ pub data Finding {
   bought_only_before: Int,
   // Of the visits that didn't buy at all, those whose visitor bought on some later visit.
   bought_on_return: Int,
+  // The visits in which only the order of the lines decides whether they later bought.
+  decided_by_order: Int = 0,
 }
 
 pub fn Finding.did_not_buy(self) -> Int { @tally.visits - @tally.bought - @bought_only_before }
@@ -38,6 +41,46 @@ spec fn buys_on_return(
     and buys_after(visit.events[0].visitor, visit.events[0].time, visits, purchase_pages)
 }
 
+// The view at this position is the one that first completed the trail.
+spec fn first_completes(end: Int, visit: Visit, trail: Trail) -> Bool {
+  (any route: List<Int> {
+    is_route(route, visit, trail) and route[trail.links.size] == end
+  })
+    and every route: List<Int> {
+      if is_route(route, visit, trail) { end <= route[trail.links.size] }
+    }
+}
+
+fn is_decided_by_order(visit: Visit, trail: Trail, purchase_pages: Set<Text>) -> Bool {
+  // The view that first completed the trail isn't a purchase, but has the same time as the last
+  // one.
+  claim result == any end, completing in visit.events {
+    first_completes(end, visit, trail)
+      and not purchase_pages.has(completing.page)
+      and (any event in visit.events {
+        purchase_pages.has(event.page) and event.time == completing.time
+      })
+      and every event in visit.events {
+        if purchase_pages.has(event.page) { event.time <= completing.time }
+      }
+  }
+
+  // In every other visit that's credited, the clock bears it out, unless the trail ends in a
+  // purchase.
+  claim if buys_later(visit, trail, purchase_pages) and not result {
+    purchase_pages.has(trail.pages[trail.links.size]) or any end, completing in visit.events {
+      first_completes(end, visit, trail) and any event in visit.events {
+        purchase_pages.has(event.page) and event.time > completing.time
+      }
+    }
+  }
+
+  purchase = last_purchase(visit, purchase_pages) else return false
+  route = earliest_route(visit, trail) else return false
+  completing = visit.events[route[trail.links.size]]
+  not purchase_pages.has(completing.page) and completing.time == visit.events[purchase].time
+}
+
 pub fn find(visits: [Visit], trail: Trail, purchase_pages: Set<Text>) -> Finding {
   claim is_tally(result.tally, visits, trail, purchase_pages)
   claim result.bought_only_before == visits.count(visit => {
@@ -50,6 +93,8 @@ pub fn find(visits: [Visit], trail: Trail, purchase_pages: Set<Text>) -> Finding
     == visits.count(visit => follows(visit, trail) and not buys(visit, purchase_pages))
   claim result.bought_on_return
     == visits.count(visit => buys_on_return(visit, visits, trail, purchase_pages))
+  claim result.decided_by_order
+    == visits.count(visit => is_decided_by_order(visit, trail, purchase_pages))
 
   // The page shows these as "of those", under the visits that didn't buy.
   claim 0 <= result.bought_on_return <= result.did_not_buy()
@@ -59,6 +104,7 @@ pub fn find(visits: [Visit], trail: Trail, purchase_pages: Set<Text>) -> Finding
     tally: tally(visits, trail, purchase_pages),
     bought_only_before: 0,
     bought_on_return: 0,
+    decided_by_order: visits.count(visit => is_decided_by_order(visit, trail, purchase_pages)),
   }
 
   for done, visit in visits {

@@ -20,6 +20,7 @@ test "purchases before the trail, or on another visit, are counted apart from it
   finding = find(visits, Trail("a"), Set.of(["paid"]))
   expect finding.tally == Tally { visits: 4, bought: 1 }
   expect (finding.bought_only_before, finding.did_not_buy(), finding.bought_on_return) == (1, 2, 1)
+  expect finding.decided_by_order == 2
 }
 
 test "a return to buy counts for each earlier visit of that visitor, in whatever order they come" {

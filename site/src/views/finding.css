@@ -17,6 +17,7 @@ em { color: var(--bought-text); font-style: normal; font-weight: 700; white-spac
 
 .verdict { margin: 0.6rem 0 0; color: var(--muted-foreground); }
 .verdict :global(.badge) { margin-inline-end: 0.5rem; }
+.order { display: block; margin: 0.75rem 0 0; }
 
 .bought { --swatch: var(--bought); }
 .earlier { --swatch: var(--earlier); }

@@ -25,6 +25,14 @@ pub view FindingCard() {
           <span>{verdict_text(@tally, dataset.baseline)}</span>
         </p>
       }
+      if explorer.finding.decided_by_order > 0 {
+        <p class="alert warning order">
+          <b>
+            "In {counted(explorer.finding.decided_by_order, "visit")}, only the order of the lines decides whether they later bought."
+          </b>
+          " The last purchase has the same time as the view that completed the trail."
+        </p>
+      }
     </div>
     if @tally.visits > 0 { <Outcomes finding={explorer.finding}/> }
   </section>
