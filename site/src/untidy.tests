@@ -69,3 +69,19 @@ test "the lines' order decides nothing if there's another purchase later" {
   expect explore(tab) == "1 visit saw /shipping. 100% later bought."
   expect tab.count(css(".order")) == 0
 }
+
+test "purchases don't vanish among the lines left out" {
+  tab = paste(
+    "visitor,time,event,page; a,09:00,page_viewed,/shipping; b,09:01,paid,/checkout; "
+      + "a,09:01,clicked,/shipping; a,09:02,clicked,/shipping; a,09:03,clicked,/shipping; "
+      + "a,09:04,checkout_completed,/checkout; b,09:00,page_viewed,/shipping; "
+      + "b,soon,page_viewed,/cart; b,later,page_viewed,/cart"
+  )
+  expect tab.texts(css(".preview b")) == ["3 page events read.", "6 lines will be left out."]
+  expect tab.texts(css(".skipped li")) == [
+    "3 lines with the unknown event type “clicked” (first, line 4)",
+    "2 lines with an unreadable time, such as “soon” in place of 2026-12-03 14:05 (first, line 9)",
+    "1 line with the unknown event type “paid” (first, line 3)",
+  ]
+  expect explore(tab) == "2 visits saw /shipping. 50% later bought."
+}
