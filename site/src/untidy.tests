@@ -1,4 +1,5 @@
 // Pastes untidy exports into a fresh page, and reads back what it says before and after loading.
+import random
 import test_tabs { BrowserTab, css, open_tab }
 import ./views/helpers { add }
 
@@ -84,4 +85,43 @@ test "purchases don't vanish among the lines left out" {
     "1 line with the unknown event type “paid” (first, line 3)",
   ]
   expect explore(tab) == "2 visits saw /shipping. 50% later bought."
+}
+
+// A line that's left out for the reason with this number. Most reasons are written in two ways.
+fn line_for(reason: Int, second: Int) -> Text {
+  time = 1_796_306_700 + second
+  match reason {
+    0 => "{if second % 2 == 0 { "" } else { "null" }},{time},view,/a"
+    1 => "ann,{if second % 2 == 0 { "" } else { "day {second}" }},view,/a"
+    2 => "ann,{time},view,"
+    3 => "ann,{time},view,\"/a"
+    4 => "bo,1796306700,view,/a"
+    else => "ann,{time},{if second % 2 == 0 { "type_" } else { "Type " }}{reason},/a"
+  }
+}
+
+test "every line that's left out is counted under one reason, however many there are" {
+  set_time_limit(120s)
+  tab = paste("")
+  for kinds in [1, 4, 9, 49, 50, 51, 52, 80] {
+    var rng = random.new(kinds)
+    var drawn = List.filled_by(kinds, kind => kind) + List.filled_by(kinds, _ => rng.below(kinds))
+    rng.shuffle(edit drawn)
+    lines = List.filled_by(drawn.size, at => line_for(drawn[at], at))
+    tab.type("Page events", "visitor,time,event,page\nbo,1796306700,view,/a\n{lines.join("\n")}")
+
+    // Each reason's number of lines, and its first.
+    reasons = List
+      .filled_by(kinds, kind => (drawn.count(it => it == kind), (drawn.find(kind) else 0) + 3))
+      .sorted_by(((count, first)) => (-count, first))
+    var expected = reasons[..min(kinds, 50)].map(((count, first)) => "{count} {first})")
+    if kinds > 50 {
+      expected.push("{reasons[50..].sum(reason => reason.0)} reasons")
+    }
+
+    shown = tab.texts(css(".skipped li"))
+    expect shown.map(item => "{item.cut(' ').0} {item.cut_last(' ').1 else ""}") == expected
+    expect tab.texts(css(".preview b"))
+      == ["1 page event read.", "{drawn.size} lines will be left out."]
+  }
 }

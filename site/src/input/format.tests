@@ -73,3 +73,16 @@ test "other columns never displace the visitor, the time or the page" (seed: Int
   expect values[format.visitor] == "ann" and values[format.time] == "2026-12-03 14:05"
   expect views.has(values[format.page])
 }
+
+test "each type of event that README.md lists is read, however it's spelled" {
+  (types, action) = each(
+    ("page view page_view $pageview page_viewed screen_view", Action.page_view),
+    ("purchase purchased buy order order_completed checkout_completed transaction", :purchase),
+    ("click paid checkout checkout_started", :other),
+  )
+  gap = each(" ", "")
+  for name in types.words() {
+    expect read_action(name) == action
+    expect read_action(name.upper_ascii().replace("_", gap)) == action
+  }
+}
