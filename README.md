@@ -23,14 +23,19 @@ it, undo that, and add `/product`.
 - **Check** the trail's figures against the list of its visits, in which each step is marked.
 - **Use your own events** by pasting them, or opening a file of up to 50 MB. Each line needs a
   visitor, a time and a page, between commas, tabs or semicolons, as in
-  `a1,2026-12-03 09:00,/cart`. You see which columns were found and how many lines will be left
-  out before anything is loaded. Then check which pages mark a purchase, since that's a guess.
+  `a1,2026-12-03 09:00,/cart`. Before anything is loaded, you see which columns were found, and
+  how many lines will be left out and why. Then check which pages mark a purchase, since that's a
+  guess.
 
 ## Where the brief was silent
 
 - A visit ends after a pause of more than 30 minutes, unless you choose another length.
 - A purchase is a view of one of the pages that you choose. If the events have a column for their
-  type, a `purchase` row becomes a page of that name, and clicks and the like are left out.
+  type, each purchase becomes a view of the page `purchase`. Types are compared without their case,
+  spaces or underscores, and any that's not listed here is left out.
+  - Page views: `page_view`, `$pageview`, `page_viewed`, `screen_view`, `page`, `view` or a blank.
+  - Purchases: `purchase`, `purchased`, `buy`, `order`, `order_completed`, `checkout_completed` or
+    `transaction`.
 - The purchase pages are guessed afresh for each set of events: the page `purchase` if there is one,
   or else pages with a name like "order-confirmed" or "thank-you", or else none. Once you change
   them, your choice holds for any events that have all its pages. Choosing none only holds until
@@ -71,6 +76,12 @@ The events can't always settle what happened, so each of these rules has a limit
   bought".** Those are the ones whose last purchase has exactly the same time as the view that first
   completed the trail, unless that view is itself a purchase. The figures still go by that order.
   It doesn't cover ties among the trail's own steps, or the figures of neighbors and pins.
+- **Each reason for leaving lines out is listed once,** with its number of lines and its first line.
+  The commonest comes first, and ties go by first line. Each unknown type of event is a reason, and
+  all unreadable or blank times are one. After 50 reasons the rest are one total, in which a rare
+  type of purchase could still hide. A line with several faults counts for the first of its quotes,
+  visitor, time, type and page. A line with nothing in any cell is passed over, and only counts
+  toward the lines' numbers.
 
 The page doesn't warn of these:
 
@@ -118,6 +129,9 @@ another folder is named.
   Each visitor still has each of their pages at each of its times, and whoever went straight from
   one page to a different one still does (input/repeats.stet). That's proved of the events, and
   that the visits made from them are the same but for the repeats is only tested.
+- **Each line that's left out is counted under exactly one reason.** The reasons have the right
+  counts, first lines and order, and add up to those lines along with the total for the rest
+  (input/reasons.stet). Which faults are the same reason is only tested.
 - **Your choice of purchase pages is used whenever the events have them all,** and the guess is used
   otherwise. Neither has a page that the events lack. The list of pages has each page that was seen
   once, with its visits (pages.stet).

@@ -27,7 +27,7 @@ test "strangers with no visitor don't become one visit" {
       + "NULL,09:02,/cart; a,09:00,/shipping; nullah,09:00,/shipping"
   )
   expect tab.texts(css(".preview b")) == ["2 page events read.", "4 lines will be left out."]
-  expect tab.texts(css(".skipped li"))[0] == "Line 2 has no visitor."
+  expect tab.texts(css(".skipped li")) == ["4 lines with no visitor (first, line 2)"]
   expect explore(tab) == "2 visits saw /shipping. 0% later bought."
 }
 
@@ -35,7 +35,8 @@ test "overlapping exports don't break a trail of pages right after each other" {
   export = "a,09:00,/shipping; a,09:01,/cart; a,09:02,/thanks"
   tab = paste("{header}; {export}; {export}")
   expect tab.texts(css(".preview b")) == ["3 page events read.", "3 lines will be left out."]
-  expect tab.texts(css(".skipped li"))[0] == "Line 5 repeats the view just before it."
+  expect tab.texts(css(".skipped li"))
+    == ["3 lines with a repeat of the view just before (first, line 5)"]
   _ = explore(tab)
   add(tab, "after", "/cart")
   add(tab, "after", "/thanks")
@@ -108,7 +109,8 @@ test "every line that's left out is counted under one reason, however many there
     var drawn = List.filled_by(kinds, kind => kind) + List.filled_by(kinds, _ => rng.below(kinds))
     rng.shuffle(edit drawn)
     lines = List.filled_by(drawn.size, at => line_for(drawn[at], at))
-    tab.type("Page events", "visitor,time,event,page\nbo,1796306700,view,/a\n{lines.join("\n")}")
+    tab.type("Page events", "")
+    tab.paste("Page events", "visitor,time,event,page\nbo,1796306700,view,/a\n{lines.join("\n")}")
 
     // Each reason's number of lines, and its first.
     reasons = List

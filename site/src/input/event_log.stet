@@ -23,15 +23,18 @@ const missing_visitors: List<Text> = [
 
 pub type Fault = broken_quotes | no_visitor | no_page | bad_time(Text) | other_event(Text) | repeat
 
+// This follows words such as "3 lines with".
 pub fn Fault.text(self) -> Text {
   match self {
-    :broken_quotes => "has a quote out of place"
-    :no_visitor => "has no visitor"
-    :no_page => "has no page"
-    :bad_time("") => "has no time"
-    :bad_time(cell) => "has “{cell.first_bytes(40)}” for a time, and not one like 2026-12-03 14:05"
-    :other_event(cell) => "is a “{cell.first_bytes(40)}” event, and not a page view or a purchase"
-    :repeat => "repeats the view just before it"
+    :broken_quotes => "a quote out of place"
+    :no_visitor => "no visitor"
+    :no_page => "no page"
+    :bad_time(cell) => {
+      written = if cell.is_empty() { "a blank" } else { "“{cell.first_bytes(40)}”" }
+      "an unreadable time, such as {written} in place of 2026-12-03 14:05"
+    }
+    :other_event(cell) => "the unknown event type “{cell.first_bytes(40)}”"
+    :repeat => "a repeat of the view just before"
   }
 }
 
@@ -41,6 +44,7 @@ pub data EventLog { events: List<Event>, skipped: List<Skipped> }
 pub fn read_log(rows: [Row], format: Format) -> EventLog {
   // Every row but the header is either an event or reported.
   claim result.events.size + result.skipped.size == rows.size - Int(has_header(rows))
+  claim every i in 1..result.skipped.size { result.skipped[i - 1].line <= result.skipped[i].line }
 
   // The events are in the order of their rows, or just the opposite if those are newest first.
   // Of those that can be read, only repeats are left out.

@@ -21,7 +21,8 @@ pub type Action = page_view | purchase | other
 pub fn read_action(cell: Str) -> Action {
   match plain(cell) {
     "" | "page" | "view" | "pageview" | "$pageview" | "pageviewed" | "screenview" => :page_view
-    "purchase" | "purchased" | "buy" | "order" | "ordercompleted" | "transaction" => :purchase
+    "purchase" | "purchased" | "buy" | "order" | "transaction" => :purchase
+    "ordercompleted" | "checkoutcompleted" => :purchase
     else => :other
   }
 }
@@ -108,7 +109,7 @@ fn looks_day_first(rows: [Row], time: Int) -> Bool {
   false
 }
 
-fn plain(name: Str) -> Text { name.lower_ascii().replace("_", "").replace(" ", "") }
+pub fn plain(name: Str) -> Text { name.lower_ascii().replace("_", "").replace(" ", "") }
 
 fn is_misleading(name: Str) -> Bool { misleading_words.any(word => name.contains(word)) }
 

@@ -4,12 +4,13 @@ import uploads
 import widgets/dialog
 import ../input/event_log { EventLog }
 import ../input/format { has_header }
+import ../input/reasons { summarize }
 import ../state/draft
 import ../state/session
 import ./figures { counted, utc_text }
 import ./format_fields { FormatFields }
 
-const most_problems = 3
+const most_reasons = 50
 
 const example = """
   visitor,time,page
@@ -99,6 +100,8 @@ view TextOrFile() {
 }
 
 view Preview(log: EventLog) {
+  live reasons = summarize(log.skipped, most_reasons)
+
   <div class="preview" role="status">
     if log.events.first() is some(first) {
       <p class="read">
@@ -119,8 +122,14 @@ view Preview(log: EventLog) {
       <div class="alert warning skipped">
         <b>"{counted(log.skipped.size, "line")} will be left out."</b>
         <ul>
-          for skipped in log.skipped[..min(log.skipped.size, most_problems)] {
-            <li>"Line {skipped.line.with_commas()} {skipped.fault.text()}."</li>
+          for reason in @reasons.listed {
+            <li>
+              "{counted(reason.count, "line")} with {reason.fault.text()}"
+              " (first, line {reason.line.with_commas()})"
+            </li>
+          }
+          if @reasons.other_lines > 0 {
+            <li>"{counted(@reasons.other_lines, "line")} for other reasons"</li>
           }
         </ul>
       </div>

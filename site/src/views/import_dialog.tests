@@ -23,7 +23,8 @@ test "bad lines are listed before anything is loaded" {
   tab.type("Page events", "a,2026-12-03 09:00,/x\n,2026-12-03 09:01,/y\na,2026-12-03 09:02")
   expect tab.texts(css(".read b")) == ["1 page event read."]
   expect tab.texts(css(".skipped b")) == ["2 lines will be left out."]
-  expect tab.texts(css(".skipped li")) == ["Line 2 has no visitor.", "Line 3 has no page."]
+  expect tab.texts(css(".skipped li"))
+    == ["1 line with no visitor (first, line 2)", "1 line with no page (first, line 3)"]
 }
 
 test "a first line that's taken as a header doesn't go unmentioned" {
