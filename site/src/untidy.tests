@@ -127,3 +127,28 @@ test "every line that's left out is counted under one reason, however many there
       == ["1 page event read.", "{drawn.size} lines will be left out."]
   }
 }
+
+test "with no header, clicks and purchases don't become page views" {
+  tab = paste(
+    each(
+      "a,09:00,page_view,/shipping; a,09:01,click,/shipping; a,09:02,purchase,/checkout",
+      "page_view,a,09:00,/shipping; click,a,09:01,/shipping; purchase,a,09:02,/checkout",
+      "a,09:00,/shipping,page_view; a,09:01,/shipping,click; a,09:02,/checkout,purchase",
+    )
+  )
+  expect tab.texts(css(".preview b")) == ["2 page events read.", "1 line will be left out."]
+  expect tab.texts(css(".skipped li"))
+    == ["1 line with the unknown event type “click” (first, line 2)"]
+  expect explore(tab) == "1 visit saw /shipping. 100% later bought."
+}
+
+test "the type's column can be corrected and chosen again, even if the first lines lack it" {
+  tab = paste("")
+  lines = List.filled_by(60, visitor => "v{visitor},1796306700,/shipping\n")
+  tab.paste("Page events", "{lines.join("")}a,1796306700,/a,click\na,1796306701,/a,pageview")
+  expect tab.texts(css(".read b")) == ["61 page events read."]
+  tab.type("Event type", "None")
+  expect tab.texts(css(".read b")) == ["62 page events read."]
+  tab.type("Event type", "Column 4")
+  expect tab.texts(css(".read b")) == ["61 page events read."]
+}
