@@ -86,3 +86,36 @@ test "each type of event that README.md lists is read, however it's spelled" {
     expect read_action(name.upper_ascii().replace("_", gap)) == action
   }
 }
+
+type RowCount = Int where 0 <= it <= 120
+
+test "with no header, the type is found in any column and on any line" (
+  seed: Int,
+  count: RowCount,
+) {
+  var rng = random.new(seed)
+  (view, page) = (each("page_view", "pageview", "Page_View", "PAGEVIEW"), each("/cart", "cart"))
+  column = each(0..4)
+  var lines = List<Text>()
+  for at in 0..=count {
+    var cells: List<Text> = ["ann", "2026-12-03 09:00", page]
+    cells.insert(column, if at == count { view } else { ["", "click", "purchase"][rng.below(3)] })
+    lines.push(cells.join(","))
+  }
+
+  others = List.filled_by(4, at => at).filter(at => at != column)
+  expect guess(lines.join("\n"))
+    == Format { visitor: others[0], time: others[1], page: others[2], action: column }
+}
+
+test "with no header, the type is the first column that has a page view, and no other word will do" {
+  expect guess("a,1796306700,/a,click,pageview\na,1796306701,/a,pageview,x").action == 3
+  word = each("view", "page view", "page_viewed", "$pageview", "purchase")
+  expect guess("a,1796306700,/a,{word}") == Format {}
+  expect guess("user,time,page,kind\na,1796306700,/a,page_view") == Format {}
+}
+
+test "where there's no column for the visitor, the type's isn't taken, and nor is another" {
+  text = each("page_view,1796306700,/a", "1796306700,page_view,/a", "1796306700,/a,page_view")
+  expect split_rows(text)[0].cell(guess(text).visitor) == ""
+}
