@@ -82,10 +82,12 @@ The events can't always settle what happened, so each of these rules has a limit
   type of purchase could still hide. A line with several faults counts for the first of its quotes,
   visitor, time, type and page. A line with nothing in any cell is passed over, and only counts
   toward the lines' numbers.
+- **With no header, the event's type is the first column that has a cell reading `page_view` or
+  `pageview`,** in any case of letters, and that's never guessed to be the visitor. You can correct
+  it. If page views go by another word you have to, or else clicks and purchases are page views.
 
 The page doesn't warn of these:
 
-- The event's type is only found under a column name, so without a header you have to choose it.
 - A comma inside a cell needs quotes round it, or the later columns shift.
 - Purchase pages are guessed by name alone, so `/thanksgiving-sale` can be taken for one.
 - If each order has its own confirmation page and you change the guess, a later export's new orders

@@ -53,10 +53,16 @@ pub fn has_header(rows: [Row]) -> Bool {
 }
 
 pub fn guess_format(rows: [Row]) -> Format {
+  claim if not has_header(rows) { result.action == first_view_column(rows) }
+  claim result.action != result.visitor
+
   first = rows[..min(rows.size, rows_to_look_at)]
   names = if has_header(rows) { rows[0].cells.map(name => plain(name)) } else { [] }
   fair_names: List<Text> = names.map(name => if is_misleading(name) { "" } else { name })
   var free = List.filled_by(column_count(rows), column => column)
+
+  unnamed_action = if has_header(rows) { none } else { first_view_column(rows) }
+  free.retain(column => column != unnamed_action)
 
   // Each column is chosen by its name if it has one, and otherwise by what it holds.
   times = columns_with(first, free, cell => is_time(cell))
@@ -72,21 +78,38 @@ pub fn guess_format(rows: [Row]) -> Format {
     else 2
   free.retain(column => column != page)
 
-  visitor = named(fair_names, free, visitor_words) else free.first() else 0
+  // If the type took the last free column, an empty one shows that the lines have no visitor.
+  last_resort = if unnamed_action is some(column) { max(column_count(rows), column + 1) } else { 0 }
+  visitor = named(fair_names, free, visitor_words) else free.first() else last_resort
+  prove visitor != unnamed_action
   free.retain(column => column != visitor)
 
   // A column such as "page_type" may hold the word "order" without being about events.
   free.retain(column => named(names, [column], address_words) is none)
   free.retain(column => named(names, [column], action_words) is not none)
 
+  prove not free.has(visitor)
+
   // Page views may leave this column blank, and the first purchase can be a long way down.
-  action = action_column(first, names, free) else action_column(rows, names, free)
+  action =
+    unnamed_action else action_column(first, names, free) else action_column(rows, names, free)
   Format { visitor, time, page, action, is_day_first: looks_day_first(rows, time) }
 }
 
 fn action_column(rows: [Row], names: [Text], columns: [Int]) -> Int? {
+  claim if result is some(column) { columns.has(column) }
+
   actions = columns_with(rows, columns, cell => cell != "" and read_action(cell) != :other)
   named(names, actions, action_words)
+}
+
+// The first column that has a cell reading "page_view" or "pageview", on any row.
+fn first_view_column(rows: [Row]) -> Size? {
+  rows
+    .filter_map(row => row.cells.find_where(cell => {
+      cell.equals_no_case_ascii("page_view") or cell.equals_no_case_ascii("pageview")
+    }))
+    .min()
 }
 
 pub fn column_count(rows: [Row]) -> Size {
@@ -122,6 +145,8 @@ fn columns_with(rows: [Row], columns: [Int], fits: fn(Str) -> Bool) -> List<Int>
 }
 
 fn named(names: [Text], columns: [Int], words: [Text]) -> Int? {
+  claim if result is some(column) { columns.has(column) }
+
   for word in words {
     for column in columns {
       if names.get(column) is some(name) and name.contains(word) { return column }

@@ -2,7 +2,7 @@
 // it by mistake loses nothing.
 import json { Json }
 import ../input/event_log { read_log }
-import ../input/format { Format, guess_format }
+import ../input/format { Format, column_count, guess_format }
 import ../input/sheet { split_rows }
 import ./dataset
 import ./explorer
@@ -26,10 +26,14 @@ var correction: Correction? = none
 
 pub live rows = split_rows(@file?.text else @pasted)
 live first_row = @rows.first()?.cells else []
+live guess = guess_format(@rows)
+
+// The number of columns to choose from. A guessed one may be beyond those that the first rows have.
+pub live columns = max(column_count(@rows), max(@guess.visitor, @guess.action else 0) + 1)
 
 pub live format = match @correction {
   some(made) if made.first_row == @first_row => made.format
-  else => guess_format(@rows)
+  else => @guess
 }
 
 pub live log = read_log(@rows, @format)

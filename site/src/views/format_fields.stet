@@ -1,5 +1,5 @@
 // The fields with which someone corrects the guess at how their events are written.
-import ../input/format { Format, column_count, has_header, has_year_last }
+import ../input/format { Format, has_header, has_year_last }
 import ../state/draft
 
 pub view FormatFields() {
@@ -21,7 +21,7 @@ pub view FormatFields() {
       column={@format.page}
       on.choose={draft.correct(Format { ..@format, page: value })}
     />
-    if column_count(draft.rows) > 3 or @format.action is not none {
+    if draft.columns > 3 or @format.action is not none {
       <label>
         "Event type"
         <select
@@ -64,7 +64,7 @@ view ColumnChoice(label: Str, column: Int, on.choose: Int) {
 }
 
 view ColumnOptions() {
-  for column in 0..max(3, column_count(draft.rows)) {
+  for column in 0..max(3, draft.columns) {
     name = if has_header(draft.rows) { draft.rows[0].cell(column) } else { "" }
     <option value={column}>
       if name.is_empty() { "Column {column + 1}" } else { {name} }
