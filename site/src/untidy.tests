@@ -152,3 +152,12 @@ test "the type's column can be corrected and chosen again, even if the first lin
   tab.type("Event type", "Column 4")
   expect tab.texts(css(".read b")) == ["61 page events read."]
 }
+
+test "a Thanksgiving sale isn't guessed to be a purchase" {
+  tab = paste(
+    "{header}; a,09:00,/shipping; a,09:01,/thanksgiving-sale; b,09:00,/shipping; b,09:01,/thanks; "
+      + "c,09:00,/shipping; c,09:01,/thanks/123"
+  )
+  expect explore(tab) == "3 visits saw /shipping. 67% later bought."
+  expect tab.texts(css(".chip")) == ["/thanks ×", "/thanks/123 ×"]
+}
