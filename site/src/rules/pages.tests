@@ -23,3 +23,27 @@ test "purchase pages that were chosen are used only if the events have them all"
   expect purchase_pages_among(pages, some([])).is_empty()
   expect purchase_pages_among(pages_of(["cart"]), ["paid"]).is_empty()
 }
+
+test "in the guess, \"thanks\" counts just where no letter follows it" {
+  start = each("", "/", "/shop/many", "/thanksgiving/", "/thanks")
+  word = each("thanks", "Thanks", "THANKS")
+  (ending, counts) = each(
+    ("", true),
+    ("/123", true),
+    ("2", true),
+    ("/order", true),
+    ("-for-buying", true),
+    ("_a", true),
+    (".html", true),
+    ("—ann", true),
+    ("giving", false),
+    ("Giving-sale", false),
+    ("é", false),
+    ("x/123", false),
+  )
+  name = "{start}{word}{ending}"
+
+  // Where it doesn't count, a less sure word still can.
+  expect guess_purchase_pages(pages_of(["{name} /receipt"]))
+    == Set.of([if counts { name } else { Text("/receipt") }])
+}
