@@ -85,11 +85,13 @@ The events can't always settle what happened, so each of these rules has a limit
 - **With no header, the event's type is the first column that has a cell reading `page_view` or
   `pageview`,** in any case of letters, and that's never guessed to be the visitor. You can correct
   it. If page views go by another word you have to, or else clicks and purchases are page views.
+- **In the guess at purchase pages, "thanks" counts only where no letter comes right after it.** The
+  guess still goes by name alone, so it passes over `/thanksgiving-sale`, but also `/ThanksPage`,
+  and it takes `/thanks-for-subscribing`.
 
 The page doesn't warn of these:
 
 - A comma inside a cell needs quotes round it, or the later columns shift.
-- Purchase pages are guessed by name alone, so `/thanksgiving-sale` can be taken for one.
 - If each order has its own confirmation page and you change the guess, a later export's new orders
   aren't added to your choice.
 

@@ -1,4 +1,5 @@
 // The pages that the visits saw, and first guesses at which of them matter.
+import unicode
 import ./visits { Visit }
 
 pub data Page { key name: Text, visits: Int }
@@ -86,11 +87,25 @@ fn guess_purchase_pages(pages: [Page]) -> Set<Text> {
 
   if pages.any(page => page.name == "purchase") { return Set.of(["purchase"]) }
   for word in purchase_words {
-    found = pages.filter(page => plain(page.name).contains(word))
+    found = pages.filter(page => has_purchase_word(page.name, word))
     if not found.is_empty() { return Set.of(found.map(page => page.name)) }
   }
 
   Set()
+}
+
+// "Thanks" only counts where no letter follows it, so as to leave out "/thanksgiving-sale".
+fn has_purchase_word(name: Str, word: Str) -> Bool {
+  if word != "thanks" { return plain(name).contains(word) }
+  lower = name.lower_ascii()
+  var rest: Str = lower
+  while rest.cut_text(word).1 is some(after) {
+    var following = after
+    if not (following.next_char() is some(next) and unicode.is_letter(next)) { return true }
+    rest = after
+  }
+
+  false
 }
 
 // The page about shipping if there is one, and otherwise the busiest.
