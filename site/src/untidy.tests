@@ -161,3 +161,12 @@ test "a Thanksgiving sale isn't guessed to be a purchase" {
   expect explore(tab) == "3 visits saw /shipping. 67% later bought."
   expect tab.texts(css(".chip")) == ["/thanks ×", "/thanks/123 ×"]
 }
+
+test "an unquoted comma gets a warning, and its line is still read" {
+  tab = paste(
+    "visitor,time,title,path; a,09:00,Shipping,/shipping,,; a,09:01,Thanks, Ann,/thanks; "
+      + "b,09:00,Shipping,/shipping; b,09:01,\"Thanks, Bo\",/thanks"
+  )
+  expect tab.texts(css(".preview b"))
+    == ["4 page events read.", "1 line has more cells than the header (first, line 3)."]
+}
