@@ -170,3 +170,34 @@ test "an unquoted comma gets a warning, and its line is still read" {
   expect tab.texts(css(".preview b"))
     == ["4 page events read.", "1 line has more cells than the header (first, line 3)."]
 }
+
+test "the warning counts just the lines with something beyond the header's last name" {
+  set_time_limit(120s)
+  tab = paste("")
+
+  // How each line ends after its page, and whether that's too many cells.
+  endings: List<(Text, Bool)> = [
+    ("", false), (",a", false), (",\"a,b\"", false), (",a,, ,", false), (",a,\"\"", false),
+    (",a,b", true), (",,b", true), (",a,,b,", true),
+  ]
+
+  for seed in 0..24 {
+    var rng = random.new(seed)
+    drawn = List.filled_by(1 + seed / 2, _ => endings[rng.below(endings.size)])
+
+    // A line counts even if it's left out, as those with no visitor are.
+    lines = drawn.map(ending => "{["ann", ""][rng.below(2)]},1796306700,/a{ending.0}")
+    names = ["visitor,time,page,title", "visitor,time,page,title,,", "ann,1796306700,/a"][seed % 3]
+    tab.type("Page events", "")
+    tab.paste("Page events", "{names}\n\n{lines.join("\n")}")
+
+    count = drawn.count(ending => ending.1)
+    warnings = tab.texts(css(".overlong b"))
+    if seed % 3 != 2 and drawn.find_where(ending => ending.1) is some(first) {
+      subject = if count == 1 { "1 line has" } else { "{count} lines have" }
+      expect warnings == ["{subject} more cells than the header (first, line {first + 3})."]
+    } else {
+      expect warnings == []
+    }
+  }
+}
