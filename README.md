@@ -88,12 +88,13 @@ The events can't always settle what happened, so each of these rules has a limit
 - **In the guess at purchase pages, "thanks" counts only where no letter comes right after it.** The
   guess still goes by name alone, so it passes over `/thanksgiving-sale`, but also `/ThanksPage`,
   and it takes `/thanks-for-subscribing`.
+- **You're warned of lines with more cells than the header,** which is what an unquoted comma leaves.
+  They're still read, with their later columns shifted. Empty cells at the end of a line, or of the
+  header, don't count. So there's no warning if the cell that's pushed out is empty, or if there's
+  no header.
 
-The page doesn't warn of these:
-
-- A comma inside a cell needs quotes round it, or the later columns shift.
-- If each order has its own confirmation page and you change the guess, a later export's new orders
-  aren't added to your choice.
+If each order has its own confirmation page and you change the guess, a later export's new orders
+aren't added to your choice. The page doesn't warn of that.
 
 ## The rules, and how they're checked
 

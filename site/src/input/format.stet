@@ -52,6 +52,13 @@ pub fn has_header(rows: [Row]) -> Bool {
   rows.first() is some(row) and row.cells.size > 1 and not row.cells.any(cell => is_time(cell))
 }
 
+// The numbers of the lines that have more cells than the header, as an unquoted comma gives them.
+pub fn overlong_lines(rows: [Row]) -> List<Int> {
+  if not has_header(rows) { return [] }
+  width = rows[0].width()
+  rows.filter_map(row => if row.width() > width { row.line } else { none })
+}
+
 pub fn guess_format(rows: [Row]) -> Format {
   claim if not has_header(rows) { result.action == first_view_column(rows) }
   claim result.action != result.visitor

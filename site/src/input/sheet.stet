@@ -7,6 +7,9 @@ pub data Row { line: Int, cells: List<Text> }
 
 pub fn Row.cell(self, column: Int) -> Str { @cells.get(column) else "" }
 
+// The number of cells, without any empty ones at the end.
+pub fn Row.width(self) -> Int { (@cells.find_last_where(cell => cell != "") else -1) + 1 }
+
 pub fn split_rows(text: Str) -> List<Row> {
   unmarked = text.strip_prefix("\u{feff}") else text
   body = unmarked.replace("\r\n", "\n").replace("\r", "\n")

@@ -23,4 +23,4 @@ textarea {
 .file b { flex: 1; overflow-wrap: anywhere; }
 
 .preview { display: grid; gap: 0.6rem; overflow-wrap: anywhere; }
-.skipped { display: block; }
+.skipped, .overlong { display: block; }

@@ -3,7 +3,7 @@ import icons { Icon }
 import uploads
 import widgets/dialog
 import ../input/event_log { EventLog }
-import ../input/format { has_header }
+import ../input/format { has_header, overlong_lines }
 import ../input/reasons { summarize }
 import ../state/draft
 import ../state/session
@@ -101,6 +101,7 @@ view TextOrFile() {
 
 view Preview(log: EventLog) {
   live reasons = summarize(log.skipped, most_reasons)
+  live overlong = overlong_lines(draft.rows)
 
   <div class="preview" role="status">
     if log.events.first() is some(first) {
@@ -116,6 +117,15 @@ view Preview(log: EventLog) {
     if has_header(draft.rows) {
       <p class="muted">
         "Line {draft.rows[0].line} has no time in it, so it's taken as the columns' names."
+      </p>
+    }
+    if @overlong.first() is some(line) {
+      <p class="alert warning overlong">
+        <b>
+          "{counted(@overlong.size, "line")} {if @overlong.size == 1 { "has" } else { "have" }}"
+          " more cells than the header (first, line {line.with_commas()})."
+        </b>
+        " A comma inside a cell needs quotes round it, or the later columns shift."
       </p>
     }
     if not log.skipped.is_empty() {
