@@ -101,12 +101,6 @@ pub proof fn no_move_is_lost(events: [Event], from: Size, to: Size) {
 
   spec places = places_kept(events, events.size)
   spec first = original(events, from)
-  prove not is_repeat(events, to)
-  prove places.has(first) and places.has(to)
-  prove precedes(events, first, to)
-  prove every other in places {
-    not (precedes(events, first, other) and precedes(events, other, to))
-  }
 
   prove is_just_before(without_repeats(events), places.find(first) else 0, places.find(to) else 0)
 }
