@@ -137,6 +137,8 @@ another folder is named.
 - **Each line that's left out is counted under exactly one reason.** The reasons have the right
   counts, first lines and order, and add up to those lines along with the total for the rest
   (input/reasons.stet). Which faults are the same reason is only tested.
+- **The column that's guessed to be the event's type is never also guessed to be the visitor**
+  (input/format.stet).
 - **Your choice of purchase pages is used whenever the events have them all,** and the guess is used
   otherwise. Neither has a page that the events lack. The list of pages has each page that was seen
   once, with its visits (pages.stet).
@@ -152,7 +154,9 @@ The proofs stop at those functions, and don't say that a call never panics. The 
   generated events, edits the trail and the definitions at random, and compares the counts with a
   plain model after each action. Other page tests read the figures, lists and ribbons back, and
   compare them with a shop that was counted by hand.
-- Reading text: its rows, header and columns, and each row's visitor, time and page.
+- Reading text: its rows, header and columns, and each row's visitor, time, type and page. That
+  includes the stand-ins for a visitor, the number and fault that are given for each line left out,
+  and the warning about extra cells. `site/src/untidy.tests` pastes such exports into the page.
 - Which purchase pages and which starting page are guessed, what new events do to the trail and the
   pins, and what a reload keeps.
 - That a very long visit is quick to count.
@@ -163,8 +167,8 @@ A saved trail's shape is checked at run time, when it's read back.
 
 Two things were only checked by hand, in Chromium. Cells that are pasted along with a picture, as a
 spreadsheet's are, go into the field as text. And with 200,000 events, loading took about half a
-second and a step a tenth of one, even with half of them in one crawler's visit. With a 50 MB file,
-that was three seconds and under one.
+second and a step a tenth of one, even with half of them in one crawler's visit. With a 50 MB file of
+up to 1.9 million events, reading and loading took three to seven seconds, and a step about one.
 
 ## The code
 

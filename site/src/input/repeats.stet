@@ -17,14 +17,14 @@ spec fn is_just_before(events: [Event], earlier: Int, later: Int) -> Bool {
 }
 
 // It has the same page and exactly the same time as its visitor's event just before it.
-pub spec fn is_repeat(events: [Event], at: Int) -> Bool {
+spec fn is_repeat(events: [Event], at: Int) -> Bool {
   any earlier in 0..at {
     is_just_before(events, earlier, at) and events[earlier] == events[at]
   }
 }
 
 // The places, up to `end`, of the events that aren't repeats.
-pub spec fn places_kept(events: [Event], end: Int) -> [Int] {
+spec fn places_kept(events: [Event], end: Int) -> [Int] {
   decreases end
   claim every at in result {
     0 <= at < end and at < events.size and not is_repeat(events, at)
