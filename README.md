@@ -71,7 +71,8 @@ The events can't always settle what happened, so each of these rules has a limit
 - **A repeat is left out.** With a visitor's events in order, that's one with the same page, after
   any tidying, and exactly the same time as the one just before it. So a real reload goes too, if
   times go only to the minute. And where exports overlap on different pages with the same time, as
-  in A, B, A, B, all four views stay.
+  in A, B, A, B, all four views stay. Whether a log is newest first is settled with its repeats
+  still in, so two such exports that overlap end to end aren't reversed.
 - **A notice by the headline counts the visits in which only the lines' order decides "later
   bought".** Those are the ones whose last purchase has exactly the same time as the view that first
   completed the trail, unless that view is itself a purchase. The figures still go by that order.
@@ -88,7 +89,7 @@ The events can't always settle what happened, so each of these rules has a limit
 - **In the guess at purchase pages, "thanks" counts only where no letter comes right after it.** The
   guess still goes by name alone, so it passes over `/thanksgiving-sale`, but also `/ThanksPage`,
   and it takes `/thanks-for-subscribing`.
-- **You're warned of lines with more cells than the header,** which is what an unquoted comma leaves.
+- **You're warned of lines with more cells than the header,** as an unquoted comma leaves them.
   They're still read, with their later columns shifted. Empty cells at the end of a line, or of the
   header, don't count. So there's no warning if the cell that's pushed out is empty, or if there's
   no header.
@@ -167,8 +168,8 @@ A saved trail's shape is checked at run time, when it's read back.
 
 Two things were only checked by hand, in Chromium. Cells that are pasted along with a picture, as a
 spreadsheet's are, go into the field as text. And with 200,000 events, loading took about half a
-second and a step a tenth of one, even with half of them in one crawler's visit. With a 50 MB file of
-up to 1.9 million events, reading and loading took three to seven seconds, and a step about one.
+second and a step a tenth of one, even with half of them in one crawler's visit. With a 50 MB file
+of up to 1.9 million events, reading and loading took three to seven seconds, and a step about one.
 
 ## The code
 
