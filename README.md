@@ -20,6 +20,7 @@ it, undo that, and add `/product`.
   allows no pages between two steps, and "any time after" allows any number. You can switch each
   link later, remove any step, and undo.
 - **Pin** trails to compare them on one scale, and download the comparison.
+- **Group** pages such as `/products/*`, to treat many as one.
 - **Check** the trail's figures against the list of its visits, in which each step is marked.
 - **Use your own events** by pasting them, or opening a file of up to 50 MB. Each line needs a
   visitor, a time and a page, between commas, tabs or semicolons, as in
@@ -30,18 +31,18 @@ it, undo that, and add `/product`.
 ## Where the brief was silent
 
 - A visit ends after a pause of more than 30 minutes, unless you choose another length.
-- A purchase is a view of one of the pages that you choose. If the events have a column for their
-  type, each purchase becomes a view of the page `purchase`. Types are compared without their case,
-  spaces or underscores, and any that's not listed here is left out.
+- A purchase is a view of one of the pages that you choose, by name or by pattern. If the events
+  have a column for their type, each purchase becomes a view of the page `purchase`. Types are
+  compared without their case, spaces or underscores, and any that's not listed here is left out.
   - Page views: `page_view`, `$pageview`, `page_viewed`, `screen_view`, `page`, `view` or a blank.
   - Purchases: `purchase`, `purchased`, `buy`, `order`, `order_completed`, `checkout_completed` or
     `transaction`.
 - The purchase pages are guessed afresh for each set of events: the page `purchase` if there is one,
   or else pages with a name like "order-confirmed" or "thank-you", or else none. Once you change
-  them, your choice holds for any events that have all its pages. Choosing none only holds until
-  other events are loaded.
+  them, your choice holds for any events that have all its pages and a match for each of its
+  patterns. Choosing none only holds until other events are loaded.
 - New events keep the trail if they have all its pages, and hide any pin whose pages they don't all
-  have.
+  have. They have a group if they have one of its pages.
 - "Later bought" means in the same visit, once the trail has first been completed. A purchase that
   is itself the trail's last step counts, since it wasn't made before.
 - "Bought on a later visit" counts each of the trail's visits that had no purchase at all, if its
@@ -57,9 +58,36 @@ it, undo that, and add `/product`.
 - Events with the same time keep their order, which is reversed first if the log is newest first.
   That means that its times fall somewhere and never rise, either through the whole log or from one
   of a visitor's events to their next.
-- The loaded events, the pause, the purchase pages, the trail and the pins outlast a reload, and go
-  when the tab is closed. The page says so if the browser won't keep something. Events beyond its
-  limit of about 5 MB can be explored, but after a reload you have to load them again to carry on.
+- The loaded events, the pause, the purchase pages, the groups, the trail and the pins outlast a
+  reload, and go when the tab is closed. The page says so if the browser won't keep something.
+  Events beyond its limit of about 5 MB can be explored, but after a reload you have to load them
+  again to carry on.
+
+## Groups and patterns
+
+- **A pattern** begins with `/`, and at least one of the parts between its slashes is `*` or `**`.
+  `*` matches one part that isn't empty. `**` can only be last, and matches all the rest, which
+  mustn't be empty. Any other part matches exactly, including its case, against pages as they were
+  read. So `/products/h*` is refused, and in `/h*/*` the `h*` is just those two characters. Spaces
+  round what you type are dropped.
+- **A page belongs to the first group that matches it.** A group is named by its pattern, and a new
+  one goes last. Groups outlast new events, and stay listed even with no pages.
+- **A group replaces its pages** as a start, a step and a neighbor, unless it has none. Searching
+  for one of them finds the group. Repeats, purchases and the list of visits go by the real page, so
+  two products running are two views, and a group can hold both purchases and other views.
+- **Up to five groups are suggested.** Each is an ungrouped page with one part, other than its
+  first, turned into `*`, and matches at least five ungrouped pages. The most come first, and ties
+  go alphabetically.
+- **When the groups change,** a step whose page is now in a group becomes that group. If a step's
+  group is gone or has no pages, the trail starts afresh, from the page that new events would start
+  from, or its group. You're told of either, and Undo's history is cleared.
+- **Pins are never rewritten.** One is hidden while any of its steps isn't on offer. The page counts
+  those that are hidden only because a page of theirs is grouped, and so not one that also has a
+  step which these events lack. A pin goes by its steps' names, so it can't tell the group `/a/*`
+  from a page whose address really is `/a/*`.
+- **In the purchase field, a pattern means every page that it matches,** whatever the groups.
+  Choosing it replaces the listed pages that it matches, and those are no longer offered. One that
+  matches no page can't be chosen, since the whole choice would then give way to the guess.
 
 ## Untidy exports
 
@@ -94,8 +122,8 @@ The events can't always settle what happened, so each of these rules has a limit
   header, don't count. So there's no warning if the cell that's pushed out is empty, or if there's
   no header.
 
-If each order has its own confirmation page and you change the guess, a later export's new orders
-aren't added to your choice. The page doesn't warn of that.
+If each order has its own confirmation page, choose a pattern for them. If you list them one by one,
+a later export's new orders aren't added to your choice, and the page doesn't warn of that.
 
 ## The rules, and how they're checked
 
