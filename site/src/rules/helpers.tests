@@ -1,4 +1,5 @@
 // Short ways to write visits and trails in tests, and a plain model of following a trail.
+import ./patterns { Pattern, read_pattern }
 import ./trail { Link, Trail }
 import ./visits { Event, Visit, divide }
 
@@ -38,4 +39,21 @@ pub fn model_ends(pages: [Text], trail: Trail) -> List<Int> {
   }
 
   ends
+}
+
+pub fn pattern_of(text: Str) -> Pattern {
+  read_pattern(text) catch refusal { panic("{refusal.reason}") }
+}
+
+// The model takes one part at a time off the front of both.
+pub fn model_matches(pattern: Str, page: Str) -> Bool {
+  if pattern == "**" { return page != "" }
+  (wanted, more_wanted) = pattern.cut('/')
+  (part, more) = page.cut('/')
+  is_alike = if wanted == "*" { part != "" } else { part == wanted }
+  is_alike and match (more_wanted, more) {
+    (some(pattern_rest), some(page_rest)) => model_matches(pattern_rest, page_rest)
+    (none, none) => true
+    else => false
+  }
 }
