@@ -65,13 +65,14 @@ fn is_decided_by_order(visit: Visit, trail: Trail, purchase_pages: Set<Text>) ->
       }
   }
 
-  // In every other visit that's credited, the clock bears it out, unless the trail ends in a
-  // purchase.
+  // In every other visit that's credited, the clock bears it out, unless the view that first
+  // completed the trail is itself a purchase.
   claim if buys_later(visit, trail, purchase_pages) and not result {
-    purchase_pages.has(trail.pages[trail.links.size]) or any end, completing in visit.events {
-      first_completes(end, visit, trail) and any event in visit.events {
-        purchase_pages.has(event.page) and event.time > completing.time
-      }
+    any end, completing in visit.events {
+      first_completes(end, visit, trail)
+        and (purchase_pages.has(completing.page) or any event in visit.events {
+          purchase_pages.has(event.page) and event.time > completing.time
+        })
     }
   }
 

@@ -1,4 +1,5 @@
 // Short ways to write visits and trails in tests, and a plain model of following a trail.
+import ./groups { Groups }
 import ./patterns { Pattern, read_pattern }
 import ./trail { Link, Trail }
 import ./visits { Event, Visit, divide }
@@ -56,4 +57,14 @@ pub fn model_matches(pattern: Str, page: Str) -> Bool {
     (none, none) => true
     else => false
   }
+}
+
+// The groups in a text such as "/a/* /b/**".
+pub fn groups_of(patterns: Str) -> Groups {
+  var groups = Groups()
+  for text in patterns.words() {
+    groups.add(text) catch refusal { panic("{refusal.reason}") }
+  }
+
+  groups
 }

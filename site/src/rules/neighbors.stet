@@ -116,7 +116,7 @@ proof fn the_view_beside_a_route_extends_it(route: [Int], visit: Visit, tip: Tip
 
   spec at = if tip.side == :before { route[0] - 1 } else { route[route.size - 1] + 1 }
   spec longer = if tip.side == :before { [at] + route } else { route + [at] }
-  prove is_route(longer, visit, tip.grown(visit.events[at].page))
+  prove is_route(longer, visit, tip.grown(visit.names[at]))
 }
 
 // The pages by which one visit went on from the tip, and what became of it by each.

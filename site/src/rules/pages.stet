@@ -4,15 +4,14 @@ import ./visits { Visit }
 
 pub data Page { key name: Text, visits: Int }
 
-spec fn sees(visit: Visit, name: Text) -> Bool {
-  any event in visit.events { event.page == name }
-}
+spec fn sees(visit: Visit, name: Text) -> Bool { visit.names.has(name) }
 
 spec fn lists(pages: [Page], name: Text) -> Bool {
   any page in pages { page.name == name }
 }
 
-// The busiest page comes first, and a visit counts once for each page that it saw.
+// The busiest page comes first, and a visit counts once for each page that it saw. If the visits
+// have been grouped, each group is one page here.
 pub fn list_pages(visits: [Visit]) -> List<Page> {
   claim every name: Text {
     lists(result, name) == any visit in visits { sees(visit, name) }
@@ -44,7 +43,7 @@ fn count_each_page(edit counts: Map<Text, Int>, visit: Visit) {
     counts.get(name) == plus_one_if(sees(visit, name), (old counts).get(name))
   }
 
-  seen = Set.of(visit.events.map(event => event.page))
+  seen = Set.of(visit.names)
   for name in seen {
     invariant every other: Text {
       counts.get(other)

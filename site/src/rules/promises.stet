@@ -103,14 +103,14 @@ pub proof fn credit_needs_every_page_first(visit: Visit, trail: Trail, purchase_
   require outcome(visit, trail, purchase_pages) == :bought_later
   claim any purchase in visit.events {
     purchase_pages.has(purchase.page) and every page in trail.pages {
-      any event in visit.events { event.page == page and event.time <= purchase.time }
+      any at, event in visit.events { visit.names[at] == page and event.time <= purchase.time }
     }
   }
 
   spec route = earliest_route(visit, trail) else []
   spec paid_at = last_purchase(visit, purchase_pages) else 0
   prove every step, page in trail.pages {
-    visit.events[route[step]].page == page
+    visit.names[route[step]] == page
       and visit.events[route[step]].time <= visit.events[paid_at].time
   }
 }
@@ -126,7 +126,7 @@ pub proof fn longer_trail_holds_shorter(
 ) {
   spec longer = trail.extended(side, link, page)
   claim if follows(visit, longer) {
-    follows(visit, trail) and any event in visit.events { event.page == page }
+    follows(visit, trail) and visit.names.has(page)
   }
 
   claim if buys_later(visit, longer, purchase_pages) { buys_later(visit, trail, purchase_pages) }

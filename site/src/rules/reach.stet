@@ -39,7 +39,7 @@ pub fn next_pages(visit: Visit, tip: Tip, size: Size) -> Set<Text> {
   open = openings(ends(visit, tip.trail, size, tip.side), tip.side, tip.link)
   prove every page: Text {
     follows_within(visit, tip.grown(page), size)
-      == any at in 0..size { open[at] and visit.events[at].page == page }
+      == any at in 0..size { open[at] and visit.names[at] == page }
   } by {
     a_step_joins_an_end(visit, tip, page, tip.grown(page), size)
   }
@@ -48,10 +48,10 @@ pub fn next_pages(visit: Visit, tip: Tip, size: Size) -> Set<Text> {
   for at, is_open in open {
     invariant every page: Text {
       pages.has(page)
-        == any earlier in 0..at { open[earlier] and visit.events[earlier].page == page }
+        == any earlier in 0..at { open[earlier] and visit.names[earlier] == page }
     }
 
-    if is_open { pages.add(visit.events[at].page) }
+    if is_open { pages.add(visit.names[at]) }
   }
 
   pages
@@ -66,10 +66,10 @@ fn ends(visit: Visit, trail: Trail, size: Size, side: Side) -> List<Bool> {
   page = trail.end(side)
   if trail.links.is_empty() {
     prove every at in 0..size {
-      is_route([at], visit, trail) == (visit.events[at].page == page)
+      is_route([at], visit, trail) == (visit.names[at] == page)
     }
 
-    return List.filled_by(size, at => visit.events[at].page == page)
+    return List.filled_by(size, at => visit.names[at] == page)
   }
 
   last = trail.links.size
@@ -80,7 +80,7 @@ fn ends(visit: Visit, trail: Trail, size: Size, side: Side) -> List<Bool> {
 
   proof a_step_joins_an_end(visit, Tip { trail: rest, side, link }, page, trail, size)
   open = openings(ends(visit, rest, size, side), side, link)
-  List.filled_by(size, at => open[at] and visit.events[at].page == page)
+  List.filled_by(size, at => open[at] and visit.names[at] == page)
 }
 
 // For each view, whether this link can join it to one of those at which a trail ends.
@@ -120,7 +120,7 @@ proof fn a_step_joins_an_end(visit: Visit, tip: Tip, page: Text, longer: Trail, 
   require size <= visit.events.size, is_grown(longer, tip, page)
   claim every at: Int {
     ends_at(visit, longer, size, tip.side, at)
-      == (is_opening(visit, tip, size, at) and visit.events[at].page == page)
+      == (is_opening(visit, tip, size, at) and visit.names[at] == page)
   }
 
   prove every route: List<Int> {
@@ -136,7 +136,7 @@ proof fn a_step_joins_an_end(visit: Visit, tip: Tip, page: Text, longer: Trail, 
   prove every route: List<Int> {
     every at in 0..size {
       if is_route(route, visit, tip.trail)
-          and visit.events[at].page == page
+          and visit.names[at] == page
           and joins(end_of(route, tip.side), at, tip.side, tip.link) {
         is_route(if tip.side == :before { [at] + route } else { route + [at] }, visit, longer)
       }

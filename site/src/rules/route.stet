@@ -6,7 +6,7 @@ import ./visits { Event, Visit }
 pub spec fn is_route(route: [Int], visit: Visit, trail: Trail) -> Bool {
   route.size == trail.pages.size
     and (every step, at in route {
-      0 <= at < visit.events.size and visit.events[at].page == trail.pages[step]
+      0 <= at < visit.events.size and visit.names[at] == trail.pages[step]
     })
     and (every step, link in trail.links {
       match link {
@@ -92,11 +92,11 @@ fn find_run(visit: Visit, run: [Text], from: Int) -> Int? {
 fn is_run_at(visit: Visit, run: [Text], start: Int) -> Bool {
   claim result
     == (0 <= start <= visit.events.size - run.size
-      and every offset, page in run { visit.events[start + offset].page == page })
+      and every offset, page in run { visit.names[start + offset] == page })
 
   if start < 0 or start > visit.events.size - run.size { return false }
   for offset, page in run {
-    if visit.events[start + offset].page != page { return false }
+    if visit.names[start + offset] != page { return false }
   }
 
   true

@@ -8,7 +8,7 @@ pub Link is Json
 // The end at which a trail grows.
 pub type Side = before | after
 
-// `links[i]` joins `pages[i]` to `pages[i + 1]`.
+// `links[i]` joins `pages[i]` to `pages[i + 1]`. A page here may be a group, named by its pattern.
 pub data Trail { pages: List<Text>, links: List<Link> } where pages.size == links.size + 1
 pub Trail is Json
 

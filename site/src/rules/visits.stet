@@ -3,15 +3,26 @@
 // One view of one page.
 pub data Event { visitor: Text, time: Moment, page: Text }
 
-// One visitor's page views, from arriving to leaving.
-pub type Visit { pub readonly events: List<Event> }
-  claim @events.size > 0
+// One visitor's page views, from arriving to leaving. `names` has what each view counts as in a
+// trail, which is its own page or else that page's group. Purchases always go by the events.
+pub type Visit { pub readonly events: List<Event>, pub readonly names: List<Text> }
+  claim @events.size > 0 and @names.size == @events.size
   claim every event in @events { event.visitor == @events[0].visitor }
   claim every later in 0..@events.size {
     every earlier in 0..later { @events[earlier].time <= @events[later].time }
   }
 
 pub fn Visit.first(self) -> read Event { @events[0] }
+
+pub fn Visit.with_names(self, take names: List<Text>) -> Visit {
+  require names.size == @events.size
+
+  Visit { events: @events, names }
+}
+
+pub spec fn is_ungrouped(visit: Visit) -> Bool {
+  every at, event in visit.events { visit.names[at] == event.page }
+}
 
 // Whether `next` can come straight after `event` in one visit.
 fn continues(event: Event, next: Event, max_pause: Duration) -> Bool {
@@ -24,6 +35,7 @@ pub fn divide(events: [Event], max_pause: Duration) -> List<Visit> {
   // No event is lost, or put in two visits.
   claim is_permutation(result.flat_map(visit => visit.events), events)
   claim every visit in result { has_no_long_pause(visit, max_pause) }
+  claim every visit in result { is_ungrouped(visit) }
   claim every i in 1..result.size { are_apart(result[i - 1], result[i], max_pause) }
 
   // One visitor's events with the same time keep their order. Nothing else says whether a purchase
@@ -41,7 +53,8 @@ pub fn divide(events: [Event], max_pause: Duration) -> List<Visit> {
     invariant visits.flat_map(visit => visit.events) == sorted[..start]
 
     if end < sorted.size and continues(sorted[end - 1], sorted[end], max_pause) { continue }
-    visits.push(Visit { events: sorted[start..end] })
+    views = sorted[start..end]
+    visits.push(Visit { events: views, names: views.map(event => event.page) })
     start = end
   }
 
