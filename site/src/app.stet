@@ -8,6 +8,7 @@ import ./views/comparison { Comparison }
 import ./views/definitions { Definitions }
 import ./views/evidence { Evidence }
 import ./views/finding { FindingCard }
+import ./views/group_editor { GroupEditor }
 import ./views/import_dialog { ImportDialog }
 import ./views/map { TrailMap }
 import ./views/start_picker { StartPicker }
@@ -45,6 +46,7 @@ view Page() {
     </header>
     <main>
       <Definitions/>
+      <GroupEditor/>
       if not session.is_saved {
         <p class="alert warning" role="alert">
           "The browser can't keep your changes, so a reload will lose them."

@@ -1,6 +1,7 @@
 // A group stands in a trail for all its pages, and is named by its pattern.
 import ./pages { Page }
 import ./patterns { Pattern, Refusal, is_match, parts_of, read_pattern }
+import ./trail { Trail }
 import ./visits { Visit }
 
 // The groups, in order.
@@ -107,4 +108,32 @@ pub fn list_groups(grouping: Grouping, pages: [Page], offered: [Page]) -> List<G
     pages: members.get(name) else [],
     visits: offered.first_where(page => page.name == name)?.visits else 0,
   })
+}
+
+// What becomes of a trail when the groups change from `before`. It's none if a step's group is gone
+// or has no pages. A group's name isn't a page, so one group never takes another's place.
+pub fn carry_over(trail: Trail, before: Groups, grouping: Grouping, offered: Set<Text>) -> Trail? {
+  spec after = grouping.groups
+  claim (result is none) == any page in trail.pages {
+    if before.has(page) {
+      not after.has(page) or not offered.has(page)
+    } else {
+      is_grouped(page, after) and not offered.has(name_of(page, after))
+    }
+  }
+
+  claim if result is some(carried) {
+    carried.links == trail.links and every step, page in trail.pages {
+      carried.pages[step] == if before.has(page) { page } else { name_of(page, after) }
+    }
+  }
+
+  var pages = List<Text>()
+  for page in trail.pages {
+    group = if before.has(page) { some(page) } else { grouping.group_of(page) }
+    if group is some(name) and not (grouping.groups.has(name) and offered.has(name)) { return none }
+    pages.push(group else page)
+  }
+
+  Trail { pages, links: trail.links }
 }

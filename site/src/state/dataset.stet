@@ -2,6 +2,7 @@
 import json { Json }
 import text_search
 import ../input/sample
+import ../rules/groups { Grouping, Groups, list_groups, regroup }
 import ../rules/pages { Page, list_pages, purchase_pages_among }
 import ../rules/tally { overall }
 import ../rules/visits { Event, divide }
@@ -16,28 +17,56 @@ pub Origin is Json
 pub var origin = Origin.sample(first_seed)
 pub var events = sample.generate(first_seed, sample_visitors)
 pub var pause_minutes = 30
+pub var groups = Groups()
 
 // The purchase pages that were chosen by hand, which outlast any events that lack them.
 pub var chosen_pages: List<Text>? = none
 
 pub live name: Text = if @origin is :own(own_name) { own_name } else { "Sample shop" }
-pub live visits = divide(@events, 1m * @pause_minutes)
-pub live pages = list_pages(@visits)
-live page_names = Set.of(@pages.map(page => page.name))
-pub live purchase_pages = purchase_pages_among(@pages, @chosen_pages)
-pub live purchase_names = @pages.map(page => page.name).filter(page => @purchase_pages.has(page))
-pub live baseline = overall(@visits, @purchase_pages)
+
+// None of these depends on the groups.
+live ungrouped_visits = divide(@events, 1m * @pause_minutes)
+pub live real_pages = list_pages(@ungrouped_visits)
+pub live purchase_pages = purchase_pages_among(@real_pages, @chosen_pages)
+pub live purchase_names =
+  @real_pages.map(page => page.name).filter(page => @purchase_pages.has(page))
+pub live baseline = overall(@ungrouped_visits, @purchase_pages)
+
+live has_groups = not @groups.patterns.is_empty()
+pub live grouping = Grouping(@groups, @real_pages)
+pub live visits =
+  if @has_groups { regroup(@ungrouped_visits, @grouping) } else { @ungrouped_visits }
+
+// What's on offer as a step: the groups that have pages, and the pages that are in no group.
+pub live pages = if @has_groups { list_pages(@visits) } else { @real_pages }
+pub live page_names = Set.of(@pages.map(page => page.name))
+pub live listed_groups = list_groups(@grouping, @real_pages, @pages)
 
 pub fn set_pause(minutes: Int) { @pause_minutes = minutes }
+pub fn set_groups(take changed: Groups) { @groups = changed }
 pub fn choose_purchase_pages(take names: List<Text>?) { @chosen_pages = names }
 
 pub fn has_pages(names: [Text]) -> Bool { names.all(wanted => @page_names.has(wanted)) }
 
-// The busiest of the pages whose names have this text, after any that has exactly that name.
+// The busiest of the real pages whose names have this text, after any that has exactly that name.
 pub fn search_pages(text: Str) -> List<Page> {
   wanted = text.trim()
-  var found = @pages.filter(page => text_search.contains(page.name, wanted))
-  found.sort_by(page => page.name != wanted)
+  shortlist(@real_pages.filter(page => text_search.contains(page.name, wanted)), wanted)
+}
+
+// The same for what's on offer. A group is found by its own name, or by that of any of its pages.
+pub fn search_starts(text: Str) -> List<Page> {
+  wanted = text.trim()
+  holding = @listed_groups
+    .filter(group => group.pages.any(page => text_search.contains(page.name, wanted)))
+    .map(group => group.name)
+  found = @pages.filter(page => holding.has(page.name) or text_search.contains(page.name, wanted))
+  is_real_page = @real_pages.any(page => page.name == wanted)
+  shortlist(found, if is_real_page { @grouping.group_of(wanted) else wanted } else { wanted })
+}
+
+fn shortlist(take found: List<Page>, first: Str) -> List<Page> {
+  found.sort_by(page => page.name != first)
   found.truncate(most_matches)
   found
 }

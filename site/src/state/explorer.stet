@@ -1,11 +1,17 @@
 // The trail that's being explored, and what the visits say about it.
 import extra/undo
+import widgets/toasts
 import ../rules/finding { find }
+import ../rules/groups { Groups, carry_over }
 import ../rules/neighbors { Tip, branches }
 import ../rules/pages { guess_start }
+import ../rules/patterns { Refusal }
 import ../rules/steps { tally_steps }
 import ../rules/trail { Link, Side, Trail }
 import ./dataset
+
+// Long enough to outlast the recount of a large file.
+const notice_time = 15s
 
 pub var trail = Trail("/shipping")
 pub var history = undo.History<Trail>.new()
@@ -45,6 +51,52 @@ pub fn switch_link(at: Size) { show(@trail.with_link_switched(at)) }
 // Keeps the trail for new events if they have all of its pages, and otherwise starts afresh.
 pub fn adapt_to_dataset() {
   @history.clear()
-  if dataset.has_pages(@trail.pages) { return }
-  if guess_start(dataset.pages) is some(page) { @trail = Trail(page) }
+  if not dataset.has_pages(@trail.pages) { start_afresh() }
+}
+
+fn start_afresh() {
+  page = guess_start(dataset.real_pages) else return
+  @trail = Trail(dataset.grouping.group_of(page) else page)
+}
+
+pub fn add_group(pattern: Str) fails Refusal {
+  var changed = copy dataset.groups
+  changed.add(pattern)
+  change_groups(changed)
+}
+
+pub fn remove_group(name: Str) {
+  var changed = copy dataset.groups
+  changed.remove(name)
+  change_groups(changed)
+}
+
+pub fn move_group(from: Size, to: Size) {
+  var changed = copy dataset.groups
+  changed.move(from, to)
+  change_groups(changed)
+}
+
+fn change_groups(changed: Groups) {
+  before = dataset.groups
+  dataset.set_groups(changed)
+  @history.clear()
+
+  carried = carry_over(@trail, before, dataset.grouping, dataset.page_names) else {
+    start_afresh()
+    toasts.show(
+      "A group in your trail is gone or has no pages, so the trail starts afresh at {@trail.text()}.",
+      duration: notice_time,
+    )
+    return
+  }
+
+  if @trail.pages.any(page => not before.has(page) and dataset.grouping.group_of(page) is not none) {
+    toasts.show(
+      "A page in your trail is now in a group, so the trail has become {carried.text()}.",
+      duration: notice_time,
+    )
+  }
+
+  @trail = carried
 }

@@ -1,6 +1,7 @@
 // Keeps the work through a reload. It's stored for this tab alone, and goes when the tab is closed.
 import json { Json }
 import widgets/toasts
+import ../rules/groups { Groups }
 import ../rules/trail { Trail }
 import ./dataset { Origin }
 import ./draft { Snapshot }
@@ -16,6 +17,7 @@ data Workspace {
   purchase_pages: List<Text>?,  // This is none unless they were chosen by hand.
   trail: Trail,
   pins: List<Trail>,
+  groups: List<Text> = [],
 }
 
 Workspace is Json { is_saved = true }
@@ -29,6 +31,7 @@ live workspace = Workspace {
   purchase_pages: dataset.chosen_pages,
   trail: explorer.trail,
   pins: pins.trails,
+  groups: dataset.groups.names(),
 }
 
 task restore {
@@ -60,9 +63,20 @@ fn restore_workspace(saved: Workspace) {
   }
 
   dataset.set_pause(saved.pause_minutes)
+  dataset.set_groups(read_groups(saved.groups))
   dataset.choose_purchase_pages(saved.purchase_pages)
   pins.restore(saved.pins)
   explorer.restore(saved.trail)
+}
+
+// Only a save that's been damaged has a group that's refused, and the others are still good.
+fn read_groups(names: [Text]) -> Groups {
+  var groups = Groups()
+  for name in names {
+    groups.add(name) catch _ { continue }
+  }
+
+  groups
 }
 
 pub fn load_draft() {

@@ -138,3 +138,16 @@ test "whichever write the browser refuses, work outlasts a reload or the page sa
   if are_events_refused { load(tab, visits) }
   expect tab.texts(work) == before
 }
+
+test "work that was saved before there were groups still opens" {
+  tab = open_tab("/")
+  tab.store(
+    :session,
+    "workspace",
+    `{"origin":{"sample":1},"pause_minutes":60,"purchase_pages":["/checkout"],`
+      + `"trail":{"pages":["/cart"],"links":[]},"pins":[]}`,
+  )
+  tab.reload()
+  expect tab.texts(css(".step .name")) == ["/cart"]
+  expect tab.texts(css(".chip")) == ["/checkout ×"]
+}

@@ -42,6 +42,55 @@ pub fn open_small_shop() -> BrowserTab {
   ])
 }
 
+// Each visitor has one visit, whose views are a minute apart.
+pub fn load_by_minute(tab: BrowserTab, visits: [Text]) {
+  var text = "visitor,time,page\n"
+  for visit in visits {
+    words = visit.words().list()
+    for at, page in words[1..] { text.add("{words[0]},2026-12-03 09:{at.zero_pad(2)},{page}\n") }
+  }
+
+  load_text(tab, text)
+}
+
+// This shop has an address for each product and each order.
+pub const product_shop: List<Text> = [
+  "a /products/hat /products/mug /shipping /checkouts/1/pay /checkouts/1/thank_you",
+  "b /products/mug /shipping /checkouts/2/pay",
+  "c /checkouts/3/thank_you /shipping /checkouts/4/pay",
+  "d /products/hat/reviews /shipping /products",
+  "e /products/hat /cart /shipping",
+]
+
+pub fn open_product_shop() -> BrowserTab {
+  tab = open_tab("/")
+  load_by_minute(tab, product_shop)
+  tab
+}
+
+pub fn open_groups(tab: BrowserTab) {
+  if not tab.is_visible("New group") { tab.click(css(".groups .toggle")) }
+}
+
+pub fn add_group(tab: BrowserTab, pattern: Str) {
+  open_groups(tab)
+  tab.type("New group", pattern)
+  tab.click("Add group")
+}
+
+// Each group's name, pages and visits.
+pub fn group_rows(tab: BrowserTab) -> List<Text> {
+  open_groups(tab)
+  (pages, visits) = (tab.texts(css(".group .page-count")), tab.texts(css(".group .visit-count")))
+  names = tab.texts(css(".group .pattern"))
+  List.filled_by(names.size, at => "{names[at]}: {pages[at]}, {visits[at]}")
+}
+
+pub fn start_from(tab: BrowserTab, name: Str) {
+  tab.type("Start from any page", name)
+  tab.press("enter")
+}
+
 pub fn add(tab: BrowserTab, side: Literal, page: Str) {
   tab.click(css(".{side} button .name", text: page))
 }

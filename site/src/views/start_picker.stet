@@ -13,7 +13,7 @@ pub view StartPicker() {
       aria-label="Start from any page"
       placeholder="Start from any page…"
       text={@search}
-      options={dataset.search_pages(@search)}
+      options={dataset.search_starts(@search)}
       mode={:auto_highlight}
       no_options="No page has that name."
       on.input={@search = value}

@@ -1,0 +1,143 @@
+// Groups the pages of a shop that was counted by hand, and reads back what the page says.
+import test_tabs { BrowserTab, css, open_tab }
+import ./views/helpers {
+  add, add_group, group_rows, load_by_minute, load_text, open_product_shop, rows, start_from,
+}
+
+with test_tabs
+
+fn headline(tab: BrowserTab) -> Text { tab.texts(css(".finding h2"))[0] }
+
+fn starts_found(tab: BrowserTab, search: Str) -> List<Text> {
+  tab.type("Start from any page", search)
+  found = tab.texts(css(".match b"))
+  tab.press("escape")
+  found
+}
+
+fn move_last_group_up(tab: BrowserTab) {
+  tab.press_in(css(".groups li:last-child > button"), "space")
+  tab.press("up")
+  tab.press("space")
+}
+
+test "a group replaces its pages as a neighbor, a step and a start" {
+  tab = open_product_shop()
+  add_group(tab, "/products/*")
+  expect group_rows(tab) == ["/products/*: 2 pages, 3 visits"]
+  expect rows(tab, "step") == ["/shipping: 5 visits, 1 later bought · 20%"]
+  expect rows(tab, "before") == [
+    "/products/*: 2 visits, 1 later bought · 50%",
+    "/cart: 1 visit, 0 later bought · 0%",
+    "/checkouts/3/thank_you: 1 visit, 0 later bought · 0%",
+    "/products/hat/reviews: 1 visit, 0 later bought · 0%",
+  ]
+  expect tab.count(css(".toast")) == 0
+
+  tab.click("Any time before")
+  expect rows(tab, "before")[0] == "/products/*: 3 visits, 1 later bought · 33%"
+  tab.click("Right before")
+  add(tab, "before", "/products/*")
+  add(tab, "before", "/products/*")
+  expect headline(tab)
+    == "1 visit saw /products/*, then /products/*, then /shipping. 100% later bought."
+  expect tab.texts(css(".story .taken")) == ["1 /products/hat", "2 /products/mug", "3 /shipping"]
+  expect starts_found(tab, "mug") == ["/products/*"]
+}
+
+test "Enter starts from the group of the page with exactly that name, over a busier match" {
+  tab = open_tab("/")
+  load_by_minute(tab, ["a /p/1 /old/p/1", "b /old/p/1"])
+  add_group(tab, "/p/*")
+  start_from(tab, "/p/1")
+  expect tab.texts(css(".step .name")) == ["/p/*"]
+}
+
+test "a group can hold purchases, and its place decides its pages" {
+  tab = open_product_shop()
+  add_group(tab, "/checkouts/**")
+  expect group_rows(tab) == ["/checkouts/**: 5 pages, 3 visits"]
+  add(tab, "after", "/checkouts/**")
+  expect headline(tab) == "3 visits saw /shipping, then /checkouts/**. 33% later bought."
+  expect tab.texts(css(".outcomes dd")) == ["1", "1", "1", "0"]
+  expect tab.has_text(css(".verdict"), "the 40% of all visits")
+
+  add_group(tab, "/checkouts/*/thank_you")
+  expect group_rows(tab)[1] == "/checkouts/*/thank_you: 0 pages, 0 visits"
+  expect starts_found(tab, "thank_you") == ["/checkouts/**"]
+  move_last_group_up(tab)
+  for _ in 0..2 {
+    expect group_rows(tab)
+      == ["/checkouts/*/thank_you: 2 pages, 2 visits", "/checkouts/**: 3 pages, 3 visits"]
+    expect headline(tab) == "3 visits saw /shipping, then /checkouts/**. 33% later bought."
+    expect tab.texts(css(".outcomes dd")) == ["1", "1", "1", "0"]
+    expect rows(tab, "after")[0] == "/checkouts/*/thank_you: 1 visit, 1 later bought · 100%"
+    tab.reload()
+  }
+}
+
+test "repeats, and the notice about order, go by the real page" {
+  tab = open_tab("/")
+  lines = ["00,/shipping", "01,/checkouts/1/pay"] + List.filled(2, "01,/checkouts/1/thank_you")
+  load_text(tab, "visitor,time,page\n{lines.map(line => "a,2026-12-03 09:{line}").join("\n")}")
+  expect tab.texts(css("p.source")) == ["Your events: 3 page events in 1 visit"]
+  add_group(tab, "/checkouts/**")
+  expect tab.texts(css("p.source")) == ["Your events: 3 page events in 1 visit"]
+  add(tab, "after", "/checkouts/**")
+  expect rows(tab, "step")[1] == "/checkouts/**: 1 visit, 1 later bought · 100%"
+  expect tab.has_text(css(".order"), "In 1 visit, only the order")
+  add(tab, "after", "/checkouts/**")
+  expect rows(tab, "step")[2] == "/checkouts/**: 1 visit, 1 later bought · 100%"
+  expect tab.count(css(".order")) == 0
+}
+
+test "what isn't a new pattern is refused with a reason, and changes nothing" {
+  tab = open_product_shop()
+  add(tab, "before", "/cart")
+  for (typed, reason) in [
+    ("products/*", "begins with /"),
+    ("/products", "needs * or **"),
+    ("/products/h*", "a whole part"),
+    ("/**/pay", "only be the last part"),
+  ] {
+    add_group(tab, typed)
+    expect tab.has_text(css(".groups [role=alert]"), reason)
+    expect group_rows(tab) == [] and not tab.is_disabled("Undo")
+  }
+
+  add_group(tab, "/Products/*")
+  add_group(tab, " /products/** ")
+  expect tab.count(css(".groups [role=alert]")) == 0
+  add_group(tab, "/products/**")
+  expect tab.texts(css(".groups [role=alert]")) == ["You already have that group."]
+  expect group_rows(tab) == ["/Products/*: 0 pages, 0 visits", "/products/**: 3 pages, 4 visits"]
+  expect starts_found(tab, "products") == ["/products/**", "/products"]
+}
+
+test "a step never passes from one group to another" {
+  tab = open_product_shop()
+  add_group(tab, "/products/*")
+  add_group(tab, "/products/**")
+  start_from(tab, "/products/*")
+  if each(true, false) {
+    move_last_group_up(tab)
+  } else {
+    tab.click("Remove the group /products/*")
+  }
+
+  expect tab.texts(css(".step .name")) == ["/shipping"]
+  expect tab.has_text(css(".toast"), "the trail starts afresh at /shipping")
+  expect tab.is_disabled("Undo")
+}
+
+test "new events keep the groups, and the trail if each of its groups has a page" {
+  tab = open_product_shop()
+  add_group(tab, "/products/*")
+  add_group(tab, "/help/*")
+  add(tab, "before", "/products/*")
+  load_by_minute(tab, ["f /products/cup /shipping"])
+  expect tab.texts(css(".step .name")) == ["/products/*", "/shipping"]
+  load_by_minute(tab, ["g /cart /help/shipping", "h /cart"])
+  expect tab.texts(css(".step .name")) == ["/help/*"]
+  expect group_rows(tab) == ["/products/*: 0 pages, 0 visits", "/help/*: 1 page, 1 visit"]
+}
