@@ -141,3 +141,50 @@ test "new events keep the groups, and the trail if each of its groups has a page
   expect tab.texts(css(".step .name")) == ["/help/*"]
   expect group_rows(tab) == ["/products/*: 0 pages, 0 visits", "/help/*: 1 page, 1 visit"]
 }
+
+// Each pin's trail, visits and purchases, apart from the sample's pin that fits this shop.
+fn own_pins(tab: BrowserTab) -> List<Text> {
+  (visits, bought) = (tab.texts(css(".comparison .count")), tab.texts(css(".comparison .bought")))
+  trails = tab.texts(css(".comparison .open"))
+  List.filled_by(trails.size, at => "{trails[at]}: {visits[at]}, {bought[at]}")[1..]
+}
+
+test "the trail follows its pages into a group, and pins wait for their steps to come back" {
+  tab = open_product_shop()
+  start_from(tab, "/products/hat")
+  tab.click("Any time after")
+  add(tab, "after", "/shipping")
+  tab.click("Pin")
+  expect own_pins(tab) == ["/products/hat, later /shipping: 2, 1"]
+
+  add_group(tab, "/products/*")
+  expect headline(tab) == "3 visits saw /products/*, later /shipping. 33% later bought."
+  expect tab.has_text(css(".toast"), "the trail has become /products/* … /shipping.")
+  expect tab.is_disabled("Undo") and own_pins(tab) == []
+  expect tab.texts(css(".hidden-pins"))
+    == ["1 pin is hidden because one of its pages is in a group."]
+
+  tab.click("Pin")
+  tab.click("Download CSV")
+  expect tab.downloads()[0].text().lines()[2..]
+    == [`"/products/* … /shipping","3","1","33%","6% to 79%","yes"`]
+
+  tab.click("Remove the group /products/*")
+  expect tab.texts(css(".step .name")) == ["/shipping"]
+  expect tab.texts(css(".toast")).any(text => text.contains("starts afresh at /shipping"))
+  expect own_pins(tab) == ["/products/hat, later /shipping: 2, 1"]
+  expect tab.count(css(".hidden-pins")) == 0
+
+  add_group(tab, "/products/*")
+  expect own_pins(tab) == ["/products/*, later /shipping: 3, 1"]
+}
+
+test "a pin isn't said to be hidden by the groups if these events lack one of its steps" {
+  tab = open_product_shop()
+  tab.click("Pin")
+
+  // Two of the sample's three pins have /product or /checkout, which this shop lacks.
+  add_group(tab, "/*")
+  expect tab.texts(css(".hidden-pins"))
+    == ["2 pins are hidden because each has a page that's in a group."]
+}

@@ -47,6 +47,7 @@ pub fn set_groups(take changed: Groups) { @groups = changed }
 pub fn choose_purchase_pages(take names: List<Text>?) { @chosen_pages = names }
 
 pub fn has_pages(names: [Text]) -> Bool { names.all(wanted => @page_names.has(wanted)) }
+pub fn is_real_page(name: Str) -> Bool { @real_pages.any(page => page.name == name) }
 
 // The busiest of the real pages whose names have this text, after any that has exactly that name.
 pub fn search_pages(text: Str) -> List<Page> {
@@ -61,8 +62,7 @@ pub fn search_starts(text: Str) -> List<Page> {
     .filter(group => group.pages.any(page => text_search.contains(page.name, wanted)))
     .map(group => group.name)
   found = @pages.filter(page => holding.has(page.name) or text_search.contains(page.name, wanted))
-  is_real_page = @real_pages.any(page => page.name == wanted)
-  shortlist(found, if is_real_page { @grouping.group_of(wanted) else wanted } else { wanted })
+  shortlist(found, if is_real_page(wanted) { @grouping.group_of(wanted) else wanted } else { wanted })
 }
 
 fn shortlist(take found: List<Page>, first: Str) -> List<Page> {

@@ -12,11 +12,16 @@ pub var trails: List<Trail> = [
   Trail { pages: ["/cart", "/checkout"], links: [:direct] },
 ]
 
-// A pin that names a page which these events lack is out of sight until some that have it are
-// loaded.
+// A pin is out of sight while any of its steps isn't on offer.
 pub live shown = @trails
   .filter(trail => dataset.has_pages(trail.pages))
   .map(trail => Pin { trail, tally: tally(dataset.visits, trail, dataset.purchase_pages) })
+
+// The hidden pins that would be back if their pages weren't in groups.
+pub live hidden_by_groups = @trails.count(trail => {
+  missing = trail.pages.filter(page => not dataset.page_names.has(page))
+  not missing.is_empty() and missing.all(page => dataset.is_real_page(page))
+})
 
 pub fn restore(saved: List<Trail>) { @trails = saved }
 

@@ -17,6 +17,7 @@ header {
 }
 
 .open:hover { text-decoration: underline; }
+.hidden-pins { margin: 0; color: var(--muted-foreground); }
 
 .comparison :global(tr:has([aria-current="true"])) {
   --row-background: color-mix(in srgb, var(--primary) 9%, var(--sheet));

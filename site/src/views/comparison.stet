@@ -9,7 +9,7 @@ import ../rules/trail { Trail }
 import ../state/dataset
 import ../state/explorer
 import ../state/pins { Pin }
-import ./figures { RateCell, TrailWords, VisitsCell }
+import ./figures { RateCell, TrailWords, VisitsCell, counted }
 
 // `index` is the pin's place among those that are shown.
 data Row { index: Int, trail: Text, visits: Int, bought: Int, rate: F64 }
@@ -76,6 +76,16 @@ pub view Comparison() {
       }
     </data_table.Table>
     if @table.page_count > 1 { <data_table.Footer table={@table}/> }
+    if pins.hidden_by_groups > 0 {
+      <p class="hidden-pins">
+        "{counted(pins.hidden_by_groups, "pin")} "
+        if pins.hidden_by_groups == 1 {
+          "is hidden because one of its pages is in a group."
+        } else {
+          "are hidden because each has a page that's in a group."
+        }
+      </p>
+    }
   </section>
 }
 
