@@ -188,3 +188,13 @@ test "a pin isn't said to be hidden by the groups if these events lack one of it
   expect tab.texts(css(".hidden-pins"))
     == ["2 pins are hidden because each has a page that's in a group."]
 }
+
+test "a group's pages can be seen, busiest first" {
+  tab = open_tab("/")
+  load_by_minute(tab, ["a /p/1 /p/2 /p/1 /p/1 /p/x/y", "b /p/2 /p/3", "c /p/2 /p/3"])
+  add_group(tab, "/p/*")
+  tab.click("See the 3 pages in /p/*")
+  expect tab.texts(css(".page-list td")) == ["/p/2", "3", "/p/3", "2", "/p/1", "1"]
+  tab.press("escape")
+  expect tab.is_focused("See the 3 pages in /p/*")
+}

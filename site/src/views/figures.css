@@ -35,3 +35,5 @@
 .cell { display: inline-flex; gap: 0.75rem; align-items: center; white-space: nowrap; }
 .cell .rate-plot { margin-inline-end: 0.3rem; }
 .rate { min-width: 2.4em; }
+
+.address { white-space: normal; overflow-wrap: anywhere; }

@@ -73,3 +73,13 @@ pub view TrailWords(trail: Trail) {
     <b class="page">{trail.pages[at + 1]}</b>
   }
 }
+
+// An address that's too long for its line breaks at its slashes, and not in the middle of a word.
+pub view Address(text: Str) {
+  <span class="address">
+    for at, part in text.split('/').list() key at {
+      if at > 1 { <wbr/> }
+      if at > 0 { "/{part}" } else { {part} }
+    }
+  </span>
+}

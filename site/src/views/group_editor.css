@@ -28,8 +28,8 @@ p { margin: 0; }
   min-width: 0;
 }
 
-.pattern { overflow-wrap: anywhere; }
 .counts { display: flex; gap: 0.75rem; align-items: center; font-size: 0.875rem; white-space: nowrap; }
+button.page-count { font-size: inherit; text-decoration: underline; }
 .visit-count { min-width: 5.5rem; text-align: end; }
 
 @media (width < 48rem) {

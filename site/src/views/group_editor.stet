@@ -3,7 +3,8 @@ import icons { Icon }
 import extra/sortable { Sortable }
 import ../state/dataset
 import ../state/explorer
-import ./figures { counted }
+import ./figures { Address, counted }
+import ./page_list { PageList }
 
 // A group's pages are left out, since the list keeps copies of its rows.
 data Row { name: Text, pages: Int, visits: Int }
@@ -67,6 +68,7 @@ view NewGroup() {
 }
 
 view GroupList() {
+  var opened: Text? = none
   live rows = dataset.listed_groups.map(group => Row {
     name: group.name,
     pages: group.pages.size,
@@ -85,20 +87,33 @@ view GroupList() {
         by_handle_only
         on.move={explorer.move_group(value.from.index, value.to.index)}
       >
-        view row(group) { <GroupRow group={group}/> }
+        view row(group) { <GroupRow group={group} on.open={@opened = group.name}/> }
       </Sortable>
       <p class="help">
         "A page belongs to the first group that matches it. To move a group, drag its handle, or press that and then the arrow keys or its new place."
       </p>
     }
   </div>
+  if dataset.listed_groups.first_where(group => group.name == @opened) is some(group) {
+    <PageList title="Pages in {group.name}" pages={group.pages} on.close={@opened = none}/>
+  }
 }
 
-view GroupRow(group: Row) {
+view GroupRow(group: Row, on.open) {
   <div class="group">
-    <b class="pattern">{group.name}</b>
+    <b class="pattern"><Address text={group.name}/></b>
     <span class="counts">
-      <span class="page-count">{counted(group.pages, "page")}</span>
+      if group.pages == 0 {
+        <span class="page-count">"0 pages"</span>
+      } else {
+        <button
+          class="link page-count"
+          aria-label="See the {counted(group.pages, "page")} in {group.name}"
+          on.click={on.open()}
+        >
+          {counted(group.pages, "page")}
+        </button>
+      }
       <span class="visit-count">{counted(group.visits, "visit")}</span>
     </span>
     <button
