@@ -198,3 +198,20 @@ test "a group's pages can be seen, busiest first" {
   tab.press("escape")
   expect tab.is_focused("See the 3 pages in /p/*")
 }
+
+test "groups are suggested in plain sight, from the pages that are in none" {
+  pages = [("/p/#", 6), ("/o/#/pay", 5), ("/o/#/done", 5), ("/blog/#", 4), ("/#", 5)].flat_map(
+    ((page, count)) => List.filled_by(count, at => page.replace("#", "{at + 1}"))
+  )
+  tab = open_tab("/")
+  load_by_minute(tab, ["a /shipping {pages.join(" ")}"])
+  expect tab.texts(css(".suggestion b")) == ["/p/*", "/o/*/done", "/o/*/pay"]
+  expect tab.texts(css(".suggestion small")) == ["6 pages", "5 pages", "5 pages"]
+  expect group_rows(tab) == []
+
+  tab.double_click("Add the group /p/*, 6 pages")
+  expect group_rows(tab) == ["/p/*: 6 pages, 1 visit"]
+  expect tab.texts(css(".suggestion b")) == ["/o/*/done", "/o/*/pay"]
+  add_group(tab, "/o/1/*")
+  expect tab.count(css(".suggestion")) == 0
+}

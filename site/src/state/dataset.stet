@@ -4,6 +4,7 @@ import text_search
 import ../input/sample
 import ../rules/groups { Grouping, Groups, list_groups, regroup }
 import ../rules/pages { Page, list_pages, purchase_pages_among }
+import ../rules/suggestions { suggest }
 import ../rules/tally { overall }
 import ../rules/visits { Event, divide }
 
@@ -41,6 +42,8 @@ pub live visits =
 pub live pages = if @has_groups { list_pages(@visits) } else { @real_pages }
 pub live page_names = Set.of(@pages.map(page => page.name))
 pub live listed_groups = list_groups(@grouping, @real_pages, @pages)
+pub live suggested_groups =
+  suggest(@pages.map(page => page.name).filter(page => not @groups.has(page)))
 
 pub fn set_pause(minutes: Int) { @pause_minutes = minutes }
 pub fn set_groups(take changed: Groups) { @groups = changed }

@@ -4,6 +4,19 @@
 .bar { display: flex; flex-wrap: wrap; gap: 0.4rem 0.5rem; align-items: center; }
 .toggle[aria-expanded="true"] :global(svg:last-child) { rotate: 180deg; }
 
+.suggestion {
+  max-width: 100%;
+  height: auto;
+  padding-block: 0.2rem;
+  border: 1px dashed var(--primary);
+  background: color-mix(in srgb, var(--primary) 8%, var(--sheet));
+  color: var(--primary-text);
+  text-align: start;
+}
+
+.suggestion:hover { border-style: solid; }
+.suggestion small { flex: none; font-size: inherit; font-weight: 400; }
+
 .editor {
   display: grid;
   grid-template-columns: minmax(0, 2fr) minmax(0, 3fr);

@@ -20,6 +20,7 @@ pub view GroupEditor() {
         if @count == 0 { "Group pages" } else { {counted(@count, "group")} }
         <Icon name={icons.chevron_down}/>
       </button>
+      <Suggestions/>
     </div>
     if @is_open {
       <div class="card editor">
@@ -28,6 +29,22 @@ pub view GroupEditor() {
       </div>
     }
   </section>
+}
+
+// A double click adds one group, though the next suggestion takes its place.
+view Suggestions() {
+  if not dataset.suggested_groups.is_empty() { <span class="help">"Suggested groups:"</span> }
+  for suggestion in dataset.suggested_groups {
+    <button
+      class="small suggestion"
+      aria-label="Add the group {suggestion.pattern}, {counted(suggestion.pages, "page")}"
+      on.click={if event.click_count < 2 { explorer.add_group(suggestion.pattern) }}
+    >
+      <Icon name={icons.plus}/>
+      <b><Address text={suggestion.pattern}/></b>
+      <small>{counted(suggestion.pages, "page")}</small>
+    </button>
+  }
 }
 
 view NewGroup() {
