@@ -3,7 +3,7 @@ import json { Json }
 import text_search
 import ../input/sample
 import ../rules/groups { Grouping, Groups, list_groups, regroup }
-import ../rules/pages { Page, list_pages, purchase_pages_among }
+import ../rules/pages { Choice, Page, list_pages, purchase_pages_among }
 import ../rules/suggestions { suggest }
 import ../rules/tally { overall }
 import ../rules/visits { Event, divide }
@@ -21,7 +21,7 @@ pub var pause_minutes = 30
 pub var groups = Groups()
 
 // The purchase pages that were chosen by hand, which outlast any events that lack them.
-pub var chosen_pages: List<Text>? = none
+pub var chosen_pages: Choice? = none
 
 pub live name: Text = if @origin is :own(own_name) { own_name } else { "Sample shop" }
 
@@ -29,9 +29,16 @@ pub live name: Text = if @origin is :own(own_name) { own_name } else { "Sample s
 live ungrouped_visits = divide(@events, 1m * @pause_minutes)
 pub live real_pages = list_pages(@ungrouped_visits)
 pub live purchase_pages = purchase_pages_among(@real_pages, @chosen_pages)
-pub live purchase_names =
-  @real_pages.map(page => page.name).filter(page => @purchase_pages.has(page))
 pub live baseline = overall(@ungrouped_visits, @purchase_pages)
+
+// What the purchase field holds: the choice that's in force, or else the guess.
+pub live purchase_entries = match @chosen_pages {
+  some(choice) if choice.holds_for(@real_pages) => Choice {
+    ..choice,
+    pages: busiest_first(Set.of(choice.pages)),
+  }
+  else => Choice { pages: busiest_first(@purchase_pages) }
+}
 
 live has_groups = not @groups.patterns.is_empty()
 pub live grouping = Grouping(@groups, @real_pages)
@@ -47,15 +54,21 @@ pub live suggested_groups =
 
 pub fn set_pause(minutes: Int) { @pause_minutes = minutes }
 pub fn set_groups(take changed: Groups) { @groups = changed }
-pub fn choose_purchase_pages(take names: List<Text>?) { @chosen_pages = names }
+pub fn choose_purchase_pages(take choice: Choice?) { @chosen_pages = choice }
 
 pub fn has_pages(names: [Text]) -> Bool { names.all(wanted => @page_names.has(wanted)) }
 pub fn is_real_page(name: Str) -> Bool { @real_pages.any(page => page.name == name) }
 
-// The busiest of the real pages whose names have this text, after any that has exactly that name.
-pub fn search_pages(text: Str) -> List<Page> {
-  wanted = text.trim()
-  shortlist(@real_pages.filter(page => text_search.contains(page.name, wanted)), wanted)
+fn busiest_first(names: Set<Text>) -> List<Text> {
+  @real_pages.map(page => page.name).filter(page => names.has(page))
+}
+
+// The busiest of the real pages that aren't purchases and whose names have this text, after any
+// that has exactly that name.
+pub fn search_unchosen(text: Str) -> List<Page> {
+  (wanted, chosen) = (text.trim(), @purchase_pages)
+  found = @real_pages.filter(page => text_search.contains(page.name, wanted))
+  shortlist(found.filter(page => not chosen.has(page.name)), wanted)
 }
 
 // The same for what's on offer. A group is found by its own name, or by that of any of its pages.
@@ -78,7 +91,7 @@ pub fn load(new_origin: Origin, take new_events: List<Event>) {
   (@origin, @events) = (new_origin, new_events)
 
   // Clearing the purchase pages says nothing about other events.
-  if @chosen_pages is some([]) { @chosen_pages = none }
+  if @chosen_pages == Choice {} { @chosen_pages = none }
 }
 
 pub fn load_sample(seed: Int) { load(:sample(seed), sample.generate(seed, sample_visitors)) }

@@ -2,6 +2,8 @@
 import json { Json }
 import widgets/toasts
 import ../rules/groups { Groups }
+import ../rules/pages { Choice }
+import ../rules/patterns { read_pattern }
 import ../rules/trail { Trail }
 import ./dataset { Origin }
 import ./draft { Snapshot }
@@ -18,6 +20,7 @@ data Workspace {
   trail: Trail,
   pins: List<Trail>,
   groups: List<Text> = [],
+  purchase_patterns: List<Text> = [],
 }
 
 Workspace is Json { is_saved = true }
@@ -28,10 +31,11 @@ pub var is_saved = true
 live workspace = Workspace {
   origin: dataset.origin,
   pause_minutes: dataset.pause_minutes,
-  purchase_pages: dataset.chosen_pages,
+  purchase_pages: dataset.chosen_pages?.pages,
   trail: explorer.trail,
   pins: pins.trails,
   groups: dataset.groups.names(),
+  purchase_patterns: dataset.chosen_pages?.patterns.map(pattern => pattern.text) else [],
 }
 
 task restore {
@@ -64,9 +68,15 @@ fn restore_workspace(saved: Workspace) {
 
   dataset.set_pause(saved.pause_minutes)
   dataset.set_groups(read_groups(saved.groups))
-  dataset.choose_purchase_pages(saved.purchase_pages)
+  dataset.choose_purchase_pages(read_choice(saved))
   pins.restore(saved.pins)
   explorer.restore(saved.trail)
+}
+
+// A choice that's been damaged gives way to the guess.
+fn read_choice(saved: Workspace) -> Choice? {
+  patterns = saved.purchase_patterns.map(text => read_pattern(text)) catch _ { return none }
+  Choice { pages: try saved.purchase_pages, patterns }
 }
 
 // Only a save that's been damaged has a group that's refused, and the others are still good.

@@ -11,18 +11,9 @@
 .source { margin: 0 auto 0 0; overflow-wrap: anywhere; }
 .source b { color: var(--foreground); }
 
-label, .purchase-pages { display: flex; gap: 0.5rem; align-items: center; max-width: 100%; }
+label { display: flex; gap: 0.5rem; align-items: center; max-width: 100%; }
 label { flex: none; color: inherit; font-size: inherit; font-weight: 400; }
 select { width: auto; background-color: var(--sheet); }
-
-.purchase-pages :global(.multi-select) {
-  width: 13.5rem;
-  max-height: 6rem;
-  overflow-y: auto;
-  background: var(--sheet);
-}
-
-.purchase-pages :global(input) { width: 2rem; min-width: 2rem; flex-basis: 2rem; }
 
 .alert { margin: 0; }
 

@@ -1,7 +1,7 @@
 // Says what's loaded, and lets someone choose what counts as a visit and as a purchase.
-import widgets/combobox { MultiSelect, Option }
 import ../state/dataset
 import ./figures { counted }
+import ./purchase_field { PurchaseField }
 
 const pause_choices = [5, 15, 30, 60, 120, 1440]
 
@@ -25,7 +25,7 @@ pub view Definitions() {
         }
       </select>
     </label>
-    <PurchasePages/>
+    <PurchaseField/>
   </section>
   if dataset.purchase_pages.is_empty() {
     <p class="alert warning" role="alert">
@@ -33,22 +33,3 @@ pub view Definitions() {
     </p>
   }
 }
-
-view PurchasePages() {
-  var search = ""
-
-  <div class="purchase-pages">
-    <label for="purchase-pages">"A purchase is a view of"</label>
-    <MultiSelect
-      id="purchase-pages"
-      placeholder={if dataset.purchase_pages.is_empty() { "Choose a page…" }}
-      chosen={dataset.purchase_names.map(page => option_for(page))}
-      options={dataset.search_pages(@search).map(page => option_for(page.name))}
-      no_options="No page has that name."
-      on.search={@search = value}
-      on.change={dataset.choose_purchase_pages(value.map(option => option.value))}
-    />
-  </div>
-}
-
-fn option_for(page: Str) -> Option { Option { value: page, label: page } }

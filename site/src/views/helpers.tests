@@ -86,6 +86,11 @@ pub fn group_rows(tab: BrowserTab) -> List<Text> {
   List.filled_by(names.size, at => "{names[at]}: {pages[at]}, {visits[at]}")
 }
 
+pub fn choose_purchase(tab: BrowserTab, name: Str) {
+  tab.type("A purchase is a view of", name)
+  tab.click(css("[role=option] .address", text: name))
+}
+
 pub fn start_from(tab: BrowserTab, name: Str) {
   tab.type("Start from any page", name)
   tab.press("enter")

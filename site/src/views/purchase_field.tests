@@ -1,0 +1,70 @@
+import test_tabs { BrowserTab, css, open_tab }
+import ./helpers {
+  add_group, choose_purchase, group_rows, load_by_minute, open_product_shop, product_shop, rows,
+}
+
+with test_tabs
+
+const field = "A purchase is a view of"
+
+test "a pattern replaces the pages that it matches, and carries over to next month's orders" {
+  tab = open_product_shop()
+  figures = css(".finding, .step, .fan, .comparison, .story")
+  before = tab.texts(figures)
+  choose_purchase(tab, "/checkouts/*/thank_you")
+  expect tab.texts(css(".chip")) == ["/checkouts/*/thank_you ×"]
+  expect tab.texts(figures) == before
+
+  tab.reload()
+  load_by_minute(tab, product_shop + ["f /shipping /checkouts/9/thank_you"])
+  expect tab.texts(css(".chip")) == ["/checkouts/*/thank_you ×"]
+  expect rows(tab, "step") == ["/shipping: 6 visits, 2 later bought · 33%"]
+  add_group(tab, "/checkouts/**")
+  expect rows(tab, "step") == ["/shipping: 6 visits, 2 later bought · 33%"]
+
+  load_by_minute(tab, ["g /shipping /thanks"])
+  expect tab.texts(css(".chip")) == ["/thanks ×"]
+  expect group_rows(tab) == ["/checkouts/**: 0 pages, 0 visits"]
+}
+
+test "a pattern means every page that it matches, whichever group that's in" {
+  tab = open_product_shop()
+  add_group(tab, "/checkouts/**")
+  add_group(tab, "/checkouts/*/pay")
+  tab.type(field, "pay")
+  expect tab.texts(css("[role=option] .address"))
+    == ["/checkouts/*/pay", "/checkouts/1/pay", "/checkouts/2/pay", "/checkouts/4/pay"]
+  expect tab.texts(css("[role=option] small")) == ["3 pages"]
+  tab.type(field, "/checkouts/*/pay")
+  tab.press("down")
+  tab.press("enter")
+  expect tab.texts(css(".chip"))
+    == ["/checkouts/*/pay ×", "/checkouts/1/thank_you ×", "/checkouts/3/thank_you ×"]
+  expect rows(tab, "step") == ["/shipping: 5 visits, 3 later bought · 60%"]
+  tab.click("Remove: /checkouts/*/pay")
+  expect rows(tab, "step") == ["/shipping: 5 visits, 1 later bought · 20%"]
+}
+
+test "the field says why it has nothing to offer" {
+  tab = open_product_shop()
+  choose_purchase(tab, "/checkouts/*/thank_you")
+  for (typed, reason) in [
+    ("/checkouts/1/thank_you", "That already counts as a purchase."),
+    ("/checkouts/*/thank_you", "That already counts as a purchase."),
+    ("/orders/*", "No page matches that pattern."),
+    ("/**/pay", "** can only be the last part, as in /products/**."),
+    ("zebra", "No page has that name."),
+  ] {
+    tab.type(field, typed)
+    expect tab.is_visible(reason) and tab.count(css("[role=option] .address")) == 0
+  }
+}
+
+test "a real page whose name looks like a pattern stays one page" {
+  tab = open_tab("/")
+  load_by_minute(tab, ["a /shipping /thanks/*", "b /shipping /cart", "c /shipping /*", "d /thanks"])
+  tab.type(field, "*")
+  tab.click(css("[role=option] .address", text: "/*"))
+  tab.reload()
+  expect rows(tab, "step") == ["/shipping: 3 visits, 2 later bought · 67%"]
+}
