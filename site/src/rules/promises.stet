@@ -125,9 +125,7 @@ pub proof fn longer_trail_holds_shorter(
   page: Text,
 ) {
   spec longer = trail.extended(side, link, page)
-  claim if follows(visit, longer) {
-    follows(visit, trail) and visit.names.has(page)
-  }
+  claim if follows(visit, longer) { follows(visit, trail) and visit.names.has(page) }
 
   claim if buys_later(visit, longer, purchase_pages) { buys_later(visit, trail, purchase_pages) }
 

@@ -47,8 +47,7 @@ pub fn next_pages(visit: Visit, tip: Tip, size: Size) -> Set<Text> {
   var pages = Set<Text>()
   for at, is_open in open {
     invariant every page: Text {
-      pages.has(page)
-        == any earlier in 0..at { open[earlier] and visit.names[earlier] == page }
+      pages.has(page) == any earlier in 0..at { open[earlier] and visit.names[earlier] == page }
     }
 
     if is_open { pages.add(visit.names[at]) }
@@ -65,9 +64,7 @@ fn ends(visit: Visit, trail: Trail, size: Size, side: Side) -> List<Bool> {
 
   page = trail.end(side)
   if trail.links.is_empty() {
-    prove every at in 0..size {
-      is_route([at], visit, trail) == (visit.names[at] == page)
-    }
+    prove every at in 0..size { is_route([at], visit, trail) == (visit.names[at] == page) }
 
     return List.filled_by(size, at => visit.names[at] == page)
   }

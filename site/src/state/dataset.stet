@@ -42,13 +42,18 @@ pub live purchase_entries = match @chosen_pages {
 
 live has_groups = not @groups.patterns.is_empty()
 pub live grouping = Grouping(@groups, @real_pages)
-pub live visits =
-  if @has_groups { regroup(@ungrouped_visits, @grouping) } else { @ungrouped_visits }
+
+pub live visits = if @has_groups {
+  regroup(@ungrouped_visits, @grouping)
+} else {
+  @ungrouped_visits
+}
 
 // What's on offer as a step: the groups that have pages, and the pages that are in no group.
 pub live pages = if @has_groups { list_pages(@visits) } else { @real_pages }
 pub live page_names = Set.of(@pages.map(page => page.name))
 pub live listed_groups = list_groups(@grouping, @real_pages, @pages)
+
 pub live suggested_groups =
   suggest(@pages.map(page => page.name).filter(page => not @groups.has(page)))
 
@@ -78,7 +83,10 @@ pub fn search_starts(text: Str) -> List<Page> {
     .filter(group => group.pages.any(page => text_search.contains(page.name, wanted)))
     .map(group => group.name)
   found = @pages.filter(page => holding.has(page.name) or text_search.contains(page.name, wanted))
-  shortlist(found, if is_real_page(wanted) { @grouping.group_of(wanted) else wanted } else { wanted })
+  shortlist(
+    found,
+    if is_real_page(wanted) { @grouping.group_of(wanted) else wanted } else { wanted },
+  )
 }
 
 fn shortlist(take found: List<Page>, first: Str) -> List<Page> {

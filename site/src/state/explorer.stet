@@ -91,7 +91,9 @@ fn change_groups(changed: Groups) {
     return
   }
 
-  if @trail.pages.any(page => not before.has(page) and dataset.grouping.group_of(page) is not none) {
+  if @trail.pages.any(
+    page => not before.has(page) and dataset.grouping.group_of(page) is not none
+  ) {
     toasts.show(
       "A page in your trail is now in a group, so the trail has become {carried.text()}.",
       duration: notice_time,

@@ -47,7 +47,9 @@ pub fn load_by_minute(tab: BrowserTab, visits: [Text]) {
   var text = "visitor,time,page\n"
   for visit in visits {
     words = visit.words().list()
-    for at, page in words[1..] { text.add("{words[0]},2026-12-03 09:{at.zero_pad(2)},{page}\n") }
+    for at, page in words[1..] {
+      text.add("{words[0]},2026-12-03 09:{at.zero_pad(2)},{page}\n")
+    }
   }
 
   load_text(tab, text)

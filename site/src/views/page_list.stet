@@ -1,7 +1,7 @@
 // A dialog that lists real pages, busiest first.
 import fields
 import icons { Icon }
-import extra/data_table { column }
+import extra/data_table { Column, column }
 import widgets/dialog
 import ../rules/pages { Page }
 import ./figures { Address }
@@ -9,10 +9,17 @@ import ./figures { Address }
 data Row { page: Text, visits: Int }
 pub Row is fields.Fields
 
-pub view PageList(title: Str, pages: List<Page>, on.close) {
+pub view PageList(
+  title: Str,
+  pages: List<Page>,
+  removable: Set<Text> = Set(),
+  on.remove: Text,
+  on.close,
+) {
   live columns = [
     column("page", "Page", cell_class: "wrap"),
     column("visits", "Visits", searchable: false),
+    Column { ..data_table.actions_column("Remove"), hidden: removable.is_empty() },
   ]
   live table = data_table.table(
     pages.map(page => Row { page: page.name, visits: page.visits }),
@@ -29,9 +36,21 @@ pub view PageList(title: Str, pages: List<Page>, on.close) {
         <Icon name={icons.x}/>
       </button>
     </div>
-    <data_table.Table table={@table} label={title} cards={false}>
+    <data_table.Table table={@table} label={title} empty="There are no pages.">
       view cell(row, field) {
-        if field == "page" { <Address text={row.page}/> } else { "{row.visits.with_commas()}" }
+        match field {
+          "page" => <Address text={row.page}/>
+          "visits" => "{row.visits.with_commas()}"
+          else => if removable.has(row.page) {
+            <button
+              class="ghost icon small"
+              aria-label="Remove {row.page}"
+              on.click={on.remove(row.page)}
+            >
+              <Icon name={icons.x}/>
+            </button>
+          }
+        }
       }
     </data_table.Table>
     <data_table.Footer table={@table}/>

@@ -4,19 +4,25 @@ import widgets/combobox { MultiSelect, Option }
 import ../rules/patterns { Pattern, parts_of, read_pattern }
 import ../state/dataset
 import ./figures { Address, counted }
+import ./page_list { PageList }
+
+// The field has room for this many pages, and the rest are in the list of them all.
+const most_page_chips = 4
 
 pub view PurchaseField() {
   var search = ""
   live entries = dataset.purchase_entries
-  live chips = @entries.patterns.map(pattern_option) + @entries.pages.map(page => page_option(page))
+  live unshown = max(0, @entries.pages.size - most_page_chips)
+  live chips = @entries.patterns.map(pattern_option)
+    + @entries.pages[..@entries.pages.size - @unshown].map(page => page_option(page))
   live patterns = patterns_found(@search.trim())
 
   fn change(options: [Option]) {
-    (was, now) = (Set.of(@chips.map(chip => chip.value)), Set.of(options.map(it => it.value)))
+    removed = @chips.filter(chip => not options.has(chip))
     var choice = copy @entries
-    choice.pages.retain(page => now.has(page_option(page).value))
-    choice.patterns.retain(pattern => now.has(pattern_option(pattern).value))
-    for added in options.filter(option => not was.has(option.value)) {
+    choice.pages.retain(page => not removed.has(page_option(page)))
+    choice.patterns.retain(pattern => not removed.has(pattern_option(pattern)))
+    for added in options.filter(option => not @chips.has(option)) {
       if added == page_option(added.label) {
         choice.pages.push(added.label)
       } else {
@@ -27,11 +33,11 @@ pub view PurchaseField() {
     dataset.choose_purchase_pages(choice)
   }
 
-  <div class="purchase-pages">
+  <div class="purchase-pages" class.several={@chips.size > 1}>
     <label for="purchase-pages">"A purchase is a view of"</label>
     <MultiSelect
       id="purchase-pages"
-      placeholder={if dataset.purchase_pages.is_empty() { "Choose a page…" }}
+      placeholder="Page or /pattern/*"
       autocapitalize="none"
       chosen={@chips}
       options={
@@ -42,6 +48,7 @@ pub view PurchaseField() {
       on.search={@search = value}
       on.change={change(value)}
     >
+      view chip(option) { <Address text={option.label}/> }
       view row(option) {
         <Address text={option.label}/>
         if @patterns.first_where(found => pattern_option(found.pattern) == option) is some(found) {
@@ -49,7 +56,36 @@ pub view PurchaseField() {
         }
       }
     </MultiSelect>
+    <Total unshown={@unshown}/>
   </div>
+}
+
+// How many pages are purchases, which opens the list of them all.
+view Total(unshown: Int) {
+  var is_open = false
+  live total = dataset.purchase_pages.size
+
+  fn remove(page: Str) {
+    var choice = copy dataset.purchase_entries
+    choice.pages.retain(other => other != page)
+    dataset.choose_purchase_pages(choice)
+  }
+
+  if @total > 1 or not dataset.purchase_entries.patterns.is_empty() {
+    <span class="total">
+      if unshown > 0 { "and {unshown.with_commas()} more · " }
+      <button class="link" on.click={@is_open = true}>"{counted(@total, "page")} in all"</button>
+    </span>
+  }
+  if @is_open {
+    <PageList
+      title="Purchase pages"
+      pages={dataset.real_pages.filter(page => dataset.purchase_pages.has(page.name))}
+      removable={Set.of(dataset.purchase_entries.pages)}
+      on.remove={remove(value)}
+      on.close={@is_open = false}
+    />
+  }
 }
 
 // A real page's name may look like a pattern, so an option's value says which it is.

@@ -68,3 +68,39 @@ test "a real page whose name looks like a pattern stays one page" {
   tab.reload()
   expect rows(tab, "step") == ["/shipping: 3 visits, 2 later bought · 67%"]
 }
+
+fn open_with_many_orders() -> BrowserTab {
+  tab = open_tab("/")
+  orders = List.filled_by(369, order => "v{order} /shipping /checkouts/{1000 + order}/thank_you")
+  load_by_minute(tab, orders + ["z /shipping /cart"])
+  tab
+}
+
+test "many purchase pages have a total, and those out of sight stay chosen until they're removed" {
+  tab = open_with_many_orders()
+  expect tab.texts(css(".chip .address"))
+    == List.filled_by(4, order => "/checkouts/{1000 + order}/thank_you")
+  expect tab.texts(css(".total")) == ["and 365 more · 369 pages in all"]
+
+  tab.click("Remove: /checkouts/1001/thank_you")
+  expect tab.texts(css(".total")) == ["and 364 more · 368 pages in all"]
+  tab.click("368 pages in all")
+  tab.type("Find a page", "1368")
+  tab.click("Remove /checkouts/1368/thank_you")
+  tab.click("Close")
+  choose_purchase(tab, "/cart")
+  expect rows(tab, "step") == ["/shipping: 370 visits, 368 later bought · 99%"]
+
+  choose_purchase(tab, "/checkouts/**")
+  expect tab.texts(css(".chip .address")) == ["/checkouts/**", "/cart"]
+  expect tab.texts(css(".total")) == ["370 pages in all"]
+}
+
+test "each order's page is whole and on one line, even on a phone" {
+  tab = open_with_many_orders()
+  tab.resize(each(360, 1280), 800)
+  expect not tab.overflows_horizontally(css("html"))
+  box = tab.bounding_box(css(".multi-select"))
+  last = tab.bounding_box(css(".chip .address", text: "/checkouts/1003/thank_you"))
+  expect last.height < 24.0 and last.y + last.height <= box.y + box.height
+}
