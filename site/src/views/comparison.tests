@@ -68,3 +68,11 @@ test "small samples are marked in the table and the download, and no visits have
     "shipping → thanks,0,0,,,yes",
   ]
 }
+
+test "the heading Rate is over its figures" {
+  tab = open_with_two_pins()
+  tab.resize(each(800, 1280), 800)
+  heading = tab.bounding_box(css(".comparison th button", text: "Rate"))
+  figure = tab.bounding_box(css(".comparison .rate", text: "40%"))
+  expect (heading.x + heading.width - (figure.x + figure.width)).abs() < 12.0
+}
