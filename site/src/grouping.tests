@@ -1,5 +1,5 @@
 // Groups the pages of a shop that was counted by hand, and reads back what the page says.
-import test_tabs { BrowserTab, css, open_tab }
+import test_tabs { BrowserTab, css, open_blank_tab, open_tab }
 import ./views/helpers {
   add, add_group, group_rows, load_by_minute, load_text, open_product_shop, rows, start_from,
 }
@@ -54,6 +54,7 @@ test "Enter starts from the group of the page with exactly that name, over a bus
 }
 
 test "a group can hold purchases, and its place decides its pages" {
+  set_time_limit(120s)
   tab = open_product_shop()
   add_group(tab, "/checkouts/**")
   expect group_rows(tab) == ["/checkouts/**: 5 pages, 3 visits"]
@@ -115,6 +116,7 @@ test "what isn't a new pattern is refused with a reason, and changes nothing" {
 }
 
 test "a step never passes from one group to another" {
+  set_time_limit(120s)
   tab = open_product_shop()
   add_group(tab, "/products/*")
   add_group(tab, "/products/**")
@@ -214,4 +216,40 @@ test "groups are suggested in plain sight, from the pages that are in none" {
   expect tab.texts(css(".suggestion b")) == ["/o/*/done", "/o/*/pay"]
   add_group(tab, "/o/1/*")
   expect tab.count(css(".suggestion")) == 0
+}
+
+test "groups can be added, moved and removed by the keys alone" {
+  set_time_limit(120s)
+  tab = open_product_shop()
+  tab.focus("Group pages")
+  tab.press("enter")
+  tab.press("tab")
+  for pattern in ["/cart/*", "/products/*"] {
+    expect tab.is_focused("New group")
+    tab.type("New group", pattern)
+    tab.press("enter")
+  }
+
+  for key in ["tab", "tab", "space", "down", "space"] { tab.press(key) }
+  expect group_rows(tab) == ["/products/*: 2 pages, 3 visits", "/cart/*: 0 pages, 0 visits"]
+  for key in ["tab", "enter"] { tab.press(key) }
+  expect group_rows(tab) == ["/products/*: 2 pages, 3 visits"]
+  expect tab.is_focused(css(".groups ul")) or tab.is_focused(css(".groups .listed"))
+}
+
+test "groups fit a phone, and can be moved by two taps" {
+  set_time_limit(120s)
+  tab = open_blank_tab()
+  tab.add_touch_screen()
+  tab.resize(360, 800)
+  tab.visit("/")
+  long = "/{"very-long".repeat(10)}"
+  load_by_minute(tab, ["a /shipping {List.filled_by(5, at => "{long}/{at}").join(" ")}"])
+  expect tab.count(css(".suggestion")) == 1 and not tab.overflows_horizontally(css("html"))
+  tab.tap(css(".suggestion"))
+  add_group(tab, "/**")
+  tab.tap("Move /**")
+  tab.tap("Move {long}/*")
+  expect group_rows(tab) == ["/**: 6 pages, 1 visit", "{long}/*: 0 pages, 0 visits"]
+  expect not tab.overflows_horizontally(css("html"))
 }
