@@ -3,15 +3,19 @@
 // drawn from their answers.
 import random { Rng }
 import test_tabs { BrowserTab, css, open_tab }
-import ./rules/helpers as rule_helpers { model_ends }
+import ./rules/helpers as rule_helpers { model_ends, model_matches }
 import ./rules/trail { Link, Side, Trail }
-import ./views/helpers { add, load_text, rows }
+import ./views/helpers { add, add_group, choose_purchase, group_rows, load_text, open_groups, rows }
 
 // With so few visitors, times and pages, there are many ties, repeats and pauses at the limit.
 const quarter_hours_in_log = 12
 type Visitor = ann | bo | cy
-type Place = cart | shipping | thanks
-data Seen { visitor: Visitor, quarter_hour: Int, place: Place }
+data Seen { visitor: Visitor, quarter_hour: Int, page: Text }
+
+// In each shop, the second page is about shipping and the third is guessed to be the purchase.
+const plain_shop: List<Text> = ["cart", "shipping", "thanks"]
+const shop_to_group: List<Text> = ["/p/a", "/shipping", "/o/thanks", "/p/b", "/o/a"]
+const patterns: List<Text> = ["/p/*", "/o/**", "/*/a", "/*/*", "/*"]
 
 table Pause | label: Str   | quarter_hours: Int {
   short     | "15 minutes" | 1
@@ -26,19 +30,36 @@ type Action =
   | remove(Int)
   | switch(Int)
   | set_pause(Pause)
-  | buy_at_cart
+  | buy_at_first_page
+  | buy_by_pattern(Int)
+  | toggle_group(Int)
   | pin
   | reload
 
-data ModelVisit { visitor: Visitor, pages: List<Text>, quarter_hours: List<Int> }
+// `pages` are the real ones, and `names` are what they count as.
+data ModelVisit { visitor: Visitor, pages: List<Text>, names: List<Text>, quarter_hours: List<Int> }
 
 data Model {
+  shop: List<Text>,
   log: List<Seen>,
   pause: Pause = :usual,
-  purchase_pages: List<Text> = ["thanks"],
-  trail: Trail = Trail { pages: ["shipping"], links: [] },
+  purchase_entries: List<Text>,
+  groups: List<Text> = [],
+  trail: Trail,
   links: List<Link> = [:direct, :direct],  // One for each side.
   pins: List<Trail> = [],
+}
+
+fn Model.name(self, page: Text) -> Text {
+  @groups.first_where(pattern => model_matches(pattern, page)) else page
+}
+
+fn Model.offered(self) -> List<Text> {
+  (@shop + @groups).filter(name => @shop.any(page => @name(page) == name)).sorted()
+}
+
+fn Model.shown_pins(self) -> List<Trail> {
+  @pins.filter(pin => pin.pages.all(step => @offered().has(step)))
 }
 
 fn Model.visits(self) -> List<ModelVisit> {
@@ -47,13 +68,14 @@ fn Model.visits(self) -> List<ModelVisit> {
     var latest = -99
     for quarter_hour in 0..quarter_hours_in_log {
       for seen in @log.filter(it => it.visitor == visitor and it.quarter_hour == quarter_hour) {
-        is_repeat = quarter_hour == latest and visits.last()?.pages.last() == seen.place.name
+        is_repeat = quarter_hour == latest and visits.last()?.pages.last() == seen.page
         if is_repeat { continue }
         if quarter_hour - latest > @pause.quarter_hours {
-          visits.push(ModelVisit { visitor, pages: [], quarter_hours: [] })
+          visits.push(ModelVisit { visitor, pages: [], names: [], quarter_hours: [] })
         }
 
-        visits[visits.size - 1].pages.push(seen.place.name)
+        visits[visits.size - 1].pages.push(seen.page)
+        visits[visits.size - 1].names.push(@name(seen.page))
         visits[visits.size - 1].quarter_hours.push(quarter_hour)
         latest = quarter_hour
       }
@@ -64,13 +86,15 @@ fn Model.visits(self) -> List<ModelVisit> {
 }
 
 fn Model.followers(self, trail: Trail) -> List<ModelVisit> {
-  @visits().filter(visit => not model_ends(visit.pages, trail).is_empty())
+  @visits().filter(visit => not model_ends(visit.names, trail).is_empty())
 }
 
-fn Model.purchases(self, pages: [Text]) -> Int { pages.count(page => @purchase_pages.has(page)) }
+fn Model.purchases(self, pages: [Text]) -> Int {
+  pages.count(page => @purchase_entries.any(entry => model_matches(entry, page)))
+}
 
 fn Model.credited(self, visit: ModelVisit, trail: Trail) -> Int {
-  @purchases(visit.pages[model_ends(visit.pages, trail)[0]..])
+  @purchases(visit.pages[model_ends(visit.names, trail)[0]..])
 }
 
 fn Model.buyers(self, visits: [ModelVisit], trail: Trail) -> Int {
@@ -86,8 +110,7 @@ fn Model.grown(self, side: Side, page: Str) -> Trail {
 }
 
 fn Model.neighbors(self, side: Side) -> List<Text> {
-  Place.all
-    .map(place => Text(place.name))
+  @offered()
     .filter(page => not @followers(@grown(side, page)).is_empty())
     .sorted_by(page => -@followers(@grown(side, page)).size)
 }
@@ -107,7 +130,7 @@ fn Model.neighbor_rows(self, side: Side) -> List<Text> {
   listed =
     @neighbors(side).map(page => @row(page, @followers(@grown(side, page)), @grown(side, page)))
   stuck = @followers(@trail).filter(visit => {
-    Place.all.all(place => model_ends(visit.pages, @grown(side, place.name)).is_empty())
+    @offered().all(name => model_ends(visit.names, @grown(side, name)).is_empty())
   })
 
   if stuck.is_empty() { return listed }
@@ -120,7 +143,7 @@ fn Model.outcomes(self) -> List<Int> {
   var counts: List<Int> = [0, 0, 0, 0]
   visits = @visits()
   for at, visit in visits {
-    if model_ends(visit.pages, @trail).is_empty() { continue }
+    if model_ends(visit.names, @trail).is_empty() { continue }
     if @credited(visit, @trail) > 0 {
       counts[0] += 1
     } else if @purchases(visit.pages) > 0 {
@@ -138,7 +161,7 @@ fn Model.outcomes(self) -> List<Int> {
 
 // Whether shuffling the views that have the same time as the trail's end could change its credit.
 fn Model.hangs_on_order(self, visit: ModelVisit) -> Bool {
-  end = model_ends(visit.pages, @trail)[0]
+  end = model_ends(visit.names, @trail)[0]
   time = visit.quarter_hours[end]
   from_then = visit.pages[visit.quarter_hours.count(other => other < time)..]
   after_then = visit.pages[visit.quarter_hours.count(other => other <= time)..]
@@ -184,11 +207,15 @@ fn act(tab: BrowserTab, edit model: Model, action: Action) {
       tab.type(css(".definitions select"), pause.label)
       model.pause = pause
     }
-    :buy_at_cart => if not model.purchase_pages.has("cart") {
-      tab.type("A purchase is a view of", "cart")
-      tab.click(css("[role=option]", text: "cart"))
-      model.purchase_pages.push("cart")
+    :buy_at_first_page => if model.purchases(model.shop[..1]) == 0 {
+      choose_purchase(tab, model.shop[0])
+      model.purchase_entries.push(model.shop[0])
     }
+    :buy_by_pattern(pick) => if not model.purchase_entries.has(patterns[pick]) {
+      choose_purchase(tab, patterns[pick])
+      model.purchase_entries.push(patterns[pick])
+    }
+    :toggle_group(pick) => toggle_group(tab, edit model, patterns[pick])
     :pin => {
       was_pinned = model.pins.has(model.trail)
       tab.click(if was_pinned { "Pinned" } else { "Pin" })
@@ -200,6 +227,30 @@ fn act(tab: BrowserTab, edit model: Model, action: Action) {
       model.links = [:direct, :direct]
     }
   }
+}
+
+fn toggle_group(tab: BrowserTab, edit model: Model, pattern: Text) {
+  if model.groups.has(pattern) {
+    open_groups(tab)
+    tab.click("Remove the group {pattern}")
+    model.groups.retain(other => other != pattern)
+  } else {
+    add_group(tab, pattern)
+    model.groups.push(pattern)
+  }
+
+  steps = model.trail.pages.map(step => if model.shop.has(step) { model.name(step) } else { step })
+  model.trail = if steps.all(step => model.offered().has(step)) {
+    Trail { pages: steps, links: model.trail.links }
+  } else {
+    Trail { pages: [model.name(model.shop[1])], links: [] }
+  }
+}
+
+fn Model.group_row(self, name: Text) -> Text {
+  pages = @shop.count(page => @name(page) == name)
+  visits = @visits().count(visit => visit.names.has(name))
+  "{name}: {pages.with_noun("page", "pages")}, {visits.with_noun("visit", "visits")}"
 }
 
 fn counts_in(tab: BrowserTab, within: Literal) -> List<Text> {
@@ -231,53 +282,77 @@ fn compare(tab: BrowserTab, model: Model) {
     == listed.sum(visit => model.purchases(visit.pages)) - credited
 
   expect tab.texts(css(".comparison .count"))
-    == written(model.pins.map(pin => model.followers(pin).size))
+    == written(model.shown_pins().map(pin => model.followers(pin).size))
   expect tab.texts(css(".comparison .bought"))
-    == written(model.pins.map(pin => model.buyers(model.followers(pin), pin)))
+    == written(model.shown_pins().map(pin => model.buyers(model.followers(pin), pin)))
+
+  hidden = model.pins.count(pin => {
+    not model.shown_pins().has(pin)
+      and pin.pages.all(step => model.shop.has(step) or model.offered().has(step))
+  })
+
+  expect tab.texts(css(".hidden-pins")).map(notice => Text(notice.cut(' ').0))
+    == if hidden == 0 { [] } else { written([hidden]) }
+  expect group_rows(tab) == model.groups.map(name => model.group_row(name))
 }
 
-// These give every log all three pages, and times that run forward, so it's never reversed.
-const opening: List<Seen> = [
-  Seen { visitor: :cy, quarter_hour: 0, place: :cart },
-  Seen { visitor: :cy, quarter_hour: 2, place: :shipping },
-  Seen { visitor: :cy, quarter_hour: 5, place: :thanks },
-]
+// These give every log all its shop's pages, and times that run forward, so it's never reversed.
+fn opening(shop: [Text]) -> List<Seen> {
+  List.filled_by(shop.size, at => {
+    Seen { visitor: :cy, quarter_hour: [0, 2, 5, 6, 6][at], page: shop[at] }
+  })
+}
 
-fn draw_event(edit rng: Rng) -> Seen {
+fn draw_event(edit rng: Rng, shop: [Text]) -> Seen {
   Seen {
     visitor: Visitor.all[rng.below(3)],
     quarter_hour: rng.below(quarter_hours_in_log),
-    place: Place.all[rng.below(3)],
+    page: shop[rng.below(shop.size)],
   }
 }
 
-fn draw_action(edit rng: Rng) -> Action {
+fn draw_action(edit rng: Rng, has_patterns: Bool) -> Action {
   (side, pick) = (Side.all[rng.below(2)], rng.below(60))
-  match rng.below(16) {
+  match rng.below(if has_patterns { 23 } else { 16 }) {
     0..=4 => :grow(side, pick)
     5..=6 => :set_link(side, Link.all[pick % 2])
     7..=8 => :remove(pick)
     9..=10 => :switch(pick)
     11 => :set_pause(Pause.all[pick % 3])
-    12 => :buy_at_cart
+    12 => :buy_at_first_page
     13..=14 => :pin
-    else => :reload
+    15 => :reload
+    16 => :buy_by_pattern(pick % 3)
+    else => :toggle_group(pick % patterns.size)
   }
 }
 
-// Opening a tab takes most of a second, so this plays a few long sessions and not many short ones.
-test "every count on the page agrees with a plain model" with test_tabs {
-  set_time_limit(240s)
-  seed = each(0..16)
+fn play(shop: List<Text>, seed: Size) {
   var rng = random.new(seed)
-  var model = Model { log: opening + List.filled_by(seed * 3, _ => draw_event(edit rng)) }
-  lines =
-    model.log.map(it => "{it.visitor.name},{1_796_083_200 + it.quarter_hour * 900},{it.place.name}")
+  var model = Model {
+    shop,
+    log: opening(shop) + List.filled_by(seed * shop.size, _ => draw_event(edit rng, shop)),
+    purchase_entries: [shop[2]],
+    trail: Trail { pages: [shop[1]], links: [] },
+  }
+
+  lines = model.log.map(it => "{it.visitor.name},{1_796_083_200 + it.quarter_hour * 900},{it.page}")
   tab = open_tab("/")
   load_text(tab, lines.join("\n"))
   compare(tab, model)
   for _ in 0..20 {
-    act(tab, edit model, draw_action(edit rng))
+    act(tab, edit model, draw_action(edit rng, shop == shop_to_group))
     compare(tab, model)
   }
+}
+
+// Opening a tab takes most of a second, so these play a few long sessions and not many short ones.
+test "every count on the page agrees with a plain model" with test_tabs {
+  set_time_limit(240s)
+  play(plain_shop, each(0..16))
+}
+
+test "so does every count with groups and purchase patterns" with test_tabs {
+  set_time_limit(240s)
+  play(shop_to_group, each(0..16))
 }
