@@ -47,17 +47,15 @@ fn with_one_star(addresses: [Text]) -> List<Suggestion> {
 
 // The branches one part further down that have enough pages for a suggestion.
 fn branches_of(branch: Branch) -> List<Branch> {
-  var by_part = Map<Str, List<Text>>()
+  var by_start = Map<Str, List<Text>>()
   for page in branch.pages {
-    (part, after) = page[branch.start.size..].cut('/')
-    if after is not none { by_part.get_or_insert(part, []).push(page) }
+    after = page[branch.start.size..].cut('/').1 else continue
+    by_start.get_or_insert(page[..page.size - after.size], []).push(page)
   }
 
   var branches = List<Branch>()
-  for part, pages in by_part {
-    if pages.size >= fewest_pages {
-      branches.push(Branch { start: "{branch.start}{part}/", pages })
-    }
+  for start, pages in by_start {
+    if pages.size >= fewest_pages { branches.push(Branch { start, pages }) }
   }
 
   branches
