@@ -1,6 +1,6 @@
 // What became of the visits that followed a trail, including the purchases that it isn't given.
 import ./route { earliest_route, is_route }
-import ./tally { Tally, buys, buys_later, follows, is_tally, last_purchase, outcome, tally }
+import ./tally { Tally, buys, buys_later, follows, is_tally, last_purchase, outcome }
 import ./trail { Trail }
 import ./visits { Visit }
 
@@ -101,18 +101,17 @@ pub fn find(visits: [Visit], trail: Trail, purchase_pages: Set<Text>) -> Finding
   claim 0 <= result.bought_on_return <= result.did_not_buy()
 
   last_bought = last_buying_visits(visits, purchase_pages)
-  var finding = Finding {
-    tally: tally(visits, trail, purchase_pages),
-    bought_only_before: 0,
-    bought_on_return: 0,
-    decided_by_order: visits.count(visit => is_decided_by_order(visit, trail, purchase_pages)),
-  }
-
+  var finding = Finding { tally: Tally {}, bought_only_before: 0, bought_on_return: 0 }
   for done, visit in visits {
     invariant finding.bought_on_return
       == visits[..done].count(earlier => buys_on_return(earlier, visits, trail, purchase_pages))
 
-    found = outcome(visit, trail, purchase_pages)
+    found = outcome(visit, trail, purchase_pages) else continue
+    finding.tally.add(found)
+    if found != :did_not_buy and is_decided_by_order(visit, trail, purchase_pages) {
+      finding.decided_by_order += 1
+    }
+
     if found == :bought_only_before { finding.bought_only_before += 1 }
     if found == :did_not_buy
         and last_bought.get(visit.first().visitor) is some(time)

@@ -1,7 +1,7 @@
 // The pages that could be added to one end of a trail, and what each would count.
 import ./promises { longer_trail_holds_shorter }
 import ./reach { next_pages }
-import ./route { is_route }
+import ./route { earliest_route, is_route }
 import ./tally { Outcome, Tally, buys_later, follows, is_tally, last_purchase, outcome }
 import ./trail { Link, Side, Trail }
 import ./visits { Visit }
@@ -67,6 +67,14 @@ pub fn branches(visits: [Visit], tip: Tip, purchase_pages: Set<Text>) -> Branche
       earlier => is_dead_end(earlier, tip) and buys_later(earlier, tip.trail, purchase_pages)
     )
 
+    // Most visits didn't follow the trail so far, and so can't follow a longer one.
+    prove every page: Text {
+      if follows(visit, tip.grown(page)) { follows(visit, tip.trail) }
+    } by {
+      longer_trail_holds_shorter(visit, tip.trail, purchase_pages, tip.side, tip.link, page)
+    }
+
+    if earliest_route(visit, tip.trail) is none { continue }
     taken = steps_taken(visit, tip, purchase_pages)
     if taken.is_empty() { dead_end.add(outcome(visit, tip.trail, purchase_pages)) }
     add_each(edit tallies, taken)
@@ -126,15 +134,7 @@ fn steps_taken(visit: Visit, tip: Tip, purchase_pages: Set<Text>) -> Map<Text, O
     (result.get(page) == :bought_later) == buys_later(visit, tip.grown(page), purchase_pages)
   }
 
-  // Most visits didn't follow the trail so far, and so can't follow a longer one.
-  prove every page: Text {
-    if follows(visit, tip.grown(page)) { follows(visit, tip.trail) }
-  } by {
-    longer_trail_holds_shorter(visit, tip.trail, purchase_pages, tip.side, tip.link, page)
-  }
-
   var taken = Map<Text, Outcome>()
-  if outcome(visit, tip.trail, purchase_pages) is none { return taken }
   purchase = last_purchase(visit, purchase_pages)
   credited = next_pages(visit, tip, if purchase is some(at) { at + 1 } else { 0 })
   uncredited = if purchase is none { Outcome.did_not_buy } else { :bought_only_before }

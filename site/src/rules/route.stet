@@ -55,7 +55,7 @@ pub fn earliest_route(visit: Visit, trail: Trail) -> List<Int>? {
 
     start = try find_run(visit, trail.pages[first..end], from)
     from = start + end - first
-    route += List.filled_by(end - first, offset => start + offset)
+    for at in start..from { route.push(at) }
   }
 
   route
