@@ -1,4 +1,5 @@
 // A group stands in a trail for all its pages, and is named by its pattern.
+import ./group_promises { a_name_means_one_thing }
 import ./pages { Page }
 import ./patterns { Pattern, Refusal, is_match, parts_of, read_pattern }
 import ./trail { Trail }
@@ -23,11 +24,17 @@ pub fn Groups.add(edit self, text: Str) fails Refusal {
   @patterns.push(pattern)
 }
 
-pub fn Groups.remove(edit self, name: Str) { @patterns.retain(pattern => pattern.text != name) }
+pub fn Groups.remove(edit self, name: Str) {
+  claim @patterns == (old @patterns).filter(pattern => pattern.text != name)
+
+  @patterns.retain(pattern => pattern.text != name)
+}
 
 // `to` is the number of other groups that then come first.
 pub fn Groups.move(edit self, from: Size, to: Size) {
   require from < @patterns.size, to < @patterns.size
+  claim @patterns[to] == old @patterns[from]
+  claim @patterns[..to] + @patterns[to + 1..] == old @patterns[..from] + old @patterns[from + 1..]
 
   moved = @patterns.remove(from)
   @patterns.insert(to, moved)
@@ -99,7 +106,13 @@ pub fn list_groups(grouping: Grouping, pages: [Page], offered: [Page]) -> List<G
   }
 
   var members = Map<Text, List<Page>>()
-  for page in pages {
+  for done, page in pages {
+    invariant every pattern in grouping.groups.patterns {
+      (members.get(pattern.text) else [])
+        == pages[..done].filter(earlier => name_of(earlier.name, grouping.groups) == pattern.text)
+    }
+
+    proof a_name_means_one_thing(page.name, page.name, grouping.groups)
     if grouping.group_of(page.name) is some(name) { members.get_or_insert(name, []).push(page) }
   }
 
