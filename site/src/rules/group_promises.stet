@@ -20,6 +20,7 @@ pub proof fn a_name_means_one_thing(page: Text, other: Text, groups: Groups) {
 
   claim if not is_grouped(other, groups) { (name_of(page, groups) == other) == (page == other) }
 
+  // Even a page whose address has a star can't be mistaken for a group, since it would be in it.
   prove every pattern in groups.patterns { is_match(pattern, pattern.text) } by {
     a_pattern_matches_its_own_text(pattern)
   }
@@ -65,11 +66,5 @@ proof fn the_routes_are_the_same(grouped: Visit, visit: Visit, groups: Groups, t
   require every page in trail.pages { not is_grouped(page, groups) }
   claim every route: List<Int> {
     is_route(route, grouped, trail) == is_route(route, visit, trail)
-  }
-
-  prove every page in trail.pages {
-    every at, event in visit.events { (grouped.names[at] == page) == (event.page == page) }
-  } by {
-    a_name_means_one_thing(event.page, page, groups)
   }
 }
