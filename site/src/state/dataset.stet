@@ -76,7 +76,8 @@ pub fn search_unchosen(text: Str) -> List<Page> {
   shortlist(found.filter(page => not chosen.has(page.name)), wanted)
 }
 
-// The same for what's on offer. A group is found by its own name, or by that of any of its pages.
+// The busiest steps on offer whose names have this text, after any that has exactly that name. A
+// group is also found by the names of its pages.
 pub fn search_starts(text: Str) -> List<Page> {
   wanted = text.trim()
   holding = @listed_groups

@@ -16,6 +16,8 @@ pub view PurchaseField() {
   live chips = @entries.patterns.map(pattern_option)
     + @entries.pages[..@entries.pages.size - @unshown].map(page => page_option(page))
   live patterns = patterns_found(@search.trim())
+  live offered = @patterns.map(found => pattern_option(found.pattern))
+    + dataset.search_unchosen(@search).map(page => page_option(page.name))
 
   fn change(options: [Option]) {
     removed = @chips.filter(chip => not options.has(chip))
@@ -40,10 +42,7 @@ pub view PurchaseField() {
       placeholder="Page or /pattern/*"
       autocapitalize="none"
       chosen={@chips}
-      options={
-        @patterns.map(found => pattern_option(found.pattern))
-          + dataset.search_unchosen(@search).map(page => page_option(page.name))
-      }
+      options={@offered.sorted_by(option => option.label != @search.trim())}
       no_options={why_nothing_is_offered(@search.trim())}
       on.search={@search = value}
       on.change={change(value)}

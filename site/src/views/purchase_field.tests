@@ -104,3 +104,12 @@ test "each order's page is whole and on one line, even on a phone" {
   last = tab.bounding_box(css(".chip .address", text: "/checkouts/1003/thank_you"))
   expect last.height < 24.0 and last.y + last.height <= box.y + box.height
 }
+
+test "Enter picks the page with exactly that name over a group's pattern that has it" {
+  tab = open_product_shop()
+  add_group(tab, "/products/*")
+  tab.type(field, "/products")
+  tab.press("enter")
+  expect tab.texts(css(".chip .address"))
+    == ["/checkouts/1/thank_you", "/checkouts/3/thank_you", "/products"]
+}
