@@ -1,5 +1,5 @@
 import test_tabs { css, open_tab }
-import ./views/helpers { open_small_shop, open_with }
+import ./views/helpers { add_group, open_product_shop, open_small_shop, open_with }
 
 with test_tabs
 
@@ -61,5 +61,12 @@ test "the page fits a phone, even with a very long page name" {
 test "random use never breaks the page" {
   set_time_limit(240s)
   tab = if each(true, false) { open_small_shop() } else { open_tab("/") }
+  tab.run_random_steps(60)
+}
+
+test "nor does it with groups" {
+  set_time_limit(240s)
+  tab = open_product_shop()
+  for pattern in ["/products/*", "/checkouts/**", "/*/*"] { add_group(tab, pattern) }
   tab.run_random_steps(60)
 }
