@@ -87,7 +87,8 @@ it, undo that, and add `/product`.
   from a page whose address really is `/a/*`.
 - **In the purchase field, a pattern means every page that it matches,** whatever the groups.
   Choosing it replaces the listed pages that it matches, and those are no longer offered. One that
-  matches no page can't be chosen, since the whole choice would then give way to the guess.
+  matches no page can't be chosen, since the whole choice would then give way to the guess. The
+  field shows its patterns and its four busiest pages, and its total opens the list of them all.
 
 ## Untidy exports
 
@@ -128,7 +129,7 @@ a later export's new orders aren't added to your choice, and the page doesn't wa
 ## The rules, and how they're checked
 
 These are proved for all inputs, for calls that return. The files are in `site/src/rules`, unless
-another folder is named.
+another folder is named. Wherever they speak of a trail's page or a neighbor, that can be a group.
 
 - **A visit counts if and only if it contains the entire trail in order, and it counts once.** The
   definition is `is_route` in route.stet, and the count is in tally.stet.
@@ -141,8 +142,8 @@ another folder is named.
 - **The headline's counts are the trail's.** Its three outcomes, and "bought on a later visit", each
   count just the visits that they should (finding.stet).
 - **The notice about order counts just the visits described above.** In any other visit that's
-  credited, a purchase is later by the clock than the view that first completed the trail, or the
-  trail ends in a purchase (finding.stet).
+  credited, a purchase is later by the clock than the view that first completed the trail, or that
+  view is itself a purchase (finding.stet).
 - **Each step's figures are those of the trail as far as that step.** They never rise down the
   trail, and the last step's are the headline's (steps.stet).
 - **A neighbor's figures are those of the whole longer trail.** A page is a neighbor if and only if
@@ -168,9 +169,21 @@ another folder is named.
   (input/reasons.stet). Which faults are the same reason is only tested.
 - **The column that's guessed to be the event's type is never also guessed to be the visitor**
   (input/format.stet).
-- **Your choice of purchase pages is used whenever the events have them all,** and the guess is used
-  otherwise. Neither has a page that the events lack. The list of pages has each page that was seen
-  once, with its visits (pages.stet).
+- **Your choice of purchase pages is used whenever the events have all its pages and a match for
+  each of its patterns,** and the guess is used otherwise. Neither has a page that the events lack.
+  Choosing a pattern replaces just the listed pages that it matches. The list of pages has each page
+  that was seen once, with its visits (pages.stet).
+- **Just the patterns described above are taken, and each matches just the pages described**
+  (patterns.stet). Both go by a text's parts, and splitting it at its slashes is only tested.
+- **Every view counts under exactly one name:** its first matching group, or else its own page. A
+  group lists just the pages that count under it, and no group is there twice (groups.stet). Its
+  number of visits is only tested.
+- **Groups never change the events, the visits, or how many of those bought.** A trail whose pages
+  are all ungrouped keeps its counts, and each of its visits keeps its outcome
+  (group_promises.stet). That's for given purchase pages. That the page chooses and guesses those
+  from the real pages is only tested.
+- **When the groups change, each step that's a page takes its group's name, and the links stay.**
+  The trail is given up if and only if a step's group is gone or isn't on offer (groups.stet).
 
 Whatever the page puts in the browser's storage is for its tab alone (`site/src/app.stet`). That's
 proved on Stet's experimental model of pages. The compiler also refuses code that sends a request,
@@ -180,9 +193,11 @@ sheets or index.html.
 The proofs stop at those functions, and don't say that a call never panics. The rest is only tested:
 
 - What the page passes to the rules, and all that it draws or saves. `site/src/model.tests` pastes
-  generated events, edits the trail and the definitions at random, and compares the counts with a
-  plain model after each action. Other page tests read the figures, lists and ribbons back, and
-  compare them with a shop that was counted by hand.
+  generated events, edits the trail, the groups and the definitions at random, and compares the
+  counts with a plain model after each action. Other page tests read the figures, lists and ribbons
+  back, and compare them with shops that were counted by hand.
+- The suggested groups, which are compared with a plain model. Searching, which pins the groups
+  hide, and moving a group by the keys or by touch are in `site/src/grouping.tests`.
 - Reading text: its rows, header and columns, and each row's visitor, time, type and page. That
   includes the stand-ins for a visitor, the number and fault that are given for each line left out,
   and the warning about extra cells. `site/src/untidy.tests` pastes such exports into the page.
@@ -194,19 +209,21 @@ The proofs stop at those functions, and don't say that a call never panics. The 
 
 A saved trail's shape is checked at run time, when it's read back.
 
-Two things were only checked by hand, in Chromium. Cells that are pasted along with a picture, as a
+These were only checked by hand, in Chromium. Cells that are pasted along with a picture, as a
 spreadsheet's are, go into the field as text. And with 200,000 events, loading took about half a
 second and a step a tenth of one, even with half of them in one crawler's visit. With a 50 MB file
-of up to 1.9 million events, reading and loading took three to seven seconds, and a step about one.
+of two million events and 227,000 pages, reading and loading took about six seconds. With twenty
+groups, changing one took two or three, and a step one or two. The more pages, the slower: with 1.3
+million, loading took about 17 seconds, and changing a group three to ten.
 
 ## The code
 
 In `site/src`, `rules/` has the counting, `input/` reads events and makes the sample, `state/` has
 the vars, and `views/` draws them. The first two have no vars or views.
 
-It uses Stet's look, icons, data table, undo, uploads, dialog, tabs, combobox, toasts, tooltips and
-shortcuts. It leaves three parts that might seem to fit:
+It uses Stet's look, icons, data table, sortable list, undo, uploads, dialog, tabs, combobox, toasts,
+tooltips and shortcuts. It leaves three parts that might seem to fit:
 
-- `extra/sortable`, because a trail is grown from what visits did, and isn't rearranged.
+- `extra/sortable` for the trail, because that's grown from what visits did, and isn't rearranged.
 - `extra/tree_view`, because a trail grows from both ends and a tree from one.
 - `extra/code_view`'s field, because pasted events aren't code, and it takes over the Tab key.
