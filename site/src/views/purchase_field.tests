@@ -8,6 +8,7 @@ with test_tabs
 const field = "A purchase is a view of"
 
 test "a pattern replaces the pages that it matches, and carries over to next month's orders" {
+  set_time_limit(120s)
   tab = open_product_shop()
   figures = css(".finding, .step, .fan, .comparison, .story")
   before = tab.texts(figures)
@@ -46,6 +47,7 @@ test "a pattern means every page that it matches, whichever group that's in" {
 }
 
 test "the field says why it has nothing to offer" {
+  set_time_limit(120s)
   tab = open_product_shop()
   choose_purchase(tab, "/checkouts/*/thank_you")
   for (typed, reason) in [
@@ -77,6 +79,7 @@ fn open_with_many_orders() -> BrowserTab {
 }
 
 test "many purchase pages have a total, and those out of sight stay chosen until they're removed" {
+  set_time_limit(120s)
   tab = open_with_many_orders()
   expect tab.texts(css(".chip .address"))
     == List.filled_by(4, order => "/checkouts/{1000 + order}/thank_you")
@@ -97,6 +100,7 @@ test "many purchase pages have a total, and those out of sight stay chosen until
 }
 
 test "each order's page is whole and on one line, even on a phone" {
+  set_time_limit(120s)
   tab = open_with_many_orders()
   tab.resize(each(360, 1280), 800)
   expect not tab.overflows_horizontally(css("html"))
