@@ -21,6 +21,7 @@ it, undo that, and add `/product`.
   link later, remove any step, and undo.
 - **Pin** trails to compare them on one scale, and download the comparison.
 - **Group** pages such as `/products/*`, to treat many as one.
+- **Merge repeated views,** so that a reload, or several products in a row, doesn't split a trail.
 - **Check** the trail's figures against the list of its visits, in which each step is marked.
 - **Use your own events** by pasting them, or opening a file of up to 50 MB. Each line needs a
   visitor, a time and a page, between commas, tabs or semicolons, as in
@@ -49,7 +50,8 @@ it, undo that, and add `/product`.
   visitor bought on any visit that began later. Those are shown apart, and never credited.
 - Removing a step from the middle lets other pages fall between its two neighbors.
 - A visit that goes several ways counts once for each neighbor, so the neighbors can add up to more
-  than the trail. A page that's viewed twice running, at different times, is two views.
+  than the trail. A page that's viewed twice running, at different times, is two views, unless
+  repeated views are merged.
 - Fewer than 30 visits is a small sample. A rate's likely range is its 95% Wilson interval, and it's
   only called higher or lower if the rate for all visits is outside that. It treats visits as
   independent, even if they have the same visitor.
@@ -58,10 +60,10 @@ it, undo that, and add `/product`.
 - Events with the same time keep their order, which is reversed first if the log is newest first.
   That means that its times fall somewhere and never rise, either through the whole log or from one
   of a visitor's events to their next.
-- The loaded events, the pause, the purchase pages, the groups, the trail and the pins outlast a
-  reload, and go when the tab is closed. The page says so if the browser won't keep something.
-  Events beyond its limit of about 5 MB can be explored, but after a reload you have to load them
-  again to carry on.
+- The loaded events, the pause, the switch for merging, the purchase pages, the groups, the trail
+  and the pins outlast a reload, and go when the tab is closed. The page says so if the browser
+  won't keep something. Events beyond its limit of about 5 MB can be explored, but after a reload
+  you have to load them again to carry on.
 
 ## Groups and patterns
 
@@ -74,7 +76,8 @@ it, undo that, and add `/product`.
   one goes last. Groups outlast new events, and stay listed even with no pages.
 - **A group replaces its pages** as a start, a step and a neighbor, unless it has none. Searching
   for one of them finds the group. Repeats, purchases and the list of visits go by the real page, so
-  two products running are two views, and a group can hold both purchases and other views.
+  two products running are two views unless they're merged, and a group can hold both purchases and
+  other views.
 - **Up to five groups are suggested.** Each is an ungrouped page with one part, other than its
   first, turned into `*`, and matches at least five ungrouped pages. The most come first, and ties
   go alphabetically.
@@ -89,6 +92,28 @@ it, undo that, and add `/product`.
   Choosing it replaces the listed pages that it matches, and those are no longer offered. One that
   matches no page can't be chosen, since the whole choice would then give way to the guess. The
   field shows its patterns and its four busiest pages, and its total opens the list of them all.
+
+## Merging repeated views
+
+- **A run** is two or more views in a row, within one visit, under one name: the same page, or pages
+  of the same group. With "Merge repeated views" on, a run is one view, and its first view stands
+  for it. So no page or group comes right after itself. Coming back after some other page is a new
+  view. Visits are divided before any merging.
+- **A purchase inside a run still counts,** though the run's later views are otherwise passed over.
+  With the group `/checkouts/**`, a visit that goes from `/checkouts/1/pay` to
+  `/checkouts/1/thank_you` has still bought, or else a group would change how many visits did. A
+  step is taken at its run's first view, so such a purchase is credited if its run is the trail's
+  last step or comes after it. The notice about order goes by that first view, and by the purchase's
+  own time.
+- **The headline, the steps, the neighbors, the pins and their download follow the switch.** The
+  numbers of events and visits at the top, each page's and group's numbers, and the rate for all
+  visits don't change.
+- **In the list of visits, a run is its first real page and how many more views it stands for,** as
+  in "/products/hat +2". It's marked as a purchase if any of its views is one. Where a long visit is
+  folded up, a run is one view.
+- **Flipping the switch leaves the trail, the pins and Undo's history alone,** even if the trail
+  then has no visits. It starts off, as it does in work that was saved before there was a switch,
+  and it outlasts new events.
 
 ## Untidy exports
 
