@@ -21,3 +21,13 @@ test "a neighbor that doesn't fit on the map can be found and added" {
   expect tab.count(css("dialog")) == 0
   expect rows(tab, "step")[1] == "zoo: 1 visit, 1 later bought · 100%"
 }
+
+test "the heading Rate is over its figures" {
+  tab = open_with(["v shipping a b c d e f", "v shipping a zoo thanks", "v shipping a"])
+  tab.resize(each(800, 1024, 1280), 800)
+  tab.click("Any time after")
+  tab.click("See all 8 pages after")
+  heading = tab.bounding_box(css("dialog th button", text: "Rate"))
+  figure = tab.bounding_box(css("dialog .rate", text: "33%"))
+  expect (heading.x + heading.width - (figure.x + figure.width)).abs() < 12.0
+}
