@@ -41,13 +41,13 @@ spec fn buys_on_return(
     and buys_after(visit.events[0].visitor, visit.events[0].time, visits, purchase_pages)
 }
 
-// The view at this position is the one that first completed the trail.
+// The event at this position begins the view that first completed the trail.
 spec fn first_completes(end: Int, visit: Visit, trail: Trail) -> Bool {
   (any route: List<Int> {
-    is_route(route, visit, trail) and route[trail.links.size] == end
+    is_route(route, visit, trail) and visit.starts[route[trail.links.size]] == end
   })
     and every route: List<Int> {
-      if is_route(route, visit, trail) { end <= route[trail.links.size] }
+      if is_route(route, visit, trail) { end <= visit.starts[route[trail.links.size]] }
     }
 }
 
@@ -78,7 +78,7 @@ fn is_decided_by_order(visit: Visit, trail: Trail, purchase_pages: Set<Text>) ->
 
   purchase = last_purchase(visit, purchase_pages) else return false
   route = earliest_route(visit, trail) else return false
-  completing = visit.events[route[trail.links.size]]
+  completing = visit.events[visit.starts[route[trail.links.size]]]
   not purchase_pages.has(completing.page) and completing.time == visit.events[purchase].time
 }
 

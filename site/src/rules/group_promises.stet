@@ -4,7 +4,7 @@ import ./patterns { a_pattern_matches_its_own_text, is_match }
 import ./route { is_route }
 import ./tally { outcome, overall, tally }
 import ./trail { Trail }
-import ./visits { Visit, is_ungrouped }
+import ./visits { Visit, is_ungrouped, is_unmerged }
 
 // A view never counts under a name that has nothing to do with its page, or under another page's.
 pub proof fn a_name_means_one_thing(page: Text, other: Text, groups: Groups) {
@@ -61,7 +61,7 @@ pub proof fn groups_never_change_an_ungrouped_trail(
 }
 
 proof fn the_routes_are_the_same(grouped: Visit, visit: Visit, groups: Groups, trail: Trail) {
-  require grouped.events == visit.events, is_ungrouped(visit)
+  require grouped.events == visit.events, is_unmerged(grouped), is_ungrouped(visit)
   require every at, event in grouped.events { grouped.names[at] == name_of(event.page, groups) }
   require every page in trail.pages { not is_grouped(page, groups) }
   claim every route: List<Int> {

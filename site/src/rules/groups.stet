@@ -3,7 +3,7 @@ import ./group_promises { a_name_means_one_thing }
 import ./pages { Page }
 import ./patterns { Pattern, Refusal, is_match, parts_of, read_pattern }
 import ./trail { Trail }
-import ./visits { Visit }
+import ./visits { Visit, is_unmerged }
 
 // The groups, in order.
 pub type Groups { pub readonly patterns: List<Pattern> }
@@ -82,6 +82,7 @@ pub fn Grouping.group_of(self, page: Str) -> Text? {
 pub spec fn is_regrouped(grouped: [Visit], visits: [Visit], groups: Groups) -> Bool {
   grouped.size == visits.size and every index, visit in grouped {
     visit.events == visits[index].events
+      and is_unmerged(visit)
       and every at, event in visit.events { visit.names[at] == name_of(event.page, groups) }
   }
 }

@@ -114,7 +114,7 @@ pub proof fn a_dead_end_is_the_edge_of_its_visit(visit: Visit, tip: Tip) {
 spec fn is_at_edge(route: [Int], visit: Visit, side: Side) -> Bool {
   match side {
     :before => route.first() == 0
-    :after => route.last() == visit.events.size - 1
+    :after => route.last() == visit.names.size - 1
   }
 }
 
@@ -136,9 +136,15 @@ fn steps_taken(visit: Visit, tip: Tip, purchase_pages: Set<Text>) -> Map<Text, O
 
   var taken = Map<Text, Outcome>()
   purchase = last_purchase(visit, purchase_pages)
-  credited = next_pages(visit, tip, if purchase is some(at) { at + 1 } else { 0 })
+  begun_by_then = if purchase is some(at) {
+    visit.starts.partition_point(start => start <= at)
+  } else {
+    0
+  }
+
+  credited = next_pages(visit, tip, begun_by_then)
   uncredited = if purchase is none { Outcome.did_not_buy } else { :bought_only_before }
-  for page in next_pages(visit, tip, visit.events.size) {
+  for page in next_pages(visit, tip, visit.names.size) {
     taken[page] = if credited.has(page) { :bought_later } else { uncredited }
   }
 

@@ -31,7 +31,7 @@ spec fn joins(end: Int, at: Int, side: Side, link: Link) -> Bool {
 
 // The pages that can be added at the tip, going by just the visit's first `size` views.
 pub fn next_pages(visit: Visit, tip: Tip, size: Size) -> Set<Text> {
-  require size <= visit.events.size
+  require size <= visit.names.size
   claim every page: Text {
     result.has(page) == follows_within(visit, tip.grown(page), size)
   }
@@ -58,7 +58,7 @@ pub fn next_pages(visit: Visit, tip: Tip, size: Size) -> Set<Text> {
 
 // For each of the first `size` views, whether the trail's step on this side can be taken there.
 fn ends(visit: Visit, trail: Trail, size: Size, side: Side) -> List<Bool> {
-  require size <= visit.events.size, trail.pages.size < 1 << 32
+  require size <= visit.names.size, trail.pages.size < 1 << 32
   claim result.size == size
   claim every at, is_end in result { is_end == ends_at(visit, trail, size, side, at) }
 
@@ -114,7 +114,7 @@ spec fn is_opening(visit: Visit, tip: Tip, size: Int, at: Int) -> Bool {
 
 // A route through the longer trail is one through the shorter, with a view of the page joined on.
 proof fn a_step_joins_an_end(visit: Visit, tip: Tip, page: Text, longer: Trail, size: Int) {
-  require size <= visit.events.size, is_grown(longer, tip, page)
+  require size <= visit.names.size, is_grown(longer, tip, page)
   claim every at: Int {
     ends_at(visit, longer, size, tip.side, at)
       == (is_opening(visit, tip, size, at) and visit.names[at] == page)

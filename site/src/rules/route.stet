@@ -1,4 +1,4 @@
-// Finds a trail in a visit. A route is the position in the visit of each of the trail's steps.
+// Finds a trail in a visit. A route is the position among its views of each of the trail's steps.
 import ./trail { Trail }
 import ./visits { Event, Visit }
 
@@ -6,7 +6,7 @@ import ./visits { Event, Visit }
 pub spec fn is_route(route: [Int], visit: Visit, trail: Trail) -> Bool {
   route.size == trail.pages.size
     and (every step, at in route {
-      0 <= at < visit.events.size and visit.names[at] == trail.pages[step]
+      0 <= at < visit.names.size and visit.names[at] == trail.pages[step]
     })
     and (every step, link in trail.links {
       match link {
@@ -82,7 +82,7 @@ fn find_run(visit: Visit, run: [Text], from: Int) -> Int? {
     if other >= from and is_run_at(visit, run, other) { result is some(start) and start <= other }
   }
 
-  for start in from..visit.events.size + 1 {
+  for start in from..visit.names.size + 1 {
     if is_run_at(visit, run, start) { return start }
   }
 
@@ -91,10 +91,10 @@ fn find_run(visit: Visit, run: [Text], from: Int) -> Int? {
 
 fn is_run_at(visit: Visit, run: [Text], start: Int) -> Bool {
   claim result
-    == (0 <= start <= visit.events.size - run.size
+    == (0 <= start <= visit.names.size - run.size
       and every offset, page in run { visit.names[start + offset] == page })
 
-  if start < 0 or start > visit.events.size - run.size { return false }
+  if start < 0 or start > visit.names.size - run.size { return false }
   for offset, page in run {
     if visit.names[start + offset] != page { return false }
   }

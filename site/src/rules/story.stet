@@ -12,8 +12,8 @@ const context = 2
 
 pub type Purchase = credited | too_early
 
-// `step` counts from 0.
-pub data View { page: Text, step: Int? = none, purchase: Purchase? = none }
+// `more` is the number of views that were merged into this one, and `step` counts from 0.
+pub data View { page: Text, more: Int = 0, step: Int? = none, purchase: Purchase? = none }
 
 pub type Beat = view(View) | folded(count: Int)
 
@@ -39,7 +39,11 @@ spec fn is_complete_by(at: Int, visit: Visit, trail: Trail) -> Bool {
 }
 
 spec fn purchase_at(at: Int, visit: Visit, trail: Trail, purchase_pages: Set<Text>) -> Purchase? {
-  if not purchase_pages.has(visit.events[at].page) { return none }
+  is_purchase = any within in visit.starts[at]..visit.end_of(at) {
+    purchase_pages.has(visit.events[within].page)
+  }
+
+  if not is_purchase { return none }
   if is_complete_by(at, visit, trail) { :credited } else { :too_early }
 }
 
@@ -59,9 +63,12 @@ pub fn tell(visit: Visit, trail: Trail, purchase_pages: Set<Text>) -> List<Beat>
 
   // Each view is in its place, and no purchase is folded up or wrongly marked.
   claim if follows(visit, trail) {
-    unfolded(result).size == visit.events.size and every at, told in unfolded(result) {
+    unfolded(result).size == visit.names.size and every at, told in unfolded(result) {
       told?.purchase == purchase_at(at, visit, trail, purchase_pages)
-        and if told is some(shown) { shown.page == visit.events[at].page }
+        and if told is some(shown) {
+          shown.page == visit.events[visit.starts[at]].page
+            and visit.starts[at] + 1 + shown.more == visit.end_of(at)
+        }
     }
   }
 
@@ -72,12 +79,14 @@ pub fn tell(visit: Visit, trail: Trail, purchase_pages: Set<Text>) -> List<Beat>
 
   route = earliest_route(visit, trail) else return []
   var views = List<View>()
-  for at, event in visit.events {
+  for at, start in visit.starts {
+    events = visit.events[start..visit.end_of(at)]
     purchase = if at >= route[trail.links.size] { Purchase.credited } else { :too_early }
     views.push(View {
-      page: event.page,
+      page: events[0].page,
+      more: events.size - 1,
       step: route.find(at),
-      purchase: if purchase_pages.has(event.page) { purchase } else { none },
+      purchase: if events.any(event => purchase_pages.has(event.page)) { purchase } else { none },
     })
   }
 

@@ -12,12 +12,13 @@ pub spec fn buys(visit: Visit, purchase_pages: Set<Text>) -> Bool {
   any event in visit.events { purchase_pages.has(event.page) }
 }
 
-// The purchase may be the trail's own last step, but can't come before that.
+// The purchase may be the trail's own last step, or be merged into it, but can't come before that.
 pub spec fn buys_later(visit: Visit, trail: Trail, purchase_pages: Set<Text>) -> Bool {
   any route: List<Int> {
-    is_route(route, visit, trail) and any at in route[trail.links.size]..visit.events.size {
-      purchase_pages.has(visit.events[at].page)
-    }
+    is_route(route, visit, trail)
+      and any at in visit.starts[route[trail.links.size]]..visit.events.size {
+        purchase_pages.has(visit.events[at].page)
+      }
   }
 }
 
@@ -34,7 +35,8 @@ pub fn outcome(visit: Visit, trail: Trail, purchase_pages: Set<Text>) -> Outcome
 
   route = try earliest_route(visit, trail)
   purchase = last_purchase(visit, purchase_pages) else return :did_not_buy
-  if purchase >= route[trail.links.size] { :bought_later } else { :bought_only_before }
+  completed = visit.starts[route[trail.links.size]]
+  if purchase >= completed { :bought_later } else { :bought_only_before }
 }
 
 pub fn last_purchase(visit: Visit, purchase_pages: Set<Text>) -> Size? {

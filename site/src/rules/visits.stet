@@ -3,10 +3,20 @@
 // One view of one page.
 pub data Event { visitor: Text, time: Moment, page: Text }
 
-// One visitor's page views, from arriving to leaving. `names` has what each view counts as in a
-// trail, which is its own page or else that page's group. Purchases always go by the events.
-pub type Visit { pub readonly events: List<Event>, pub readonly names: List<Text> }
-  claim @events.size > 0 and @names.size == @events.size
+// One visitor's events, from arriving to leaving, and the views that a trail finds in them. Each
+// event is a view, unless it's been merged into the one before. Purchases always go by the events.
+pub type Visit {
+  pub readonly events: List<Event>,
+  // What each view counts as in a trail, which is its own page or else that page's group.
+  pub readonly names: List<Text>,
+  // The position of each view's first event.
+  pub readonly starts: List<Size>,
+}
+  claim @names.size > 0 and @starts.size == @names.size and @starts[0] == 0
+  claim every start in @starts { start < @events.size }
+  claim every later in 0..@starts.size {
+    every earlier in 0..later { @starts[earlier] < @starts[later] }
+  }
   claim every event in @events { event.visitor == @events[0].visitor }
   claim every later in 0..@events.size {
     every earlier in 0..later { @events[earlier].time <= @events[later].time }
@@ -14,14 +24,51 @@ pub type Visit { pub readonly events: List<Event>, pub readonly names: List<Text
 
 pub fn Visit.first(self) -> read Event { @events[0] }
 
+// The position after a view's last event.
+pub fn Visit.end_of(self, at: Size) -> Size {
+  require at < @names.size
+
+  @starts.get(at + 1) else @events.size
+}
+
+// Makes each event a view of its own, under one of these names.
 pub fn Visit.with_names(self, take names: List<Text>) -> Visit {
   require names.size == @events.size
 
-  Visit { events: @events, names }
+  Visit { events: @events, names, starts: List.filled_by(@events.size, at => at) }
+}
+
+pub spec fn is_unmerged(visit: Visit) -> Bool {
+  visit.names.size == visit.events.size and every at, start in visit.starts { start == at }
 }
 
 pub spec fn is_ungrouped(visit: Visit) -> Bool {
-  every at, event in visit.events { visit.names[at] == event.page }
+  is_unmerged(visit) and every at, event in visit.events { visit.names[at] == event.page }
+}
+
+// This defines merging. No event is lost, each is in a view that has its name, and no view has the
+// name of the one before it.
+pub spec fn is_merged(merged: Visit, visit: Visit) -> Bool {
+  is_unmerged(visit)
+    and merged.events == visit.events
+    and (every at, name in merged.names {
+      every within in merged.starts[at]..merged.end_of(at) { visit.names[within] == name }
+    })
+    and every at in 1..merged.names.size { merged.names[at] != merged.names[at - 1] }
+}
+
+// Makes one view of each run of views that have the same name.
+pub fn Visit.merged(self) -> Visit {
+  claim if is_unmerged(self) { is_merged(result, self) }
+
+  var names = List<Text>(), starts = List<Size>()
+  for at, name in @names {
+    if at > 0 and name == @names[at - 1] { continue }
+    names.push(name)
+    starts.push(@starts[at])
+  }
+
+  Visit { events: @events, names, starts }
 }
 
 // Whether `next` can come straight after `event` in one visit.
@@ -54,7 +101,12 @@ pub fn divide(events: [Event], max_pause: Duration) -> List<Visit> {
 
     if end < sorted.size and continues(sorted[end - 1], sorted[end], max_pause) { continue }
     views = sorted[start..end]
-    visits.push(Visit { events: views, names: views.map(event => event.page) })
+    visits.push(Visit {
+      events: views,
+      names: views.map(event => event.page),
+      starts: List.filled_by(views.size, at => at),
+    })
+
     start = end
   }
 
