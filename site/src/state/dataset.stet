@@ -18,6 +18,7 @@ pub Origin is Json
 pub var origin = Origin.sample(first_seed)
 pub var events = sample.generate(first_seed, sample_visitors)
 pub var pause_minutes = 30
+pub var is_merging = false
 pub var groups = Groups()
 
 // The purchase pages that were chosen by hand, which outlast any events that lack them.
@@ -43,14 +44,18 @@ pub live purchase_entries = match @chosen_pages {
 live has_groups = not @groups.patterns.is_empty()
 pub live grouping = Grouping(@groups, @real_pages)
 
-pub live visits = if @has_groups {
+live grouped_visits = if @has_groups {
   regroup(@ungrouped_visits, @grouping)
 } else {
   @ungrouped_visits
 }
 
+// The visits that trails are counted in. Merging changes no page's or group's own numbers.
+pub live visits =
+  if @is_merging { @grouped_visits.map(visit => visit.merged()) } else { @grouped_visits }
+
 // What's on offer as a step: the groups that have pages, and the pages that are in no group.
-pub live pages = if @has_groups { list_pages(@visits) } else { @real_pages }
+pub live pages = if @has_groups { list_pages(@grouped_visits) } else { @real_pages }
 pub live page_names = Set.of(@pages.map(page => page.name))
 pub live listed_groups = list_groups(@grouping, @real_pages, @pages)
 
@@ -58,6 +63,7 @@ pub live suggested_groups =
   suggest(@pages.map(page => page.name).filter(page => not @groups.has(page)))
 
 pub fn set_pause(minutes: Int) { @pause_minutes = minutes }
+pub fn set_merging(is_on: Bool) { @is_merging = is_on }
 pub fn set_groups(take changed: Groups) { @groups = changed }
 pub fn choose_purchase_pages(take choice: Choice?) { @chosen_pages = choice }
 

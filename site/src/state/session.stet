@@ -21,6 +21,7 @@ data Workspace {
   pins: List<Trail>,
   groups: List<Text> = [],
   purchase_patterns: List<Text> = [],
+  is_merging: Bool = false,
 }
 
 Workspace is Json { is_saved = true }
@@ -36,6 +37,7 @@ live workspace = Workspace {
   pins: pins.trails,
   groups: dataset.groups.names(),
   purchase_patterns: dataset.chosen_pages?.patterns.map(pattern => pattern.text) else [],
+  is_merging: dataset.is_merging,
 }
 
 task restore {
@@ -67,6 +69,7 @@ fn restore_workspace(saved: Workspace) {
   }
 
   dataset.set_pause(saved.pause_minutes)
+  dataset.set_merging(saved.is_merging)
   dataset.set_groups(read_groups(saved.groups))
   dataset.choose_purchase_pages(read_choice(saved))
   pins.restore(saved.pins)

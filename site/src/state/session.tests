@@ -151,3 +151,16 @@ test "work that was saved before there were groups still opens" {
   expect tab.texts(css(".step .name")) == ["/cart"]
   expect tab.texts(css(".chip")) == ["/checkout ×"]
 }
+
+test "work that was saved before views could be merged opens with the switch off" {
+  tab = open_tab("/")
+  tab.store(
+    :session,
+    "workspace",
+    `{"origin":{"sample":1},"pause_minutes":60,"purchase_pages":null,"groups":["/a/*"],`
+      + `"purchase_patterns":[],"trail":{"pages":["/cart"],"links":[]},"pins":[]}`,
+  )
+  tab.reload()
+  expect tab.texts(css(".step .name")) == ["/cart"]
+  expect not tab.is_checked("Merge repeated views")
+}

@@ -8,15 +8,11 @@
   font-size: 0.85rem;
 }
 
-.source { margin: 0 auto 0 0; overflow-wrap: anywhere; }
+.source { width: 100%; margin: 0; overflow-wrap: anywhere; }
 .source b { color: var(--foreground); }
 
-label { display: flex; gap: 0.5rem; align-items: center; max-width: 100%; }
+label { display: flex; gap: 0.5rem; align-items: center; max-width: 100%; min-height: 2rem; }
 label { flex: none; color: inherit; font-size: inherit; font-weight: 400; }
 select { width: auto; background-color: var(--sheet); }
 
 .alert { margin: 0; }
-
-@media (width < 70rem) {
-  .source { width: 100%; }
-}

@@ -1,4 +1,4 @@
-// Says what's loaded, and lets someone choose what counts as a visit and as a purchase.
+// Says what's loaded, and lets someone choose what counts as a visit, a view and a purchase.
 import ../state/dataset
 import ./figures { counted }
 import ./purchase_field { PurchaseField }
@@ -24,6 +24,15 @@ pub view Definitions() {
           </option>
         }
       </select>
+    </label>
+    <label>
+      <input
+        type="checkbox"
+        role="switch"
+        checked={dataset.is_merging}
+        on.change={dataset.set_merging(checked)}
+      />
+      "Merge repeated views"
     </label>
     <PurchaseField/>
   </section>

@@ -38,6 +38,7 @@ li :global(svg) {
 
 li small { color: inherit; font-size: inherit; }
 
+.merged { font-weight: 600; }
 .folded { background: none; font-style: italic; }
 
 .credited {

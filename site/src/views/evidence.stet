@@ -112,6 +112,7 @@ view PageView(seen: View) {
     if seen.step is some(step) { <b>"{step + 1} "</b> }
     if seen.purchase is not none { <Icon name={icons.shopping_bag}/> }
     {seen.page}
+    if seen.more > 0 { <span class="merged">" +{seen.more.with_commas()}"</span> }
     if seen.purchase == :too_early { <small>" (not credited)"</small> }
   </li>
 }
