@@ -33,6 +33,7 @@ type Action =
   | buy_at_first_page
   | buy_by_pattern(Int)
   | toggle_group(Int)
+  | flip_merging
   | pin
   | reload
 
@@ -43,6 +44,7 @@ data Model {
   shop: List<Text>,
   log: List<Seen>,
   pause: Pause = :usual,
+  is_merging: Bool = false,
   purchase_entries: List<Text>,
   groups: List<Text> = [],
   trail: Trail,
@@ -85,16 +87,38 @@ fn Model.visits(self) -> List<ModelVisit> {
   visits
 }
 
+// Each view that counts, as the positions of the events that it stands for.
+fn Model.views(self, visit: ModelVisit) -> List<List<Int>> {
+  var views = List<List<Int>>()
+  for at, name in visit.names {
+    if not @is_merging or visit.names.get(at - 1) != name { views.push([]) }
+    views[views.size - 1].push(at)
+  }
+
+  views
+}
+
+// The events at which the visit completed the trail.
+fn Model.ends(self, visit: ModelVisit, trail: Trail) -> List<Int> {
+  firsts = @views(visit).map(events => events[0])
+  model_ends(firsts.map(at => visit.names[at]), trail).map(end => firsts[end])
+}
+
 fn Model.followers(self, trail: Trail) -> List<ModelVisit> {
-  @visits().filter(visit => not model_ends(visit.names, trail).is_empty())
+  @visits().filter(visit => not @ends(visit, trail).is_empty())
 }
 
 fn Model.purchases(self, pages: [Text]) -> Int {
   pages.count(page => @purchase_entries.any(entry => model_matches(entry, page)))
 }
 
+// The views from this event on that are a purchase, or have one merged into them.
+fn Model.buying_views(self, visit: ModelVisit, from: Int) -> Int {
+  @views(visit).count(events => events.any(at => at >= from and @purchases([visit.pages[at]]) > 0))
+}
+
 fn Model.credited(self, visit: ModelVisit, trail: Trail) -> Int {
-  @purchases(visit.pages[model_ends(visit.names, trail)[0]..])
+  @buying_views(visit, @ends(visit, trail)[0])
 }
 
 fn Model.buyers(self, visits: [ModelVisit], trail: Trail) -> Int {
@@ -130,7 +154,7 @@ fn Model.neighbor_rows(self, side: Side) -> List<Text> {
   listed =
     @neighbors(side).map(page => @row(page, @followers(@grown(side, page)), @grown(side, page)))
   stuck = @followers(@trail).filter(visit => {
-    @offered().all(name => model_ends(visit.names, @grown(side, name)).is_empty())
+    @offered().all(name => @ends(visit, @grown(side, name)).is_empty())
   })
 
   if stuck.is_empty() { return listed }
@@ -143,7 +167,7 @@ fn Model.outcomes(self) -> List<Int> {
   var counts: List<Int> = [0, 0, 0, 0]
   visits = @visits()
   for at, visit in visits {
-    if model_ends(visit.names, @trail).is_empty() { continue }
+    if @ends(visit, @trail).is_empty() { continue }
     if @credited(visit, @trail) > 0 {
       counts[0] += 1
     } else if @purchases(visit.pages) > 0 {
@@ -161,7 +185,7 @@ fn Model.outcomes(self) -> List<Int> {
 
 // Whether shuffling the views that have the same time as the trail's end could change its credit.
 fn Model.hangs_on_order(self, visit: ModelVisit) -> Bool {
-  end = model_ends(visit.names, @trail)[0]
+  end = @ends(visit, @trail)[0]
   time = visit.quarter_hours[end]
   from_then = visit.pages[visit.quarter_hours.count(other => other < time)..]
   after_then = visit.pages[visit.quarter_hours.count(other => other <= time)..]
@@ -216,6 +240,10 @@ fn act(tab: BrowserTab, edit model: Model, action: Action) {
       model.purchase_entries.push(patterns[pick])
     }
     :toggle_group(pick) => toggle_group(tab, edit model, patterns[pick])
+    :flip_merging => {
+      tab.click("Merge repeated views")
+      model.is_merging = not model.is_merging
+    }
     :pin => {
       was_pinned = model.pins.has(model.trail)
       tab.click(if was_pinned { "Pinned" } else { "Pin" })
@@ -259,6 +287,12 @@ fn counts_in(tab: BrowserTab, within: Literal) -> List<Text> {
 
 fn written(numbers: [Int]) -> List<Text> { numbers.map(number => "{number}") }
 
+// The "/a +1" in "2 /a +1 (not credited)".
+fn run_in(text: Str) -> Text {
+  words = text.replace(" (not credited)", "").words().list().map(word => Text(word))
+  words[words.size - 2..].join(" ")
+}
+
 fn compare(tab: BrowserTab, model: Model) {
   expect counts_in(tab, "step") == model.step_rows()
   expect counts_in(tab, "before") == model.neighbor_rows(:before)
@@ -279,7 +313,16 @@ fn compare(tab: BrowserTab, model: Model) {
   expect tab.texts(css(".visitor")) == listed.map(visit => Text(visit.visitor.name))
   expect tab.count(css(".credited")) == credited
   expect tab.count(css(".too-early"))
-    == listed.sum(visit => model.purchases(visit.pages)) - credited
+    == listed.sum(visit => model.buying_views(visit, 0)) - credited
+
+  // A longer visit may have some of its runs folded up.
+  if listed.all(visit => model.views(visit).size <= 14) {
+    expect tab.texts(css(".story li:has(.merged)")).map(text => run_in(text))
+      == listed.flat_map(visit => {
+        runs = model.views(visit).filter(events => events.size > 1)
+        runs.map(events => "{visit.pages[events[0]]} +{events.size - 1}")
+      })
+  }
 
   expect tab.texts(css(".comparison .count"))
     == written(model.shown_pins().map(pin => model.followers(pin).size))
@@ -327,7 +370,7 @@ fn draw_action(edit rng: Rng, has_patterns: Bool) -> Action {
   }
 }
 
-fn play(shop: List<Text>, seed: Size) {
+fn play(shop: List<Text>, seed: Size, may_merge: Bool = false) {
   var rng = random.new(seed)
   var model = Model {
     shop,
@@ -341,7 +384,13 @@ fn play(shop: List<Text>, seed: Size) {
   load_text(tab, lines.join("\n"))
   compare(tab, model)
   for _ in 0..20 {
-    act(tab, edit model, draw_action(edit rng, shop == shop_to_group))
+    // The switch is on for most of the time.
+    is_flip = may_merge and (rng.below(8) == 0) == model.is_merging
+    act(
+      tab,
+      edit model,
+      if is_flip { :flip_merging } else { draw_action(edit rng, shop == shop_to_group) },
+    )
     compare(tab, model)
   }
 }
@@ -355,4 +404,9 @@ test "every count on the page agrees with a plain model" with test_tabs {
 test "so does every count with groups and purchase patterns" with test_tabs {
   set_time_limit(240s)
   play(shop_to_group, each(0..16))
+}
+
+test "and so does every count while repeated views are merged" with test_tabs {
+  set_time_limit(240s)
+  play(shop_to_group, each(0..16), may_merge: true)
 }
