@@ -44,10 +44,10 @@ spec fn buys_on_return(
 // The event at this position begins the view that first completed the trail.
 spec fn first_completes(end: Int, visit: Visit, trail: Trail) -> Bool {
   (any route: List<Int> {
-    is_route(route, visit, trail) and visit.starts[route[trail.links.size]] == end
+    is_route(route, visit, trail) and visit.start_of(route[trail.links.size]) == end
   })
     and every route: List<Int> {
-      if is_route(route, visit, trail) { end <= visit.starts[route[trail.links.size]] }
+      if is_route(route, visit, trail) { end <= visit.start_of(route[trail.links.size]) }
     }
 }
 
@@ -78,7 +78,7 @@ fn is_decided_by_order(visit: Visit, trail: Trail, purchase_pages: Set<Text>) ->
 
   purchase = last_purchase(visit, purchase_pages) else return false
   route = earliest_route(visit, trail) else return false
-  completing = visit.events[visit.starts[route[trail.links.size]]]
+  completing = visit.events[visit.start_of(route[trail.links.size])]
   not purchase_pages.has(completing.page) and completing.time == visit.events[purchase].time
 }
 

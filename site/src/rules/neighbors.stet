@@ -136,13 +136,7 @@ fn steps_taken(visit: Visit, tip: Tip, purchase_pages: Set<Text>) -> Map<Text, O
 
   var taken = Map<Text, Outcome>()
   purchase = last_purchase(visit, purchase_pages)
-  begun_by_then = if purchase is some(at) {
-    visit.starts.partition_point(start => start <= at)
-  } else {
-    0
-  }
-
-  credited = next_pages(visit, tip, begun_by_then)
+  credited = next_pages(visit, tip, if purchase is some(at) { visit.view_of(at) + 1 } else { 0 })
   uncredited = if purchase is none { Outcome.did_not_buy } else { :bought_only_before }
   for page in next_pages(visit, tip, visit.names.size) {
     taken[page] = if credited.has(page) { :bought_later } else { uncredited }

@@ -103,8 +103,8 @@ pub proof fn credit_needs_every_page_first(visit: Visit, trail: Trail, purchase_
   require outcome(visit, trail, purchase_pages) == :bought_later
   claim any purchase in visit.events {
     purchase_pages.has(purchase.page) and every page in trail.pages {
-      any at, start in visit.starts {
-        visit.names[at] == page and visit.events[start].time <= purchase.time
+      any at, name in visit.names {
+        name == page and visit.events[visit.start_of(at)].time <= purchase.time
       }
     }
   }
@@ -113,7 +113,7 @@ pub proof fn credit_needs_every_page_first(visit: Visit, trail: Trail, purchase_
   spec paid_at = last_purchase(visit, purchase_pages) else 0
   prove every step, page in trail.pages {
     visit.names[route[step]] == page
-      and visit.events[visit.starts[route[step]]].time <= visit.events[paid_at].time
+      and visit.events[visit.start_of(route[step])].time <= visit.events[paid_at].time
   }
 }
 

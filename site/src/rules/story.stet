@@ -39,7 +39,7 @@ spec fn is_complete_by(at: Int, visit: Visit, trail: Trail) -> Bool {
 }
 
 spec fn purchase_at(at: Int, visit: Visit, trail: Trail, purchase_pages: Set<Text>) -> Purchase? {
-  is_purchase = any within in visit.starts[at]..visit.end_of(at) {
+  is_purchase = any within in visit.start_of(at)..visit.end_of(at) {
     purchase_pages.has(visit.events[within].page)
   }
 
@@ -66,8 +66,8 @@ pub fn tell(visit: Visit, trail: Trail, purchase_pages: Set<Text>) -> List<Beat>
     unfolded(result).size == visit.names.size and every at, told in unfolded(result) {
       told?.purchase == purchase_at(at, visit, trail, purchase_pages)
         and if told is some(shown) {
-          shown.page == visit.events[visit.starts[at]].page
-            and visit.starts[at] + 1 + shown.more == visit.end_of(at)
+          shown.page == visit.events[visit.start_of(at)].page
+            and visit.start_of(at) + 1 + shown.more == visit.end_of(at)
         }
     }
   }
@@ -79,8 +79,8 @@ pub fn tell(visit: Visit, trail: Trail, purchase_pages: Set<Text>) -> List<Beat>
 
   route = earliest_route(visit, trail) else return []
   var views = List<View>()
-  for at, start in visit.starts {
-    events = visit.events[start..visit.end_of(at)]
+  for at in 0..visit.names.size {
+    events = visit.events[visit.start_of(at)..visit.end_of(at)]
     purchase = if at >= route[trail.links.size] { Purchase.credited } else { :too_early }
     views.push(View {
       page: events[0].page,

@@ -16,7 +16,7 @@ pub spec fn buys(visit: Visit, purchase_pages: Set<Text>) -> Bool {
 pub spec fn buys_later(visit: Visit, trail: Trail, purchase_pages: Set<Text>) -> Bool {
   any route: List<Int> {
     is_route(route, visit, trail)
-      and any at in visit.starts[route[trail.links.size]]..visit.events.size {
+      and any at in visit.start_of(route[trail.links.size])..visit.events.size {
         purchase_pages.has(visit.events[at].page)
       }
   }
@@ -35,7 +35,7 @@ pub fn outcome(visit: Visit, trail: Trail, purchase_pages: Set<Text>) -> Outcome
 
   route = try earliest_route(visit, trail)
   purchase = last_purchase(visit, purchase_pages) else return :did_not_buy
-  completed = visit.starts[route[trail.links.size]]
+  completed = visit.start_of(route[trail.links.size])
   if purchase >= completed { :bought_later } else { :bought_only_before }
 }
 

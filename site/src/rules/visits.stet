@@ -9,13 +9,15 @@ pub type Visit {
   pub readonly events: List<Event>,
   // What each view counts as in a trail, which is its own page or else that page's group.
   pub readonly names: List<Text>,
-  // The position of each view's first event.
-  pub readonly starts: List<Size>,
+  // The position of each view's first event, if any events have been merged.
+  starts: List<Size>? = none,
 }
-  claim @names.size > 0 and @starts.size == @names.size and @starts[0] == 0
-  claim every start in @starts { start < @events.size }
-  claim every later in 0..@starts.size {
-    every earlier in 0..later { @starts[earlier] < @starts[later] }
+  claim @names.size > 0
+  claim match @starts {
+    none => @names.size == @events.size
+    some(starts) => starts.size == @names.size and starts[0] == 0 and every later, start in starts {
+      start < @events.size and every earlier in 0..later { starts[earlier] < start }
+    }
   }
   claim every event in @events { event.visitor == @events[0].visitor }
   claim every later in 0..@events.size {
@@ -24,23 +26,36 @@ pub type Visit {
 
 pub fn Visit.first(self) -> read Event { @events[0] }
 
+// The position of a view's first event.
+pub fn Visit.start_of(self, at: Size) -> Size {
+  require at < @names.size
+
+  if @starts is some(starts) { starts[at] } else { at }
+}
+
 // The position after a view's last event.
 pub fn Visit.end_of(self, at: Size) -> Size {
   require at < @names.size
 
-  @starts.get(at + 1) else @events.size
+  if at + 1 < @names.size { @start_of(at + 1) } else { @events.size }
+}
+
+// The position of the view that an event is part of.
+pub fn Visit.view_of(self, event: Size) -> Size {
+  require event < @events.size
+  claim result < @names.size and @start_of(result) <= event < @end_of(result)
+
+  if @starts is some(starts) { starts.partition_point(start => start <= event) - 1 } else { event }
 }
 
 // Makes each event a view of its own, under one of these names.
 pub fn Visit.with_names(self, take names: List<Text>) -> Visit {
   require names.size == @events.size
 
-  Visit { events: @events, names, starts: List.filled_by(@events.size, at => at) }
+  Visit { events: @events, names }
 }
 
-pub spec fn is_unmerged(visit: Visit) -> Bool {
-  visit.names.size == visit.events.size and every at, start in visit.starts { start == at }
-}
+pub spec fn is_unmerged(visit: Visit) -> Bool { visit.starts is none }
 
 pub spec fn is_ungrouped(visit: Visit) -> Bool {
   is_unmerged(visit) and every at, event in visit.events { visit.names[at] == event.page }
@@ -52,7 +67,7 @@ pub spec fn is_merged(merged: Visit, visit: Visit) -> Bool {
   is_unmerged(visit)
     and merged.events == visit.events
     and (every at, name in merged.names {
-      every within in merged.starts[at]..merged.end_of(at) { visit.names[within] == name }
+      every within in merged.start_of(at)..merged.end_of(at) { visit.names[within] == name }
     })
     and every at in 1..merged.names.size { merged.names[at] != merged.names[at - 1] }
 }
@@ -65,10 +80,10 @@ pub fn Visit.merged(self) -> Visit {
   for at, name in @names {
     if at > 0 and name == @names[at - 1] { continue }
     names.push(name)
-    starts.push(@starts[at])
+    starts.push(@start_of(at))
   }
 
-  Visit { events: @events, names, starts }
+  if names.size == @names.size { self } else { Visit { events: @events, names, starts } }
 }
 
 // Whether `next` can come straight after `event` in one visit.
@@ -101,11 +116,7 @@ pub fn divide(events: [Event], max_pause: Duration) -> List<Visit> {
 
     if end < sorted.size and continues(sorted[end - 1], sorted[end], max_pause) { continue }
     views = sorted[start..end]
-    visits.push(Visit {
-      events: views,
-      names: views.map(event => event.page),
-      starts: List.filled_by(views.size, at => at),
-    })
+    visits.push(Visit { events: views, names: views.map(event => event.page) })
 
     start = end
   }

@@ -6,7 +6,7 @@ import ../rules/groups { Grouping, Groups, list_groups, regroup }
 import ../rules/pages { Choice, Page, list_pages, purchase_pages_among }
 import ../rules/suggestions { suggest }
 import ../rules/tally { overall }
-import ../rules/visits { Event, divide }
+import ../rules/visits { Event, Visit, divide }
 
 const first_seed = 1
 const sample_visitors = 3000
@@ -50,9 +50,10 @@ live grouped_visits = if @has_groups {
   @ungrouped_visits
 }
 
-// The visits that trails are counted in. Merging changes no page's or group's own numbers.
-pub live visits =
-  if @is_merging { @grouped_visits.map(visit => visit.merged()) } else { @grouped_visits }
+live merged_visits = @grouped_visits.map(visit => visit.merged())
+
+// The visits that trails are counted in. They're borrowed, since a list would copy them all.
+pub live visits: [Visit] = if @is_merging { @merged_visits } else { @grouped_visits }
 
 // What's on offer as a step: the groups that have pages, and the pages that are in no group.
 pub live pages = if @has_groups { list_pages(@grouped_visits) } else { @real_pages }
