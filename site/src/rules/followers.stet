@@ -43,5 +43,16 @@ pub fn list_followers(visits: [Visit], trail: Trail, purchase_pages: Set<Text>) 
     followers.push(Follower { index, outcome: found })
   }
 
+  proof the_headline_counts_outcomes(visits, trail, purchase_pages)
   followers
+}
+
+proof fn the_headline_counts_outcomes(visits: [Visit], trail: Trail, purchase_pages: Set<Text>) {
+  spec finding = find(visits, trail, purchase_pages)
+  claim finding.tally.bought
+    == visits.count(visit => outcome(visit, trail, purchase_pages) == :bought_later)
+  claim finding.bought_only_before
+    == visits.count(visit => outcome(visit, trail, purchase_pages) == :bought_only_before)
+  claim finding.did_not_buy()
+    == visits.count(visit => outcome(visit, trail, purchase_pages) == :did_not_buy)
 }

@@ -1,6 +1,6 @@
 // Retells one visit, marking where it took each step of a trail and where it bought.
 import ./route { earliest_route, is_route }
-import ./tally { follows, outcome }
+import ./tally { follows, last_purchase, outcome }
 import ./trail { Trail }
 import ./visits { Visit }
 
@@ -80,6 +80,11 @@ pub fn tell(visit: Visit, trail: Trail, purchase_pages: Set<Text>) -> List<Beat>
   route = earliest_route(visit, trail) else return []
   var views = List<View>()
   for at in 0..visit.names.size {
+    invariant every earlier, told in views {
+      told.page == visit.events[visit.start_of(earlier)].page
+        and visit.start_of(earlier) + 1 + told.more == visit.end_of(earlier)
+    }
+
     events = visit.events[visit.start_of(at)..visit.end_of(at)]
     purchase = if at >= route[trail.links.size] { Purchase.credited } else { :too_early }
     views.push(View {
@@ -88,6 +93,24 @@ pub fn tell(visit: Visit, trail: Trail, purchase_pages: Set<Text>) -> List<Beat>
       step: route.find(at),
       purchase: if events.any(event => purchase_pages.has(event.page)) { purchase } else { none },
     })
+  }
+
+  prove every at, told in views {
+    told.purchase == purchase_at(at, visit, trail, purchase_pages)
+  }
+
+  prove if last_purchase(visit, purchase_pages) is some(last) {
+    views[visit.view_of(last)].purchase
+      == if outcome(visit, trail, purchase_pages) == :bought_later {
+        Purchase.credited
+      } else {
+        :too_early
+      }
+  }
+
+  prove every told in views {
+    (if told.purchase == :credited { outcome(visit, trail, purchase_pages) == :bought_later })
+      and if told.purchase is not none { last_purchase(visit, purchase_pages) is not none }
   }
 
   fold(views)

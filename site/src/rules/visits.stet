@@ -78,6 +78,20 @@ pub fn Visit.merged(self) -> Visit {
 
   var names = List<Text>(), starts = List<Size>()
   for at, name in @names {
+    invariant names.size == starts.size <= at and names.last() == @names[..at].last()
+    invariant if at > 0 { starts.first() == 0 }
+    invariant every later, start in starts {
+      start <= @start_of(at - 1) and every earlier in 0..later { starts[earlier] < start }
+    }
+
+    invariant every kept in 1..names.size { names[kept] != names[kept - 1] }
+    invariant if names.size == at { names == @names[..at] }
+    invariant if is_unmerged(self) {
+      every kept, start in starts {
+        every within in start..(starts.get(kept + 1) else at) { @names[within] == names[kept] }
+      }
+    }
+
     if at > 0 and name == @names[at - 1] { continue }
     names.push(name)
     starts.push(@start_of(at))
