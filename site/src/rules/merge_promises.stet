@@ -1,9 +1,11 @@
 // What merging repeated views can never do to the figures. Nothing here runs: it's all for the
 // prover.
+import ./group_promises { a_name_means_one_thing }
+import ./groups { Groups, is_grouped, is_regrouped, name_of }
 import ./route { earliest_route, is_route }
 import ./tally { buys, buys_later, follows, outcome }
 import ./trail { Link, Trail }
-import ./visits { Visit, is_merged }
+import ./visits { Visit, is_merged, is_ungrouped, is_unmerged }
 
 // A neighbor is listed only if some visit follows the longer trail, so this covers those too.
 pub proof fn nothing_comes_right_after_itself(
@@ -66,4 +68,80 @@ pub proof fn merging_never_changes_a_single_step(
 
   proof merging_loses_no_visit_or_purchase(merged, visit, trail, purchase_pages)
   proof merging_credits_no_early_purchase(merged, visit, trail, purchase_pages)
+}
+
+// Merging the pages of a group doesn't touch a trail that has none of them.
+pub proof fn groups_never_change_an_ungrouped_trail_when_merged(
+  grouped: Visit,
+  visit: Visit,
+  groups: Groups,
+  trail: Trail,
+  purchase_pages: Set<Text>,
+) {
+  require is_regrouped([grouped], [visit], groups), is_ungrouped(visit)
+  require every page in trail.pages { not is_grouped(page, groups) }
+  claim outcome(grouped.merged(), trail, purchase_pages)
+    == outcome(visit.merged(), trail, purchase_pages)
+
+  prove every page in trail.pages { is_seen_alike(page, grouped, visit) } by {
+    prove every event in visit.events {
+      (name_of(event.page, groups) == page) == (event.page == page)
+    } by {
+      a_name_means_one_thing(event.page, page, groups)
+    }
+  }
+
+  proof the_route_carries_over(grouped, visit, trail, purchase_pages)
+  proof the_route_carries_over(visit, grouped, trail, purchase_pages)
+}
+
+// The two visits have the same events, and the same ones of those count as this page.
+spec fn is_seen_alike(page: Text, one: Visit, other: Visit) -> Bool {
+  is_unmerged(one)
+    and is_unmerged(other)
+    and one.events == other.events
+    and every at, name in one.names { (name == page) == (other.names[at] == page) }
+}
+
+proof fn the_route_carries_over(one: Visit, other: Visit, trail: Trail, purchase_pages: Set<Text>) {
+  require every page in trail.pages { is_seen_alike(page, one, other) }
+
+  spec from = one.merged()
+  spec to = other.merged()
+  claim if follows(from, trail) { follows(to, trail) }
+  claim if buys_later(from, trail, purchase_pages) { buys_later(to, trail, purchase_pages) }
+
+  prove is_seen_alike(trail.pages[0], one, other)
+  if earliest_route(from, trail) is some(route) {
+    spec views = route.map(at => to.view_of(from.start_of(Size(at))))
+    prove every step, at in route { is_same_run(from, Size(at), to, views[step]) } by {
+      the_run_is_the_same(one, other, Size(at))
+    }
+
+    prove is_route(views, to, trail)
+  }
+}
+
+spec fn is_same_run(one: Visit, at: Size, other: Visit, other_at: Size) -> Bool {
+  at < one.names.size
+    and other_at < other.names.size
+    and one.names[at] == other.names[other_at]
+    and one.start_of(at) == other.start_of(other_at)
+    and one.end_of(at) == other.end_of(other_at)
+}
+
+proof fn the_run_is_the_same(one: Visit, other: Visit, at: Size) {
+  spec from = one.merged()
+  spec to = other.merged()
+
+  require at < from.names.size, is_seen_alike(from.names[at], one, other)
+
+  claim is_same_run(from, at, to, to.view_of(from.start_of(at)))
+
+  spec found = to.view_of(from.start_of(at))
+  prove to.names[found] == from.names[at]
+  prove if at > 0 { one.names[from.start_of(at) - 1] == from.names[at - 1] }
+  prove if found > 0 { other.names[to.start_of(found) - 1] == to.names[found - 1] }
+  prove if at + 1 < from.names.size { one.names[from.end_of(at)] == from.names[at + 1] }
+  prove if found + 1 < to.names.size { other.names[to.end_of(found)] == to.names[found + 1] }
 }
