@@ -1,7 +1,6 @@
 // What merging repeated views can never do to the figures. Nothing here runs: it's all for the
 // prover.
-import ./group_promises { a_name_means_one_thing }
-import ./groups { Groups, is_grouped, is_regrouped, name_of }
+import ./groups { Groups, is_grouped, is_regrouped }
 import ./route { earliest_route, is_route }
 import ./tally { buys, buys_later, follows, outcome }
 import ./trail { Link, Trail }
@@ -33,7 +32,6 @@ pub proof fn merging_loses_no_visit_or_purchase(
 
   if earliest_route(visit, trail) is some(route) {
     spec views = route.map(at => merged.view_of(Size(at)))
-    prove every step, at in route { merged.names[views[step]] == visit.names[at] }
     prove is_route(views, merged, trail)
   }
 }
@@ -83,14 +81,6 @@ pub proof fn groups_never_change_an_ungrouped_trail_when_merged(
   claim outcome(grouped.merged(), trail, purchase_pages)
     == outcome(visit.merged(), trail, purchase_pages)
 
-  prove every page in trail.pages { is_seen_alike(page, grouped, visit) } by {
-    prove every event in visit.events {
-      (name_of(event.page, groups) == page) == (event.page == page)
-    } by {
-      a_name_means_one_thing(event.page, page, groups)
-    }
-  }
-
   proof the_route_carries_over(grouped, visit, trail, purchase_pages)
   proof the_route_carries_over(visit, grouped, trail, purchase_pages)
 }
@@ -111,7 +101,6 @@ proof fn the_route_carries_over(one: Visit, other: Visit, trail: Trail, purchase
   claim if follows(from, trail) { follows(to, trail) }
   claim if buys_later(from, trail, purchase_pages) { buys_later(to, trail, purchase_pages) }
 
-  prove is_seen_alike(trail.pages[0], one, other)
   if earliest_route(from, trail) is some(route) {
     spec views = route.map(at => to.view_of(from.start_of(Size(at))))
     prove every step, at in route { is_same_run(from, Size(at), to, views[step]) } by {
@@ -140,6 +129,8 @@ proof fn the_run_is_the_same(one: Visit, other: Visit, at: Size) {
 
   spec found = to.view_of(from.start_of(at))
   prove to.names[found] == from.names[at]
+
+  // Just outside each run is some other name, so neither can reach further than the other.
   prove if at > 0 { one.names[from.start_of(at) - 1] == from.names[at - 1] }
   prove if found > 0 { other.names[to.start_of(found) - 1] == to.names[found - 1] }
   prove if at + 1 < from.names.size { one.names[from.end_of(at)] == from.names[at + 1] }
