@@ -154,7 +154,8 @@ a later export's new orders aren't added to your choice, and the page doesn't wa
 ## The rules, and how they're checked
 
 These are proved for all inputs, for calls that return. The files are in `site/src/rules`, unless
-another folder is named. Wherever they speak of a trail's page or a neighbor, that can be a group.
+another folder is named. Wherever they speak of a trail's page or a neighbor, that can be a group,
+and a view can be a merged run, whose step is taken at its first view.
 
 - **A visit counts if and only if it contains the entire trail in order, and it counts once.** The
   definition is `is_route` in route.stet, and the count is in tally.stet.
@@ -178,6 +179,7 @@ another folder is named. Wherever they speak of a trail's page or a neighbor, th
 - **The list of visits agrees with the counts.** It has each visit that followed the trail once,
   under the outcome that it's counted for (followers.stet). A purchase is marked "not credited" if
   and only if the trail wasn't yet complete, and the steps are numbered where they were first taken.
+  A run has its first page, the right number of further views, and the mark of any purchase in it.
   Folding up a long visit hides no step or purchase (story.stet).
 - **Every event is in exactly one visit.** A visit has one visitor and is in time order, and a
   visitor's events are split at every long pause and nowhere else (visits.stet).
@@ -205,10 +207,15 @@ another folder is named. Wherever they speak of a trail's page or a neighbor, th
   number of visits is only tested.
 - **Groups never change the events, the visits, or how many of those bought.** A trail whose pages
   are all ungrouped keeps its counts, and each of its visits keeps its outcome
-  (group_promises.stet). That's for given purchase pages. That the page chooses and guesses those
-  from the real pages is only tested.
+  (group_promises.stet), which it also does with views merged (merge_promises.stet). That's for
+  given purchase pages. That the page chooses and guesses those from the real pages is only tested.
 - **When the groups change, each step that's a page takes its group's name, and the links stay.**
   The trail is given up if and only if a step's group is gone or isn't on offer (groups.stet).
+- **Merging makes one view of each run, and keeps every event** (visits.stet). So no visit follows a
+  trail in which a page or a group comes right after itself (merge_promises.stet).
+- **Merging loses no visit or credited purchase,** unless the trail has the same step twice running.
+  Nor does it credit a purchase unless the visit had seen every step, in order, by then. A trail of
+  one step keeps each visit's outcome (merge_promises.stet).
 
 Whatever the page puts in the browser's storage is for its tab alone (`site/src/app.stet`). That's
 proved on Stet's experimental model of pages. The compiler also refuses code that sends a request,
@@ -221,6 +228,8 @@ The proofs stop at those functions, and don't say that a call never panics. The 
   generated events, edits the trail, the groups and the definitions at random, and compares the
   counts with a plain model after each action. Other page tests read the figures, lists and ribbons
   back, and compare them with shops that were counted by hand.
+- That the page merges views just when the switch is on, and that flipping it leaves the trail, the
+  pins and Undo alone. `site/src/merging.tests` also flips it by the keys and by touch.
 - The suggested groups, which are compared with a plain model. Searching, which pins the groups
   hide, and moving a group by the keys or by touch are in `site/src/grouping.tests`.
 - Reading text: its rows, header and columns, and each row's visitor, time, type and page. That
@@ -239,7 +248,10 @@ spreadsheet's are, go into the field as text. And with 200,000 events, loading t
 second and a step a tenth of one, even with half of them in one crawler's visit. With a 50 MB file
 of two million events and 227,000 pages, reading and loading took about six seconds. With twenty
 groups, changing one took two or three, and a step one or two. The more pages, the slower: with 1.3
-million, loading took about 17 seconds, and changing a group three to ten.
+million, loading took about 17 seconds, and changing a group three to ten. With 50 MB, flipping the
+switch for merging took under two seconds, whether the events made 7 visits or two million. But the
+list of visits draws every purchase, so where its visits each had tens of thousands, loading or a
+step took about a minute, and a flip redraws that list too.
 
 ## The code
 
