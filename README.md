@@ -157,19 +157,25 @@ These are proved for all inputs, for calls that return. The files are in `site/s
 another folder is named. Wherever they speak of a trail's page or a neighbor, that can be a group,
 and a view can be a merged run, whose step is taken at its first view.
 
+The counts are proved for the events as they were read, and for the purchase pages that are shown.
+Reading the text and guessing those pages are only tested, and a mistake in either gives wrong
+figures. Where a visitor's events have the same time, "before" and "after" go by the order of their
+lines, which may not be the order in which they happened.
+
 - **A visit counts if and only if it contains the entire trail in order, and it counts once.** The
   definition is `is_route` in route.stet, and the count is in tally.stet.
 - **Adding a step never raises the count** of visits, or of those that later bought, at either end
   and with either kind of link. Removing a step, or letting pages fall between two, never lowers
   either (promises.stet). Each edit changes just what it should (trail.stet).
 - **Purchases made before the trail was completed are never credited to it.** A visit is credited if
-  and only if it has a purchase at or after the trail's last step (tally.stet). By the clock, it had
-  seen every page of the trail by then (promises.stet).
+  and only if it has a purchase at or after the trail's last step (tally.stet). It saw every page of
+  the trail at or before that purchase's time (promises.stet).
 - **The headline's counts are the trail's.** Its three outcomes, and "bought on a later visit", each
   count just the visits that they should (finding.stet).
-- **The notice about order counts just the visits described above.** In any other visit that's
-  credited, a purchase is later by the clock than the view that first completed the trail, or that
-  view is itself a purchase (finding.stet).
+- **The notice about order counts just the visits whose last purchase has the same time as the view
+  that first completed the trail,** unless that view is itself a purchase. In any other credited
+  visit, that view is a purchase, or a purchase has a later time (finding.stet). It isn't proved
+  that another order would change the answer, and if the last step is a group, it may not.
 - **Each step's figures are those of the trail as far as that step.** They never rise down the
   trail, and the last step's are the headline's (steps.stet).
 - **A neighbor's figures are those of the whole longer trail.** A page is a neighbor if and only if
@@ -185,12 +191,11 @@ and a view can be a merged run, whose step is taken at its first view.
   visitor's events are split at every long pause and nowhere else (visits.stet).
 - **Events with the same time keep their order** when they're divided into visits (visits.stet).
   Before that, the rows that can be read keep theirs, or are reversed if and only if the log is
-  newest first. The events and the lines left out add up to the rows below any header
-  (input/event_log.stet).
-- **Of the rows that can be read, just the repeats are left out, and that loses no visit or move.**
-  Each visitor still has each of their pages at each of its times, and whoever went straight from
-  one page to a different one still does (input/repeats.stet). That's proved of the events, and
-  that the visits made from them are the same but for the repeats is only tested.
+  newest first. One line out of place can be enough for a log not to count as newest first. The
+  events and the lines left out add up to the rows below any header (input/event_log.stet).
+- **Of the rows that can be read, just the repeats are left out.** Each visitor still has each of
+  their pages at each of its times, and whoever went straight from one page to a different one still
+  does (input/repeats.stet). That this loses no visit is only tested.
 - **Each line that's left out is counted under exactly one reason.** The reasons have the right
   counts, first lines and order, and add up to those lines along with the total for the rest
   (input/reasons.stet). Which faults are the same reason is only tested.
@@ -198,17 +203,17 @@ and a view can be a merged run, whose step is taken at its first view.
   (input/format.stet).
 - **Your choice of purchase pages is used whenever the events have all its pages and a match for
   each of its patterns,** and the guess is used otherwise. Neither has a page that the events lack.
-  Choosing a pattern replaces just the listed pages that it matches. The list of pages has each page
-  that was seen once, with its visits (pages.stet).
+  Choosing a pattern replaces just the listed pages that it matches. Every page that was seen is
+  listed once, with its visits (pages.stet).
 - **Just the patterns described above are taken, and each matches just the pages described**
-  (patterns.stet). Both go by a text's parts, and splitting it at its slashes is only tested.
+  (patterns.stet). Splitting a pattern or a page at its slashes is only tested.
 - **Every view counts under exactly one name:** its first matching group, or else its own page. A
   group lists just the pages that count under it, and no group is there twice (groups.stet). Its
   number of visits is only tested.
 - **Groups never change the events, the visits, or how many of those bought.** A trail whose pages
   are all ungrouped keeps its counts, and each of its visits keeps its outcome
-  (group_promises.stet), which it also does with views merged (merge_promises.stet). That's for
-  given purchase pages. That the page chooses and guesses those from the real pages is only tested.
+  (group_promises.stet), which it also does with views merged (merge_promises.stet). That groups
+  leave the purchase pages alone is only tested.
 - **When the groups change, each step that's a page takes its group's name, and the links stay.**
   The trail is given up if and only if a step's group is gone or isn't on offer (groups.stet).
 - **Merging makes one view of each run, and keeps every event** (visits.stet). So no visit follows a
@@ -250,8 +255,8 @@ of two million events and 227,000 pages, reading and loading took about six seco
 groups, changing one took two or three, and a step one or two. The more pages, the slower: with 1.3
 million, loading took about 17 seconds, and changing a group three to ten. With 50 MB, flipping the
 switch for merging took under two seconds, whether the events made 7 visits or two million. But the
-list of visits draws every purchase, so where its visits each had tens of thousands, loading or a
-step took about a minute, and a flip redraws that list too.
+list of visits draws every purchase. With ten visits of 43,000 purchases each, loading took about
+two minutes, a step over three, and a flip 11 seconds.
 
 ## The code
 
