@@ -88,3 +88,97 @@ It doesn't name these, though an owner might accept them.
   as Unix time, in 2034, so views a week apart were one visit.
 - **On a phone, neighbors with long addresses look the same.** Two products both read
   "/collections/womens-…", and with six neighbors or fewer there's no "See all pages".
+
+## 2027-01-09, second review, at d676257
+
+I looked where the first review didn't, using the built page in Chromium: what happens after events
+that are too large to keep, how long the notices stay, a second paste, the guess at the separator,
+and sparse columns of types. The first review's findings aren't repeated here.
+
+I found nothing wrong with extreme dates and long numeric ids, names such as `__proto__` or HTML,
+paging and sorting 27 pins, two pins that read alike, double clicks on the buttons that remove
+things, Ctrl+Z in the import dialog, addresses 1,000 parts deep, pasted JSON, searching and sorting
+in a 49 MB file, or widths of 320, 800 and 1,024 pixels. I didn't check the counting again.
+
+### Bugs, worst first
+
+Each begins on a fresh page.
+
+1. **"Load the same events to carry on" gives other figures, and can lose the trail.** Open a 6.6 MB
+   file whose pages are `/index.php?route=cart`, `/index.php?route=shipping` and so on. Untick
+   "Ignore the site's name and the ?query in addresses", load it, and make the trail from the cart
+   to shipping. Mine had 2,765 visits, and 27% later bought. Reload, and open and load the same file,
+   as the notice asks. It and README.md promise that you carry on, so the trail and its figures
+   should be back. But the box is ticked again, and nothing points that out. The trail is gone, and
+   the page says "28,870 visits saw /index.php. 0% later bought." A corrected column is forgotten
+   too. Under `id,visit_id,time,page`, with `visit_id` chosen as the visitor, 35,606 visits became
+   160,003, and a trail of 3,446 visits had none.
+
+2. **Clicks count as page views if the views' types are blank,** with no warning.
+
+       visitor,time,page,event_type
+       a,2026-12-03 09:00,/shipping,
+       a,2026-12-03 09:01,/shipping,click
+       a,2026-12-03 09:02,/thanks,
+
+   README.md says that a blank is a page view, and that a type it doesn't list is left out. So there
+   are 2 events, and only /thanks comes right after /shipping. The page sets "Event type" to None,
+   reads 3 events, and also offers /shipping right before and right after itself. With `page_view`
+   in the last line's blank, it's right.
+
+3. **The warning that a reload will lose the events is gone before it can be read,** for the largest
+   files. Open and load a 49 MB file of 1.7 million events and 234,000 pages. README.md says that
+   the page tells you if the browser won't keep something. In four tries, "The browser has no room
+   to keep these events" showed for 0.1, 0.5, 0.8 and 1.9 seconds. With 769,000 pages it showed for
+   one frame, in both tries, and no other warning stayed. With a 6.6 MB file it shows for nearly 5
+   seconds.
+
+4. **The page says that your own events are the sample.** Load a 6.6 MB file, reload, and load it
+   again. The notice "route.csv couldn't be kept, so this is the sample again. Load the same events
+   to carry on" is now false, and should go. It stays, beside the file's own figures.
+
+5. **Lines in the documented form are all refused if their pages have bars or semicolons,** and
+   there's no header.
+
+       a1,2026-12-03 09:00,Hat | Products | Shop
+       a1,2026-12-03 09:02,Shipping | Shop
+       b2,2026-12-03 09:00,Cart | Shop
+
+   Each has a visitor, a time and a page between commas, so that's 3 events in 2 visits. The page
+   says "No page events yet", and "2 lines with an unreadable time, such as “Shop”". No field sets
+   the separator. Pages such as `/shipping;jsessionid=AB` go the same way. Titles like these are
+   read rightly under a header, but nothing suggests adding one.
+
+### For the owner to decide
+
+These follow from README.md's rules, or are gaps that it names. I tried each, and each can hurt.
+
+- **The Back button credits an earlier purchase to the trail.** A shopper sees /orders/1001/thanks,
+  then /shipping, then /orders/1001/thanks again, a minute apart. That's one order, made before
+  /shipping, and the page says "100% later bought", with no notice. README.md makes every such view
+  a purchase, but SPEC.md rules out crediting an earlier one, and this is the very question that the
+  specialist asks.
+- **Events that are left out don't keep a visit going.** Take a `page_view` of /shipping at 09:00,
+  `add_to_cart` at 09:15, `begin_checkout` at 09:25 and `purchase` at 09:35. The shopper never
+  paused for more than 15 minutes, but it's two visits, and 0% later bought.
+- **The guess takes /order/confirm over /order/complete,** though that's often the page before
+  paying. The rate was 100% for a true 50%.
+- **Trying a group can cost the trail.** Make /sale, /products/hat, /cart, add `/products/*`, and
+  remove it again. The trail starts afresh at /shipping, and Undo doesn't bring it back.
+- **With no header, an unquoted comma joins pages.** `/hats,caps`, `/hats,gloves` and `/hats` were 3
+  visits to /hats, with no warning.
+
+README.md doesn't name these, though an owner might accept them.
+
+- **A second paste is glued to the first.** The dialog reopens with the old text, and the cursor at
+  its end. If that has no closing line break, pasting next week's lines spoils one line of each. Two
+  visits that both went from /shipping to /thanks became "1 visit saw /shipping. 0% later bought."
+  There's a warning only if there's a header, and it blames a comma.
+- **A title above the header hides the columns' names.** Under `# Page events`, the column `event`,
+  with `view` and `purchase`, was ignored, and the purchase became a view of /checkout.
+- **A quoted cell with a line break loses its event,** though that's valid CSV, and even in a column
+  that isn't used. It's reported as "a quote out of place".
+- **Day-first dates that begin after the first 50 lines can't be corrected,** as when two exports
+  are joined. After 50 ISO dates, `03/12/2026` was read as March 12, and the box for day-first dates
+  wasn't offered. A visit across midnight lost its purchase.
+- **`;jsessionid=…` stays in an address,** so each session has its own /shipping.
