@@ -24,6 +24,12 @@ pub fn load_text(tab: BrowserTab, text: Str) {
   tab.click("Explore these events")
 }
 
+// A time such as 09:00 is on December 3.
+pub fn load_lines(tab: BrowserTab, lines: [Text]) {
+  dated = lines.map(line => if line.has(':') { line.replace_first(",", ",2026-12-03 ") } else { line })
+  load_text(tab, dated.join("\n"))
+}
+
 pub fn open_with(visits: [Str]) -> BrowserTab {
   tab = open_tab("/")
   load(tab, visits)

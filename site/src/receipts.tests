@@ -1,0 +1,73 @@
+// Shoppers who look at a purchase page more than once, and what the page says of them.
+import test_tabs { BrowserTab, css, open_tab }
+import ./views/helpers { add, add_group, load_by_minute, load_lines, rows }
+
+with test_tabs
+
+fn open_order_shop() -> BrowserTab {
+  tab = open_tab("/")
+  load_by_minute(tab, [
+    "a /orders/1001/thanks /shipping /orders/1001/thanks",
+    "b /orders/1002/thanks /shipping /orders/1003/thanks",
+    "c /shipping /orders/1004/thanks /orders/1004/thanks",
+    "d /shipping",
+  ])
+  tab
+}
+
+test "going back to a receipt isn't another purchase" {
+  tab = open_order_shop()
+  expect tab.texts(css(".outcomes dd")) == ["2", "1", "1", "0"]
+  expect tab.has_text(css(".verdict"), "the 75% of all visits")
+  expect rows(tab, "after")[0] == "/orders/1001/thanks: 1 visit, 0 later bought · 0%"
+  tab.click("Bought only before 1")
+  expect tab.texts(css(".story li"))
+    == ["/orders/1001/thanks (not credited)", "1 /shipping", "/orders/1001/thanks"]
+  expect tab.count(css(".too-early")) == 1 and tab.count(css(".credited")) == 0
+}
+
+test "a receipt goes by its real page, whatever the groups and the merging" {
+  tab = open_order_shop()
+  add_group(tab, "/orders/**")
+  if each(false, true) { tab.click("Merge repeated views") }
+  expect tab.texts(css(".finding h2")) == ["4 visits saw /shipping. 50% later bought."]
+  expect tab.texts(css(".outcomes dd")) == ["2", "1", "1", "0"]
+  expect rows(tab, "after")[0] == "/orders/**: 3 visits, 2 later bought · 67%"
+}
+
+test "a receipt counts again on a later visit, and a second look can be a step" {
+  tab = open_tab("/")
+  load_lines(tab, [
+    "visitor,time,page",
+    "a,09:00,/thanks", "a,09:01,/shipping", "a,09:02,/thanks",
+    "b,09:00,/thanks", "b,11:00,/shipping", "b,11:01,/thanks",
+  ])
+  expect tab.texts(css(".outcomes dd")) == ["1", "1", "0", "0"]
+  tab.click("Bought later 1")
+  expect tab.texts(css(".visitor")) == ["b"]
+  add(tab, "after", "/thanks")
+  expect rows(tab, "step.last") == ["/thanks: 2 visits, 1 later bought · 50%"]
+}
+
+test "a purchase event counts every time" {
+  tab = open_tab("/")
+  load_lines(tab, [
+    "visitor,time,event,page",
+    "a,09:00,purchase,", "a,09:01,page_view,/shipping", "a,09:02,purchase,",
+  ])
+  expect rows(tab, "step") == ["/shipping: 1 visit, 1 later bought · 100%"]
+}
+
+test "a second look at a receipt doesn't settle what the lines' order decides" {
+  tab = open_tab("/")
+  load_lines(tab, [
+    "visitor,time,page",
+    "a,09:00,/shipping", "a,09:00,/thanks", "a,09:04,/thanks",
+    "b,09:00,/thanks", "b,09:00,/shipping", "b,09:00,/thanks", "b,09:00,/shipping",
+  ])
+  expect tab.texts(css(".outcomes dd")) == ["1", "1", "0", "0"]
+  expect tab.texts(css(".finding .order b"))
+    == ["In 2 visits, only the order of the lines decides whether they later bought."]
+  tab.click("Bought later 1")
+  expect tab.texts(css(".visitor")) == ["a"]
+}
