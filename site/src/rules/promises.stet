@@ -117,6 +117,28 @@ pub proof fn credit_needs_every_page_first(visit: Visit, trail: Trail, purchase_
   }
 }
 
+// A receipt that was seen before the trail was completed earns it no credit, however often it's
+// seen again. That takes a purchase event, or a purchase page that's new to the visit.
+pub proof fn an_earlier_purchase_is_never_credited(
+  visit: Visit,
+  trail: Trail,
+  purchase_pages: Set<Text>,
+) {
+  require outcome(visit, trail, purchase_pages) == :bought_later
+  claim any route: List<Int> {
+    is_route(route, visit, trail)
+      and has_new_order_from(visit.start_of(route[trail.links.size]), visit, purchase_pages)
+  }
+}
+
+spec fn has_new_order_from(from: Int, visit: Visit, purchase_pages: Set<Text>) -> Bool {
+  any at in from..visit.events.size {
+    page = visit.events[at].page
+    purchase_pages.has(page)
+      and (page == "purchase" or every earlier in 0..from { visit.events[earlier].page != page })
+  }
+}
+
 // Dropping the new step from a route through the longer trail leaves one through the shorter.
 pub proof fn longer_trail_holds_shorter(
   visit: Visit,

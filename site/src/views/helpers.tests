@@ -26,7 +26,8 @@ pub fn load_text(tab: BrowserTab, text: Str) {
 
 // A time such as 09:00 is on December 3.
 pub fn load_lines(tab: BrowserTab, lines: [Text]) {
-  dated = lines.map(line => if line.has(':') { line.replace_first(",", ",2026-12-03 ") } else { line })
+  dated =
+    lines.map(line => if line.has(':') { line.replace_first(",", ",2026-12-03 ") } else { line })
   load_text(tab, dated.join("\n"))
 }
 
