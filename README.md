@@ -32,9 +32,13 @@ it, undo that, and add `/product`.
 ## Where the brief was silent
 
 - A visit ends after a pause of more than 30 minutes, unless you choose another length.
-- A purchase is a view of one of the pages that you choose, by name or by pattern. If the events
-  have a column for their type, each purchase becomes a view of the page `purchase`. Types are
-  compared without their case, spaces or underscores, and any that's not listed here is left out.
+- A purchase is a visit's first view of one of the pages that you choose, by name or by pattern.
+  Its later views of that real page are ordinary views, as when someone goes back to a receipt. So a
+  second order through the same address in one visit is missed, and a receipt that's reopened on a
+  later visit counts again.
+- If the events have a column for their type, each purchase becomes a view of the page `purchase`,
+  which counts every time, as does any real page with just that name. Types are compared without
+  their case, spaces or underscores, and any that's not listed here is left out.
   - Page views: `page_view`, `$pageview`, `page_viewed`, `screen_view`, `page`, `view` or a blank.
   - Purchases: `purchase`, `purchased`, `buy`, `order`, `order_completed`, `checkout_completed` or
     `transaction`.
@@ -169,7 +173,9 @@ lines, which may not be the order in which they happened.
   either (promises.stet). Each edit changes just what it should (trail.stet).
 - **Purchases made before the trail was completed are never credited to it.** A visit is credited if
   and only if it has a purchase at or after the trail's last step (tally.stet). It saw every page of
-  the trail at or before that purchase's time (promises.stet).
+  the trail at or before that purchase's time. Unless its page is `purchase`, that page hadn't been
+  seen before the trail was completed (promises.stet). The definition of a purchase is `is_purchase`
+  in purchases.stet.
 - **The headline's counts are the trail's.** Its three outcomes, and "bought on a later visit", each
   count just the visits that they should (finding.stet).
 - **The notice about order counts just the visits whose last purchase has the same time as the view

@@ -11,8 +11,8 @@ test "the page opens on the sample's shipping page" {
 test "the sample keeps its figures, and has no notice about order" {
   tab = open_tab("/")
   expect tab.texts(css("p.source")) == ["Sample shop: 15,746 page events in 4,010 visits"]
-  expect tab.texts(css(".finding h2")) == ["1,053 visits saw /shipping. 14% later bought."]
-  expect tab.texts(css(".outcomes dd")) == ["145", "126", "782", "38"]
+  expect tab.texts(css(".finding h2")) == ["1,053 visits saw /shipping. 13% later bought."]
+  expect tab.texts(css(".outcomes dd")) == ["141", "130", "782", "38"]
   expect tab.count(css(".order")) == 0
 }
 

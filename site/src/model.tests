@@ -112,9 +112,15 @@ fn Model.purchases(self, pages: [Text]) -> Int {
   pages.count(page => @purchase_entries.any(entry => model_matches(entry, page)))
 }
 
+// The positions of the visit's purchases, which are its first views of each purchase page.
+fn Model.orders(self, visit: ModelVisit) -> List<Int> {
+  @shop.filter(page => @purchases([page]) > 0).filter_map(page => visit.pages.find(page))
+}
+
 // The views from this event on that are a purchase, or have one merged into them.
 fn Model.buying_views(self, visit: ModelVisit, from: Int) -> Int {
-  @views(visit).count(events => events.any(at => at >= from and @purchases([visit.pages[at]]) > 0))
+  orders = @orders(visit)
+  @views(visit).count(events => events.any(at => at >= from and orders.has(at)))
 }
 
 fn Model.credited(self, visit: ModelVisit, trail: Trail) -> Int {
@@ -186,10 +192,9 @@ fn Model.outcomes(self) -> List<Int> {
 // Whether shuffling the views that have the same time as the trail's end could change its credit.
 fn Model.hangs_on_order(self, visit: ModelVisit) -> Bool {
   end = @ends(visit, @trail)[0]
-  time = visit.quarter_hours[end]
-  from_then = visit.pages[visit.quarter_hours.count(other => other < time)..]
-  after_then = visit.pages[visit.quarter_hours.count(other => other <= time)..]
-  @purchases([visit.pages[end]]) == 0 and @purchases(from_then) > 0 and @purchases(after_then) == 0
+  orders = @orders(visit)
+  not orders.has(end)
+    and orders.map(at => visit.quarter_hours[at]).max() == visit.quarter_hours[end]
 }
 
 table link_label(side: Side, link: Link) -> Str {

@@ -67,7 +67,7 @@ test "the headline says in how many visits only the lines' order decides" {
 }
 
 test "the lines' order decides nothing if there's another purchase later" {
-  tab = paste("{header}; d,09:00,/shipping; d,09:00,/thanks; d,09:04,/thanks")
+  tab = paste("{header}; d,09:00,/shipping; d,09:00,/thanks/1; d,09:04,/thanks/2")
   expect explore(tab) == "1 visit saw /shipping. 100% later bought."
   expect tab.count(css(".order")) == 0
 }

@@ -1,13 +1,11 @@
 // Turns rows into page events, and says why each row that it leaves out was left out.
+import ../rules/purchases { purchase_page }
 import ../rules/visits { Event }
 import ./addresses { tidy }
 import ./format { Action, Format, has_header, read_action }
 import ./repeats { split_repeats, without_repeats }
 import ./sheet { Row }
 import ./timestamps { read_time }
-
-// The page that stands for a row whose event is a purchase.
-pub const purchase_page = "purchase"
 
 // What exports write where they don't know the visitor, in lower case.
 const missing_visitors: List<Text> = [

@@ -1,6 +1,7 @@
 // What became of the visits that followed a trail, including the purchases that it isn't given.
+import ./purchases { is_purchase, last_purchase, mark_purchases }
 import ./route { earliest_route, is_route }
-import ./tally { Tally, buys, buys_later, follows, is_tally, last_purchase, outcome }
+import ./tally { Tally, buys, buys_later, follows, is_tally, outcome }
 import ./trail { Trail }
 import ./visits { Visit }
 
@@ -56,12 +57,12 @@ fn is_decided_by_order(visit: Visit, trail: Trail, purchase_pages: Set<Text>) ->
   // one.
   claim result == any end, completing in visit.events {
     first_completes(end, visit, trail)
-      and not purchase_pages.has(completing.page)
-      and (any event in visit.events {
-        purchase_pages.has(event.page) and event.time == completing.time
+      and not is_purchase(end, visit, purchase_pages)
+      and (any at, event in visit.events {
+        is_purchase(at, visit, purchase_pages) and event.time == completing.time
       })
-      and every event in visit.events {
-        if purchase_pages.has(event.page) { event.time <= completing.time }
+      and every at, event in visit.events {
+        if is_purchase(at, visit, purchase_pages) { event.time <= completing.time }
       }
   }
 
@@ -70,16 +71,17 @@ fn is_decided_by_order(visit: Visit, trail: Trail, purchase_pages: Set<Text>) ->
   claim if buys_later(visit, trail, purchase_pages) and not result {
     any end, completing in visit.events {
       first_completes(end, visit, trail)
-        and (purchase_pages.has(completing.page) or any event in visit.events {
-          purchase_pages.has(event.page) and event.time > completing.time
+        and (is_purchase(end, visit, purchase_pages) or any at, event in visit.events {
+          is_purchase(at, visit, purchase_pages) and event.time > completing.time
         })
     }
   }
 
   purchase = last_purchase(visit, purchase_pages) else return false
   route = earliest_route(visit, trail) else return false
-  completing = visit.events[visit.start_of(route[trail.links.size])]
-  not purchase_pages.has(completing.page) and completing.time == visit.events[purchase].time
+  completed = visit.start_of(route[trail.links.size])
+  visit.events[completed].time == visit.events[purchase].time
+    and not mark_purchases(visit, purchase_pages)[completed]
 }
 
 pub fn find(visits: [Visit], trail: Trail, purchase_pages: Set<Text>) -> Finding {

@@ -1,6 +1,6 @@
 // The visits that followed a trail, which the page lists so that the counts can be checked by eye.
 import ./finding { find }
-import ./tally { Outcome, follows, outcome }
+import ./tally { Outcome, buys, buys_later, follows, outcome }
 import ./trail { Trail }
 import ./visits { Visit }
 
@@ -55,4 +55,11 @@ proof fn the_headline_counts_outcomes(visits: [Visit], trail: Trail, purchase_pa
     == visits.count(visit => outcome(visit, trail, purchase_pages) == :bought_only_before)
   claim finding.did_not_buy()
     == visits.count(visit => outcome(visit, trail, purchase_pages) == :did_not_buy)
+
+  prove every visit in visits {
+    found = outcome(visit, trail, purchase_pages)
+    (found == :bought_later) == buys_later(visit, trail, purchase_pages)
+      and (found == :did_not_buy) == (follows(visit, trail) and not buys(visit, purchase_pages))
+      and (found is not none) == follows(visit, trail)
+  }
 }

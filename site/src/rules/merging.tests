@@ -11,7 +11,7 @@ fn merged(visit: Visit) -> Visit {
   regroup([visit], Grouping(groups_of("/o/*"), []))[0].merged()
 }
 
-fn paid() -> Set<Text> { Set.of(["/o/paid"]) }
+fn paid() -> Set<Text> { Set.of(["/o/paid", "/o/gift"]) }
 
 fn outcome_of(pages: Str, trail: Str) -> Outcome? {
   outcome(merged(visit_of(pages)), trail_of(trail), paid())
@@ -56,10 +56,12 @@ test "the notice about order goes by a run's first view, and by the purchase's o
 }
 
 test "a run is told as its first page, with any purchase that's in it" {
-  expect told("/o/1 /o/paid a a a /o/2 /o/paid", "a") == [
+  expect told("/o/1 /o/paid a a a /o/2 /o/gift b /o/2 /o/paid", "a") == [
     :view(View { page: "/o/1", more: 1, purchase: :too_early }),
     :view(View { page: "a", more: 2, step: 0 }),
     :view(View { page: "/o/2", more: 1, purchase: :credited }),
+    :view(View { page: "b" }),
+    :view(View { page: "/o/2", more: 1 }),
   ]
 }
 

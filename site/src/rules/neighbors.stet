@@ -1,8 +1,9 @@
 // The pages that could be added to one end of a trail, and what each would count.
 import ./promises { longer_trail_holds_shorter }
+import ./purchases { last_purchase }
 import ./reach { next_pages }
 import ./route { earliest_route, is_route }
-import ./tally { Outcome, Tally, buys_later, follows, is_tally, last_purchase, outcome }
+import ./tally { Outcome, Tally, buys_later, follows, is_tally, outcome }
 import ./trail { Link, Side, Trail }
 import ./visits { Visit }
 

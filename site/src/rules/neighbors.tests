@@ -32,11 +32,13 @@ test "growing backward can move the trail's end past a purchase" {
 fn model_tally(visits: [List<Text>], trail: Trail) -> Tally {
   Tally {
     visits: visits.count(pages => not model_ends(pages, trail).is_empty()),
-    bought: visits.count(pages => model_ends(pages, trail).any(end => pages[end..].has("paid"))),
+    bought: visits.count(pages => model_ends(pages, trail).any(end => {
+      pages[end..].has("purchase") or (pages[end..].has("paid") and not pages[..end].has("paid"))
+    })),
   }
 }
 
-type Page = a | b | paid
+type Page = a | b | paid | purchase
 type Pages = List<Page> where 1 <= it.size <= 9
 type Steps = List<(Link, Page)> where it.size <= 3
 
@@ -51,7 +53,8 @@ test "the branches agree with a plain model" (
   for (step_link, page) in steps { trail = trail.extended(:after, step_link, page.name) }
   tip = Tip { trail, side, link }
   visits = drawn.map(pages => pages.map(page => Text(page.name)))
-  found = branches(visits.map(pages => visit_of(pages.join(" "))), tip, Set.of(["paid"]))
+  purchase_pages: Set<Text> = Set.of(["paid", "purchase"])
+  found = branches(visits.map(pages => visit_of(pages.join(" "))), tip, purchase_pages)
 
   all = Page.all.map(page => Neighbor {
     page: page.name,

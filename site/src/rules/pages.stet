@@ -1,6 +1,7 @@
 // The pages that the visits saw, and first guesses at which of them matter.
 import unicode
 import ./patterns { Pattern, is_match }
+import ./purchases { purchase_page }
 import ./visits { Visit }
 
 pub data Page { key name: Text, visits: Int }
@@ -125,7 +126,7 @@ pub fn purchase_pages_among(pages: [Page], chosen: Choice?) -> Set<Text> {
 fn guess_purchase_pages(pages: [Page]) -> Set<Text> {
   claim every name in result { lists(pages, name) }
 
-  if pages.any(page => page.name == "purchase") { return Set.of(["purchase"]) }
+  if pages.any(page => page.name == purchase_page) { return Set.of([purchase_page]) }
   for word in purchase_words {
     found = pages.filter(page => has_purchase_word(page.name, word))
     if not found.is_empty() { return Set.of(found.map(page => page.name)) }

@@ -1,6 +1,7 @@
 // What someone who reads the counts can rely on. Nothing here runs: it's all for the prover.
+import ./purchases { is_purchase, last_purchase }
 import ./route { earliest_route, is_route }
-import ./tally { Tally, buys_later, follows, last_purchase, outcome, tally }
+import ./tally { Tally, buys_later, follows, outcome, tally }
 import ./trail { Link, Side, Trail }
 import ./visits { Visit }
 
@@ -101,8 +102,8 @@ pub proof fn a_loose_link_never_counts_less(
 // By the clock, a credited visit made a purchase when it had already seen every page of the trail.
 pub proof fn credit_needs_every_page_first(visit: Visit, trail: Trail, purchase_pages: Set<Text>) {
   require outcome(visit, trail, purchase_pages) == :bought_later
-  claim any purchase in visit.events {
-    purchase_pages.has(purchase.page) and every page in trail.pages {
+  claim any paid, purchase in visit.events {
+    is_purchase(paid, visit, purchase_pages) and every page in trail.pages {
       any at, name in visit.names {
         name == page and visit.events[visit.start_of(at)].time <= purchase.time
       }

@@ -1,6 +1,7 @@
 // Retells one visit, marking where it took each step of a trail and where it bought.
+import ./purchases { is_purchase, last_purchase, mark_purchases }
 import ./route { earliest_route, is_route }
-import ./tally { follows, last_purchase, outcome }
+import ./tally { follows, outcome }
 import ./trail { Trail }
 import ./visits { Visit }
 
@@ -39,11 +40,11 @@ spec fn is_complete_by(at: Int, visit: Visit, trail: Trail) -> Bool {
 }
 
 spec fn purchase_at(at: Int, visit: Visit, trail: Trail, purchase_pages: Set<Text>) -> Purchase? {
-  is_purchase = any within in visit.start_of(at)..visit.end_of(at) {
-    purchase_pages.has(visit.events[within].page)
+  has_purchase = any within in visit.start_of(at)..visit.end_of(at) {
+    is_purchase(within, visit, purchase_pages)
   }
 
-  if not is_purchase { return none }
+  if not has_purchase { return none }
   if is_complete_by(at, visit, trail) { :credited } else { :too_early }
 }
 
@@ -78,6 +79,7 @@ pub fn tell(visit: Visit, trail: Trail, purchase_pages: Set<Text>) -> List<Beat>
   }
 
   route = earliest_route(visit, trail) else return []
+  marks = mark_purchases(visit, purchase_pages)
   var views = List<View>()
   for at in 0..visit.names.size {
     invariant every earlier, told in views {
@@ -85,13 +87,13 @@ pub fn tell(visit: Visit, trail: Trail, purchase_pages: Set<Text>) -> List<Beat>
         and visit.start_of(earlier) + 1 + told.more == visit.end_of(earlier)
     }
 
-    events = visit.events[visit.start_of(at)..visit.end_of(at)]
+    (start, end) = (visit.start_of(at), visit.end_of(at))
     purchase = if at >= route[trail.links.size] { Purchase.credited } else { :too_early }
     views.push(View {
-      page: events[0].page,
-      more: events.size - 1,
+      page: visit.events[start].page,
+      more: end - start - 1,
       step: route.find(at),
-      purchase: if events.any(event => purchase_pages.has(event.page)) { purchase } else { none },
+      purchase: if marks[start..end].has(true) { purchase } else { none },
     })
   }
 

@@ -1,5 +1,5 @@
-// Counts the visits that followed a trail, and those that went on to buy. A purchase is a view of
-// one of the `purchase_pages`, such as an order's confirmation.
+// Counts the visits that followed a trail, and those that went on to buy.
+import ./purchases { is_purchase, last_purchase }
 import ./route { earliest_route, is_route }
 import ./trail { Link, Side, Trail }
 import ./visits { Visit }
@@ -17,7 +17,7 @@ pub spec fn buys_later(visit: Visit, trail: Trail, purchase_pages: Set<Text>) ->
   any route: List<Int> {
     is_route(route, visit, trail)
       and any at in visit.start_of(route[trail.links.size])..visit.events.size {
-        purchase_pages.has(visit.events[at].page)
+        is_purchase(at, visit, purchase_pages)
       }
   }
 }
@@ -37,10 +37,6 @@ pub fn outcome(visit: Visit, trail: Trail, purchase_pages: Set<Text>) -> Outcome
   purchase = last_purchase(visit, purchase_pages) else return :did_not_buy
   completed = visit.start_of(route[trail.links.size])
   if purchase >= completed { :bought_later } else { :bought_only_before }
-}
-
-pub fn last_purchase(visit: Visit, purchase_pages: Set<Text>) -> Size? {
-  visit.events.find_last_where(event => purchase_pages.has(event.page))
 }
 
 pub data Tally { visits: Int = 0, bought: Int = 0 }

@@ -5,13 +5,14 @@ pub data Event { visitor: Text, time: Moment, page: Text }
 
 // One visitor's events, from arriving to leaving, and the views that a trail finds in them. Each
 // event is a view, unless it's been merged into the one before. Purchases always go by the events.
+// The limit is far out of reach, and only tells the prover that a Map has room for a visit's pages.
 pub type Visit {
   pub readonly events: List<Event>,
   // What each view counts as in a trail, which is its own page or else that page's group.
   pub readonly names: List<Text>,
   // The position of each view's first event, if any events have been merged.
   starts: List<Size>? = none,
-}
+} where events.size < 1 << 32
   claim @names.size > 0
   claim match @starts {
     none => @names.size == @events.size

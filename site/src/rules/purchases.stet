@@ -1,0 +1,52 @@
+// Finds the purchases in a visit. `purchase_pages` are real pages, such as an order's confirmation.
+import ./visits { Visit }
+
+// The page that stands for a row whose event is a purchase.
+pub const purchase_page = "purchase"
+
+// This defines a purchase. Page views can't tell a second look at a receipt from a second order, so
+// only a visit's first view of each purchase page is one. A purchase event always is.
+pub spec fn is_purchase(at: Int, visit: Visit, purchase_pages: Set<Text>) -> Bool {
+  opaque
+
+  page = visit.events[at].page
+  purchase_pages.has(page)
+    and (page == purchase_page or every earlier in 0..at { visit.events[earlier].page != page })
+}
+
+// For each of the visit's events, whether it's a purchase.
+pub fn mark_purchases(visit: Visit, purchase_pages: Set<Text>) -> List<Bool> {
+  claim result.size == visit.events.size
+  claim every at, is_marked in result { is_marked == is_purchase(at, visit, purchase_pages) }
+
+  var marks = List<Bool>(), first_views = Map<Text, Size>()
+  for at, event in visit.events {
+    invariant every page in purchase_pages {
+      first_views.has(page) == any earlier in 0..at { visit.events[earlier].page == page }
+    }
+
+    invariant first_views.size <= at
+
+    is_first = purchase_pages.has(event.page) and not first_views.has(event.page)
+    if is_first { first_views[event.page] = at }
+    marks.push(is_first or (event.page == purchase_page and purchase_pages.has(event.page)))
+  }
+
+  marks
+}
+
+pub fn last_purchase(visit: Visit, purchase_pages: Set<Text>) -> Size? {
+  // Any visit that saw a purchase page has a purchase.
+  claim (result is none) == every event in visit.events { not purchase_pages.has(event.page) }
+  claim if result is some(last) {
+    last < visit.events.size and is_purchase(last, visit, purchase_pages)
+  }
+
+  claim every at in 0..visit.events.size {
+    if is_purchase(at, visit, purchase_pages) { result is some(last) and at <= last }
+  }
+
+  // Most visits have none, and need no marks.
+  if not visit.events.any(event => purchase_pages.has(event.page)) { return none }
+  mark_purchases(visit, purchase_pages).find_last_where(it => it)
+}
