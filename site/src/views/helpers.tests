@@ -24,6 +24,18 @@ pub fn load_text(tab: BrowserTab, text: Str) {
   tab.click("Explore these events")
 }
 
+// Opens the dialog, and a file in it.
+pub fn open_file(tab: BrowserTab, text: Str) {
+  tab.click("Use your own events")
+  tab.add_file("events.csv", "text/csv", text.bytes)
+  tab.type(css("input[type=file]"), "events.csv")
+}
+
+pub fn load_file(tab: BrowserTab, text: Str) {
+  open_file(tab, text)
+  tab.click("Explore these events")
+}
+
 // A time such as 09:00 is on December 3.
 pub fn load_lines(tab: BrowserTab, lines: [Text]) {
   dated =
