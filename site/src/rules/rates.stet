@@ -52,3 +52,28 @@ pub fn percent(fraction: F64) -> Text {
 }
 
 pub fn Range.text(self) -> Text { "{percent(@low)} to {percent(@high)}" }
+
+// What the headline says of a trail's rate, and its four figures as they're written.
+pub data Headline { verdict: Verdict, rate: Text, baseline: Text, low: Text, high: Text }
+
+pub fn headline(tally: Tally, baseline: Tally) -> Headline {
+  require 0 <= tally.bought <= tally.visits, 0 <= baseline.bought <= baseline.visits
+  claim not reads_alike(result.low, result.high)
+  claim if result.verdict is :lower | :higher { not reads_alike(result.rate, result.baseline) }
+
+  range = likely_range(tally)
+  Headline {
+    verdict: verdict(tally, baseline),
+    rate: percent(rate(tally)),
+    baseline: percent(rate(baseline)),
+    low: percent(range.low),
+    high: percent(range.high),
+  }
+}
+
+// "10.0%" reads the same as "10%".
+fn reads_alike(one: Str, other: Str) -> Bool {
+  claim if one == other { result }
+
+  one.replace(".0%", "%") == other.replace(".0%", "%")
+}

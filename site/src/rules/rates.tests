@@ -1,3 +1,5 @@
+import random
+
 fn of(bought: Int, visits: Int) -> Tally { Tally { visits, bought } }
 
 expect is_small(of(0, 29)) and not is_small(of(0, 30))
@@ -28,3 +30,42 @@ test "a difference is only called when it's bigger than chance" {
 
 expect [0.0, 0.001, 0.005, 0.125, 0.999, 1.0].map(fraction => percent(fraction))
   == ["0%", "<1%", "1%", "13%", ">99%", "100%"]
+
+// The number that a reader takes from a figure. One such as "<0.1%" is just short of its bound.
+fn number_in(figure: Str) -> F64 {
+  digits = figure.replace("<", "").replace(">", "").replace("%", "")
+  number = digits.to_float() else panic("{figure} isn't a percentage")
+  number + 1e-9 * F64(Int(figure.starts_with(">")) - Int(figure.starts_with("<")))
+}
+
+fn check_headline(tally: Tally, baseline: Tally) {
+  (said, range) = (headline(tally, baseline), likely_range(tally))
+  expect said.verdict == verdict(tally, baseline)
+  expect number_in(said.low) < number_in(said.high)
+  expect number_in(said.low) <= number_in(said.rate) <= number_in(said.high)
+  expect said.verdict != :lower or number_in(said.rate) < number_in(said.baseline)
+  expect said.verdict != :higher or number_in(said.rate) > number_in(said.baseline)
+
+  for (figure, fraction) in [
+    (said.rate, rate(tally)), (said.baseline, rate(baseline)),
+    (said.low, range.low), (said.high, range.high),
+  ] {
+    expect (number_in(figure) - fraction * 100.0).abs() <= if fraction < 0.1 { 0.1 } else { 1.0 }
+    expect (figure == "0%") == (fraction == 0.0)
+    expect (number_in(figure) == 0.0) == (fraction == 0.0)
+    expect (number_in(figure) == 100.0) == (fraction == 1.0)
+  }
+}
+
+// Figures only collide where there are many visits and the rates are close, so this draws those.
+test "the headline's figures bear out its words, at any size and rate" (seed: u32) {
+  var rng = random.new(seed)
+  visits = 1 + rng.below(10.pow(1 + rng.below(7)))
+  near = [0, 1, 100, 1000, rng.below(1000)][rng.below(5)]
+  for _ in 0..20 {
+    spread = 10.pow(rng.below(6))
+    drawn = List.filled_by(2, _ => visits * near / 1000 + rng.between(-spread, spread))
+    (bought, others) = (drawn[0].clamp(0, visits), drawn[1].clamp(0, visits))
+    check_headline(of(bought, visits), of(bought + others, 2 * visits))
+  }
+}

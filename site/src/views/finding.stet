@@ -1,13 +1,13 @@
 // The answer at the top of the page: how often the trail's visits went on to buy.
 import ../rules/finding { Finding }
-import ../rules/rates { likely_range, percent, rate, share, verdict }
-import ../rules/tally { Tally }
+import ../rules/rates { Headline, headline, share }
 import ../state/dataset
 import ../state/explorer
 import ./figures { SmallSampleBadge, TrailWords, counted, hundredths }
 
 pub view FindingCard() {
   live tally = explorer.finding.tally
+  live figures = headline(@tally, dataset.baseline)
 
   <section id="finding" class="finding" aria-label="Finding">
     <div class="answer" aria-live="polite">
@@ -16,13 +16,13 @@ pub view FindingCard() {
           "No visit saw " <TrailWords trail={explorer.trail}/> "."
         } else {
           "{counted(@tally.visits, "visit")} saw " <TrailWords trail={explorer.trail}/> ". "
-          <em>"{percent(rate(@tally))} later bought."</em>
+          <em>"{@figures.rate} later bought."</em>
         }
       </h2>
       if @tally.visits > 0 {
         <p class="verdict">
           <SmallSampleBadge tally={@tally}/>
-          <span>{verdict_text(@tally, dataset.baseline)}</span>
+          <span>{verdict_text(@figures)}</span>
         </p>
       }
       if explorer.finding.decided_by_order > 0 {
@@ -38,16 +38,16 @@ pub view FindingCard() {
   </section>
 }
 
-fn verdict_text(tally: Tally, baseline: Tally) -> Text {
-  all_visits = "the {percent(rate(baseline))} of all visits that bought"
-  comparison = match verdict(tally, baseline) {
+fn verdict_text(figures: Headline) -> Text {
+  all_visits = "the {figures.baseline} of all visits that bought"
+  comparison = match figures.verdict {
     :too_few => "That's too few visits to compare with {all_visits}."
     :lower => "That's lower than {all_visits}."
     :higher => "That's higher than {all_visits}."
     :unclear => "That's too close to tell apart from {all_visits}."
   }
 
-  "{comparison} Allowing for chance, the rate is likely {likely_range(tally).text()}."
+  "{comparison} Allowing for chance, the rate is likely {figures.low} to {figures.high}."
 }
 
 view Outcomes(finding: Finding) {
