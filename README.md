@@ -59,6 +59,12 @@ it, undo that, and add `/product`.
 - Fewer than 30 visits is a small sample. A rate's likely range is its 95% Wilson interval, and it's
   only called higher or lower if the rate for all visits is outside that. It treats visits as
   independent, even if they have the same visitor.
+- A rate, or an end of its range, is a whole percentage, with one decimal place if it's under 10%.
+  Exactly none is "0%", and a few or nearly all are "<0.1%" or ">99%", and never none or all.
+- In the headline, the range's ends read differently, and so do the two rates if it says "lower" or
+  "higher". "10.0%" reads the same as "10%". Where they wouldn't, all four figures get as many
+  decimal places as it takes, except that none stays "0%". So the headline can say 19.6% where the
+  step says 20%.
 - Times can be ISO 8601, Unix or a spreadsheet's, and are kept to the microsecond. One with no zone
   is taken as UTC.
 - Events with the same time keep their order, which is reversed first if the log is newest first.
@@ -182,6 +188,9 @@ lines, which may not be the order in which they happened.
   that first completed the trail,** unless that view is itself a purchase. In any other credited
   visit, that view is a purchase, or a purchase has a later time (finding.stet). It isn't proved
   that another order would change the answer, and if the last step is a group, it may not.
+- **The headline's range has ends that read differently, and so do its rates if it calls one lower
+  or higher** (rates.stet). That's checked on every call, by adding decimal places until it's so.
+  That the figures are rounded rightly, and that enough places are always found, is only tested.
 - **Each step's figures are those of the trail as far as that step.** They never rise down the
   trail, and the last step's are the headline's (steps.stet).
 - **A neighbor's figures are those of the whole longer trail.** A page is a neighbor if and only if

@@ -169,7 +169,7 @@ test "the trail follows its pages into a group, and pins wait for their steps to
   tab.click("Pin")
   tab.click("Download CSV")
   expect tab.downloads()[0].text().lines()[2..]
-    == [`"/products/* … /shipping","3","1","33%","6% to 79%","yes"`]
+    == [`"/products/* … /shipping","3","1","33%","6.1% to 79%","yes"`]
 
   tab.click("Remove the group /products/*")
   expect tab.texts(css(".step .name")) == ["/shipping"]

@@ -53,7 +53,7 @@ test "the trail, its pin, the download and the list of visits follow the switch"
   expect pin_counts(tab) == ["2", "1"]
   tab.click("Download CSV")
   expect tab.downloads()[0].text().lines().last()
-    == `"/sale → /products/* → /cart","2","1","50%","9% to 91%","yes"`
+    == `"/sale → /products/* → /cart","2","1","50%","9.5% to 91%","yes"`
   expect tab.texts(css(".story li")) == [
     "1 /sale", "2 /products/hat +2", "3 /cart", "/shipping", "/thanks",
     "1 /sale", "2 /products/mug", "3 /cart +1", "/shipping +1",

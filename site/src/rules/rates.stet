@@ -44,11 +44,23 @@ pub fn verdict(tally: Tally, baseline: Tally) -> Verdict {
   if range.low > rate(baseline) { :higher } else { :unclear }
 }
 
-// A whole percentage, which never rounds a few down to none or most up to all.
-pub fn percent(fraction: F64) -> Text {
-  if 0.0 < fraction < 0.005 { return "<1%" }
-  if 0.995 <= fraction < 1.0 { return ">99%" }
-  "{(fraction * 100.0).round().to_fixed(0)}%"
+// A percentage with at least this many decimal places, and at least one if it's under 10%. It never
+// rounds a few down to none or most up to all.
+pub fn percent(fraction: F64, least_places: Int = 0) -> Text {
+  if fraction == 0.0 { return "0%" }
+  places = if fraction < 0.1 { max(least_places, 1) } else { least_places }
+  scale = F64(10.pow(places))
+  all = 100.0 * scale
+  units = (fraction * all).round()
+  (bound, shown) = if units == 0.0 {
+    ("<", 1.0)
+  } else if units == all and fraction < 1.0 {
+    (">", all - 1.0)
+  } else {
+    ("", units)
+  }
+
+  "{bound}{(shown / scale).to_fixed(places)}%"
 }
 
 pub fn Range.text(self) -> Text { "{percent(@low)} to {percent(@high)}" }
@@ -56,18 +68,26 @@ pub fn Range.text(self) -> Text { "{percent(@low)} to {percent(@high)}" }
 // What the headline says of a trail's rate, and its four figures as they're written.
 pub data Headline { verdict: Verdict, rate: Text, baseline: Text, low: Text, high: Text }
 
+// All four get as many decimal places as it takes to tell apart those that it says are different.
 pub fn headline(tally: Tally, baseline: Tally) -> Headline {
   require 0 <= tally.bought <= tally.visits, 0 <= baseline.bought <= baseline.visits
   claim not reads_alike(result.low, result.high)
   claim if result.verdict is :lower | :higher { not reads_alike(result.rate, result.baseline) }
 
   range = likely_range(tally)
-  Headline {
-    verdict: verdict(tally, baseline),
-    rate: percent(rate(tally)),
-    baseline: percent(rate(baseline)),
-    low: percent(range.low),
-    high: percent(range.high),
+  var places = 0
+  loop {
+    said = Headline {
+      verdict: verdict(tally, baseline),
+      rate: percent(rate(tally), least_places: places),
+      baseline: percent(rate(baseline), least_places: places),
+      low: percent(range.low, least_places: places),
+      high: percent(range.high, least_places: places),
+    }
+
+    rates_clash = said.verdict is :lower | :higher and reads_alike(said.rate, said.baseline)
+    if not rates_clash and not reads_alike(said.low, said.high) { return said }
+    places += 1
   }
 }
 

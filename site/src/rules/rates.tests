@@ -29,7 +29,32 @@ test "a difference is only called when it's bigger than chance" {
 }
 
 expect [0.0, 0.001, 0.005, 0.125, 0.999, 1.0].map(fraction => percent(fraction))
-  == ["0%", "<1%", "1%", "13%", ">99%", "100%"]
+  == ["0%", "0.1%", "0.5%", "13%", ">99%", "100%"]
+
+expect [0.00049, 0.0005, 0.02, 0.0994, 0.0996, 0.1, 0.994, 0.995].map(fraction => percent(fraction))
+  == ["<0.1%", "0.1%", "2.0%", "9.9%", "10.0%", "10%", "99%", ">99%"]
+
+// The rate, the rate for all visits, and the range's ends.
+fn figures(tally: Tally, baseline: Tally) -> Text {
+  said = headline(tally, baseline)
+  "{said.rate} {said.baseline} {said.low} {said.high}"
+}
+
+test "the headline has no more decimal places than it takes" {
+  expect figures(of(200, 1000), of(402, 2000)) == "20% 20% 18% 23%"
+  expect figures(of(90, 1000), of(400, 2000)) == "9.0% 20% 7.4% 11%"
+  expect figures(of(20_000, 100_000), of(100_000, 200_000)) == "20.0% 50.0% 19.8% 20.2%"
+  expect figures(of(20, 100_000), of(4000, 200_000)) == "0.02% 2.00% 0.01% 0.03%"
+  expect figures(of(0, 100_000), of(2, 200_000)) == "0% <0.1% 0% <0.1%"
+  expect figures(of(1, 2_000_000), of(1, 2_000_000)) == "0.0001% 0.0001% <0.0001% 0.0003%"
+  expect figures(of(999, 1000), of(1000, 2000)) == ">99% 50% 99% >99%"
+  expect figures(of(99_990, 100_000), of(100_000, 200_000)) == "99.99% 50.00% 99.98% 99.99%"
+}
+
+test "10.0% isn't called lower or higher than 10%" {
+  expect figures(of(9960, 100_000), of(20_800, 200_000)) == "10.0% 10.4% 9.8% 10.1%"
+  expect figures(of(10_400, 100_000), of(19_920, 200_000)) == "10.4% 10.0% 10.2% 10.6%"
+}
 
 // The number that a reader takes from a figure. One such as "<0.1%" is just short of its bound.
 fn number_in(figure: Str) -> F64 {

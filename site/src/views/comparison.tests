@@ -46,7 +46,7 @@ test "the download has the table's figures" {
   tab = open_with_two_pins()
   tab.click("Download CSV")
   expect tab.downloads()[0].text().lines()[1..]
-    == ["shipping,5,2,40%,12% to 77%,yes", "cart → shipping,2,1,50%,9% to 91%,yes"]
+    == ["shipping,5,2,40%,12% to 77%,yes", "cart → shipping,2,1,50%,9.5% to 91%,yes"]
 }
 
 test "small samples are marked in the table and the download, and no visits have no rate" {

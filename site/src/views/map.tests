@@ -89,7 +89,7 @@ test "ribbons run from the trail's ends to their rows, as thick as their visits"
 
 test "a rate is plotted with its likely range, against the rate for all visits" {
   tab = open_with(["a shipping x thanks", "b shipping x", "c y", "d y"])
-  expect tab.attribute(css(".after .rate-plot"), "aria-label") == "Likely 9% to 91%"
+  expect tab.attribute(css(".after .rate-plot"), "aria-label") == "Likely 9.5% to 91%"
   expect tab.attribute(css(".after .dot"), "style") == "left: 50%;"
   expect tab.attribute(css(".after .baseline"), "style") == "left: 25%;"
   expect tab.attribute(css(".after .range"), "style") == "left: 9.5%; right: 9.5%;"
