@@ -1,7 +1,7 @@
 // Pastes untidy exports into a fresh page, and reads back what it says before and after loading.
 import random
 import test_tabs { BrowserTab, css, open_tab }
-import ./views/helpers { add }
+import ./views/helpers { add, rows, start_from }
 
 with test_tabs
 
@@ -199,5 +199,39 @@ test "the warning counts just the lines with something beyond the header's last 
     } else {
       expect warnings == []
     }
+  }
+}
+
+const mixed_addresses: List<Text> = [
+  "a,09:00,shop.example/shipping?utm_source=mail", "a,09:01,shop.example/thanks",
+  "b,09:00,www.shop.example:8080/shipping/",
+  "c,09:00,https://shop.example/shipping", "c,09:01,shop.example/",
+  "d,09:00,shipping.html", "d,09:01,Need help?", "d,09:02,Hats/Caps", "d,09:03,cart.php?from=/home",
+]
+
+test "an address without https:// loses its site's name and its query too" {
+  tab = paste("{header}; {mixed_addresses.join("; ")}")
+  _ = explore(tab)
+  expect rows(tab, "step") == ["/shipping: 3 visits, 1 later bought · 33%"]
+  expect rows(tab, "after") == [
+    "/: 1 visit, 0 later bought · 0%",
+    "/thanks: 1 visit, 1 later bought · 100%",
+    "Visit ended here: 1 visit, 0 later bought · 0%",
+  ]
+
+  start_from(tab, "shipping.html")
+  expect tab.texts(css(".story li"))
+    == ["1 shipping.html", "Need help?", "Hats/Caps", "cart.php?from=/home"]
+}
+
+test "with the box unticked, every page is as it was written" {
+  tab = paste("{header}; {mixed_addresses.join("; ")}")
+  tab.click("Ignore the site's name and the ?query in addresses")
+  _ = explore(tab)
+  for line in mixed_addresses {
+    page = line.cut_last(',').1 else line
+    start_from(tab, page)
+    expect tab.texts(css(".step .name")) == [Text(page)]
+    expect tab.texts(css(".step .visits")) == ["1 visit"]
   }
 }
