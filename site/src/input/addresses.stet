@@ -33,8 +33,30 @@ expect tidy("/") == "/" and tidy("Need help?") == "Need help?"
 expect tidy("https://shop.example/#!/cart") == "/#!/cart"
 
 test "each page has one name, and its own, however its address is written" {
-  (site, mark) = (each("", "https://shop.example"), each("/", "/#/", "/#!/", "/shop/#/"))
+  (site, mark) =
+    (each("", "https://shop.example", "shop.example"), each("/", "/#/", "/#!/", "/shop/#/"))
   ending = each("", "/", "?from=mail", "/?from=mail")
   expect tidy("{site}{mark}cart{ending}") == tidy("{mark}cart")
   expect tidy("{site}{mark}cart{ending}") != tidy("{mark}shipping")
+}
+
+test "a site's name is dropped however it's spelled, and nothing else is" {
+  pieces: List<Text> = ["", ".", "shop", "WWW", "42", "bücher", "-", " ", "_", "?", "#", "@", "€"]
+  strays = pieces[7..]
+  (port, is_port) = each(("", true), (":8080", true), (":", false), (":8a", false), (":1.5", false))
+  path = each("/", "/cart/?from=a.b/c", "/#/cart")
+  for first in pieces {
+    for second in pieces {
+      for third in pieces {
+        name = [first, second, third]
+        is_site = is_port and name.has(".") and not name.any(piece => strays.has(piece))
+        page = "{name.join("")}{port}{path}"
+        if page != path {
+          expect tidy(page) == if is_site { tidy(path) } else { page }
+        }
+
+        expect tidy("{name.join("")}{port}") == "{name.join("")}{port}"
+      }
+    }
+  }
 }
