@@ -132,6 +132,12 @@ The events can't always settle what happened, so each of these rules has a limit
 - **A line with no visitor is left out.** That includes one whose visitor is just `null`,
   `undefined`, `none`, `n/a`, `(not set)`, `-` or `\N`, in any case of letters. Any other stand-in,
   such as `0` or `anonymous`, is taken for one visitor, and joins strangers' visits.
+- **An address needn't begin with `https://` to lose its site's name and its ?query,** if that box is
+  ticked. It's enough that it has a slash, and that what's before the first one has a dot, and only
+  letters of any alphabet, digits, dots, hyphens and perhaps a port. So `index.php/cart` and
+  `v1.2/cart` both become `/cart` too, while `localhost/cart`, `shop.example` and
+  `shop.example?from=mail` stay as they are. The guess at the page's column doesn't take such a cell
+  for an address.
 - **A repeat is left out.** With a visitor's events in order, that's one with the same page, after
   any tidying, and exactly the same time as the one just before it. So a real reload goes too, if
   times go only to the minute. And where exports overlap on different pages with the same time, as
@@ -253,8 +259,9 @@ The proofs stop at those functions, and don't say that a call never panics. The 
 - The suggested groups, which are compared with a plain model. Searching, which pins the groups
   hide, and moving a group by the keys or by touch are in `site/src/grouping.tests`.
 - Reading text: its rows, header and columns, and each row's visitor, time, type and page. That
-  includes the stand-ins for a visitor, the number and fault that are given for each line left out,
-  and the warning about extra cells. `site/src/untidy.tests` pastes such exports into the page.
+  includes tidying addresses, the stand-ins for a visitor, the number and fault that are given for
+  each line left out, and the warning about extra cells. `site/src/untidy.tests` pastes such exports
+  into the page.
 - Which purchase pages and which starting page are guessed, what new events do to the trail and the
   pins, and what a reload keeps.
 - That a very long visit is quick to count.

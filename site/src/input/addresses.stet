@@ -1,9 +1,11 @@
 // Makes the different addresses of one page into one name.
+import unicode
 
 // Drops the site's name, the query, the place on the page and a closing slash. A fragment such as
 // "#/cart" or "#!/cart" is kept, since that's how some shops name their pages, and so is anything
 // that isn't an address at all, such as "Need help?".
-pub fn tidy(page: Str) -> Text {
+pub fn tidy(written: Str) -> Text {
+  page = without_bare_site(written)
   is_full = page.starts_with("https://") or page.starts_with("http://")
   if not is_full and not page.starts_with("/") { return page }
 
@@ -15,6 +17,22 @@ pub fn tidy(page: Str) -> Text {
   }
 
   without_closing_slash(path)
+}
+
+// Drops a site's name that has no "https://" before it, as in "shop.example:8080/cart".
+fn without_bare_site(page: Str) -> Str {
+  slash = page.find('/') else return page
+  (name, port) = page[..slash].cut(':')
+  if not name.has('.') { return page }
+  if port is some(digits) and (digits.is_empty() or not digits.bytes.all(it => it.is_digit())) {
+    return page
+  }
+
+  for char in name.chars {
+    if not (unicode.is_letter(char) or char.is_digit() or char is '.' | '-') { return page }
+  }
+
+  page[slash..]
 }
 
 fn without_closing_slash(path: Str) -> Str {
@@ -31,6 +49,7 @@ expect tidy("https://shop.example") == "/" and tidy("http://shop.example?from=/a
 expect tidy("https://shop.example/#/cart?step=2") == "/#/cart"
 expect tidy("/") == "/" and tidy("Need help?") == "Need help?"
 expect tidy("https://shop.example/#!/cart") == "/#!/cart"
+expect tidy("shop.example/out/https://other.example/a") == "/out/https://other.example/a"
 
 test "each page has one name, and its own, however its address is written" {
   (site, mark) =
