@@ -1,7 +1,9 @@
 import test_tabs { css, open_tab, wait }
-import ../views/helpers { add, load, load_text, open_small_shop, rows }
+import ../views/helpers { add, load, load_text, open_file, open_small_shop, rows, start_from }
 
 with test_tabs
+
+const tidy_box = "Ignore the site's name and the ?query in addresses"
 
 test "a reload keeps the events, the definitions, the trail and the pins" {
   tab = open_small_shop()
@@ -110,6 +112,63 @@ test "the pins outlast a reload even if the events couldn't be kept" {
   tab.reload()
   load(tab, ["ann shipping thanks"])
   expect tab.texts(css(".comparison .open")) == ["shipping"]
+}
+
+// About 7 MB, in which the guess takes the row's number for the visitor.
+fn large_export() -> Text {
+  var text = "id,visit_id,time,page\n", id = 0
+  for visit in 0..80_000 {
+    for at, route in ["cart", "shipping", "thanks"] {
+      if visit % (1 << at) != 0 { break }
+      id += 1
+      text.add("{id},v{visit},{1_796_306_700 + at * 60},/index.php?route={route}\n")
+    }
+  }
+
+  text
+}
+
+test "a file that's too large to keep is read the same way when it's opened again" {
+  set_time_limit(240s)
+  (tab, text) = (open_tab("/"), large_export())
+  open_file(tab, text)
+  tab.type("Visitor", "visit_id")
+  tab.click(tidy_box)
+  tab.click("Explore these events")
+  start_from(tab, "/index.php?route=cart")
+  add(tab, "after", "/index.php?route=shipping")
+  tab.click("Pin")
+
+  tab.reload()
+  expect tab.screen().contains("this is the sample again")
+  tab.reload()
+  open_file(tab, text)
+  expect tab.value("Visitor") == "1" and not tab.is_checked(tidy_box)
+  tab.click("Explore these events")
+  expect tab.texts(css("p.source")) == ["events.csv: 140,000 page events in 80,000 visits"]
+  expect rows(tab, "step.last")
+    == ["/index.php?route=shipping: 40,000 visits, 20,000 later bought · 50%"]
+  expect tab.texts(css(".comparison :is(.count, .bought)")) == ["40,000", "20,000"]
+  expect not tab.screen().contains("this is the sample again")
+
+  open_file(tab, "id,visit,time,page\n1,v1,1796306700,/a?b")
+  expect tab.value("Visitor") == "0" and tab.is_checked(tidy_box)
+}
+
+test "the notice that this is the sample again stays until any events are loaded" {
+  tab = open_tab("/")
+  tab.set_storage_full(true)
+  load(tab, ["ann a b"])
+  tab.set_storage_full(false)
+  tab.click("Pin")
+  tab.reload()
+  tab.click("Use your own events")
+  tab.click("Cancel")
+  wait(1m)
+  expect tab.screen().contains("this is the sample again")
+  if each(true, false) { load(tab, ["ann a b"]) } else { tab.click("New sample") }
+  wait(1s)
+  expect not tab.screen().contains("this is the sample again")
 }
 
 test "whichever write the browser refuses, work outlasts a reload or the page says that it won't" {
