@@ -73,7 +73,11 @@ it, undo that, and add `/product`.
 - The loaded events, the pause, the switch for merging, the purchase pages, the groups, the trail
   and the pins outlast a reload, and go when the tab is closed. The page says so if the browser
   won't keep something. Events beyond its limit of about 5 MB can be explored, but after a reload
-  you have to load them again to carry on.
+  you have to load them again to carry on. The notice that says so goes once any events are loaded.
+- Your corrections to the columns and to both boxes outlast a reload, even if the events don't. They
+  apply to events with the same first line. Only the latest are kept, along with those that the
+  loaded events were read by. If a reload loses the events, it also drops any correction that was
+  made since they were loaded, so that they're read the same way again.
 
 ## Groups and patterns
 
@@ -263,7 +267,8 @@ The proofs stop at those functions, and don't say that a call never panics. The 
   each line left out, and the warning about extra cells. `site/src/untidy.tests` pastes such exports
   into the page.
 - Which purchase pages and which starting page are guessed, what new events do to the trail and the
-  pins, and what a reload keeps.
+  pins, and what a reload keeps. `site/src/carrying_on.tests` makes corrections and other choices at
+  random, and expects the same page from the same events after a reload.
 - That a very long visit is quick to count.
 - The order of neighbors that are equally busy, and which other views of a long visit are folded up.
 - Rates, likely ranges, "higher" and "lower", and the small sample marks.

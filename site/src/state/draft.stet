@@ -18,11 +18,16 @@ pub Snapshot is Json { is_saved = true }
 
 // A choice of columns only holds for text that begins with the row that it was made for.
 data Correction { first_row: List<Text>, format: Format }
+Correction is Json
+
+// `loaded` is kept apart, so that trying some other text can't change how the loaded events read.
+pub data Corrections { latest: Correction? = none, loaded: Correction? = none }
+pub Corrections is Json
 
 pub var pasted = ""
 pub var file: OpenedFile? = none
 pub var file_problem: Text? = none
-var correction: Correction? = none
+pub var corrections = Corrections {}
 
 pub live rows = split_rows(@file?.text else @pasted)
 live first_row = @rows.first()?.cells else []
@@ -31,18 +36,19 @@ live guess = guess_format(@rows)
 // The number of columns to choose from. A guessed one may be beyond those that the first rows have.
 pub live columns = max(column_count(@rows), max(@guess.visitor, @guess.action else 0) + 1)
 
-pub live format = match @correction {
-  some(made) if made.first_row == @first_row => made.format
-  else => @guess
-}
-
+live correction = fitting(@corrections.latest) else fitting(@corrections.loaded)
+pub live format = @correction?.format else @guess
 pub live log = read_log(@rows, @format)
+
+fn fitting(made: Correction?) -> Correction? {
+  if made?.first_row == @first_row { made } else { none }
+}
 
 pub fn paste(text: Str) { (@pasted, @file, @file_problem) = (text, none, none) }
 pub fn close_file() { @file = none }
 
 pub fn correct(chosen: Format) {
-  @correction = Correction { first_row: @first_row, format: chosen }
+  @corrections.latest = Correction { first_row: @first_row, format: chosen }
 }
 
 pub action open_file(chosen: File) {
@@ -59,6 +65,7 @@ pub action open_file(chosen: File) {
 }
 
 pub fn load() {
+  @corrections.loaded = @correction else @corrections.latest
   dataset.load(:own(@file?.name else "Your events"), @log.events)
   explorer.adapt_to_dataset()
 }
@@ -71,3 +78,8 @@ pub fn restore(saved: Snapshot) {
   // A mere guess mustn't be applied to the next text that has the same columns.
   if saved.format != @format { correct(saved.format) }
 }
+
+pub fn restore_corrections(saved: Corrections) { @corrections = saved }
+
+// Drops any correction that's been made since events were last loaded.
+pub fn revert_corrections() { @corrections.latest = none }

@@ -6,7 +6,7 @@ import ../rules/pages { Choice }
 import ../rules/patterns { read_pattern }
 import ../rules/trail { Trail }
 import ./dataset { Origin }
-import ./draft { Snapshot }
+import ./draft { Corrections, Snapshot }
 import ./explorer
 import ./pins
 
@@ -22,6 +22,7 @@ data Workspace {
   groups: List<Text> = [],
   purchase_patterns: List<Text> = [],
   is_merging: Bool = false,
+  corrections: Corrections? = none,  // Older saves have these only along with their events.
 }
 
 Workspace is Json { is_saved = true }
@@ -38,6 +39,7 @@ live workspace = Workspace {
   groups: dataset.groups.names(),
   purchase_patterns: dataset.chosen_pages?.patterns.map(pattern => pattern.text) else [],
   is_merging: dataset.is_merging,
+  corrections: draft.corrections,
 }
 
 task restore {
@@ -58,15 +60,17 @@ fn read_saved<T: Json + Owned>(key: Str) -> T? {
 }
 
 fn restore_workspace(saved: Workspace) {
+  is_lost = saved.origin is :own(_) and draft.log.events.is_empty()
   match saved.origin {
     :sample(seed) => dataset.load_sample(seed)
-    :own(name) if draft.log.events.is_empty() => toasts.show(
-      "{name} couldn't be kept, so this is the sample again. Load the same events to carry on.",
-      kind: :warning,
-      duration: 0s,  // It stays, since the person's own trail now shows the sample's figures.
-    )
+    :own(name) if is_lost => say_events_are_lost(name)
     :own(_) => draft.load()
   }
+
+  // Events that were kept have been read by now, in the format that they were loaded with. Those
+  // that were lost have to be read that way too, once they're back.
+  if saved.corrections is some(corrections) { draft.restore_corrections(corrections) }
+  if is_lost { draft.revert_corrections() }
 
   dataset.set_pause(saved.pause_minutes)
   dataset.set_merging(saved.is_merging)
@@ -74,6 +78,19 @@ fn restore_workspace(saved: Workspace) {
   dataset.choose_purchase_pages(read_choice(saved))
   pins.restore(saved.pins)
   explorer.restore(saved.trail)
+}
+
+// The notice stays until this is stopped, since the person's own trail shows the sample's figures.
+// Only a toast that has a button can be taken back.
+action say_events_are_lost(name: Text) {
+  restart if running
+
+  _ = await toasts.show_with_button(
+    "{name} couldn't be kept, so this is the sample again. Load the same events to carry on.",
+    "OK",
+    kind: :warning,
+    duration: 0s,
+  )
 }
 
 // A choice that's been damaged gives way to the guess.
@@ -93,6 +110,7 @@ fn read_groups(names: [Text]) -> Groups {
 }
 
 pub fn load_draft() {
+  say_events_are_lost.stop()
   draft.load()
   if Storage.set(:session, events_key, json.encode(draft.snapshot())) { return }
 
@@ -105,6 +123,7 @@ pub fn load_draft() {
 }
 
 pub fn load_new_sample() {
+  say_events_are_lost.stop()
   dataset.load_sample(Random.below(1_000_000))
   explorer.adapt_to_dataset()
 }

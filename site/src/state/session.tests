@@ -211,6 +211,24 @@ test "work that was saved before there were groups still opens" {
   expect tab.texts(css(".chip")) == ["/checkout ×"]
 }
 
+test "corrections that were saved only along with their events still apply" {
+  tab = open_tab("/")
+  tab.click("Use your own events")
+  tab.type("Page events", "ann,2026-12-03 09:00,/a?b")
+  tab.click(tidy_box)
+  tab.click("Explore these events")
+  tab.store(
+    :session,
+    "workspace",
+    `{"origin":{"own":"Your events"},"pause_minutes":30,"purchase_pages":null,`
+      + `"trail":{"pages":["/a?b"],"links":[]},"pins":[]}`,
+  )
+  tab.reload()
+  expect rows(tab, "step") == ["/a?b: 1 visit, 0 later bought · 0%"]
+  tab.click("Use your own events")
+  expect not tab.is_checked(tidy_box)
+}
+
 test "work that was saved before views could be merged opens with the switch off" {
   tab = open_tab("/")
   tab.store(
