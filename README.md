@@ -45,7 +45,8 @@ it, undo that, and add `/product`.
 - The purchase pages are guessed afresh for each set of events: the page `purchase` if there is one,
   or else pages with a name like "order-confirmed" or "thank-you", or else none. Once you change
   them, your choice holds for any events that have all its pages and a match for each of its
-  patterns. Choosing none only holds until other events are loaded.
+  patterns. Choosing none only holds until other events are loaded, and not just the same ones
+  again.
 - New events keep the trail if they have all its pages, and hide any pin whose pages they don't all
   have. They have a group if they have one of its pages.
 - "Later bought" means in the same visit, once the trail has first been completed. A purchase that

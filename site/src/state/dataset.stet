@@ -1,4 +1,5 @@
 // The events that are being explored, and the visits that they make.
+import crc
 import json { Json }
 import text_search
 import ../input/sample
@@ -23,6 +24,9 @@ pub var groups = Groups()
 
 // The purchase pages that were chosen by hand, which outlast any events that lack them.
 pub var chosen_pages: Choice? = none
+
+// If the choice is to have none, the checksum of the events that it was made for.
+pub var cleared_for: u32? = none
 
 pub live name: Text = if @origin is :own(own_name) { own_name } else { "Sample shop" }
 
@@ -66,7 +70,21 @@ pub live suggested_groups =
 pub fn set_pause(minutes: Int) { @pause_minutes = minutes }
 pub fn set_merging(is_on: Bool) { @is_merging = is_on }
 pub fn set_groups(take changed: Groups) { @groups = changed }
-pub fn choose_purchase_pages(take choice: Choice?) { @chosen_pages = choice }
+
+pub fn choose_purchase_pages(take choice: Choice) {
+  @cleared_for = if choice == Choice {} { checksum(@events) } else { none }
+  @chosen_pages = choice
+}
+
+pub fn restore_choice(take choice: Choice?, events_checksum: u32?) {
+  (@chosen_pages, @cleared_for) = (choice, events_checksum)
+}
+
+fn checksum(all: [Event]) -> u32 {
+  var sum: u32 = 0
+  for event in all { sum = crc.crc32(sum, "{event.visitor},{event.time.ms()},{event.page}\n") }
+  sum
+}
 
 pub fn has_pages(names: [Text]) -> Bool { names.all(wanted => @page_names.has(wanted)) }
 pub fn is_real_page(name: Str) -> Bool { @real_pages.any(page => page.name == name) }
@@ -107,7 +125,7 @@ pub fn load(new_origin: Origin, take new_events: List<Event>) {
   (@origin, @events) = (new_origin, new_events)
 
   // Clearing the purchase pages says nothing about other events.
-  if @chosen_pages == Choice {} { @chosen_pages = none }
+  if @chosen_pages == Choice {} and @cleared_for != checksum(@events) { restore_choice(none, none) }
 }
 
 pub fn load_sample(seed: Int) { load(:sample(seed), sample.generate(seed, sample_visitors)) }

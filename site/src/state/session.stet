@@ -23,6 +23,7 @@ data Workspace {
   purchase_patterns: List<Text> = [],
   is_merging: Bool = false,
   corrections: Corrections? = none,  // Older saves have these only along with their events.
+  cleared_for: u32? = none,
 }
 
 Workspace is Json { is_saved = true }
@@ -40,6 +41,7 @@ live workspace = Workspace {
   purchase_patterns: dataset.chosen_pages?.patterns.map(pattern => pattern.text) else [],
   is_merging: dataset.is_merging,
   corrections: draft.corrections,
+  cleared_for: dataset.cleared_for,
 }
 
 task restore {
@@ -75,7 +77,7 @@ fn restore_workspace(saved: Workspace) {
   dataset.set_pause(saved.pause_minutes)
   dataset.set_merging(saved.is_merging)
   dataset.set_groups(read_groups(saved.groups))
-  dataset.choose_purchase_pages(read_choice(saved))
+  dataset.restore_choice(read_choice(saved), saved.cleared_for)
   pins.restore(saved.pins)
   explorer.restore(saved.trail)
 }

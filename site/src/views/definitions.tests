@@ -57,6 +57,16 @@ test "choosing no purchase page outlasts a reload, but not new events" {
   expect tab.texts(css(".chip")) == ["thanks ×"]
 }
 
+test "choosing no purchase page holds for the same events, but not if one of them differs" {
+  tab = open_with(["ann shipping faq thanks"])
+  tab.click(css(".chip-remove"))
+  tab.reload()
+  load(tab, ["ann shipping faq thanks"])
+  expect tab.count(css(".chip")) == 0
+  load(tab, ["ann shipping cart thanks"])
+  expect tab.texts(css(".chip")) == ["thanks ×"]
+}
+
 test "a longer export's new orders count, where each order has a page of its own" {
   week: List<Str> = ["ann shipping /order-received/1", "bo shipping"]
   tab = open_with(week)
