@@ -1,6 +1,6 @@
-// Shoppers who look at a purchase page more than once, and what the page says of them.
+// Which views of a receipt are purchases, and when the order of the lines decides their credit.
 import test_tabs { BrowserTab, css, open_tab }
-import ./views/helpers { add, add_group, load_by_minute, load_lines, rows }
+import ./views/helpers { add, add_group, load_by_minute, load_lines, rows, start_from }
 
 with test_tabs
 
@@ -70,4 +70,20 @@ test "a second look at a receipt doesn't settle what the lines' order decides" {
     == ["In 2 visits, only the order of the lines decides whether they later bought."]
   tab.click("Bought later 1")
   expect tab.texts(css(".visitor")) == ["a"]
+}
+
+test "the lines' order decides nothing if the purchase is in the last step's group" {
+  (pay, thanks) = ("a,09:01,/checkouts/1/pay", "a,09:01,/checkouts/1/thank_you")
+  (first, second) = each((pay, thanks), (thanks, pay))
+  tab = open_tab("/")
+  load_lines(tab, ["visitor,time,page", "a,09:00,/shipping", first, second])
+  add_group(tab, "/checkouts/**")
+  if each(false, true) { tab.click("Merge repeated views") }
+  add(tab, "after", "/checkouts/**")
+  expect rows(tab, "step.last") == ["/checkouts/**: 1 visit, 1 later bought · 100%"]
+  expect tab.count(css(".order")) == 0
+
+  start_from(tab, "/checkouts/**")
+  expect rows(tab, "step") == ["/checkouts/**: 1 visit, 1 later bought · 100%"]
+  expect tab.count(css(".order")) == 0
 }
