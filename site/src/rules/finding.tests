@@ -1,3 +1,5 @@
+import ./groups { Grouping, regroup }
+import ./helpers { groups_of, trail_of }
 import ./visits { Event, divide }
 
 // Each text is a visitor and then the pages of one visit. They take place an hour apart.
@@ -33,3 +35,48 @@ test "a return to buy counts for each earlier visit of that visitor, in whatever
 
 expect find([], Trail("a"), Set.of(["paid"]))
   == Finding { tally: Tally {}, bought_only_before: 0, bought_on_return: 0 }
+
+// Every order in which the lines could have been written, before they're sorted by time.
+fn orders_of(events: [Event]) -> List<List<Event>> {
+  var orders: List<List<Event>> = [[]]
+  for event in events {
+    orders = orders.flat_map(order => List.filled_by(order.size + 1, at => {
+      order[..at] + [event] + order[at..]
+    }))
+  }
+
+  orders
+}
+
+fn find_in(events: [Event], trail: Trail, is_merging: Bool) -> Finding {
+  visit = regroup(divide(events, 30m), Grouping(groups_of("/o/*"), []))[0]
+  find([if is_merging { visit.merged() } else { visit }], trail, Set.of(["/o/paid", "/paid"]))
+}
+
+// The notice doesn't cover ties among the trail's own steps, so it's only exact for a single step.
+test "the notice about order is borne out by trying the lines in every order" {
+  set_time_limit(120s)
+  trail =
+    trail_of(each("/a", "/o/*", "/paid", "/a → /o/*", "/a … /o/*", "/o/* … /a", "/o/* → /o/*"))
+  is_merging = each(false, true)
+  pages = ["/a", "/o/pay", "/o/paid", "/paid"]
+
+  // Every visit of four views, of which the first few are a second before the rest.
+  for choice in 0..4.pow(4) {
+    for early in 0..4 {
+      events = List.filled_by(4, at => Event {
+        visitor: "ann",
+        time: Moment.from_seconds(Int(at >= early)),
+        page: pages[choice / 4.pow(at) % 4],
+      })
+
+      found = find_in(events, trail, is_merging)
+      does_order_decide = orders_of(events).any(order => {
+        find_in(order, trail, is_merging).tally.bought != found.tally.bought
+      })
+
+      if trail.size() == 1 { expect (found.decided_by_order == 1) == does_order_decide }
+      if found.tally.bought == 1 { expect found.decided_by_order == 0 or does_order_decide }
+    }
+  }
+}
