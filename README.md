@@ -150,8 +150,9 @@ The events can't always settle what happened, so each of these rules has a limit
   still in, so two such exports that overlap end to end aren't reversed.
 - **A notice by the headline counts the visits in which only the lines' order decides "later
   bought".** Those are the ones whose last purchase has exactly the same time as the view that first
-  completed the trail, unless that view is itself a purchase. The figures still go by that order.
-  It doesn't cover ties among the trail's own steps, or the figures of neighbors and pins.
+  completed the trail, unless they're credited with a purchase whose page is the last step, or is in
+  its group. The figures still go by that order. It doesn't cover ties among the trail's own steps,
+  or the figures of neighbors and pins.
 - **Each reason for leaving lines out is listed once,** with its number of lines and its first line.
   The commonest comes first, and ties go by first line. Each unknown type of event is a reason, and
   all unreadable or blank times are one. After 50 reasons the rest are one total, in which a rare
@@ -196,9 +197,10 @@ lines, which may not be the order in which they happened.
 - **The headline's counts are the trail's.** Its three outcomes, and "bought on a later visit", each
   count just the visits that they should (finding.stet).
 - **The notice about order counts just the visits whose last purchase has the same time as the view
-  that first completed the trail,** unless that view is itself a purchase. In any other credited
-  visit, that view is a purchase, or a purchase has a later time (finding.stet). It isn't proved
-  that another order would change the answer, and if the last step is a group, it may not.
+  that first completed the trail,** unless they're credited with a purchase whose page is the last
+  step, or is in its group. Any other credited visit has such a purchase, or one with a later time
+  (finding.stet). That another order would change the answer is only tested, for credited visits and
+  for trails of one step. Otherwise it may not, as when the purchase is itself an earlier step.
 - **The headline's range has ends that read differently, and so do its rates if it calls one lower
   or higher** (rates.stet). That's checked on every call, by adding decimal places until it's so.
   That the figures are rounded rightly, and that enough places are always found, is only tested.

@@ -193,7 +193,7 @@ fn Model.outcomes(self) -> List<Int> {
 fn Model.hangs_on_order(self, visit: ModelVisit) -> Bool {
   end = @ends(visit, @trail)[0]
   orders = @orders(visit)
-  not orders.has(end)
+  not orders.any(at => at >= end and visit.names[at] == visit.names[end])
     and orders.map(at => visit.quarter_hours[at]).max() == visit.quarter_hours[end]
 }
 

@@ -52,12 +52,25 @@ spec fn first_completes(end: Int, visit: Visit, trail: Trail) -> Bool {
     }
 }
 
+// From this event on there's a purchase whose page is the trail's last step, or is in its group.
+spec fn buys_in_last_step(
+  from: Int,
+  visit: Visit,
+  trail: Trail,
+  purchase_pages: Set<Text>,
+) -> Bool {
+  any at in from..visit.events.size {
+    is_purchase(at, visit, purchase_pages)
+      and visit.names[visit.view_of(Size(at))] == trail.pages[trail.links.size]
+  }
+}
+
 fn is_decided_by_order(visit: Visit, trail: Trail, purchase_pages: Set<Text>) -> Bool {
-  // The view that first completed the trail isn't a purchase, but has the same time as the last
-  // one.
+  // The view that first completed the trail has the same time as the last purchase, and no
+  // purchase that's credited could itself have been that step.
   claim result == any end, completing in visit.events {
     first_completes(end, visit, trail)
-      and not is_purchase(end, visit, purchase_pages)
+      and not buys_in_last_step(end, visit, trail, purchase_pages)
       and (any at, event in visit.events {
         is_purchase(at, visit, purchase_pages) and event.time == completing.time
       })
@@ -66,12 +79,11 @@ fn is_decided_by_order(visit: Visit, trail: Trail, purchase_pages: Set<Text>) ->
       }
   }
 
-  // In every other visit that's credited, the clock bears it out, unless the view that first
-  // completed the trail is itself a purchase.
+  // In every other visit that's credited, the clock bears it out, unless it has such a purchase.
   claim if buys_later(visit, trail, purchase_pages) and not result {
     any end, completing in visit.events {
       first_completes(end, visit, trail)
-        and (is_purchase(end, visit, purchase_pages) or any at, event in visit.events {
+        and (buys_in_last_step(end, visit, trail, purchase_pages) or any at, event in visit.events {
           is_purchase(at, visit, purchase_pages) and event.time > completing.time
         })
     }
@@ -80,8 +92,14 @@ fn is_decided_by_order(visit: Visit, trail: Trail, purchase_pages: Set<Text>) ->
   purchase = last_purchase(visit, purchase_pages) else return false
   route = earliest_route(visit, trail) else return false
   completed = visit.start_of(route[trail.links.size])
-  visit.events[completed].time == visit.events[purchase].time
-    and not mark_purchases(visit, purchase_pages)[completed]
+  if visit.events[completed].time != visit.events[purchase].time { return false }
+
+  marks = mark_purchases(visit, purchase_pages)
+  for at in completed..marks.size {
+    if marks[at] and visit.names[visit.view_of(at)] == trail.end(:after) { return false }
+  }
+
+  true
 }
 
 pub fn find(visits: [Visit], trail: Trail, purchase_pages: Set<Text>) -> Finding {
@@ -105,6 +123,7 @@ pub fn find(visits: [Visit], trail: Trail, purchase_pages: Set<Text>) -> Finding
   last_bought = last_buying_visits(visits, purchase_pages)
   var finding = Finding { tally: Tally {}, bought_only_before: 0, bought_on_return: 0 }
   for done, visit in visits {
+    invariant is_tally(finding.tally, visits[..done], trail, purchase_pages)
     invariant finding.bought_on_return
       == visits[..done].count(earlier => buys_on_return(earlier, visits, trail, purchase_pages))
 

@@ -50,9 +50,20 @@ test "the notice about order goes by a run's first view, and by the purchase's o
   events = [("a", 0), ("a", 0), ("b", 1), ("/o/1", 1), ("/o/paid", second)].map(
     ((page, at)) => Event { visitor: "ann", time: Moment.from_seconds(at), page }
   )
-  finding = find([merged(divide(events, 30m)[0])], trail_of(each("b", "/o/*")), paid())
+  step = each("b", "/o/*")
+  finding = find([merged(divide(events, 30m)[0])], trail_of(step), paid())
   expect finding.tally == Tally { visits: 1, bought: 1 }
-  expect finding.decided_by_order == in_doubt
+  expect finding.decided_by_order == if step == "b" { in_doubt } else { 0 }
+}
+
+test "a run that goes on until the purchase's time isn't in doubt, if it began earlier" {
+  events = [("a", 0), ("a", 1), ("/o/paid", 1)].map(((page, at)) => Event {
+    visitor: "ann",
+    time: Moment.from_seconds(at),
+    page,
+  })
+
+  expect find([merged(divide(events, 30m)[0])], trail_of("a"), paid()).decided_by_order == 0
 }
 
 test "a run is told as its first page, with any purchase that's in it" {
