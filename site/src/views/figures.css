@@ -34,6 +34,6 @@
 
 .cell { display: inline-flex; gap: 0.75rem; align-items: center; white-space: nowrap; }
 .cell .rate-plot { margin-inline-end: 0.3rem; }
-.rate { min-width: 2.4em; }
+.rate { min-width: 3em; }
 
 .address { white-space: normal; overflow-wrap: anywhere; }
