@@ -45,8 +45,8 @@ it, undo that, and add `/product`.
 - The purchase pages are guessed afresh for each set of events: the page `purchase` if there is one,
   or else pages with a name like "order-confirmed" or "thank-you", or else none. Once you change
   them, your choice holds for any events that have all its pages and a match for each of its
-  patterns. Choosing none only holds until other events are loaded, and not just the same ones
-  again.
+  patterns. Choosing none only holds until other events are loaded. Loading the same ones again
+  keeps it.
 - New events keep the trail if they have all its pages, and hide any pin whose pages they don't all
   have. They have a group if they have one of its pages.
 - "Later bought" means in the same visit, once the trail has first been completed. A purchase that
@@ -137,9 +137,9 @@ The events can't always settle what happened, so each of these rules has a limit
 - **A line with no visitor is left out.** That includes one whose visitor is just `null`,
   `undefined`, `none`, `n/a`, `(not set)`, `-` or `\N`, in any case of letters. Any other stand-in,
   such as `0` or `anonymous`, is taken for one visitor, and joins strangers' visits.
-- **An address needn't begin with `https://` to lose its site's name and its ?query,** if that box is
-  ticked. It's enough that it has a slash, and that what's before the first one has a dot, and only
-  letters of any alphabet, digits, dots, hyphens and perhaps a port. So `index.php/cart` and
+- **An address needn't begin with `https://` to lose its site's name and its ?query,** if that box
+  is ticked. It's enough that it has a slash, and that what's before the first one has a dot, and
+  only letters of any alphabet, digits, dots, hyphens and perhaps a port. So `index.php/cart` and
   `v1.2/cart` both become `/cart` too, while `localhost/cart`, `shop.example` and
   `shop.example?from=mail` stay as they are. The guess at the page's column doesn't take such a cell
   for an address.
@@ -286,7 +286,8 @@ groups, changing one took two or three, and a step one or two. The more pages, t
 million, loading took about 17 seconds, and changing a group three to ten. With 50 MB, flipping the
 switch for merging took under two seconds, whether the events made 7 visits or two million. But the
 list of visits draws every purchase. With ten visits of 43,000 purchases each, loading took about
-two minutes, a step over three, and a flip 11 seconds.
+two minutes, a step over three, and a flip 11 seconds. That takes purchase events, or a page for
+each order.
 
 ## The code
 

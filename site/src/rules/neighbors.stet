@@ -77,6 +77,7 @@ pub fn branches(visits: [Visit], tip: Tip, purchase_pages: Set<Text>) -> Branche
 
     if earliest_route(visit, tip.trail) is none { continue }
     taken = steps_taken(visit, tip, purchase_pages)
+    prove taken.is_empty() == is_dead_end(visit, tip)
     if taken.is_empty() { dead_end.add(outcome(visit, tip.trail, purchase_pages)) }
     add_each(edit tallies, taken)
   }

@@ -25,6 +25,7 @@ pub fn mark_purchases(visit: Visit, purchase_pages: Set<Text>) -> List<Bool> {
       first_views.has(page) == any earlier in 0..at { visit.events[earlier].page == page }
     }
 
+    // So the Map can't fill up, which lets other proofs rely on this call returning.
     invariant first_views.size <= at
 
     is_first = purchase_pages.has(event.page) and not first_views.has(event.page)

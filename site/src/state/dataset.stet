@@ -82,7 +82,10 @@ pub fn restore_choice(take choice: Choice?, events_checksum: u32?) {
 
 fn checksum(all: [Event]) -> u32 {
   var sum: u32 = 0
-  for event in all { sum = crc.crc32(sum, "{event.visitor},{event.time.ms()},{event.page}\n") }
+  for event in all {
+    sum = crc.crc32(sum, "{event.visitor},{event.time.ms()},{event.page}\n")
+  }
+
   sum
 }
 
