@@ -77,7 +77,7 @@ test "a group can hold purchases, and its place decides its pages" {
   }
 }
 
-test "repeats, and the notice about order, go by the real page" {
+test "repeats go by the real page, and a purchase in the last step's group isn't in doubt" {
   tab = open_tab("/")
   lines = ["00,/shipping", "01,/checkouts/1/pay"] + List.filled(2, "01,/checkouts/1/thank_you")
   load_text(tab, "visitor,time,page\n{lines.map(line => "a,2026-12-03 09:{line}").join("\n")}")
@@ -86,7 +86,7 @@ test "repeats, and the notice about order, go by the real page" {
   expect tab.texts(css("p.source")) == ["Your events: 3 page events in 1 visit"]
   add(tab, "after", "/checkouts/**")
   expect rows(tab, "step")[1] == "/checkouts/**: 1 visit, 1 later bought · 100%"
-  expect tab.has_text(css(".order"), "In 1 visit, only the order")
+  expect tab.count(css(".order")) == 0
   add(tab, "after", "/checkouts/**")
   expect rows(tab, "step")[2] == "/checkouts/**: 1 visit, 1 later bought · 100%"
   expect tab.count(css(".order")) == 0

@@ -87,3 +87,17 @@ test "the lines' order decides nothing if the purchase is in the last step's gro
   expect rows(tab, "step") == ["/checkouts/**: 1 visit, 1 later bought · 100%"]
   expect tab.count(css(".order")) == 0
 }
+
+test "it still decides if that purchase isn't credited, or if it's outside the group" {
+  tab = open_tab("/")
+  load_lines(tab, [
+    "visitor,time,page",
+    "a,09:00,/shipping", "a,09:01,/checkouts/1/pay", "a,09:01,/thank_you",
+    "b,09:01,/checkouts/2/thank_you", "b,09:01,/shipping", "b,09:01,/checkouts/3/pay",
+  ])
+  add_group(tab, "/checkouts/**")
+  if each(false, true) { tab.click("Merge repeated views") }
+  add(tab, "after", "/checkouts/**")
+  expect tab.texts(css(".outcomes dd")) == ["1", "1", "0", "0"]
+  expect tab.has_text(css(".order"), "In 2 visits, only the order")
+}
