@@ -1,5 +1,5 @@
 import test_tabs { css, open_tab }
-import ./views/helpers { add_group, open_product_shop, open_small_shop, open_with }
+import ./views/helpers { add_group, headline_text, open_product_shop, open_small_shop, open_with }
 
 with test_tabs
 
@@ -11,7 +11,7 @@ test "the page opens on the sample's shipping page" {
 test "the sample keeps its figures, and has no notice about order" {
   tab = open_tab("/")
   expect tab.texts(css("p.source")) == ["Sample shop: 15,746 page events in 4,010 visits"]
-  expect tab.texts(css(".finding h2")) == ["1,053 visits saw /shipping. 13% later bought."]
+  expect headline_text(tab) == "1,053 visits saw /shipping. 13% later bought."
   expect tab.texts(css(".outcomes dd")) == ["141", "130", "782", "38"]
   expect tab.count(css(".order")) == 0
 }

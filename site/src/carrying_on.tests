@@ -1,7 +1,7 @@
 // Draws ways of working with an export, and expects the same page after a reload and loading again.
 import random { Rng }
 import test_tabs { BrowserTab, css, open_tab, wait }
-import ./views/helpers { add_group, choose_purchase, open_file }
+import ./views/helpers { add_group, choose_purchase, explore, open_file }
 
 with test_tabs
 
@@ -61,7 +61,7 @@ test "whatever was chosen, the same events give the same page after a reload" {
 
   chosen = fields(tab)
   tab.set_storage_full(is_lost)
-  tab.click("Explore these events")
+  explore(tab)
   tab.set_storage_full(false)
 
   if rng.chance(0.5) { add_group(tab, "/p/*") }
@@ -87,7 +87,7 @@ test "whatever was chosen, the same events give the same page after a reload" {
 
   open_file(tab, text)
   expect fields(tab) == chosen
-  tab.click("Explore these events")
+  explore(tab)
   expect work(tab) == before
   wait(1s)
   expect not tab.screen().contains("this is the sample again")
@@ -98,7 +98,7 @@ test "a correction that isn't loaded yet outlasts a reload, and leaves the figur
   (tab, text) = (open_tab("/"), draw_export(edit rng))
   if each(true, false) {
     open_file(tab, text)
-    tab.click("Explore these events")
+    explore(tab)
   }
 
   before = work(tab)

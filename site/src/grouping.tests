@@ -1,12 +1,11 @@
 // Groups the pages of a shop that was counted by hand, and reads back what the page says.
 import test_tabs { BrowserTab, css, open_blank_tab, open_tab }
 import ./views/helpers {
-  add, add_group, group_rows, load_by_minute, load_text, open_product_shop, rows, start_from,
+  add, add_group, group_rows, header, headline_text, load, open_product_shop, open_with,
+  open_with_lines, rows, start_from,
 }
 
 with test_tabs
-
-fn headline(tab: BrowserTab) -> Text { tab.texts(css(".finding h2"))[0] }
 
 fn starts_found(tab: BrowserTab, search: Str) -> List<Text> {
   tab.type("Start from any page", search)
@@ -39,15 +38,14 @@ test "a group replaces its pages as a neighbor, a step and a start" {
   tab.click("Right before")
   add(tab, "before", "/products/*")
   add(tab, "before", "/products/*")
-  expect headline(tab)
+  expect headline_text(tab)
     == "1 visit saw /products/*, then /products/*, then /shipping. 100% later bought."
   expect tab.texts(css(".story .taken")) == ["1 /products/hat", "2 /products/mug", "3 /shipping"]
   expect starts_found(tab, "mug") == ["/products/*"]
 }
 
 test "Enter starts from the group of the page with exactly that name, over a busier match" {
-  tab = open_tab("/")
-  load_by_minute(tab, ["a /p/1 /old/p/1", "b /old/p/1"])
+  tab = open_with(["a /p/1 /old/p/1", "b /old/p/1"])
   add_group(tab, "/p/*")
   start_from(tab, "/p/1")
   expect tab.texts(css(".step .name")) == ["/p/*"]
@@ -59,7 +57,7 @@ test "a group can hold purchases, and its place decides its pages" {
   add_group(tab, "/checkouts/**")
   expect group_rows(tab) == ["/checkouts/**: 5 pages, 3 visits"]
   add(tab, "after", "/checkouts/**")
-  expect headline(tab) == "3 visits saw /shipping, then /checkouts/**. 33% later bought."
+  expect headline_text(tab) == "3 visits saw /shipping, then /checkouts/**. 33% later bought."
   expect tab.texts(css(".outcomes dd")) == ["1", "1", "1", "0"]
   expect tab.has_text(css(".verdict"), "the 40% of all visits")
 
@@ -70,7 +68,7 @@ test "a group can hold purchases, and its place decides its pages" {
   for _ in 0..2 {
     expect group_rows(tab)
       == ["/checkouts/*/thank_you: 2 pages, 2 visits", "/checkouts/**: 3 pages, 3 visits"]
-    expect headline(tab) == "3 visits saw /shipping, then /checkouts/**. 33% later bought."
+    expect headline_text(tab) == "3 visits saw /shipping, then /checkouts/**. 33% later bought."
     expect tab.texts(css(".outcomes dd")) == ["1", "1", "1", "0"]
     expect rows(tab, "after")[0] == "/checkouts/*/thank_you: 1 visit, 1 later bought · 100%"
     tab.reload()
@@ -78,9 +76,8 @@ test "a group can hold purchases, and its place decides its pages" {
 }
 
 test "repeats go by the real page, and a purchase in the last step's group isn't in doubt" {
-  tab = open_tab("/")
-  lines = ["00,/shipping", "01,/checkouts/1/pay"] + List.filled(2, "01,/checkouts/1/thank_you")
-  load_text(tab, "visitor,time,page\n{lines.map(line => "a,2026-12-03 09:{line}").join("\n")}")
+  thanks = "a,09:01,/checkouts/1/thank_you"
+  tab = open_with_lines([header, "a,09:00,/shipping", "a,09:01,/checkouts/1/pay", thanks, thanks])
   expect tab.texts(css("p.source")) == ["Your events: 3 page events in 1 visit"]
   add_group(tab, "/checkouts/**")
   expect tab.texts(css("p.source")) == ["Your events: 3 page events in 1 visit"]
@@ -137,9 +134,9 @@ test "new events keep the groups, and the trail if each of its groups has a page
   add_group(tab, "/products/*")
   add_group(tab, "/help/*")
   add(tab, "before", "/products/*")
-  load_by_minute(tab, ["f /products/cup /shipping"])
+  load(tab, ["f /products/cup /shipping"])
   expect tab.texts(css(".step .name")) == ["/products/*", "/shipping"]
-  load_by_minute(tab, ["g /cart /help/shipping", "h /cart"])
+  load(tab, ["g /cart /help/shipping", "h /cart"])
   expect tab.texts(css(".step .name")) == ["/help/*"]
   expect group_rows(tab) == ["/products/*: 0 pages, 0 visits", "/help/*: 1 page, 1 visit"]
 }
@@ -160,7 +157,7 @@ test "the trail follows its pages into a group, and pins wait for their steps to
   expect own_pins(tab) == ["/products/hat, later /shipping: 2, 1"]
 
   add_group(tab, "/products/*")
-  expect headline(tab) == "3 visits saw /products/*, later /shipping. 33% later bought."
+  expect headline_text(tab) == "3 visits saw /products/*, later /shipping. 33% later bought."
   expect tab.has_text(css(".toast"), "the trail has become /products/* … /shipping.")
   expect tab.is_disabled("Undo") and own_pins(tab) == []
   expect tab.texts(css(".hidden-pins"))
@@ -192,8 +189,7 @@ test "a pin isn't said to be hidden by the groups if these events lack one of it
 }
 
 test "a group's pages can be seen, busiest first" {
-  tab = open_tab("/")
-  load_by_minute(tab, ["a /p/1 /p/2 /p/1 /p/1 /p/x/y", "b /p/2 /p/3", "c /p/2 /p/3"])
+  tab = open_with(["a /p/1 /p/2 /p/1 /p/1 /p/x/y", "b /p/2 /p/3", "c /p/2 /p/3"])
   add_group(tab, "/p/*")
   tab.click("See the 3 pages in /p/*")
   expect tab.texts(css(".page-list td")) == ["/p/2", "3", "/p/3", "2", "/p/1", "1"]
@@ -205,8 +201,7 @@ test "groups are suggested in plain sight, from the pages that are in none" {
   pages = [("/p/#", 6), ("/o/#/pay", 5), ("/o/#/done", 5), ("/blog/#", 4), ("/#", 5)].flat_map(
     ((page, count)) => List.filled_by(count, at => page.replace("#", "{at + 1}"))
   )
-  tab = open_tab("/")
-  load_by_minute(tab, ["a /shipping {pages.join(" ")}"])
+  tab = open_with(["a /shipping {pages.join(" ")}"])
   expect tab.texts(css(".suggestion b")) == ["/p/*", "/o/*/done", "/o/*/pay"]
   expect tab.texts(css(".suggestion small")) == ["6 pages", "5 pages", "5 pages"]
   expect group_rows(tab) == []
@@ -244,7 +239,7 @@ test "groups fit a phone, and can be moved by two taps" {
   tab.resize(360, 800)
   tab.visit("/")
   long = "/{"very-long".repeat(10)}"
-  load_by_minute(tab, ["a /shipping {List.filled_by(5, at => "{long}/{at}").join(" ")}"])
+  load(tab, ["a /shipping {List.filled_by(5, at => "{long}/{at}").join(" ")}"])
   expect tab.count(css(".suggestion")) == 1 and not tab.overflows_horizontally(css("html"))
   tab.tap(css(".suggestion"))
   add_group(tab, "/**")

@@ -1,6 +1,9 @@
 // Merges repeated views in a shop that was counted by hand, and reads back what the page says.
 import test_tabs { BrowserTab, css, open_blank_tab, open_tab }
-import ./views/helpers { add, add_group, group_rows, load_by_minute, load_text, rows, start_from }
+import ./views/helpers {
+  add, add_group, group_rows, header, headline_text, load, open_with, open_with_lines, rows,
+  start_from,
+}
 
 with test_tabs
 
@@ -14,12 +17,6 @@ const shop: List<Text> = [
   "e /thanks /shipping /shipping /cart",
 ]
 
-fn open_shop() -> BrowserTab {
-  tab = open_tab("/")
-  load_by_minute(tab, shop)
-  tab
-}
-
 fn make_trail(tab: BrowserTab, pages: [Str]) {
   start_from(tab, pages[0])
   for page in pages[1..] { add(tab, "after", page) }
@@ -28,7 +25,7 @@ fn make_trail(tab: BrowserTab, pages: [Str]) {
 fn last_step(tab: BrowserTab) -> Text { rows(tab, "step.last")[0] }
 
 fn open_with_pinned_trail() -> BrowserTab {
-  tab = open_shop()
+  tab = open_with(shop)
   add_group(tab, "/products/*")
   make_trail(tab, ["/sale", "/products/*", "/cart"])
   tab.click("Pin")
@@ -47,8 +44,7 @@ test "the trail, its pin, the download and the list of visits follow the switch"
   expect pin_counts(tab) == ["1", "0"]
 
   tab.click(merge)
-  expect tab.texts(css(".finding h2"))
-    == ["2 visits saw /sale, then /products/*, then /cart. 50% later bought."]
+  expect headline_text(tab) == "2 visits saw /sale, then /products/*, then /cart. 50% later bought."
   expect last_step(tab) == "/cart: 2 visits, 1 later bought · 50%"
   expect pin_counts(tab) == ["2", "1"]
   tab.click("Download CSV")
@@ -67,7 +63,7 @@ test "the switch outlasts a reload and new events, in this tab only" {
   tab.click(merge)
   tab.reload()
   expect tab.is_checked(merge) and last_step(tab) == "/cart: 2 visits, 1 later bought · 50%"
-  load_by_minute(tab, shop)
+  load(tab, shop)
   expect tab.is_checked(merge) and last_step(tab) == "/cart: 2 visits, 1 later bought · 50%"
   expect not open_tab("/").is_checked(merge)
 
@@ -77,7 +73,7 @@ test "the switch outlasts a reload and new events, in this tab only" {
 }
 
 test "a group no longer comes right after itself" {
-  tab = open_shop()
+  tab = open_with(shop)
   add_group(tab, "/products/*")
   start_from(tab, "/products/*")
   expect rows(tab, "after") == [
@@ -97,12 +93,12 @@ test "a group no longer comes right after itself" {
 }
 
 test "the switch leaves the trail and its history alone, even with no visits" {
-  tab = open_shop()
+  tab = open_with(shop)
   add_group(tab, "/products/*")
   make_trail(tab, ["/products/*", "/products/*"])
   expect last_step(tab) == "/products/*: 3 visits, 1 later bought · 33%"
   tab.click(merge)
-  expect tab.texts(css(".finding h2")) == ["No visit saw /products/*, then /products/*."]
+  expect headline_text(tab) == "No visit saw /products/*, then /products/*."
 
   tab.click("right after step 1")
   expect tab.texts(css(".visitor")) == ["c"]
@@ -119,7 +115,7 @@ test "the switch leaves the trail and its history alone, even with no visits" {
 }
 
 test "with no groups, only views of the same page are merged" {
-  tab = open_shop()
+  tab = open_with(shop)
   expect tab.texts(css(".outcomes dd")) == ["1", "1", "2", "0"]
   tab.click(merge)
   expect last_step(tab) == "/shipping: 4 visits, 1 later bought · 25%"
@@ -140,16 +136,11 @@ test "with no groups, only views of the same page are merged" {
 }
 
 test "visits are divided before any merging" {
-  tab = open_tab("/")
-  lines: List<Str> = [
-    "visitor,time,page",
-    "a,2026-12-03 09:00,/shipping",
-    "a,2026-12-03 09:20,/shipping",
-    "a,2026-12-03 09:40,/cart",
-    "b,2026-12-03 09:00,/shipping",
-    "b,2026-12-03 10:00,/shipping",
-  ]
-  load_text(tab, lines.join("\n"))
+  tab = open_with_lines([
+    header,
+    "a,09:00,/shipping", "a,09:20,/shipping", "a,09:40,/cart",
+    "b,09:00,/shipping", "b,10:00,/shipping",
+  ])
   tab.click(merge)
   expect tab.texts(css("p.source")) == ["Your events: 5 page events in 3 visits"]
   expect last_step(tab) == "/shipping: 3 visits, 0 later bought · 0%"
@@ -162,8 +153,7 @@ test "visits are divided before any merging" {
 }
 
 test "a purchase inside a run still counts, and is marked on the run" {
-  tab = open_tab("/")
-  load_by_minute(tab, [
+  tab = open_with([
     "a /shipping /o/pay /o/thanks",
     "b /o/pay /o/thanks /shipping",
     "c /shipping /o/pay",
@@ -178,7 +168,7 @@ test "a purchase inside a run still counts, and is marked on the run" {
 }
 
 test "the switch can be flipped by the keys alone, and Undo's keys work from it" {
-  tab = open_shop()
+  tab = open_with(shop)
   add(tab, "after", "/shipping")
   tab.press_in(css(".definitions select"), "tab")
   expect tab.is_focused(merge)
@@ -194,7 +184,7 @@ test "the switch fits a phone, and can be tapped" {
   tab.add_touch_screen()
   tab.resize(360, 800)
   tab.visit("/")
-  load_by_minute(tab, shop)
+  load(tab, shop)
   tab.tap(merge)
   expect tab.texts(css(".story .taken"))
     == ["1 /shipping", "1 /shipping +1", "1 /shipping", "1 /shipping +1"]

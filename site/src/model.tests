@@ -5,7 +5,9 @@ import random { Rng }
 import test_tabs { BrowserTab, css, open_tab }
 import ./rules/helpers as rule_helpers { model_ends, model_matches }
 import ./rules/trail { Link, Side, Trail }
-import ./views/helpers { add, add_group, choose_purchase, group_rows, load_text, open_groups, rows }
+import ./views/helpers {
+  add, add_group, choose_purchase, group_rows, headline_text, load_text, open_groups, rows,
+}
 
 // With so few visitors, times and pages, there are many ties, repeats and pauses at the limit.
 const quarter_hours_in_log = 12
@@ -304,7 +306,7 @@ fn compare(tab: BrowserTab, model: Model) {
   expect counts_in(tab, "after") == model.neighbor_rows(:after)
 
   (followers, outcomes) = (model.followers(model.trail), model.outcomes())
-  expect tab.texts(css(".finding h2"))[0].cut(' ').0
+  expect headline_text(tab).cut(' ').0
     == if followers.is_empty() { "No" } else { "{followers.size}" }
   expect tab.texts(css(".outcomes dd")) == if followers.is_empty() { [] } else { written(outcomes) }
   expect tab.texts(css(".evidence [role=tab] .badge")) == written([followers.size] + outcomes[..3])

@@ -1,32 +1,29 @@
 // Shops whose rates are low, or close together, and how the page writes those.
 import test_tabs { BrowserTab, css, open_tab }
-import ./views/helpers { load_file, rows }
+import ./views/helpers { explore, open_file, rows, visits_text }
 
 with test_tabs
 
 // Each part of the shop is a page, its visits, and how many of those then saw /thanks.
-fn open_shop(parts: [(Str, Int, Int)]) -> BrowserTab {
-  var text = "visitor,time,page\n"
-  for (page, visits, bought) in parts {
-    for number in 0..visits {
-      text.add("{page[1..2]}{number},1796306700,{page}\n")
-      if number < bought { text.add("{page[1..2]}{number},1796306760,/thanks\n") }
-    }
-  }
+fn open_with_counts(parts: [(Str, Int, Int)]) -> BrowserTab {
+  visits = parts.flat_map(((page, count, bought)) => List.filled_by(count, number => {
+    "{page[1..2]}{number} {page}{if number < bought { " /thanks" } else { "" }}"
+  }))
 
   tab = open_tab("/")
-  load_file(tab, text)
+  open_file(tab, visits_text(visits))
+  explore(tab)
   tab
 }
 
-fn headline(tab: BrowserTab) -> Text {
+fn rate_and_verdict(tab: BrowserTab) -> Text {
   tab.texts(css(".finding h2 em, .verdict > span:last-child")).join(" ")
 }
 
 test "a real shop's rates have a decimal place, in the download too" {
   set_time_limit(120s)
-  tab = open_shop([("/shipping", 20_000, 340), ("/home", 40_000, 1100)])
-  expect headline(tab)
+  tab = open_with_counts([("/shipping", 20_000, 340), ("/home", 40_000, 1100)])
+  expect rate_and_verdict(tab)
     == "1.7% later bought. That's lower than the 2.4% of all visits that bought. "
       + "Allowing for chance, the rate is likely 1.5% to 1.9%."
   expect rows(tab, "step") == ["/shipping: 20,000 visits, 340 later bought · 1.7%"]
@@ -40,8 +37,8 @@ test "a real shop's rates have a decimal place, in the download too" {
 
 test "rates that would read the same get a decimal place in the headline alone" {
   set_time_limit(240s)
-  tab = open_shop([("/shipping", 100_000, 19_600), ("/home", 100_000, 20_400)])
-  expect headline(tab)
+  tab = open_with_counts([("/shipping", 100_000, 19_600), ("/home", 100_000, 20_400)])
+  expect rate_and_verdict(tab)
     == "19.6% later bought. That's lower than the 20.0% of all visits that bought. "
       + "Allowing for chance, the rate is likely 19.4% to 19.8%."
   expect rows(tab, "step") == ["/shipping: 100,000 visits, 19,600 later bought · 20%"]

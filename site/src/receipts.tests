@@ -1,22 +1,20 @@
 // Which views of a receipt are purchases, and when the order of the lines decides their credit.
 import test_tabs { BrowserTab, css, open_tab }
-import ./views/helpers { add, add_group, load_by_minute, load_lines, rows, start_from }
+import ./views/helpers {
+  add, add_group, header, headline_text, open_with, open_with_lines, rows, start_from,
+}
 
 with test_tabs
 
-fn open_order_shop() -> BrowserTab {
-  tab = open_tab("/")
-  load_by_minute(tab, [
-    "a /orders/1001/thanks /shipping /orders/1001/thanks",
-    "b /orders/1002/thanks /shipping /orders/1003/thanks",
-    "c /shipping /orders/1004/thanks /orders/1004/thanks",
-    "d /shipping",
-  ])
-  tab
-}
+const order_shop: List<Text> = [
+  "a /orders/1001/thanks /shipping /orders/1001/thanks",
+  "b /orders/1002/thanks /shipping /orders/1003/thanks",
+  "c /shipping /orders/1004/thanks /orders/1004/thanks",
+  "d /shipping",
+]
 
 test "going back to a receipt isn't another purchase" {
-  tab = open_order_shop()
+  tab = open_with(order_shop)
   expect tab.texts(css(".outcomes dd")) == ["2", "1", "1", "0"]
   expect tab.has_text(css(".verdict"), "the 75% of all visits")
   expect rows(tab, "after")[0] == "/orders/1001/thanks: 1 visit, 0 later bought · 0%"
@@ -27,18 +25,17 @@ test "going back to a receipt isn't another purchase" {
 }
 
 test "a receipt goes by its real page, whatever the groups and the merging" {
-  tab = open_order_shop()
+  tab = open_with(order_shop)
   add_group(tab, "/orders/**")
   if each(false, true) { tab.click("Merge repeated views") }
-  expect tab.texts(css(".finding h2")) == ["4 visits saw /shipping. 50% later bought."]
+  expect headline_text(tab) == "4 visits saw /shipping. 50% later bought."
   expect tab.texts(css(".outcomes dd")) == ["2", "1", "1", "0"]
   expect rows(tab, "after")[0] == "/orders/**: 3 visits, 2 later bought · 67%"
 }
 
 test "a receipt counts again on a later visit, and a second look can be a step" {
-  tab = open_tab("/")
-  load_lines(tab, [
-    "visitor,time,page",
+  tab = open_with_lines([
+    header,
     "a,09:00,/thanks", "a,09:01,/shipping", "a,09:02,/thanks",
     "b,09:00,/thanks", "b,11:00,/shipping", "b,11:01,/thanks",
   ])
@@ -50,8 +47,7 @@ test "a receipt counts again on a later visit, and a second look can be a step" 
 }
 
 test "a purchase event counts every time" {
-  tab = open_tab("/")
-  load_lines(tab, [
+  tab = open_with_lines([
     "visitor,time,event,page",
     "a,09:00,purchase,", "a,09:01,page_view,/shipping", "a,09:02,purchase,",
   ])
@@ -59,9 +55,8 @@ test "a purchase event counts every time" {
 }
 
 test "a second look at a receipt doesn't settle what the lines' order decides" {
-  tab = open_tab("/")
-  load_lines(tab, [
-    "visitor,time,page",
+  tab = open_with_lines([
+    header,
     "a,09:00,/shipping", "a,09:00,/thanks", "a,09:04,/thanks",
     "b,09:00,/thanks", "b,09:00,/shipping", "b,09:00,/thanks", "b,09:00,/shipping",
   ])
@@ -75,8 +70,7 @@ test "a second look at a receipt doesn't settle what the lines' order decides" {
 test "the lines' order decides nothing if the purchase is in the last step's group" {
   (pay, thanks) = ("a,09:01,/checkouts/1/pay", "a,09:01,/checkouts/1/thank_you")
   (first, second) = each((pay, thanks), (thanks, pay))
-  tab = open_tab("/")
-  load_lines(tab, ["visitor,time,page", "a,09:00,/shipping", first, second])
+  tab = open_with_lines([header, "a,09:00,/shipping", first, second])
   add_group(tab, "/checkouts/**")
   if each(false, true) { tab.click("Merge repeated views") }
   add(tab, "after", "/checkouts/**")
@@ -89,9 +83,8 @@ test "the lines' order decides nothing if the purchase is in the last step's gro
 }
 
 test "it still decides if that purchase isn't credited, or if it's outside the group" {
-  tab = open_tab("/")
-  load_lines(tab, [
-    "visitor,time,page",
+  tab = open_with_lines([
+    header,
     "a,09:00,/shipping", "a,09:01,/checkouts/1/pay", "a,09:01,/thank_you",
     "b,09:01,/checkouts/2/thank_you", "b,09:01,/shipping", "b,09:01,/checkouts/3/pay",
   ])

@@ -1,91 +1,92 @@
 // Pastes untidy exports into a fresh page, and reads back what it says before and after loading.
 import random
 import test_tabs { BrowserTab, css, open_tab }
-import ./views/helpers { add, rows, start_from }
+import ./views/helpers {
+  add, explore, header, headline_text, open_pasted, open_with_lines, paste, rows, start_from,
+}
 
 with test_tabs
 
-const header = "visitor,time,page"
-
-// Semicolons separate the lines, and a time such as 09:00 is on December 3.
-fn paste(lines: Str) -> BrowserTab {
-  tab = open_tab("/")
-  tab.click("Use your own events")
-  tab.type("Page events", lines.replace("; ", "\n").replace(",09:", ",2026-12-03 09:"))
-  tab
-}
-
-// Loads what was pasted, and returns the headline.
-fn explore(tab: BrowserTab) -> Text {
-  tab.click("Explore these events")
-  tab.texts(css(".finding h2"))[0]
-}
-
 test "strangers with no visitor don't become one visit" {
-  tab = paste(
-    "{header}; null,09:00,/shipping; null,09:01,/thanks; (not set),09:00,/shipping; "
-      + "NULL,09:02,/cart; a,09:00,/shipping; nullah,09:00,/shipping"
-  )
+  tab = open_pasted([
+    header,
+    "null,09:00,/shipping",
+    "null,09:01,/thanks",
+    "(not set),09:00,/shipping",
+    "NULL,09:02,/cart",
+    "a,09:00,/shipping",
+    "nullah,09:00,/shipping",
+  ])
   expect tab.texts(css(".preview b")) == ["2 page events read.", "4 lines will be left out."]
   expect tab.texts(css(".skipped li")) == ["4 lines with no visitor (first, line 2)"]
-  expect explore(tab) == "2 visits saw /shipping. 0% later bought."
+  explore(tab)
+  expect headline_text(tab) == "2 visits saw /shipping. 0% later bought."
 }
 
 test "overlapping exports don't break a trail of pages right after each other" {
-  export = "a,09:00,/shipping; a,09:01,/cart; a,09:02,/thanks"
-  tab = paste("{header}; {export}; {export}")
+  export: List<Text> = ["a,09:00,/shipping", "a,09:01,/cart", "a,09:02,/thanks"]
+  tab = open_pasted([Text(header)] + export + export)
   expect tab.texts(css(".preview b")) == ["3 page events read.", "3 lines will be left out."]
   expect tab.texts(css(".skipped li"))
     == ["3 lines with a repeat of the view just before (first, line 5)"]
-  _ = explore(tab)
+  explore(tab)
   add(tab, "after", "/cart")
   add(tab, "after", "/thanks")
-  expect tab.texts(css(".finding h2"))
-    == ["1 visit saw /shipping, then /cart, then /thanks. 100% later bought."]
+  expect headline_text(tab) == "1 visit saw /shipping, then /cart, then /thanks. 100% later bought."
 }
 
 test "a view isn't a repeat after another page, at another time or by another visitor" {
-  tab = paste(
-    "{header}; a,09:00,/shipping; a,09:00,/cart; a,09:00,/shipping; a,09:01,/shipping; "
-      + "b,09:01,/shipping"
-  )
+  tab = open_pasted([
+    header,
+    "a,09:00,/shipping",
+    "a,09:00,/cart",
+    "a,09:00,/shipping",
+    "a,09:01,/shipping",
+    "b,09:01,/shipping",
+  ])
   expect tab.texts(css(".preview b")) == ["5 page events read."]
 }
 
 test "the headline says in how many visits only the lines' order decides" {
-  tab = paste(
-    "{header}; a,09:05,/thanks; a,09:05,/shipping; b,09:03,/thanks; b,09:02,/shipping; "
-      + "c,09:01,/shipping; c,09:01,/thanks; a,09:00,/home"
-  )
-  expect explore(tab) == "3 visits saw /shipping. 67% later bought."
+  tab = open_with_lines([
+    header,
+    "a,09:05,/thanks",
+    "a,09:05,/shipping",
+    "b,09:03,/thanks",
+    "b,09:02,/shipping",
+    "c,09:01,/shipping",
+    "c,09:01,/thanks",
+    "a,09:00,/home",
+  ])
+  expect headline_text(tab) == "3 visits saw /shipping. 67% later bought."
   expect tab.texts(css(".finding .order b"))
     == ["In 2 visits, only the order of the lines decides whether they later bought."]
   add(tab, "after", "/thanks")
-  expect tab.texts(css(".finding h2"))
-    == ["2 visits saw /shipping, then /thanks. 100% later bought."]
+  expect headline_text(tab) == "2 visits saw /shipping, then /thanks. 100% later bought."
   expect tab.count(css(".order")) == 0
 }
 
 test "the lines' order decides nothing if there's another purchase later" {
-  tab = paste("{header}; d,09:00,/shipping; d,09:00,/thanks/1; d,09:04,/thanks/2")
-  expect explore(tab) == "1 visit saw /shipping. 100% later bought."
+  tab = open_with_lines([header, "d,09:00,/shipping", "d,09:00,/thanks/1", "d,09:04,/thanks/2"])
+  expect headline_text(tab) == "1 visit saw /shipping. 100% later bought."
   expect tab.count(css(".order")) == 0
 }
 
 test "purchases don't vanish among the lines left out" {
-  tab = paste(
-    "visitor,time,event,page; a,09:00,page_viewed,/shipping; b,09:01,paid,/checkout; "
-      + "a,09:01,clicked,/shipping; a,09:02,clicked,/shipping; a,09:03,clicked,/shipping; "
-      + "a,09:04,checkout_completed,/checkout; b,09:00,page_viewed,/shipping; "
-      + "b,soon,page_viewed,/cart; b,later,page_viewed,/cart"
-  )
+  tab = open_pasted([
+    "visitor,time,event,page", "a,09:00,page_viewed,/shipping", "b,09:01,paid,/checkout",
+    "a,09:01,clicked,/shipping", "a,09:02,clicked,/shipping", "a,09:03,clicked,/shipping",
+    "a,09:04,checkout_completed,/checkout", "b,09:00,page_viewed,/shipping",
+    "b,soon,page_viewed,/cart", "b,later,page_viewed,/cart",
+  ])
   expect tab.texts(css(".preview b")) == ["3 page events read.", "6 lines will be left out."]
   expect tab.texts(css(".skipped li")) == [
     "3 lines with the unknown event type “clicked” (first, line 4)",
     "2 lines with an unreadable time, such as “soon” in place of 2026-12-03 14:05 (first, line 9)",
     "1 line with the unknown event type “paid” (first, line 3)",
   ]
-  expect explore(tab) == "2 visits saw /shipping. 50% later bought."
+  explore(tab)
+  expect headline_text(tab) == "2 visits saw /shipping. 50% later bought."
 }
 
 // A line that's left out for the reason with this number. Most reasons are written in two ways.
@@ -103,14 +104,13 @@ fn line_for(reason: Int, second: Int) -> Text {
 
 test "every line that's left out is counted under one reason, however many there are" {
   set_time_limit(120s)
-  tab = paste("")
+  tab = open_tab("/")
   for kinds in [1, 4, 9, 49, 50, 51, 52, 80] {
     var rng = random.new(kinds)
     var drawn = List.filled_by(kinds, kind => kind) + List.filled_by(kinds, _ => rng.below(kinds))
     rng.shuffle(edit drawn)
     lines = List.filled_by(drawn.size, at => line_for(drawn[at], at))
-    tab.type("Page events", "")
-    tab.paste("Page events", "visitor,time,event,page\nbo,1796306700,view,/a\n{lines.join("\n")}")
+    paste(tab, "visitor,time,event,page\nbo,1796306700,view,/a\n{lines.join("\n")}")
 
     // Each reason's number of lines, and its first.
     reasons = List
@@ -129,23 +129,23 @@ test "every line that's left out is counted under one reason, however many there
 }
 
 test "with no header, clicks and purchases don't become page views" {
-  tab = paste(
-    each(
-      "a,09:00,page_view,/shipping; a,09:01,click,/shipping; a,09:02,purchase,/checkout",
-      "page_view,a,09:00,/shipping; click,a,09:01,/shipping; purchase,a,09:02,/checkout",
-      "a,09:00,/shipping,page_view; a,09:01,/shipping,click; a,09:02,/checkout,purchase",
-    )
+  lines: List<Text> = each(
+    ["a,09:00,page_view,/shipping", "a,09:01,click,/shipping", "a,09:02,purchase,/checkout"],
+    ["page_view,a,09:00,/shipping", "click,a,09:01,/shipping", "purchase,a,09:02,/checkout"],
+    ["a,09:00,/shipping,page_view", "a,09:01,/shipping,click", "a,09:02,/checkout,purchase"],
   )
+  tab = open_pasted(lines)
   expect tab.texts(css(".preview b")) == ["2 page events read.", "1 line will be left out."]
   expect tab.texts(css(".skipped li"))
     == ["1 line with the unknown event type “click” (first, line 2)"]
-  expect explore(tab) == "1 visit saw /shipping. 100% later bought."
+  explore(tab)
+  expect headline_text(tab) == "1 visit saw /shipping. 100% later bought."
 }
 
 test "the type's column can be corrected and chosen again, even if the first lines lack it" {
-  tab = paste("")
+  tab = open_tab("/")
   lines = List.filled_by(60, visitor => "v{visitor},1796306700,/shipping\n")
-  tab.paste("Page events", "{lines.join("")}a,1796306700,/a,click\na,1796306701,/a,pageview")
+  paste(tab, "{lines.join("")}a,1796306700,/a,click\na,1796306701,/a,pageview")
   expect tab.texts(css(".read b")) == ["61 page events read."]
   tab.type("Event type", "None")
   expect tab.texts(css(".read b")) == ["62 page events read."]
@@ -154,26 +154,34 @@ test "the type's column can be corrected and chosen again, even if the first lin
 }
 
 test "a Thanksgiving sale isn't guessed to be a purchase" {
-  tab = paste(
-    "{header}; a,09:00,/shipping; a,09:01,/thanksgiving-sale; b,09:00,/shipping; b,09:01,/thanks; "
-      + "c,09:00,/shipping; c,09:01,/thanks/123"
-  )
-  expect explore(tab) == "3 visits saw /shipping. 67% later bought."
+  tab = open_with_lines([
+    header,
+    "a,09:00,/shipping",
+    "a,09:01,/thanksgiving-sale",
+    "b,09:00,/shipping",
+    "b,09:01,/thanks",
+    "c,09:00,/shipping",
+    "c,09:01,/thanks/123",
+  ])
+  expect headline_text(tab) == "3 visits saw /shipping. 67% later bought."
   expect tab.texts(css(".chip")) == ["/thanks ×", "/thanks/123 ×"]
 }
 
 test "an unquoted comma gets a warning, and its line is still read" {
-  tab = paste(
-    "visitor,time,title,path; a,09:00,Shipping,/shipping,,; a,09:01,Thanks, Ann,/thanks; "
-      + "b,09:00,Shipping,/shipping; b,09:01,\"Thanks, Bo\",/thanks"
-  )
+  tab = open_pasted([
+    "visitor,time,title,path",
+    "a,09:00,Shipping,/shipping,,",
+    "a,09:01,Thanks, Ann,/thanks",
+    "b,09:00,Shipping,/shipping",
+    "b,09:01,\"Thanks, Bo\",/thanks",
+  ])
   expect tab.texts(css(".preview b"))
     == ["4 page events read.", "1 line has more cells than the header (first, line 3)."]
 }
 
 test "the warning counts just the lines with something beyond the header's last name" {
   set_time_limit(120s)
-  tab = paste("")
+  tab = open_tab("/")
 
   // How each line ends after its page, and whether that's too many cells.
   endings: List<(Text, Bool)> = [
@@ -188,8 +196,7 @@ test "the warning counts just the lines with something beyond the header's last 
     // A line counts even if it's left out, as those with no visitor are.
     lines = drawn.map(ending => "{["ann", ""][rng.below(2)]},1796306700,/a{ending.0}")
     names = ["visitor,time,page,title", "visitor,time,page,title,,", "ann,1796306700,/a"][seed % 3]
-    tab.type("Page events", "")
-    tab.paste("Page events", "{names}\n\n{lines.join("\n")}")
+    paste(tab, "{names}\n\n{lines.join("\n")}")
 
     count = drawn.count(ending => ending.1)
     warnings = tab.texts(css(".overlong b"))
@@ -210,8 +217,7 @@ const mixed_addresses: List<Text> = [
 ]
 
 test "an address without https:// loses its site's name and its query too" {
-  tab = paste("{header}; {mixed_addresses.join("; ")}")
-  _ = explore(tab)
+  tab = open_with_lines([Text(header)] + mixed_addresses)
   expect rows(tab, "step") == ["/shipping: 3 visits, 1 later bought · 33%"]
   expect rows(tab, "after") == [
     "/: 1 visit, 0 later bought · 0%",
@@ -225,9 +231,9 @@ test "an address without https:// loses its site's name and its query too" {
 }
 
 test "with the box unticked, every page is as it was written" {
-  tab = paste("{header}; {mixed_addresses.join("; ")}")
+  tab = open_pasted([Text(header)] + mixed_addresses)
   tab.click("Ignore the site's name and the ?query in addresses")
-  _ = explore(tab)
+  explore(tab)
   for line in mixed_addresses {
     page = line.cut_last(',').1 else line
     start_from(tab, page)

@@ -1,5 +1,7 @@
 import test_tabs { css, open_tab, wait }
-import ../views/helpers { add, load, load_text, open_file, open_small_shop, rows, start_from }
+import ../views/helpers {
+  add, explore, load, load_text, open_file, open_pasted, open_small_shop, rows, start_from,
+}
 
 with test_tabs
 
@@ -21,12 +23,10 @@ test "a reload keeps the events, the definitions, the trail and the pins" {
 }
 
 test "a reload reads the events by the columns that were chosen" {
-  tab = open_tab("/")
-  tab.click("Use your own events")
-  tab.type("Page events", "home,2026-12-03 09:00,ann")
+  tab = open_pasted(["home,09:00,ann"])
   tab.type("Visitor", "Column 3")
   tab.type("Page", "Column 1")
-  tab.click("Explore these events")
+  explore(tab)
   tab.reload()
   expect tab.texts(css(".step .name")) == ["home"]
 }
@@ -38,7 +38,7 @@ test "a new sample outlasts a reload, and doesn't throw away what was pasted" {
   tab.reload()
   expect tab.texts(css("p.source")) == source
   tab.click("Use your own events")
-  tab.click("Explore these events")
+  explore(tab)
   expect tab.texts(css("p.source")) == ["Your events: 22 page events in 7 visits"]
 }
 
@@ -134,7 +134,7 @@ test "a file that's too large to keep is read the same way when it's opened agai
   open_file(tab, text)
   tab.type("Visitor", "visit_id")
   tab.click(tidy_box)
-  tab.click("Explore these events")
+  explore(tab)
   start_from(tab, "/index.php?route=cart")
   add(tab, "after", "/index.php?route=shipping")
   tab.click("Pin")
@@ -144,7 +144,7 @@ test "a file that's too large to keep is read the same way when it's opened agai
   tab.reload()
   open_file(tab, text)
   expect tab.value("Visitor") == "1" and not tab.is_checked(tidy_box)
-  tab.click("Explore these events")
+  explore(tab)
   expect tab.texts(css("p.source")) == ["events.csv: 140,000 page events in 80,000 visits"]
   expect rows(tab, "step.last")
     == ["/index.php?route=shipping: 40,000 visits, 20,000 later bought · 50%"]
@@ -174,7 +174,7 @@ test "the notice that this is the sample again stays until any events are loaded
 test "whichever write the browser refuses, work outlasts a reload or the page says that it won't" {
   set_time_limit(120s)
   (are_events_refused, is_work_refused) = (each(false, true), each(false, true))
-  visits: List<Str> = ["ann cart shipping faq", "ann cart shipping thanks"]
+  visits: List<Text> = ["ann cart shipping faq", "ann cart shipping thanks"]
   tab = open_tab("/")
   tab.set_storage_full(are_events_refused)
   load(tab, visits)
@@ -212,11 +212,9 @@ test "work that was saved before there were groups still opens" {
 }
 
 test "corrections that were saved only along with their events still apply" {
-  tab = open_tab("/")
-  tab.click("Use your own events")
-  tab.type("Page events", "ann,2026-12-03 09:00,/a?b")
+  tab = open_pasted(["ann,09:00,/a?b"])
   tab.click(tidy_box)
-  tab.click("Explore these events")
+  explore(tab)
   tab.store(
     :session,
     "workspace",

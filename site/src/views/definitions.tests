@@ -68,7 +68,7 @@ test "choosing no purchase page holds for the same events, but not if one of the
 }
 
 test "a longer export's new orders count, where each order has a page of its own" {
-  week: List<Str> = ["ann shipping /order-received/1", "bo shipping"]
+  week: List<Text> = ["ann shipping /order-received/1", "bo shipping"]
   tab = open_with(week)
   load(tab, week + ["cy shipping /order-received/2", "di shipping /order-received/3"])
   expect rows(tab, "step") == ["shipping: 4 visits, 3 later bought · 75%"]

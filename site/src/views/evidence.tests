@@ -9,11 +9,16 @@ test "the visits that followed the trail are listed, with its steps marked" {
   expect tab.texts(css(".visitor")) == ["ann", "bo", "cy", "di", "ed"]
   add(tab, "before", "cart")
   expect tab.texts(css(".visitor")) == ["ann", "bo"]
-  expect tab.texts(css(".started")).map(text => text.first_bytes(17))
-    == ["Dec 1, 2026, 12:0", "Dec 1, 2026, 2:00"]
   expect tab.texts(css(".story li"))
     == ["home", "1 cart", "2 shipping", "cart", "thanks", "1 cart", "2 shipping"]
   expect tab.texts(css(".credited")) == ["thanks"]
+}
+
+test "each listed visit has the time at which it began" {
+  tab = open_with(["ann home shipping", "bo cart", "bo home shipping"])
+  expect tab.texts(css(".visitor")) == ["ann", "bo"]
+  expect tab.texts(css(".started")).map(text => text.first_bytes(17))
+    == ["Dec 3, 2026, 9:00", "Dec 3, 2026, 11:0"]
 }
 
 test "each outcome has its own list" {

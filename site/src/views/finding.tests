@@ -1,11 +1,11 @@
 import test_tabs { css }
-import ./helpers { open_small_shop, open_with }
+import ./helpers { headline_text, open_small_shop, open_with }
 
 with test_tabs
 
 test "a purchase before the trail is shown, but isn't credited" {
   tab = open_small_shop()
-  expect tab.texts(css(".finding h2")) == ["5 visits saw shipping. 40% later bought."]
+  expect headline_text(tab) == "5 visits saw shipping. 40% later bought."
   expect tab.texts(css(".outcomes .bought dd")) == ["2"]
   expect tab.texts(css(".outcomes .earlier dd")) == ["1"]
   expect tab.texts(css(".outcomes .unbought dd")) == ["2"]

@@ -1,27 +1,41 @@
-// What the page tests share: a shop that's small enough to count by hand.
+// What the page tests share: ways to write events, to use the page and to read it back, and two
+// shops that are small enough to count by hand.
 import test_tabs { BrowserTab, css, open_tab }
 
-// Each text is a visitor and then the pages of one visit. Visits start two hours apart, and pages
-// are viewed ten minutes apart.
-pub fn events_text(visits: [Str]) -> Text {
-  var text = "visitor,time,page\n"
-  for number, visit in visits {
+pub const header = "visitor,time,page"
+
+const nine_on_december_3 = 1_796_288_400
+
+// Each text is a visitor and then the pages of one visit. A visitor's first visit begins at 09:00
+// on December 3, and any others follow two hours apart.
+pub fn visits_text(visits: [Text], minutes_apart: Int = 1) -> Text {
+  var text = "{header}\n", starts = Map<Str, Int>()
+  for visit in visits {
     words = visit.words().list()
+    start = starts.get(words[0]) else nine_on_december_3
+    starts[words[0]] = start + 7200
     for at, page in words[1..] {
-      text.add("{words[0]},{1_796_083_200 + number * 7200 + at * 600},{page}\n")
+      text.add("{words[0]},{start + at * minutes_apart * 60},{page}\n")
     }
   }
 
   text
 }
 
-pub fn load(tab: BrowserTab, visits: [Str]) { load_text(tab, events_text(visits)) }
+// For tests that need their own times or columns. A cell such as 09:00 is on December 3.
+pub fn lines_text(lines: [Text]) -> Text {
+  lines.map(line => line.split(',').list().map(cell => dated(cell)).join(",")).join("\n")
+}
 
-pub fn load_text(tab: BrowserTab, text: Str) {
-  tab.click("Use your own events")
+fn dated(cell: Str) -> Text {
+  if cell.size == 5 and cell[2] == ':' { "2026-12-03 {cell}" } else { cell }
+}
+
+// Replaces the text in the dialog, which is opened first if need be.
+pub fn paste(tab: BrowserTab, text: Str) {
+  if not tab.is_visible("Page events") { tab.click("Use your own events") }
   tab.type("Page events", "")
   tab.paste("Page events", text)
-  tab.click("Explore these events")
 }
 
 // Opens the dialog, and a file in it.
@@ -31,48 +45,47 @@ pub fn open_file(tab: BrowserTab, text: Str) {
   tab.type(css("input[type=file]"), "events.csv")
 }
 
-pub fn load_file(tab: BrowserTab, text: Str) {
-  open_file(tab, text)
-  tab.click("Explore these events")
+// Loads what's in the dialog.
+pub fn explore(tab: BrowserTab) { tab.click("Explore these events") }
+
+pub fn load_text(tab: BrowserTab, text: Str) {
+  paste(tab, text)
+  explore(tab)
 }
 
-// A time such as 09:00 is on December 3.
-pub fn load_lines(tab: BrowserTab, lines: [Text]) {
-  dated =
-    lines.map(line => if line.has(':') { line.replace_first(",", ",2026-12-03 ") } else { line })
-  load_text(tab, dated.join("\n"))
-}
+pub fn load(tab: BrowserTab, visits: [Text]) { load_text(tab, visits_text(visits)) }
 
-pub fn open_with(visits: [Str]) -> BrowserTab {
+// A fresh page, whose dialog has these lines, not yet loaded.
+pub fn open_pasted(lines: [Text]) -> BrowserTab {
   tab = open_tab("/")
-  load(tab, visits)
+  paste(tab, lines_text(lines))
   tab
 }
 
-pub fn open_small_shop() -> BrowserTab {
-  open_with([
-    "ann home cart shipping cart thanks",
-    "bo cart shipping",
-    "bo cart thanks",
-    "cy cart thanks shipping",
-    "di shipping home shipping cart",
-    "ed cart home shipping faq thanks",
-    "flo home",
-  ])
+pub fn open_with_lines(lines: [Text]) -> BrowserTab {
+  tab = open_pasted(lines)
+  explore(tab)
+  tab
 }
 
-// Each visitor has one visit, whose views are a minute apart.
-pub fn load_by_minute(tab: BrowserTab, visits: [Text]) {
-  var text = "visitor,time,page\n"
-  for visit in visits {
-    words = visit.words().list()
-    for at, page in words[1..] {
-      text.add("{words[0]},2026-12-03 09:{at.zero_pad(2)},{page}\n")
-    }
-  }
-
-  load_text(tab, text)
+pub fn open_with(visits: [Text], minutes_apart: Int = 1) -> BrowserTab {
+  tab = open_tab("/")
+  load_text(tab, visits_text(visits, minutes_apart: minutes_apart))
+  tab
 }
+
+const small_shop: List<Text> = [
+  "ann home cart shipping cart thanks",
+  "bo cart shipping",
+  "bo cart thanks",
+  "cy cart thanks shipping",
+  "di shipping home shipping cart",
+  "ed cart home shipping faq thanks",
+  "flo home",
+]
+
+// Its views are far enough apart for the shortest pause to split them.
+pub fn open_small_shop() -> BrowserTab { open_with(small_shop, minutes_apart: 10) }
 
 // This shop has an address for each product and each order.
 pub const product_shop: List<Text> = [
@@ -83,11 +96,7 @@ pub const product_shop: List<Text> = [
   "e /products/hat /cart /shipping",
 ]
 
-pub fn open_product_shop() -> BrowserTab {
-  tab = open_tab("/")
-  load_by_minute(tab, product_shop)
-  tab
-}
+pub fn open_product_shop() -> BrowserTab { open_with(product_shop) }
 
 pub fn open_groups(tab: BrowserTab) {
   if not tab.is_visible("New group") { tab.click(css(".groups .toggle")) }
@@ -120,6 +129,8 @@ pub fn start_from(tab: BrowserTab, name: Str) {
 pub fn add(tab: BrowserTab, side: Literal, page: Str) {
   tab.click(css(".{side} button .name", text: page))
 }
+
+pub fn headline_text(tab: BrowserTab) -> Text { tab.texts(css(".finding h2")).join("\n") }
 
 // Each row's name, visits and purchases.
 pub fn rows(tab: BrowserTab, within: Literal) -> List<Text> {

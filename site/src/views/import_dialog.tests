@@ -1,5 +1,8 @@
 import test_tabs { BrowserTab, css, open_tab }
-import ./helpers { events_text, load, load_text, open_small_shop }
+import ./helpers {
+  explore, headline_text, lines_text, load, open_pasted, open_small_shop, open_with_lines,
+  visits_text,
+}
 
 with test_tabs
 
@@ -13,14 +16,13 @@ test "the example loads as three visits" {
   tab = open_dialog()
   expect tab.is_disabled("Explore these events")
   tab.click("Show an example")
-  tab.click("Explore these events")
+  explore(tab)
   expect tab.texts(css("p.source")) == ["Your events: 9 page events in 3 visits"]
-  expect tab.texts(css(".finding h2")) == ["3 visits saw /shipping. 33% later bought."]
+  expect headline_text(tab) == "3 visits saw /shipping. 33% later bought."
 }
 
 test "bad lines are listed before anything is loaded" {
-  tab = open_dialog()
-  tab.type("Page events", "a,2026-12-03 09:00,/x\n,2026-12-03 09:01,/y\na,2026-12-03 09:02")
+  tab = open_pasted(["a,09:00,/x", ",09:01,/y", "a,09:02"])
   expect tab.texts(css(".read b")) == ["1 page event read."]
   expect tab.texts(css(".skipped b")) == ["2 lines will be left out."]
   expect tab.texts(css(".skipped li"))
@@ -30,9 +32,9 @@ test "bad lines are listed before anything is loaded" {
 test "a first line that's taken as a header doesn't go unmentioned" {
   tab = open_dialog()
   notice = "Line 1 has no time in it, so it's taken as the columns' names."
-  tab.type("Page events", "a,noon,/x\na,2026-12-03 09:01,/y")
+  tab.type("Page events", lines_text(["a,noon,/x", "a,09:01,/y"]))
   expect tab.is_visible(notice)
-  tab.type("Page events", "a,2026-12-03 09:01,/y")
+  tab.type("Page events", lines_text(["a,09:01,/y"]))
   expect not tab.is_visible(notice)
 }
 
@@ -53,13 +55,12 @@ test "closing the dialog keeps what was pasted" {
 }
 
 test "a choice of columns outlasts an edit, but not different text" {
-  tab = open_dialog()
-  tab.type("Page events", "home,2026-12-03 09:00,ann")
+  tab = open_pasted(["home,09:00,ann"])
   tab.type("Visitor", "Column 3")
   tab.type("Page", "Column 1")
-  tab.type("Page events", "home,2026-12-03 09:00,ann\ncart,2026-12-03 09:01,ann")
+  tab.type("Page events", lines_text(["home,09:00,ann", "cart,09:01,ann"]))
   expect tab.has_text(css(".read"), "visitor ann viewing home on Dec 3, 2026")
-  tab.type("Page events", "bo,2026-12-03 09:00,faq")
+  tab.type("Page events", lines_text(["bo,09:00,faq"]))
   expect tab.has_text(css(".read"), "visitor bo viewing faq")
 }
 
@@ -77,57 +78,54 @@ test "a dropped file is read, and one that isn't text is refused" {
   tab.add_file("book.xlsx", "application/zip", [0xff, 0xfe, 0x80])
   tab.drop_files("Page events", ["book.xlsx"])
   expect tab.has_text(css(".alert"), "book.xlsx isn't plain text")
-  tab.add_file("may.csv", "text/csv", events_text(["ann a b", "bo b"]).bytes)
+  tab.add_file("may.csv", "text/csv", visits_text(["ann a b", "bo b"]).bytes)
   tab.drop_files("Page events", ["may.csv"])
   expect tab.count(css(".alert")) == 0
-  tab.click("Explore these events")
+  explore(tab)
   expect tab.texts(css("p.source")) == ["may.csv: 3 page events in 2 visits"]
 }
 
 test "new events that lack the trail's pages start a new trail" {
   tab = open_small_shop()
   load(tab, ["ann a b", "bo b receipt"])
-  expect tab.texts(css(".finding h2")) == ["2 visits saw b. 50% later bought."]
+  expect headline_text(tab) == "2 visits saw b. 50% later bought."
 }
 
 test "choosing the time's column, or the event type's, changes what's credited" {
-  tab = open_dialog()
-  tab.type(
-    "Page events",
-    """
-      visitor,time,sent,page,kind
-      ann,2026-12-03 09:00,2026-12-03 09:05,shipping,view
-      ann,2026-12-03 09:01,2026-12-03 09:04,cart,purchase
-      """,
-  )
+  tab = open_pasted([
+    "visitor,time,sent,page,kind", "ann,09:00,09:05,shipping,view", "ann,09:01,09:04,cart,purchase",
+  ])
   tab.type("Event type", "kind")
-  tab.click("Explore these events")
+  explore(tab)
   expect tab.texts(css(".story li")) == ["1 shipping", "purchase"]
   tab.click("Use your own events")
   tab.type("Time", "sent")
-  tab.click("Explore these events")
+  explore(tab)
   expect tab.texts(css(".story li")) == ["purchase (not credited)", "1 shipping"]
 }
 
 test "a purchase just before a page isn't credited, if only the lines' order or microseconds say so" {
-  text = each(
-    "bo,2026-12-03 09:00,faq\nann,2026-12-03 09:05,thanks\nann,2026-12-03 09:05,shipping",
-    "ann,2026-12-03 09:05,shipping\nann,2026-12-03 09:05,thanks\nbo,2026-12-03 09:00,faq",
-    "ann,2026-12-03 09:05:00.0001,thanks\nann,2026-12-03 09:05:00.0009,shipping\nann,2026-12-03 09:00,faq",
+  lines: List<Text> = each(
+    ["bo,09:00,faq", "ann,09:05,thanks", "ann,09:05,shipping"],
+    ["ann,09:05,shipping", "ann,09:05,thanks", "bo,09:00,faq"],
+    [
+      "ann,2026-12-03 09:05:00.0001,thanks",
+      "ann,2026-12-03 09:05:00.0009,shipping",
+      "ann,09:00,faq",
+    ],
   )
-  tab = open_tab("/")
-  load_text(tab, text)
+  tab = open_with_lines(lines)
   expect tab.texts(css(".outcomes dd")) == ["0", "1", "0", "0"]
 }
 
 test "removing an opened file goes back to what was pasted" {
   tab = open_dialog()
-  tab.type("Page events", events_text(["ann a"]))
-  tab.add_file("may.csv", "text/csv", events_text(["ann a b", "bo b"]).bytes)
+  tab.type("Page events", visits_text(["ann a"]))
+  tab.add_file("may.csv", "text/csv", visits_text(["ann a b", "bo b"]).bytes)
   tab.drop_files("Page events", ["may.csv"])
   expect tab.texts(css(".read b")) == ["3 page events read."]
   tab.click("Remove file")
-  tab.click("Explore these events")
+  explore(tab)
   expect tab.texts(css("p.source")) == ["Your events: 1 page event in 1 visit"]
 }
 

@@ -1,5 +1,5 @@
 import test_tabs { css }
-import ./helpers { add, load, open_small_shop, open_with, rows }
+import ./helpers { add, headline_text, open_small_shop, open_with, rows }
 
 with test_tabs
 
@@ -45,7 +45,7 @@ test "a link can be switched, and a step removed, after the trail has grown" {
   tab.click("right after step 1")
   expect tab.texts(css(".step .visits")) == ["6 visits", "4 visits", "1 visit"]
   tab.click("Remove step 2, shipping")
-  expect tab.texts(css(".finding h2")) == ["1 visit saw cart, later cart. 100% later bought."]
+  expect headline_text(tab) == "1 visit saw cart, later cart. 100% later bought."
   tab.click("Remove step 1, cart")
   expect tab.count(css(".step")) == 1 and tab.count(css(".remove")) == 0
 }
@@ -55,11 +55,10 @@ test "a trail that nobody followed says so, and can be mended" {
   tab.click("Any time after")
   add(tab, "after", "thanks")
   tab.click("any time after step 1")
-  expect tab.texts(css(".finding h2")) == ["No visit saw shipping, then thanks."]
+  expect headline_text(tab) == "No visit saw shipping, then thanks."
   expect tab.count(css(".nothing")) == 2 and tab.count(css(".ribbons path")) == 0
   tab.click("right after step 1")
-  expect tab.texts(css(".finding h2"))
-    == ["2 visits saw shipping, later thanks. 100% later bought."]
+  expect headline_text(tab) == "2 visits saw shipping, later thanks. 100% later bought."
 }
 
 test "a neighbor with 29 visits is marked as a small sample, and one with 30 isn't" {

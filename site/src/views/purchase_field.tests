@@ -1,6 +1,6 @@
 import test_tabs { BrowserTab, css, open_tab }
 import ./helpers {
-  add_group, choose_purchase, group_rows, load_by_minute, open_product_shop, product_shop, rows,
+  add_group, choose_purchase, group_rows, load, open_product_shop, open_with, product_shop, rows,
 }
 
 with test_tabs
@@ -17,13 +17,13 @@ test "a pattern replaces the pages that it matches, and carries over to next mon
   expect tab.texts(figures) == before
 
   tab.reload()
-  load_by_minute(tab, product_shop + ["f /shipping /checkouts/9/thank_you"])
+  load(tab, product_shop + ["f /shipping /checkouts/9/thank_you"])
   expect tab.texts(css(".chip")) == ["/checkouts/*/thank_you ×"]
   expect rows(tab, "step") == ["/shipping: 6 visits, 2 later bought · 33%"]
   add_group(tab, "/checkouts/**")
   expect rows(tab, "step") == ["/shipping: 6 visits, 2 later bought · 33%"]
 
-  load_by_minute(tab, ["g /shipping /thanks"])
+  load(tab, ["g /shipping /thanks"])
   expect tab.texts(css(".chip")) == ["/thanks ×"]
   expect group_rows(tab) == ["/checkouts/**: 0 pages, 0 visits"]
 }
@@ -63,8 +63,7 @@ test "the field says why it has nothing to offer" {
 }
 
 test "a real page whose name looks like a pattern stays one page" {
-  tab = open_tab("/")
-  load_by_minute(tab, ["a /shipping /thanks/*", "b /shipping /cart", "c /shipping /*", "d /thanks"])
+  tab = open_with(["a /shipping /thanks/*", "b /shipping /cart", "c /shipping /*", "d /thanks"])
   tab.type(field, "*")
   tab.click(css("[role=option] .address", text: "/*"))
   tab.reload()
@@ -72,10 +71,8 @@ test "a real page whose name looks like a pattern stays one page" {
 }
 
 fn open_with_many_orders() -> BrowserTab {
-  tab = open_tab("/")
   orders = List.filled_by(369, order => "v{order} /shipping /checkouts/{1000 + order}/thank_you")
-  load_by_minute(tab, orders + ["z /shipping /cart"])
-  tab
+  open_with(orders + ["z /shipping /cart"])
 }
 
 test "many purchase pages have a total, and those out of sight stay chosen until they're removed" {
