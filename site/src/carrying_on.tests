@@ -1,12 +1,12 @@
 // Draws ways of working with an export, and expects the same page after a reload and loading again.
 import random { Rng }
 import test_tabs { BrowserTab, css, open_tab, wait }
-import ./views/helpers { add_group, choose_purchase, explore, open_file }
+import ./views/helpers { add_group, choose_purchase, explore, merge_switch, open_file, tidy_box }
 
 with test_tabs
 
 const boxes = [
-  "Ignore the site's name and the ?query in addresses",
+  tidy_box,
   "Dates have the day before the month",
 ]
 
@@ -45,7 +45,7 @@ fn work(tab: BrowserTab) -> List<Text> {
 
 fn correct_other_text(tab: BrowserTab) {
   open_file(tab, "who,when,what\nann,1796306700,/a")
-  tab.click(boxes[0])
+  tab.click(tidy_box)
   tab.click("Cancel")
 }
 
@@ -65,7 +65,7 @@ test "whatever was chosen, the same events give the same page after a reload" {
   tab.set_storage_full(false)
 
   if rng.chance(0.5) { add_group(tab, "/p/*") }
-  if rng.chance(0.5) { tab.click("Merge repeated views") }
+  if rng.chance(0.5) { tab.click(merge_switch) }
   if rng.chance(0.5) { tab.type(css(".definitions select"), "5 minutes") }
   if seed % 3 != 0 { tab.click(css(".chip-remove")) }
   if seed % 3 == 2 { choose_purchase(tab, "/p/a") }

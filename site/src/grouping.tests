@@ -2,7 +2,7 @@
 import test_tabs { BrowserTab, css, open_blank_tab, open_tab }
 import ./views/helpers {
   add, add_group, group_rows, header, headline_text, load, open_product_shop, open_with,
-  open_with_lines, rows, start_from,
+  open_with_lines, pin_rows, rows, start_from,
 }
 
 with test_tabs
@@ -141,12 +141,8 @@ test "new events keep the groups, and the trail if each of its groups has a page
   expect group_rows(tab) == ["/products/*: 0 pages, 0 visits", "/help/*: 1 page, 1 visit"]
 }
 
-// Each pin's trail, visits and purchases, apart from the sample's pin that fits this shop.
-fn own_pins(tab: BrowserTab) -> List<Text> {
-  (visits, bought) = (tab.texts(css(".comparison .count")), tab.texts(css(".comparison .bought")))
-  trails = tab.texts(css(".comparison .open"))
-  List.filled_by(trails.size, at => "{trails[at]}: {visits[at]}, {bought[at]}")[1..]
-}
+// The first pin in sight is the sample's /cart → /shipping, which fits this shop.
+fn own_pins(tab: BrowserTab) -> List<Text> { pin_rows(tab)[1..] }
 
 test "the trail follows its pages into a group, and pins wait for their steps to come back" {
   tab = open_product_shop()

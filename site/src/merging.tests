@@ -1,13 +1,11 @@
 // Merges repeated views in a shop that was counted by hand, and reads back what the page says.
 import test_tabs { BrowserTab, css, open_blank_tab, open_tab }
 import ./views/helpers {
-  add, add_group, group_rows, header, headline_text, load, open_with, open_with_lines, rows,
-  start_from,
+  add, add_group, group_rows, header, headline_text, load, merge_switch, open_with, open_with_lines,
+  rows, start_from,
 }
 
 with test_tabs
-
-const merge = "Merge repeated views"
 
 const shop: List<Text> = [
   "a /sale /products/hat /products/mug /products/cap /cart /shipping /thanks",
@@ -39,11 +37,11 @@ fn pin_counts(tab: BrowserTab) -> List<Text> {
 
 test "the trail, its pin, the download and the list of visits follow the switch" {
   tab = open_with_pinned_trail()
-  expect not tab.is_checked(merge)
+  expect not tab.is_checked(merge_switch)
   expect last_step(tab) == "/cart: 1 visit, 0 later bought · 0%"
   expect pin_counts(tab) == ["1", "0"]
 
-  tab.click(merge)
+  tab.click(merge_switch)
   expect headline_text(tab) == "2 visits saw /sale, then /products/*, then /cart. 50% later bought."
   expect last_step(tab) == "/cart: 2 visits, 1 later bought · 50%"
   expect pin_counts(tab) == ["2", "1"]
@@ -60,14 +58,14 @@ test "the trail, its pin, the download and the list of visits follow the switch"
 
 test "the switch outlasts a reload and new events, in this tab only" {
   tab = open_with_pinned_trail()
-  tab.click(merge)
+  tab.click(merge_switch)
   tab.reload()
-  expect tab.is_checked(merge) and last_step(tab) == "/cart: 2 visits, 1 later bought · 50%"
+  expect tab.is_checked(merge_switch) and last_step(tab) == "/cart: 2 visits, 1 later bought · 50%"
   load(tab, shop)
-  expect tab.is_checked(merge) and last_step(tab) == "/cart: 2 visits, 1 later bought · 50%"
-  expect not open_tab("/").is_checked(merge)
+  expect tab.is_checked(merge_switch) and last_step(tab) == "/cart: 2 visits, 1 later bought · 50%"
+  expect not open_tab("/").is_checked(merge_switch)
 
-  tab.click(merge)
+  tab.click(merge_switch)
   expect last_step(tab) == "/cart: 1 visit, 0 later bought · 0%"
   expect pin_counts(tab) == ["1", "0"]
 }
@@ -82,7 +80,7 @@ test "a group no longer comes right after itself" {
     "/shipping: 1 visit, 0 later bought · 0%",
   ]
 
-  tab.click(merge)
+  tab.click(merge_switch)
   expect rows(tab, "after") == [
     "/cart: 2 visits, 1 later bought · 50%",
     "/shipping: 1 visit, 0 later bought · 0%",
@@ -97,27 +95,27 @@ test "the switch leaves the trail and its history alone, even with no visits" {
   add_group(tab, "/products/*")
   make_trail(tab, ["/products/*", "/products/*"])
   expect last_step(tab) == "/products/*: 3 visits, 1 later bought · 33%"
-  tab.click(merge)
+  tab.click(merge_switch)
   expect headline_text(tab) == "No visit saw /products/*, then /products/*."
 
   tab.click("right after step 1")
   expect tab.texts(css(".visitor")) == ["c"]
   expect tab.texts(css(".story li")) == ["1 /products/hat +1", "/shipping", "2 /products/mug"]
   tab.click("Undo")
-  expect tab.is_visible("right after step 1") and tab.is_checked(merge)
+  expect tab.is_visible("right after step 1") and tab.is_checked(merge_switch)
 
   // What was done and undone before a flip is still there after it.
-  tab.click(merge)
+  tab.click(merge_switch)
   tab.click("Redo")
   expect tab.is_visible("any time after step 1")
   for _ in 0..2 { tab.click("Undo") }
-  expect tab.texts(css(".step .name")) == ["/products/*"] and not tab.is_checked(merge)
+  expect tab.texts(css(".step .name")) == ["/products/*"] and not tab.is_checked(merge_switch)
 }
 
 test "with no groups, only views of the same page are merged" {
   tab = open_with(shop)
   expect tab.texts(css(".outcomes dd")) == ["1", "1", "2", "0"]
-  tab.click(merge)
+  tab.click(merge_switch)
   expect last_step(tab) == "/shipping: 4 visits, 1 later bought · 25%"
   expect tab.texts(css(".outcomes dd")) == ["1", "1", "2", "0"]
   expect rows(tab, "after") == [
@@ -131,7 +129,7 @@ test "with no groups, only views of the same page are merged" {
   expect last_step(tab) == "/products/mug: 1 visit, 1 later bought · 100%"
   make_trail(tab, ["/sale", "/products/mug", "/cart", "/shipping"])
   expect last_step(tab) == "/shipping: 1 visit, 0 later bought · 0%"
-  tab.click(merge)
+  tab.click(merge_switch)
   expect last_step(tab) == "/shipping: 0 visits, 0 later bought"
 }
 
@@ -141,7 +139,7 @@ test "visits are divided before any merging" {
     "a,09:00,/shipping", "a,09:20,/shipping", "a,09:40,/cart",
     "b,09:00,/shipping", "b,10:00,/shipping",
   ])
-  tab.click(merge)
+  tab.click(merge_switch)
   expect tab.texts(css("p.source")) == ["Your events: 5 page events in 3 visits"]
   expect last_step(tab) == "/shipping: 3 visits, 0 later bought · 0%"
   expect rows(tab, "after")
@@ -159,7 +157,7 @@ test "a purchase inside a run still counts, and is marked on the run" {
     "c /shipping /o/pay",
   ])
   add_group(tab, "/o/*")
-  tab.click(merge)
+  tab.click(merge_switch)
   expect tab.texts(css(".outcomes dd")) == ["1", "1", "1", "0"]
   expect tab.has_text(css(".comparison hgroup"), "the 67% of all visits")
   expect rows(tab, "after")[0] == "/o/*: 2 visits, 1 later bought · 50%"
@@ -171,11 +169,11 @@ test "the switch can be flipped by the keys alone, and Undo's keys work from it"
   tab = open_with(shop)
   add(tab, "after", "/shipping")
   tab.press_in(css(".definitions select"), "tab")
-  expect tab.is_focused(merge)
+  expect tab.is_focused(merge_switch)
   tab.press("space")
-  expect tab.is_focused(merge) and last_step(tab) == "/shipping: 0 visits, 0 later bought"
+  expect tab.is_focused(merge_switch) and last_step(tab) == "/shipping: 0 visits, 0 later bought"
   tab.press("ctrl+z")
-  expect tab.is_checked(merge) and tab.count(css(".step")) == 1
+  expect tab.is_checked(merge_switch) and tab.count(css(".step")) == 1
 }
 
 test "the switch fits a phone, and can be tapped" {
@@ -185,7 +183,7 @@ test "the switch fits a phone, and can be tapped" {
   tab.resize(360, 800)
   tab.visit("/")
   load(tab, shop)
-  tab.tap(merge)
+  tab.tap(merge_switch)
   expect tab.texts(css(".story .taken"))
     == ["1 /shipping", "1 /shipping +1", "1 /shipping", "1 /shipping +1"]
   expect not tab.overflows_horizontally(css("html"))

@@ -1,8 +1,6 @@
 // Which views of a receipt are purchases, and when the order of the lines decides their credit.
 import test_tabs { BrowserTab, css, open_tab }
-import ./views/helpers {
-  add, add_group, header, headline_text, open_with, open_with_lines, rows, start_from,
-}
+import ./views/helpers { add, add_group, header, headline_text, merge_switch, open_with, open_with_lines, rows, start_from }
 
 with test_tabs
 
@@ -27,7 +25,7 @@ test "going back to a receipt isn't another purchase" {
 test "a receipt goes by its real page, whatever the groups and the merging" {
   tab = open_with(order_shop)
   add_group(tab, "/orders/**")
-  if each(false, true) { tab.click("Merge repeated views") }
+  if each(false, true) { tab.click(merge_switch) }
   expect headline_text(tab) == "4 visits saw /shipping. 50% later bought."
   expect tab.texts(css(".outcomes dd")) == ["2", "1", "1", "0"]
   expect rows(tab, "after")[0] == "/orders/**: 3 visits, 2 later bought · 67%"
@@ -72,7 +70,7 @@ test "the lines' order decides nothing if the purchase is in the last step's gro
   (first, second) = each((pay, thanks), (thanks, pay))
   tab = open_with_lines([header, "a,09:00,/shipping", first, second])
   add_group(tab, "/checkouts/**")
-  if each(false, true) { tab.click("Merge repeated views") }
+  if each(false, true) { tab.click(merge_switch) }
   add(tab, "after", "/checkouts/**")
   expect rows(tab, "step.last") == ["/checkouts/**: 1 visit, 1 later bought · 100%"]
   expect tab.count(css(".order")) == 0
@@ -89,7 +87,7 @@ test "it still decides if that purchase isn't credited, or if it's outside the g
     "b,09:01,/checkouts/2/thank_you", "b,09:01,/shipping", "b,09:01,/checkouts/3/pay",
   ])
   add_group(tab, "/checkouts/**")
-  if each(false, true) { tab.click("Merge repeated views") }
+  if each(false, true) { tab.click(merge_switch) }
   add(tab, "after", "/checkouts/**")
   expect tab.texts(css(".outcomes dd")) == ["1", "1", "0", "0"]
   expect tab.has_text(css(".order"), "In 2 visits, only the order")

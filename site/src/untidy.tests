@@ -1,9 +1,7 @@
 // Pastes untidy exports into a fresh page, and reads back what it says before and after loading.
 import random
 import test_tabs { BrowserTab, css, open_tab }
-import ./views/helpers {
-  add, explore, header, headline_text, open_pasted, open_with_lines, paste, rows, start_from,
-}
+import ./views/helpers { add, explore, header, headline_text, open_pasted, open_with_lines, paste, rows, start_from, tidy_box }
 
 with test_tabs
 
@@ -232,7 +230,7 @@ test "an address without https:// loses its site's name and its query too" {
 
 test "with the box unticked, every page is as it was written" {
   tab = open_pasted([Text(header)] + mixed_addresses)
-  tab.click("Ignore the site's name and the ?query in addresses")
+  tab.click(tidy_box)
   explore(tab)
   for line in mixed_addresses {
     page = line.cut_last(',').1 else line

@@ -1,17 +1,15 @@
 import test_tabs { css, open_tab, wait }
 import ../views/helpers {
-  add, explore, load, load_text, open_file, open_pasted, open_small_shop, rows, start_from,
+  add, choose_purchase, explore, load, load_text, merge_switch, open_file, open_pasted,
+  open_small_shop, rows, start_from, tidy_box,
 }
 
 with test_tabs
 
-const tidy_box = "Ignore the site's name and the ?query in addresses"
-
 test "a reload keeps the events, the definitions, the trail and the pins" {
   tab = open_small_shop()
   tab.type(css(".definitions select"), "2 hours")
-  tab.type("A purchase is a view of", "faq")
-  tab.click(css("[role=option]", text: "faq"))
+  choose_purchase(tab, "faq")
   tab.click("Pin")
   add(tab, "before", "cart")
   kept = css("p.source, .chip, .finding, .step, .fan, .comparison, .story")
@@ -182,8 +180,7 @@ test "whichever write the browser refuses, work outlasts a reload or the page sa
 
   tab.set_storage_full(is_work_refused)
   tab.type(css(".definitions select"), "2 hours")
-  tab.type("A purchase is a view of", "faq")
-  tab.click(css("[role=option]", text: "faq"))
+  choose_purchase(tab, "faq")
   add(tab, "before", "cart")
   tab.click("Pin")
   expect tab.texts(css(".toast, .alert")).count(text => text.contains("a reload will lose"))
@@ -237,5 +234,5 @@ test "work that was saved before views could be merged opens with the switch off
   )
   tab.reload()
   expect tab.texts(css(".step .name")) == ["/cart"]
-  expect not tab.is_checked("Merge repeated views")
+  expect not tab.is_checked(merge_switch)
 }

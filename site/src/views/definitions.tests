@@ -1,5 +1,5 @@
 import test_tabs { css }
-import ./helpers { load, open_small_shop, open_with, rows }
+import ./helpers { choose_purchase, load, open_small_shop, open_with, rows }
 
 with test_tabs
 
@@ -18,15 +18,13 @@ test "the pause decides where visits end" {
 
 test "a second purchase page counts too" {
   tab = open_small_shop()
-  tab.type("A purchase is a view of", "car")
-  tab.click(css("[role=option]", text: "cart"))
+  choose_purchase(tab, "cart", typed: "car")
   expect rows(tab, "step") == ["shipping: 5 visits, 3 later bought · 60%"]
 }
 
 test "chosen purchase pages hold for any events that have them all, and are otherwise guessed" {
   tab = open_small_shop()
-  tab.type("A purchase is a view of", "faq")
-  tab.click(css("[role=option]", text: "faq"))
+  choose_purchase(tab, "faq")
   load(tab, ["ann shipping faq", "bo shipping thanks", "cy shipping purchase", "di shipping"])
   expect tab.texts(css(".chip")) == ["faq ×", "thanks ×"]
   expect rows(tab, "step") == ["shipping: 4 visits, 2 later bought · 50%"]

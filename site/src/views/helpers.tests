@@ -4,6 +4,11 @@ import test_tabs { BrowserTab, css, open_tab }
 
 pub const header = "visitor,time,page"
 
+// The labels of controls that many tests use.
+pub const purchase_field = "A purchase is a view of"
+pub const tidy_box = "Ignore the site's name and the ?query in addresses"
+pub const merge_switch = "Merge repeated views"
+
 const nine_on_december_3 = 1_796_288_400
 
 // Each text is a visitor and then the pages of one visit. A visitor's first visit begins at 09:00
@@ -108,16 +113,9 @@ pub fn add_group(tab: BrowserTab, pattern: Str) {
   tab.click("Add group")
 }
 
-// Each group's name, pages and visits.
-pub fn group_rows(tab: BrowserTab) -> List<Text> {
-  open_groups(tab)
-  (pages, visits) = (tab.texts(css(".group .page-count")), tab.texts(css(".group .visit-count")))
-  names = tab.texts(css(".group .pattern"))
-  List.filled_by(names.size, at => "{names[at]}: {pages[at]}, {visits[at]}")
-}
-
-pub fn choose_purchase(tab: BrowserTab, name: Str) {
-  tab.type("A purchase is a view of", name)
+// The whole name is typed to find it, unless the test gives some other text.
+pub fn choose_purchase(tab: BrowserTab, name: Str, typed: Str? = none) {
+  tab.type(purchase_field, typed else name)
   tab.click(css("[role=option] .address", text: name))
 }
 
@@ -132,14 +130,22 @@ pub fn add(tab: BrowserTab, side: Literal, page: Str) {
 
 pub fn headline_text(tab: BrowserTab) -> Text { tab.texts(css(".finding h2")).join("\n") }
 
-// Each row's name, visits and purchases.
-pub fn rows(tab: BrowserTab, within: Literal) -> List<Text> {
-  visits = tab.texts(css(".{within} .visits"))
-  bought = tab.texts(css(".{within} .bought"))
-  var lines = List<Text>()
-  for at, name in tab.texts(css(".{within} .name")) {
-    lines.push("{name}: {visits[at]}, {bought[at]}")
-  }
+// Reads three parts of each row of a list, as "name: first, second".
+fn read_rows(tab: BrowserTab, within: Str, classes: [Str; 3]) -> List<Text> {
+  parts = classes.map(class => tab.texts(css(".{within} .{class}")))
+  List.filled_by(parts[0].size, at => "{parts[0][at]}: {parts[1][at]}, {parts[2][at]}")
+}
 
-  lines
+// The trail's steps, or its neighbors on one side.
+pub fn rows(tab: BrowserTab, within: Literal) -> List<Text> {
+  read_rows(tab, within, ["name", "visits", "bought"])
+}
+
+pub fn group_rows(tab: BrowserTab) -> List<Text> {
+  open_groups(tab)
+  read_rows(tab, "group", ["pattern", "page-count", "visit-count"])
+}
+
+pub fn pin_rows(tab: BrowserTab) -> List<Text> {
+  read_rows(tab, "comparison", ["open", "count", "bought"])
 }

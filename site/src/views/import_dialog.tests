@@ -1,8 +1,5 @@
 import test_tabs { BrowserTab, css, open_tab }
-import ./helpers {
-  explore, headline_text, lines_text, load, open_pasted, open_small_shop, open_with_lines,
-  visits_text,
-}
+import ./helpers { explore, headline_text, lines_text, load, open_pasted, open_small_shop, open_with_lines, tidy_box, visits_text }
 
 with test_tabs
 
@@ -69,7 +66,7 @@ test "dates and addresses can be read the other way" {
   tab.type("Page events", "ann,3/4/2026 9:00,/a?b")
   expect tab.has_text(css(".read"), "viewing /a on Mar 4, 2026")
   tab.click("Dates have the day before the month")
-  tab.click("Ignore the site's name and the ?query in addresses")
+  tab.click(tidy_box)
   expect tab.has_text(css(".read"), "viewing /a?b on Apr 3, 2026")
 }
 

@@ -1,11 +1,10 @@
 import test_tabs { BrowserTab, css, open_tab }
 import ./helpers {
-  add_group, choose_purchase, group_rows, load, open_product_shop, open_with, product_shop, rows,
+  add_group, choose_purchase, group_rows, load, open_product_shop, open_with, product_shop,
+  purchase_field, rows,
 }
 
 with test_tabs
-
-const field = "A purchase is a view of"
 
 test "a pattern replaces the pages that it matches, and carries over to next month's orders" {
   set_time_limit(120s)
@@ -32,11 +31,11 @@ test "a pattern means every page that it matches, whichever group that's in" {
   tab = open_product_shop()
   add_group(tab, "/checkouts/**")
   add_group(tab, "/checkouts/*/pay")
-  tab.type(field, "pay")
+  tab.type(purchase_field, "pay")
   expect tab.texts(css("[role=option] .address"))
     == ["/checkouts/*/pay", "/checkouts/1/pay", "/checkouts/2/pay", "/checkouts/4/pay"]
   expect tab.texts(css("[role=option] small")) == ["3 pages"]
-  tab.type(field, "/checkouts/*/pay")
+  tab.type(purchase_field, "/checkouts/*/pay")
   tab.press("down")
   tab.press("enter")
   expect tab.texts(css(".chip"))
@@ -57,15 +56,14 @@ test "the field says why it has nothing to offer" {
     ("/**/pay", "** can only be the last part, as in /products/**."),
     ("zebra", "No page has that name."),
   ] {
-    tab.type(field, typed)
+    tab.type(purchase_field, typed)
     expect tab.is_visible(reason) and tab.count(css("[role=option] .address")) == 0
   }
 }
 
 test "a real page whose name looks like a pattern stays one page" {
   tab = open_with(["a /shipping /thanks/*", "b /shipping /cart", "c /shipping /*", "d /thanks"])
-  tab.type(field, "*")
-  tab.click(css("[role=option] .address", text: "/*"))
+  choose_purchase(tab, "/*", typed: "*")
   tab.reload()
   expect rows(tab, "step") == ["/shipping: 3 visits, 2 later bought · 67%"]
 }
@@ -109,7 +107,7 @@ test "each order's page is whole and on one line, even on a phone" {
 test "Enter picks the page with exactly that name over a group's pattern that has it" {
   tab = open_product_shop()
   add_group(tab, "/products/*")
-  tab.type(field, "/products")
+  tab.type(purchase_field, "/products")
   tab.press("enter")
   expect tab.texts(css(".chip .address"))
     == ["/checkouts/1/thank_you", "/checkouts/3/thank_you", "/products"]
