@@ -1,15 +1,13 @@
 import ./groups { Grouping, regroup }
-import ./helpers { groups_of, trail_of }
+import ./helpers { events_of, groups_of, trail_of }
 import ./visits { Event, divide }
 
 // Each text is a visitor and then the pages of one visit. They take place an hour apart.
 fn visits_of(texts: [Str]) -> List<Visit> {
   var events = List<Event>()
   for hour, text in texts {
-    words = text.words().list()
-    for page in words[1..] {
-      events.push(Event { visitor: words[0], time: Moment.from_seconds(hour * 3600), page })
-    }
+    (visitor, pages) = text.cut(' ')
+    events += events_of(pages else "", visitor: visitor, hour: hour)
   }
 
   divide(events, 30m)
@@ -17,7 +15,8 @@ fn visits_of(texts: [Str]) -> List<Visit> {
 
 test "purchases before the trail, or on another visit, are counted apart from its own" {
   visits = visits_of([
-    "ann a", "ann x", "ann paid", "bo paid", "bo a", "cy paid a", "cy paid", "di a paid", "di paid",
+    "ann a", "ann x", "ann paid", "bo paid", "bo a", "cy paid@0 a@0", "cy paid", "di a@0 paid@0",
+    "di paid",
   ])
   finding = find(visits, Trail("a"), Set.of(["paid"]))
   expect finding.tally == Tally { visits: 4, bought: 1 }
@@ -64,12 +63,8 @@ test "the notice about order is borne out by trying the lines in every order" {
   // Every visit of four views, of which the first few are a second before the rest.
   for choice in 0..4.pow(4) {
     for early in 0..4 {
-      events = List.filled_by(4, at => Event {
-        visitor: "ann",
-        time: Moment.from_seconds(Int(at >= early)),
-        page: pages[choice / 4.pow(at) % 4],
-      })
-
+      views = List.filled_by(4, at => "{pages[choice / 4.pow(at) % 4]}@{Int(at >= early)}")
+      events = events_of(views.join(" "))
       found = find_in(events, trail, is_merging)
       does_order_decide = orders_of(events).any(order => {
         find_in(order, trail, is_merging).tally.bought != found.tally.bought

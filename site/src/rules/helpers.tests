@@ -4,15 +4,20 @@ import ./patterns { Pattern, read_pattern }
 import ./trail { Link, Trail }
 import ./visits { Event, Visit, divide }
 
-// A visit to the pages in a text such as "a b c".
-pub fn visit_of(pages: Str) -> Visit {
+// One visitor's events, from a text such as "a b@60 c@60". Each is at the second that's written
+// after it, or else the first is at 0, the next at 1, and so on.
+pub fn events_of(pages: Str, visitor: Str = "ann", hour: Int = 0) -> List<Event> {
   var events = List<Event>()
-  for page in pages.words() {
-    events.push(Event { visitor: "ann", time: Moment.from_seconds(events.size), page })
+  for word in pages.words() {
+    (page, written) = word.cut('@')
+    second = if written is some(digits) { digits.to_int() else panic("no time") } else { events.size }
+    events.push(Event { visitor, time: Moment.from_seconds(hour * 3600 + second), page })
   }
 
-  divide(events, 30m)[0]
+  events
 }
+
+pub fn visit_of(pages: Str) -> Visit { divide(events_of(pages), 30m)[0] }
 
 // The trail in a text such as "a → b … c".
 pub fn trail_of(text: Str) -> Trail {

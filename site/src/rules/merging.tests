@@ -5,7 +5,7 @@ import ./helpers { groups_of, trail_of, visit_of }
 import ./neighbors { Tip, branches }
 import ./story { Beat, View, tell }
 import ./tally { Outcome, Tally, outcome }
-import ./visits { Event, Visit, divide }
+import ./visits { Visit }
 
 fn merged(visit: Visit) -> Visit {
   regroup([visit], Grouping(groups_of("/o/*"), []))[0].merged()
@@ -47,23 +47,16 @@ test "a neighbor isn't credited with a purchase in the run before it" {
 
 test "the notice about order goes by a run's first view, and by the purchase's own time" {
   (second, in_doubt) = each((1, 1), (2, 0))
-  events = [("a", 0), ("a", 0), ("b", 1), ("/o/1", 1), ("/o/paid", second)].map(
-    ((page, at)) => Event { visitor: "ann", time: Moment.from_seconds(at), page }
-  )
+  visit = merged(visit_of("a@0 a@0 b@1 /o/1@1 /o/paid@{second}"))
   step = each("b", "/o/*")
-  finding = find([merged(divide(events, 30m)[0])], trail_of(step), paid())
+  finding = find([visit], trail_of(step), paid())
   expect finding.tally == Tally { visits: 1, bought: 1 }
   expect finding.decided_by_order == if step == "b" { in_doubt } else { 0 }
 }
 
 test "a run that goes on until the purchase's time isn't in doubt, if it began earlier" {
-  events = [("a", 0), ("a", 1), ("/o/paid", 1)].map(((page, at)) => Event {
-    visitor: "ann",
-    time: Moment.from_seconds(at),
-    page,
-  })
-
-  expect find([merged(divide(events, 30m)[0])], trail_of("a"), paid()).decided_by_order == 0
+  visit = merged(visit_of("a@0 a@1 /o/paid@1"))
+  expect find([visit], trail_of("a"), paid()).decided_by_order == 0
 }
 
 test "a run is told as its first page, with any purchase that's in it" {

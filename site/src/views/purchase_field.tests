@@ -1,8 +1,5 @@
 import test_tabs { BrowserTab, css, open_tab }
-import ./helpers {
-  add_group, choose_purchase, group_rows, load, open_product_shop, open_with, product_shop,
-  purchase_field, rows,
-}
+import ./helpers { add_group, choose_purchase, group_rows, load, open_product_shop, open_with, product_shop, purchase_field, rows }
 
 with test_tabs
 
