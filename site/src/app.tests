@@ -64,7 +64,7 @@ test "random use never breaks the page" {
   tab.run_random_steps(60)
 }
 
-test "nor does it with groups" {
+test "random use never breaks a page that has groups" {
   set_time_limit(240s)
   tab = open_product_shop()
   for pattern in ["/products/*", "/checkouts/**", "/*/*"] { add_group(tab, pattern) }

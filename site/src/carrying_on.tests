@@ -5,10 +5,7 @@ import ./views/helpers { add_group, choose_purchase, explore, merge_switch, open
 
 with test_tabs
 
-const boxes = [
-  tidy_box,
-  "Dates have the day before the month",
-]
+const boxes = [tidy_box, "Dates have the day before the month"]
 
 // Each field of the dialog, and a column that it isn't guessed to be.
 const other_columns = [

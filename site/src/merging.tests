@@ -1,6 +1,9 @@
 // Merges repeated views in a shop that was counted by hand, and reads back what the page says.
 import test_tabs { BrowserTab, css, open_blank_tab, open_tab }
-import ./views/helpers { add, add_group, group_rows, header, headline_text, load, merge_switch, open_with, open_with_lines, rows, start_from }
+import ./views/helpers {
+  add, add_group, group_rows, header, headline_text, load, merge_switch, open_with, open_with_lines,
+  rows, start_from,
+}
 
 with test_tabs
 
@@ -32,7 +35,7 @@ fn pin_counts(tab: BrowserTab) -> List<Text> {
   tab.texts(css(".comparison tr:has([aria-current=true]) :is(.count, .bought)"))
 }
 
-test "the trail, its pin, the download and the list of visits follow the switch" {
+test "the trail, its pin, the download and the list of visits follow the switch for merging" {
   tab = open_with_pinned_trail()
   expect not tab.is_checked(merge_switch)
   expect last_step(tab) == "/cart: 1 visit, 0 later bought · 0%"
@@ -53,7 +56,7 @@ test "the trail, its pin, the download and the list of visits follow the switch"
   expect group_rows(tab) == ["/products/*: 3 pages, 4 visits"]
 }
 
-test "the switch outlasts a reload and new events, in this tab only" {
+test "the switch for merging outlasts a reload and new events, in this tab only" {
   tab = open_with_pinned_trail()
   tab.click(merge_switch)
   tab.reload()
@@ -67,7 +70,7 @@ test "the switch outlasts a reload and new events, in this tab only" {
   expect pin_counts(tab) == ["1", "0"]
 }
 
-test "a group no longer comes right after itself" {
+test "with views merged, a group never comes right after itself" {
   tab = open_with(shop)
   add_group(tab, "/products/*")
   start_from(tab, "/products/*")
@@ -87,7 +90,7 @@ test "a group no longer comes right after itself" {
     == ["/sale: 3 visits, 1 later bought · 33%", "/shipping: 1 visit, 0 later bought · 0%"]
 }
 
-test "the switch leaves the trail and its history alone, even with no visits" {
+test "the switch for merging leaves the trail and its history alone, even with no visits" {
   tab = open_with(shop)
   add_group(tab, "/products/*")
   make_trail(tab, ["/products/*", "/products/*"])
@@ -162,7 +165,7 @@ test "a purchase inside a run still counts, and is marked on the run" {
   expect tab.texts(css(".too-early")) == ["/o/pay +1 (not credited)"]
 }
 
-test "the switch can be flipped by the keys alone, and Undo's keys work from it" {
+test "the switch for merging can be flipped by the keys alone, and Undo's keys work from it" {
   tab = open_with(shop)
   add(tab, "after", "/shipping")
   tab.press_in(css(".definitions select"), "tab")
@@ -173,7 +176,7 @@ test "the switch can be flipped by the keys alone, and Undo's keys work from it"
   expect tab.is_checked(merge_switch) and tab.count(css(".step")) == 1
 }
 
-test "the switch fits a phone, and can be tapped" {
+test "the switch for merging fits a phone, and can be tapped" {
   set_time_limit(120s)
   tab = open_blank_tab()
   tab.add_touch_screen()

@@ -5,7 +5,10 @@ import random { Rng }
 import test_tabs { BrowserTab, css, open_tab }
 import ./rules/helpers as rule_helpers { model_ends, model_matches }
 import ./rules/trail { Link, Side, Trail }
-import ./views/helpers { add, add_group, choose_purchase, group_rows, headline_text, load_text, merge_switch, open_groups, rows }
+import ./views/helpers {
+  add, add_group, choose_purchase, group_rows, headline_text, load_text, merge_switch, open_groups,
+  rows,
+}
 
 // With so few visitors, times and pages, there are many ties, repeats and pauses at the limit.
 const quarter_hours_in_log = 12
@@ -406,12 +409,12 @@ test "every count on the page agrees with a plain model" with test_tabs {
   play(plain_shop, each(0..16))
 }
 
-test "so does every count with groups and purchase patterns" with test_tabs {
+test "every count agrees with a plain model, with groups and purchase patterns" with test_tabs {
   set_time_limit(240s)
   play(shop_to_group, each(0..16))
 }
 
-test "and so does every count while repeated views are merged" with test_tabs {
+test "every count agrees with a plain model while repeated views are merged" with test_tabs {
   set_time_limit(240s)
   play(shop_to_group, each(0..16), may_merge: true)
 }

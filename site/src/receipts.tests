@@ -1,6 +1,8 @@
 // Which views of a receipt are purchases, and when the order of the lines decides their credit.
 import test_tabs { BrowserTab, css, open_tab }
-import ./views/helpers { add, add_group, header, headline_text, merge_switch, open_with, open_with_lines, rows, start_from }
+import ./views/helpers {
+  add, add_group, header, headline_text, merge_switch, open_with, open_with_lines, rows, start_from,
+}
 
 with test_tabs
 
@@ -80,7 +82,7 @@ test "the lines' order decides nothing if the purchase is in the last step's gro
   expect tab.count(css(".order")) == 0
 }
 
-test "it still decides if that purchase isn't credited, or if it's outside the group" {
+test "the lines' order decides if the purchase isn't credited, or is outside the last step's group" {
   tab = open_with_lines([
     header,
     "a,09:00,/shipping", "a,09:01,/checkouts/1/pay", "a,09:01,/thank_you",

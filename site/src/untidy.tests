@@ -1,7 +1,10 @@
 // Pastes untidy exports into a fresh page, and reads back what it says before and after loading.
 import random
 import test_tabs { BrowserTab, css, open_tab }
-import ./views/helpers { add, explore, header, headline_text, open_pasted, open_with_lines, paste, rows, start_from, tidy_box }
+import ./views/helpers {
+  add, explore, header, headline_text, open_pasted, open_with_lines, paste, rows, start_from,
+  tidy_box,
+}
 
 with test_tabs
 
@@ -177,7 +180,7 @@ test "an unquoted comma gets a warning, and its line is still read" {
     == ["4 page events read.", "1 line has more cells than the header (first, line 3)."]
 }
 
-test "the warning counts just the lines with something beyond the header's last name" {
+test "the warning of extra cells counts just the lines with something beyond the header's last name" {
   set_time_limit(120s)
   tab = open_tab("/")
 
@@ -228,7 +231,7 @@ test "an address without https:// loses its site's name and its query too" {
     == ["1 shipping.html", "Need help?", "Hats/Caps", "cart.php?from=/home"]
 }
 
-test "with the box unticked, every page is as it was written" {
+test "if addresses aren't tidied, every page is as it was written" {
   tab = open_pasted([Text(header)] + mixed_addresses)
   tab.click(tidy_box)
   explore(tab)

@@ -60,7 +60,7 @@ test "a log that shows no direction keeps its order" {
 
 expect pages_in("a,1796306701,/y\na,1796306700,/x\na,1796306702,/z") == "/y /x /z"
 
-test "no text can crash the reader" (text: Text) { _ = log_of(text) }
+test "no text can crash the reader of events" (text: Text) { _ = log_of(text) }
 
 test "a purchase far down the file is read, where page views have no type" {
   text = "visitor,time,page,event\n{"ann,1796306700,/a,\n".repeat(60)}ann,1796306800,/a,purchase"

@@ -42,7 +42,7 @@ test "what isn't clearly a time is refused" {
   expect shown(text) == "refused"
 }
 
-test "no text can crash the reader" (text: Text, is_day_first: Bool) {
+test "no text can crash the reader of times" (text: Text, is_day_first: Bool) {
   _ = read_time(text, is_day_first)
 }
 

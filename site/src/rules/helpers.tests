@@ -10,7 +10,12 @@ pub fn events_of(pages: Str, visitor: Str = "ann", hour: Int = 0) -> List<Event>
   var events = List<Event>()
   for word in pages.words() {
     (page, written) = word.cut('@')
-    second = if written is some(digits) { digits.to_int() else panic("no time") } else { events.size }
+    second = if written is some(digits) {
+      digits.to_int() else panic("no time")
+    } else {
+      events.size
+    }
+
     events.push(Event { visitor, time: Moment.from_seconds(hour * 3600 + second), page })
   }
 

@@ -5,7 +5,7 @@ fn pages_of(visits: [Str]) -> List<Page> { list_pages(visits.map(pages => visit_
 expect pages_of(["a a a b", "c b"]).map(page => "{page.name} {page.visits}")
   == ["b 2", "a 1", "c 1"]
 
-test "the surest sign of a purchase wins" {
+test "the guess at purchase pages takes the surest sign of a purchase" {
   expect guess_purchase_pages(pages_of(["/news/thanks /Order_Confirmed"]))
     == Set.of(["/Order_Confirmed"])
   expect guess_purchase_pages(pages_of(["/order-confirmed purchase"])) == Set.of(["purchase"])

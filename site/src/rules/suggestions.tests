@@ -13,7 +13,7 @@ expect suggested(numbered("/a/#", 4) + ["/a/", "/a"]) == []
 expect suggested(numbered("/a/#/#", 4) + ["/a/*/x"]) == ["/a/*/* 5"]
 expect suggested(numbered("/**/#", 5)) == []
 
-test "the five with the most pages are suggested, and ties go alphabetically" {
+test "the five patterns with the most pages are suggested, and ties go alphabetically" {
   pages = ["/e/#", "/D/#", "/c/#", "/B/#", "/a/#"].flat_map(page => numbered(page, 5))
   expect suggested(pages + numbered("/z/#/pay", 6))
     == ["/z/*/pay 6", "/a/* 5", "/B/* 5", "/c/* 5", "/D/* 5"]

@@ -1,5 +1,8 @@
 import test_tabs { css, open_tab, wait }
-import ../views/helpers { add, choose_purchase, explore, load, load_text, merge_switch, open_file, open_pasted, open_small_shop, rows, start_from, tidy_box }
+import ../views/helpers {
+  add, choose_purchase, explore, load, load_text, merge_switch, open_file, open_pasted,
+  open_small_shop, rows, start_from, tidy_box,
+}
 
 with test_tabs
 

@@ -22,7 +22,7 @@ test "a neighbor that doesn't fit on the map can be found and added" {
   expect rows(tab, "step")[1] == "zoo: 1 visit, 1 later bought · 100%"
 }
 
-test "the heading Rate is over its figures" {
+test "in the list of all neighbors, the heading Rate is over its figures" {
   tab = open_with(["v shipping a b c d e f", "v shipping a zoo thanks", "v shipping a"])
   tab.resize(each(800, 1024, 1280), 800)
   tab.click("Any time after")

@@ -42,7 +42,7 @@ test "pins are hidden by events that lack their pages, and come back with some t
   expect tab.texts(css(".comparison .count")) == ["1", "0"]
 }
 
-test "the download has the table's figures" {
+test "the download has the comparison's figures" {
   tab = open_with_two_pins()
   tab.click("Download CSV")
   expect tab.downloads()[0].text().lines()[1..]
@@ -69,7 +69,7 @@ test "small samples are marked in the table and the download, and no visits have
   ]
 }
 
-test "the heading Rate is over its figures" {
+test "in the comparison, the heading Rate is over its figures" {
   tab = open_with_two_pins()
   tab.resize(each(800, 1280), 800)
   heading = tab.bounding_box(css(".comparison th button", text: "Rate"))

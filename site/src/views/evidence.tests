@@ -21,7 +21,7 @@ test "each listed visit has the time at which it began" {
     == ["Dec 3, 2026, 9:00", "Dec 3, 2026, 11:0"]
 }
 
-test "each outcome has its own list" {
+test "each outcome has its own list of visits" {
   tab = open_small_shop()
   tab.click("Bought only before 1")
   expect tab.texts(css(".story li")) == ["cart", "thanks (not credited)", "1 shipping"]

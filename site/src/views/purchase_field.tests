@@ -1,5 +1,8 @@
 import test_tabs { BrowserTab, css, open_tab }
-import ./helpers { add_group, choose_purchase, group_rows, load, open_product_shop, open_with, product_shop, purchase_field, rows }
+import ./helpers {
+  add_group, choose_purchase, group_rows, load, open_product_shop, open_with, product_shop,
+  purchase_field, rows,
+}
 
 with test_tabs
 
@@ -42,7 +45,7 @@ test "a pattern means every page that it matches, whichever group that's in" {
   expect rows(tab, "step") == ["/shipping: 5 visits, 1 later bought · 20%"]
 }
 
-test "the field says why it has nothing to offer" {
+test "the purchase field says why it has nothing to offer" {
   set_time_limit(120s)
   tab = open_product_shop()
   choose_purchase(tab, "/checkouts/*/thank_you")
