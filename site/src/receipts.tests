@@ -1,7 +1,8 @@
 // Which views of a receipt are purchases, and when the order of the lines decides their credit.
 import test_tabs { BrowserTab, css, open_tab }
 import ./views/helpers {
-  add, add_group, header, headline_text, merge_switch, open_with, open_with_lines, rows, start_from,
+  add, add_group, choose_purchase, header, headline_text, merge_switch, open_with, open_with_lines,
+  rows, start_from,
 }
 
 with test_tabs
@@ -52,6 +53,21 @@ test "a purchase event counts every time" {
     "a,09:00,purchase,", "a,09:01,page_view,/shipping", "a,09:02,purchase,",
   ])
   expect rows(tab, "step") == ["/shipping: 1 visit, 1 later bought · 100%"]
+}
+
+test "a viewed page called purchase counts every time, while a receipt counts once" {
+  tab = open_with(["a purchase /shipping purchase", "b /thanks /shipping /thanks"])
+  choose_purchase(tab, "/thanks")
+  expect tab.texts(css(".chip")) == ["/thanks ×", "purchase ×"]
+  expect rows(tab, "step") == ["/shipping: 2 visits, 1 later bought · 50%"]
+  expect tab.texts(css(".story li")) == [
+    "purchase (not credited)", "1 /shipping", "purchase",
+    "/thanks (not credited)", "1 /shipping", "/thanks",
+  ]
+  tab.click("Bought later 1")
+  expect tab.texts(css(".visitor")) == ["a"]
+  tab.click("Bought only before 1")
+  expect tab.texts(css(".visitor")) == ["b"]
 }
 
 test "a second look at a receipt doesn't settle what the lines' order decides" {

@@ -90,6 +90,20 @@ test "purchases don't vanish among the lines left out" {
   expect headline_text(tab) == "2 visits saw /shipping. 50% later bought."
 }
 
+test "a line with several faults is left out for the first of its visitor, time, type and page" {
+  tab = open_pasted([
+    "visitor,time,event,page", ",soon,click,", "a,soon,click,", "a,09:00,click,",
+    "a,09:00,page_view,", "a,09:01,page_view,/shipping",
+  ])
+  expect tab.texts(css(".preview b")) == ["1 page event read.", "4 lines will be left out."]
+  expect tab.texts(css(".skipped li")) == [
+    "1 line with no visitor (first, line 2)",
+    "1 line with an unreadable time, such as “soon” in place of 2026-12-03 14:05 (first, line 3)",
+    "1 line with the unknown event type “click” (first, line 4)",
+    "1 line with no page (first, line 5)",
+  ]
+}
+
 // A line that's left out for the reason with this number. Most reasons are written in two ways.
 fn line_for(reason: Int, second: Int) -> Text {
   time = 1_796_306_700 + second

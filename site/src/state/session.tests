@@ -1,7 +1,8 @@
-import test_tabs { css, open_tab, wait }
+import test_tabs { BrowserTab, css, open_tab, wait }
 import ../views/helpers {
-  add, choose_purchase, explore, load, load_text, merge_switch, open_file, open_pasted,
-  open_small_shop, rows, start_from, tidy_box,
+  add, add_group, choose_purchase, explore, group_rows, header, headline_text, lines_text, load,
+  load_text, merge_switch, open_file, open_pasted, open_small_shop, open_with_two_kinds_of_purchase,
+  paste, rows, start_from, tidy_box,
 }
 
 with test_tabs
@@ -224,6 +225,37 @@ test "corrections that were saved only along with their events still apply" {
   expect not tab.is_checked(tidy_box)
 }
 
+test "a correction that's saved only with its events applies whatever became of the other work" {
+  tab = open_pasted(["ann,09:00,/a?b"])
+  tab.click(tidy_box)
+  explore(tab)
+  on_sample = `{"origin":{"sample":1},"pause_minutes":30,"purchase_pages":null,`
+    + `"trail":{"pages":["/cart"],"links":[]},"pins":[]}`
+  tab.store(:session, "workspace", each(on_sample, "damaged"))
+  tab.reload()
+  expect tab.texts(css("p.source b")) == ["Sample shop"]
+  tab.click("Use your own events")
+  expect not tab.is_checked(tidy_box)
+}
+
+test "work that was saved with corrections and a choice of no purchase page still opens" {
+  correction = `{"first_row":["who","when","page","kind"],"format":{"action":3}}`
+  tab = open_tab("/")
+  tab.store(
+    :session,
+    "workspace",
+    `{"origin":{"own":"may.csv"},"pause_minutes":30,"purchase_pages":[],"purchase_patterns":[],`
+      + `"trail":{"pages":["/cart"],"links":[]},"pins":[],"cleared_for":274318657,`
+      + `"corrections":{"loaded":`
+      + correction
+      + `}}`,
+  )
+  tab.reload()
+  load_text(tab, lines_text(["who,when,page,kind", "a,09:00,/cart,view", "a,09:01,/cart,buy"]))
+  expect tab.texts(css(".story li")) == ["1 /cart", "purchase"]
+  expect tab.count(css(".chip")) == 0
+}
+
 test "work that was saved before views could be merged opens with the switch off" {
   tab = open_tab("/")
   tab.store(
@@ -235,4 +267,35 @@ test "work that was saved before views could be merged opens with the switch off
   tab.reload()
   expect tab.texts(css(".step .name")) == ["/cart"]
   expect not tab.is_checked(merge_switch)
+}
+
+test "a correction outlasts loading other text and a reload, until another is loaded" {
+  a = lines_text([header, "a,09:00,/shipping?x=1"])
+  b = lines_text(["user,time,page", "b,09:00,/cart?y=2"])
+  tab = open_tab("/")
+  expect trail_on_loading(tab, a, unticks: true) == ["/shipping?x=1"]
+  expect trail_on_loading(tab, b) == ["/cart"]
+  tab.reload()
+  expect trail_on_loading(tab, a) == ["/shipping?x=1"]
+  expect trail_on_loading(tab, b, unticks: true) == ["/cart?y=2"]
+  expect trail_on_loading(tab, a) == ["/shipping"]
+}
+
+fn trail_on_loading(tab: BrowserTab, text: Str, unticks: Bool = false) -> List<Text> {
+  paste(tab, text)
+  if unticks { tab.click(tidy_box) }
+  explore(tab)
+  tab.texts(css(".step .name"))
+}
+
+test "a damaged group is dropped alone, but a damaged choice of purchases gives way to the guess" {
+  tab = open_with_two_kinds_of_purchase()
+  add_group(tab, "/a/*")
+  add_group(tab, "/b/*")
+  saved = tab.stored(:session, "workspace") else panic("the page saves each change")
+  tab.store(:session, "workspace", saved.replace("/a/*", "a").replace("/o/*/thanks", "o"))
+  tab.reload()
+  expect group_rows(tab) == ["/b/*: 0 pages, 0 visits"]
+  expect tab.texts(css(".chip")) == ["/o/1/thanks ×", "/o/2/thanks ×"]
+  expect headline_text(tab) == "4 visits saw /shipping. 50% later bought."
 }

@@ -1,5 +1,5 @@
 import test_tabs { css }
-import ./helpers { open_with, rows }
+import ./helpers { headline_text, open_with, rows }
 
 with test_tabs
 
@@ -20,6 +20,23 @@ test "a neighbor that doesn't fit on the map can be found and added" {
   tab.click("Add zoo")
   expect tab.count(css("dialog")) == 0
   expect rows(tab, "step")[1] == "zoo: 1 visit, 1 later bought · 100%"
+}
+
+test "the list of all neighbors can be searched, and closing it leaves the trail alone" {
+  singles = List.filled_by(6, at => "v{at + 1} /p{at + 1} /shipping")
+  tab = open_with(singles + ["v7 /p7 /shipping /thanks", "v8 /p7 /shipping"])
+  tab.click("See all 7 pages before")
+  expect tab.texts(css("dialog h2")) == ["Right before /shipping"]
+  expect tab.texts(css("dialog td .link")) == ["/p7", "/p1", "/p2", "/p3", "/p4", "/p5", "/p6"]
+  tab.type("Find a page", "p7")
+  expect tab.texts(css("dialog td :is(.link, .small-sample, .count, .rate)"))
+    == ["/p7", "Small sample", "2", "50%"]
+  expect tab.texts(css("dialog td:nth-child(3)")) == ["1"]
+  tab.click("Close")
+  expect headline_text(tab) == "8 visits saw /shipping. 13% later bought."
+  tab.click("See all 7 pages before")
+  tab.click("Add /p6")
+  expect headline_text(tab) == "1 visit saw /p6, then /shipping. 0% later bought."
 }
 
 test "in the list of all neighbors, the heading Rate is over its figures" {

@@ -1,5 +1,7 @@
 import test_tabs { css }
-import ./helpers { choose_purchase, load, open_small_shop, open_with, rows }
+import ./helpers {
+  choose_purchase, headline_text, load, load_text, open_small_shop, open_with, rows, visits_text,
+}
 
 with test_tabs
 
@@ -63,6 +65,20 @@ test "choosing no purchase page holds for the same events, but not if one of the
   expect tab.count(css(".chip")) == 0
   load(tab, ["ann shipping cart thanks"])
   expect tab.texts(css(".chip")) == ["thanks ×"]
+}
+
+test "choosing no purchase page holds however the events are written, until others are loaded" {
+  text = visits_text(["a /shipping /thanks"])
+  tab = open_with(["a /shipping /thanks"])
+  tab.click("Remove: /thanks")
+  load_text(tab, text.replace(",", ";"))
+  expect tab.count(css(".chip")) == 0
+  expect headline_text(tab) == "1 visit saw /shipping. 0% later bought."
+  tab.click("New sample")
+  expect tab.texts(css(".chip")) == ["/order-confirmed ×"]
+  load_text(tab, text)
+  expect tab.texts(css(".chip")) == ["/thanks ×"]
+  expect headline_text(tab) == "1 visit saw /shipping. 100% later bought."
 }
 
 test "a longer export's new orders count, where each order has a page of its own" {

@@ -1,7 +1,7 @@
 import test_tabs { BrowserTab, css, open_tab }
 import ./helpers {
-  add_group, choose_purchase, group_rows, load, open_product_shop, open_with, product_shop,
-  purchase_field, rows,
+  add_group, choose_purchase, group_rows, headline_text, load, open_product_shop, open_with,
+  open_with_two_kinds_of_purchase, product_shop, purchase_field, rows,
 }
 
 with test_tabs
@@ -111,4 +111,16 @@ test "Enter picks the page with exactly that name over a group's pattern that ha
   tab.press("enter")
   expect tab.texts(css(".chip .address"))
     == ["/checkouts/1/thank_you", "/checkouts/3/thank_you", "/products"]
+}
+
+test "the list of all purchase pages can remove just those that were chosen by name" {
+  tab = open_with_two_kinds_of_purchase()
+  expect headline_text(tab) == "4 visits saw /shipping. 100% later bought."
+  tab.click("3 pages in all")
+  cells = css(".page-list td:nth-child(-n + 2)")
+  expect tab.texts(cells) == ["/done", "2", "/o/1/thanks", "1", "/o/2/thanks", "1"]
+  expect tab.count(css(".page-list td button")) == 1
+  tab.click("Remove /done")
+  expect tab.texts(cells) == ["/o/1/thanks", "1", "/o/2/thanks", "1"]
+  expect headline_text(tab) == "4 visits saw /shipping. 50% later bought."
 }
