@@ -1,6 +1,9 @@
 // Groups the pages of a shop that was counted by hand, and reads back what the page says.
 import test_tabs { BrowserTab, css, open_blank_tab, open_tab }
-import ./views/helpers { add, add_group, group_rows, header, headline_text, load, open_product_shop, open_with, open_with_lines, pin_rows, rows, start_from }
+import ./views/helpers {
+  add, add_group, group_rows, header, headline_text, load, open_product_shop, open_with,
+  open_with_lines, pin_rows, rows, start_from,
+}
 
 with test_tabs
 

@@ -1,6 +1,9 @@
 // Merges repeated views in a shop that was counted by hand, and reads back what the page says.
 import test_tabs { BrowserTab, css, open_blank_tab, open_tab }
-import ./views/helpers { add, add_group, group_rows, header, headline_text, load, merge_switch, open_with, open_with_lines, rows, start_from }
+import ./views/helpers {
+  add, add_group, group_rows, header, headline_text, load, merge_switch, open_with, open_with_lines,
+  rows, start_from,
+}
 
 with test_tabs
 

@@ -5,7 +5,10 @@ import random { Rng }
 import test_tabs { BrowserTab, css, open_tab }
 import ./rules/helpers as rule_helpers { model_ends, model_matches }
 import ./rules/trail { Link, Side, Trail }
-import ./views/helpers { add, add_group, choose_purchase, group_rows, headline_text, load_text, merge_switch, open_groups, rows }
+import ./views/helpers {
+  add, add_group, choose_purchase, group_rows, headline_text, load_text, merge_switch, open_groups,
+  rows,
+}
 
 // With so few visitors, times and pages, there are many ties, repeats and pauses at the limit.
 const quarter_hours_in_log = 12

@@ -2,7 +2,7 @@
 import ../rules/purchases { purchase_page }
 import ../rules/visits { Event }
 import ./addresses { tidy }
-import ./format { Action, Format, has_header, read_action }
+import ./format { Format, has_header, read_event_type }
 import ./repeats { split_repeats, without_repeats }
 import ./sheet { Row }
 import ./timestamps { read_time }
@@ -89,10 +89,10 @@ fn read_event(row: Row, format: Format) -> Event fails Fault {
 }
 
 fn read_page(row: Row, format: Format) -> Text fails Fault {
-  if format.action is some(column) {
-    action = read_action(row.cell(column))
-    if action == :purchase { return purchase_page }
-    if action == :other { fail Fault.other_event(row.cell(column)) }
+  if format.event_type is some(column) {
+    event_type = read_event_type(row.cell(column))
+    if event_type == :purchase { return purchase_page }
+    if event_type == :other { fail Fault.other_event(row.cell(column)) }
   }
 
   page = row.cell(format.page)

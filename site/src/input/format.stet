@@ -3,23 +3,24 @@ import json { Json }
 import ./sheet { Row }
 import ./timestamps { day_and_month, read_time }
 
-// The first three are the positions of columns. `action` is that of a column which tells page views
-// from purchases and other events, if there is one.
+// The first three are the positions of columns. `event_type` is that of a column which tells page
+// views from purchases and other events, if there is one.
 pub data Format {
   visitor: Int = 0,
   time: Int = 1,
   page: Int = 2,
-  action: Int? = none,
+  event_type: Int? = none,
   is_day_first: Bool = false,
   tidies_addresses: Bool = true,
 }
 
-pub Format is Json
+// Saved work has the name that the field had at first.
+pub Format is Json { event_type as "action" }
 
-pub type Action = page_view | purchase | other
+pub type EventType = page_view | purchase | other
 
-pub fn read_action(cell: Str) -> Action {
-  match plain(cell) {
+pub fn read_event_type(cell: Str) -> EventType {
+  match without_case_or_gaps(cell) {
     "" | "page" | "view" | "pageview" | "$pageview" | "pageviewed" | "screenview" => :page_view
     "purchase" | "purchased" | "buy" | "order" | "transaction" => :purchase
     "ordercompleted" | "checkoutcompleted" => :purchase
@@ -36,7 +37,7 @@ const visitor_words: List<Text> = [
   "visitor", "pseudo", "anonym", "distinct", "client", "user", "session", "customer", "id",
 ]
 
-const action_words: List<Text> = ["event", "action", "type"]
+const type_words: List<Text> = ["event", "action", "type"]
 
 // A name with one of these is about something other than who viewed which page and when, as
 // "referrer_url" and "user_agent" are.
@@ -60,16 +61,16 @@ pub fn overlong_lines(rows: [Row]) -> List<Int> {
 }
 
 pub fn guess_format(rows: [Row]) -> Format {
-  claim if not has_header(rows) { result.action == first_view_column(rows) }
-  claim result.action != result.visitor
+  claim if not has_header(rows) { result.event_type == first_view_column(rows) }
+  claim result.event_type != result.visitor
 
   first = rows[..min(rows.size, rows_to_look_at)]
-  names = if has_header(rows) { rows[0].cells.map(name => plain(name)) } else { [] }
+  names = if has_header(rows) { rows[0].cells.map(name => without_case_or_gaps(name)) } else { [] }
   fair_names: List<Text> = names.map(name => if is_misleading(name) { "" } else { name })
   var free = List.filled_by(column_count(rows), column => column)
 
-  unnamed_action = if has_header(rows) { none } else { first_view_column(rows) }
-  free.retain(column => column != unnamed_action)
+  unnamed_type = if has_header(rows) { none } else { first_view_column(rows) }
+  free.retain(column => column != unnamed_type)
 
   // Each column is chosen by its name if it has one, and otherwise by what it holds.
   times = columns_with(first, free, cell => is_time(cell))
@@ -86,28 +87,27 @@ pub fn guess_format(rows: [Row]) -> Format {
   free.retain(column => column != page)
 
   // If the type took the last free column, an empty one shows that the lines have no visitor.
-  last_resort = if unnamed_action is some(column) { max(column_count(rows), column + 1) } else { 0 }
+  last_resort = if unnamed_type is some(column) { max(column_count(rows), column + 1) } else { 0 }
   visitor = named(fair_names, free, visitor_words) else free.first() else last_resort
-  prove visitor != unnamed_action
+  prove visitor != unnamed_type
   free.retain(column => column != visitor)
 
   // A column such as "page_type" may hold the word "order" without being about events.
   free.retain(column => named(names, [column], address_words) is none)
-  free.retain(column => named(names, [column], action_words) is not none)
+  free.retain(column => named(names, [column], type_words) is not none)
 
   prove not free.has(visitor)
 
   // Page views may leave this column blank, and the first purchase can be a long way down.
-  action =
-    unnamed_action else action_column(first, names, free) else action_column(rows, names, free)
-  Format { visitor, time, page, action, is_day_first: looks_day_first(rows, time) }
+  event_type = unnamed_type else type_column(first, names, free) else type_column(rows, names, free)
+  Format { visitor, time, page, event_type, is_day_first: looks_day_first(rows, time) }
 }
 
-fn action_column(rows: [Row], names: [Text], columns: [Int]) -> Int? {
+fn type_column(rows: [Row], names: [Text], columns: [Int]) -> Int? {
   claim if result is some(column) { columns.has(column) }
 
-  actions = columns_with(rows, columns, cell => cell != "" and read_action(cell) != :other)
-  named(names, actions, action_words)
+  typed = columns_with(rows, columns, cell => cell != "" and read_event_type(cell) != :other)
+  named(names, typed, type_words)
 }
 
 // The first column that has a cell reading "page_view" or "pageview", on any row.
@@ -139,7 +139,9 @@ fn looks_day_first(rows: [Row], time: Int) -> Bool {
   false
 }
 
-pub fn plain(name: Str) -> Text { name.lower_ascii().replace("_", "").replace(" ", "") }
+pub fn without_case_or_gaps(name: Str) -> Text {
+  name.lower_ascii().replace("_", "").replace(" ", "")
+}
 
 fn is_misleading(name: Str) -> Bool { misleading_words.any(word => name.contains(word)) }
 

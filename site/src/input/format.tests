@@ -19,12 +19,12 @@ test "the columns of a Google Analytics export are found" {
     event_date,event_timestamp,event_name,user_id,user_pseudo_id,page_title,page_location
     20261203,1796306700000000,page_view,,1234567890.1796306700,Home,https://shop.example/
     """
-  expect guess(text) == Format { visitor: 4, time: 1, page: 6, action: 2 }
+  expect guess(text) == Format { visitor: 4, time: 1, page: 6, event_type: 2 }
 }
 
 test "a column of some other type isn't taken for the event's" {
-  expect guess("user,time,page,device_type\nann,1796306700,/a,phone").action is none
-  expect guess("user,time,page,page_type\nann,1796306700,/a,order").action is none
+  expect guess("user,time,page,device_type\nann,1796306700,/a,phone").event_type is none
+  expect guess("user,time,page,page_type\nann,1796306700,/a,order").event_type is none
 }
 
 test "one date that can only be read one way settles the order of the rest" {
@@ -75,15 +75,15 @@ test "other columns never displace the visitor, the time or the page" (seed: Int
 }
 
 test "each type of event that README.md lists is read, however it's spelled" {
-  (types, action) = each(
-    ("page view page_view $pageview page_viewed screen_view", Action.page_view),
+  (names, event_type) = each(
+    ("page view page_view $pageview page_viewed screen_view", EventType.page_view),
     ("purchase purchased buy order order_completed checkout_completed transaction", :purchase),
     ("click paid checkout checkout_started", :other),
   )
   gap = each(" ", "")
-  for name in types.words() {
-    expect read_action(name) == action
-    expect read_action(name.upper_ascii().replace("_", gap)) == action
+  for name in names.words() {
+    expect read_event_type(name) == event_type
+    expect read_event_type(name.upper_ascii().replace("_", gap)) == event_type
   }
 }
 
@@ -105,11 +105,11 @@ test "with no header, the type is found in any column and on any line" (
 
   others = List.filled_by(4, at => at).filter(at => at != column)
   expect guess(lines.join("\n"))
-    == Format { visitor: others[0], time: others[1], page: others[2], action: column }
+    == Format { visitor: others[0], time: others[1], page: others[2], event_type: column }
 }
 
 test "with no header, the type is the first column that has a page view, and no other word will do" {
-  expect guess("a,1796306700,/a,click,pageview\na,1796306701,/a,pageview,x").action == 3
+  expect guess("a,1796306700,/a,click,pageview\na,1796306701,/a,pageview,x").event_type == 3
   word = each("view", "page view", "page_viewed", "$pageview", "purchase")
   expect guess("a,1796306700,/a,{word}") == Format {}
   expect guess("user,time,page,kind\na,1796306700,/a,page_view") == Format {}

@@ -1,7 +1,7 @@
 // Gathers the lines that were left out by their reasons, so that a common one can't hide a rare
 // one.
 import ./event_log { Fault, Skipped }
-import ./format { plain }
+import ./format { without_case_or_gaps }
 
 // `line` is the first that was left out for this reason, and `fault` is that line's.
 pub data Reason { key line: Int, fault: Fault, count: Int }
@@ -67,7 +67,7 @@ spec fn is_true_of(reason: Reason, skipped: [Skipped]) -> Bool {
 fn kind(fault: Fault) -> Fault {
   match fault {
     :bad_time(_) => :bad_time("")
-    :other_event(name) => :other_event(plain(name))
+    :other_event(name) => :other_event(without_case_or_gaps(name))
     else => fault
   }
 }

@@ -137,7 +137,7 @@ fn guess_purchase_pages(pages: [Page]) -> Set<Text> {
 
 // "Thanks" only counts where no letter follows it, so as to leave out "/thanksgiving-sale".
 fn has_purchase_word(name: Str, word: Str) -> Bool {
-  if word != "thanks" { return plain(name).contains(word) }
+  if word != "thanks" { return without_case_or_punctuation(name).contains(word) }
   lower = name.lower_ascii()
   var rest: Str = lower
   while rest.cut_text(word).1 is some(after) {
@@ -151,10 +151,10 @@ fn has_purchase_word(name: Str, word: Str) -> Bool {
 
 // The page about shipping if there is one, and otherwise the busiest.
 pub fn guess_start(pages: [Page]) -> Text? {
-  shipping = pages.first_where(page => plain(page.name).contains("shipping"))
+  shipping = pages.first_where(page => without_case_or_punctuation(page.name).contains("shipping"))
   (try (shipping else pages.first())).name
 }
 
-fn plain(name: Str) -> Text {
+fn without_case_or_punctuation(name: Str) -> Text {
   name.lower_ascii().replace("-", "").replace("_", "").replace("/", "").replace(" ", "")
 }

@@ -7,6 +7,7 @@ import ../rules/groups { Grouping, Groups, list_groups, regroup }
 import ../rules/pages { Choice, Page, list_pages, purchase_pages_among }
 import ../rules/suggestions { suggest }
 import ../rules/tally { overall }
+import ../rules/trail { Trail }
 import ../rules/visits { Event, Visit, divide }
 
 const first_seed = 1
@@ -60,12 +61,12 @@ live merged_visits = @grouped_visits.map(visit => visit.merged())
 pub live visits: [Visit] = if @is_merging { @merged_visits } else { @grouped_visits }
 
 // What's on offer as a step: the groups that have pages, and the pages that are in no group.
-pub live pages = if @has_groups { list_pages(@grouped_visits) } else { @real_pages }
-pub live page_names = Set.of(@pages.map(page => page.name))
-pub live listed_groups = list_groups(@grouping, @real_pages, @pages)
+pub live offered = if @has_groups { list_pages(@grouped_visits) } else { @real_pages }
+pub live offered_names = Set.of(@offered.map(step => step.name))
+pub live listed_groups = list_groups(@grouping, @real_pages, @offered)
 
 pub live suggested_groups =
-  suggest(@pages.map(page => page.name).filter(page => not @groups.has(page)))
+  suggest(@offered.map(step => step.name).filter(step => not @groups.has(step)))
 
 pub fn set_pause(minutes: Int) { @pause_minutes = minutes }
 pub fn set_merging(is_on: Bool) { @is_merging = is_on }
@@ -89,7 +90,7 @@ fn checksum(all: [Event]) -> u32 {
   sum
 }
 
-pub fn has_pages(names: [Text]) -> Bool { names.all(wanted => @page_names.has(wanted)) }
+pub fn offers_every_step(trail: Trail) -> Bool { trail.pages.all(step => @offered_names.has(step)) }
 pub fn is_real_page(name: Str) -> Bool { @real_pages.any(page => page.name == name) }
 
 fn busiest_first(names: Set<Text>) -> List<Text> {
@@ -111,7 +112,7 @@ pub fn search_starts(text: Str) -> List<Page> {
   holding = @listed_groups
     .filter(group => group.pages.any(page => text_search.contains(page.name, wanted)))
     .map(group => group.name)
-  found = @pages.filter(page => holding.has(page.name) or text_search.contains(page.name, wanted))
+  found = @offered.filter(step => holding.has(step.name) or text_search.contains(step.name, wanted))
   shortlist(
     found,
     if is_real_page(wanted) { @grouping.group_of(wanted) else wanted } else { wanted },

@@ -34,7 +34,7 @@ live first_row = @rows.first()?.cells else []
 live guess = guess_format(@rows)
 
 // The number of columns to choose from. A guessed one may be beyond those that the first rows have.
-pub live columns = max(column_count(@rows), max(@guess.visitor, @guess.action else 0) + 1)
+pub live columns = max(column_count(@rows), max(@guess.visitor, @guess.event_type else 0) + 1)
 
 live correction = fitting(@corrections.latest) else fitting(@corrections.loaded)
 pub live format = @correction?.format else @guess

@@ -48,10 +48,10 @@ pub fn add_step(side: Side, page: Str) { show(tip(side).grown(page)) }
 pub fn remove_step(step: Size) { show(@trail.without(step)) }
 pub fn switch_link(at: Size) { show(@trail.with_link_switched(at)) }
 
-// Keeps the trail for new events if they have all of its pages, and otherwise starts afresh.
+// Keeps the trail for new events if they offer all of its steps, and otherwise starts afresh.
 pub fn adapt_to_dataset() {
   @history.clear()
-  if not dataset.has_pages(@trail.pages) { start_afresh() }
+  if not dataset.offers_every_step(@trail) { start_afresh() }
 }
 
 fn start_afresh() {
@@ -82,7 +82,7 @@ fn change_groups(changed: Groups) {
   dataset.set_groups(changed)
   @history.clear()
 
-  carried = carry_over(@trail, before, dataset.grouping, dataset.page_names) else {
+  carried = carry_over(@trail, before, dataset.grouping, dataset.offered_names) else {
     start_afresh()
     toasts.show(
       "A group in your trail is gone or has no pages, so the trail starts afresh at {@trail.text()}.",

@@ -14,13 +14,13 @@ pub var trails: List<Trail> = [
 
 // A pin is out of sight while any of its steps isn't on offer.
 pub live shown = @trails
-  .filter(trail => dataset.has_pages(trail.pages))
+  .filter(trail => dataset.offers_every_step(trail))
   .map(trail => Pin { trail, tally: tally(dataset.visits, trail, dataset.purchase_pages) })
 
 // The hidden pins that would be back if their pages weren't in groups.
 pub live hidden_by_groups = @trails.count(trail => {
-  missing = trail.pages.filter(page => not dataset.page_names.has(page))
-  not missing.is_empty() and missing.all(page => dataset.is_real_page(page))
+  missing = trail.pages.filter(step => not dataset.offered_names.has(step))
+  not missing.is_empty() and missing.all(step => dataset.is_real_page(step))
 })
 
 pub fn restore(saved: List<Trail>) { @trails = saved }

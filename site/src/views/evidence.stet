@@ -16,14 +16,14 @@ const rows_on_a_page = 10
 data Row { index: Int, visitor: Text, started: Moment, outcome: Outcome }
 pub Row is fields.Fields
 
-table Group | title: Str           | outcome: Outcome? {
-  everyone  | "All"                | none
-  later     | "Bought later"       | :bought_later
-  before    | "Bought only before" | :bought_only_before
-  unbought  | "Didn't buy"         | :did_not_buy
+table OutcomeTab | title: Str           | outcome: Outcome? {
+  everyone       | "All"                | none
+  later          | "Bought later"       | :bought_later
+  before         | "Bought only before" | :bought_only_before
+  unbought       | "Didn't buy"         | :did_not_buy
 }
 
-fn Group.has(self, row: Row) -> Bool { @outcome is none or @outcome == row.outcome }
+fn OutcomeTab.lists(self, row: Row) -> Bool { @outcome is none or @outcome == row.outcome }
 
 fn trail_rows() -> List<Row> {
   list_followers(dataset.visits, explorer.trail, dataset.purchase_pages).map(follower => {
@@ -38,7 +38,7 @@ fn trail_rows() -> List<Row> {
 }
 
 pub view Evidence() {
-  var group = Group.everyone
+  var selected = OutcomeTab.everyone
   live rows = trail_rows()
 
   <section class="card panel evidence" aria-label="Visits">
@@ -49,20 +49,20 @@ pub view Evidence() {
       </p>
     </hgroup>
     <tabs.Tabs
-      id="groups"
+      id="outcomes"
       aria-label="Outcome"
-      items={Group.all}
-      selected={@group}
-      on.select={@group = value}
+      items={OutcomeTab.all}
+      selected={@selected}
+      on.select={@selected = value}
     >
       view label(tab) {
-        "{tab.title} " <span class="badge">{@rows.count(row => tab.has(row)).with_commas()}</span>
+        "{tab.title} " <span class="badge">{@rows.count(row => tab.lists(row)).with_commas()}</span>
       }
     </tabs.Tabs>
-    <tabs.Panel id="groups">
+    <tabs.Panel id="outcomes">
       <VisitTable
-        key={(@group, explorer.trail.text())}
-        rows={@rows.filter(row => @group.has(row))}
+        key={(@selected, explorer.trail.text())}
+        rows={@rows.filter(row => @selected.lists(row))}
       />
     </tabs.Panel>
   </section>

@@ -21,12 +21,12 @@ pub view FormatFields() {
       column={@format.page}
       on.choose={draft.correct(Format { ..@format, page: value })}
     />
-    if draft.columns > 3 or @format.action is not none {
+    if draft.columns > 3 or @format.event_type is not none {
       <label>
         "Event type"
         <select
-          value={@format.action}
-          on.change={draft.correct(Format { ..@format, action: value })}
+          value={@format.event_type}
+          on.change={draft.correct(Format { ..@format, event_type: value })}
         >
           <option value="">"None"</option>
           <ColumnOptions/>

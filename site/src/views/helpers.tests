@@ -122,7 +122,10 @@ pub fn choose_purchase(tab: BrowserTab, name: Str, typed: Str? = none) {
 // Every visit buys, by a pattern or at /done.
 pub fn open_with_two_kinds_of_purchase() -> BrowserTab {
   tab = open_with([
-    "a /shipping /o/1/thanks", "b /shipping /o/2/thanks", "c /shipping /done", "d /shipping /done",
+    "a /shipping /o/1/thanks",
+    "b /shipping /o/2/thanks",
+    "c /shipping /done",
+    "d /shipping /done",
   ])
   choose_purchase(tab, "/o/*/thanks")
   choose_purchase(tab, "/done")

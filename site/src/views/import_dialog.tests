@@ -1,5 +1,8 @@
 import test_tabs { BrowserTab, css, open_tab }
-import ./helpers { explore, headline_text, lines_text, load, open_pasted, open_small_shop, open_with_lines, tidy_box, visits_text }
+import ./helpers {
+  explore, headline_text, lines_text, load, open_pasted, open_small_shop, open_with_lines, tidy_box,
+  visits_text,
+}
 
 with test_tabs
 
