@@ -64,43 +64,88 @@ pub fn guess_format(rows: [Row]) -> Format {
   claim if not has_header(rows) { result.event_type == first_view_column(rows) }
   claim result.event_type != result.visitor
 
-  first = rows[..min(rows.size, rows_to_look_at)]
-  names = if has_header(rows) { rows[0].cells.map(name => without_case_or_gaps(name)) } else { [] }
-  fair_names: List<Text> = names.map(name => if is_misleading(name) { "" } else { name })
-  var free = List.filled_by(column_count(rows), column => column)
+  if has_header(rows) { guess_with_header(rows) } else { guess_without_header(rows) }
+}
 
-  unnamed_type = if has_header(rows) { none } else { first_view_column(rows) }
-  free.retain(column => column != unnamed_type)
+// The type is picked last, from the columns that are left, since it has to be named as one.
+fn guess_with_header(rows: [Row]) -> Format {
+  claim result.event_type != result.visitor
 
-  // Each column is chosen by its name if it has one, and otherwise by what it holds.
-  times = columns_with(first, free, cell => is_time(cell))
-  written_times = columns_with(first, times, cell => cell.has(':'))
-  time = named(fair_names, times, time_words) else written_times.first() else times.last() else 1
-  free.retain(column => column != time)
+  names = rows[0].cells.map(name => without_case_or_gaps(name))
+  var picker = Picker(rows, names)
+  time = picker.pick_time()
+  page = picker.pick_page()
+  visitor = picker.pick_visitor() else 0
+  event_type = named_type_column(rows, names, picker.free)
+  Format { visitor, time, page, event_type, is_day_first: looks_day_first(rows, time) }
+}
 
-  addresses = columns_with(first, free, cell => cell.starts_with("/") or cell.starts_with("http"))
-  page = named(fair_names, addresses, address_words)
-    else named(fair_names, free, page_words)
-    else addresses.first()
-    else free.get(1)
-    else 2
-  free.retain(column => column != page)
+// The type is picked first, since its column could otherwise pass for the visitor's or the page's.
+fn guess_without_header(rows: [Row]) -> Format {
+  claim result.event_type == first_view_column(rows)
+  claim result.event_type != result.visitor
+
+  var picker = Picker(rows, [])
+  event_type = first_view_column(rows)
+  if event_type is some(column) { _ = picker.pick(column) }
+  time = picker.pick_time()
+  page = picker.pick_page()
 
   // If the type took the last free column, an empty one shows that the lines have no visitor.
-  last_resort = if unnamed_type is some(column) { max(column_count(rows), column + 1) } else { 0 }
-  visitor = named(fair_names, free, visitor_words) else free.first() else last_resort
-  prove visitor != unnamed_type
-  free.retain(column => column != visitor)
+  visitor = picker.pick_visitor()
+    else if event_type is some(column) { max(column_count(rows), column + 1) } else { 0 }
+  Format { visitor, time, page, event_type, is_day_first: looks_day_first(rows, time) }
+}
+
+// Picks each column from those that are still free, by its name if it has a fitting one, and
+// otherwise by what it holds. A misleading name is left blank.
+type Picker { first_rows: [Row], names: List<Text>, free: List<Int> }
+
+fn Picker.new(rows: [Row], names: [Text]) -> Picker {
+  Picker {
+    first_rows: first_rows(rows),
+    names: names.map(name => if is_misleading(name) { "" } else { name }),
+    free: List.filled_by(column_count(rows), column => column),
+  }
+}
+
+fn Picker.pick(edit self, column: Int) -> Int {
+  @free.retain(other => other != column)
+  column
+}
+
+fn Picker.pick_time(edit self) -> Int {
+  times = columns_with(@first_rows, @free, cell => is_time(cell))
+  written_times = columns_with(@first_rows, times, cell => cell.has(':'))
+  @pick(named(@names, times, time_words) else written_times.first() else times.last() else 1)
+}
+
+fn Picker.pick_page(edit self) -> Int {
+  addresses =
+    columns_with(@first_rows, @free, cell => cell.starts_with("/") or cell.starts_with("http"))
+  @pick(
+    named(@names, addresses, address_words)
+      else named(@names, @free, page_words)
+      else addresses.first()
+      else @free.get(1)
+      else 2
+  )
+}
+
+fn Picker.pick_visitor(edit self) -> Int? {
+  @pick(try (named(@names, @free, visitor_words) else @free.first()))
+}
+
+fn named_type_column(rows: [Row], names: [Text], free: [Int]) -> Int? {
+  claim if result is some(column) { free.has(column) }
 
   // A column such as "page_type" may hold the word "order" without being about events.
-  free.retain(column => named(names, [column], address_words) is none)
-  free.retain(column => named(names, [column], type_words) is not none)
-
-  prove not free.has(visitor)
+  candidates = free.filter(column => {
+    named(names, [column], address_words) is none and named(names, [column], type_words) is not none
+  })
 
   // Page views may leave this column blank, and the first purchase can be a long way down.
-  event_type = unnamed_type else type_column(first, names, free) else type_column(rows, names, free)
-  Format { visitor, time, page, event_type, is_day_first: looks_day_first(rows, time) }
+  type_column(first_rows(rows), names, candidates) else type_column(rows, names, candidates)
 }
 
 fn type_column(rows: [Row], names: [Text], columns: [Int]) -> Int? {
@@ -119,13 +164,15 @@ fn first_view_column(rows: [Row]) -> Size? {
     .min()
 }
 
+fn first_rows(rows: [Row]) -> [Row] { rows[..min(rows.size, rows_to_look_at)] }
+
 pub fn column_count(rows: [Row]) -> Size {
-  rows[..min(rows.size, rows_to_look_at)].map(row => row.cells.size).max() else 0
+  first_rows(rows).map(row => row.cells.size).max() else 0
 }
 
 // Whether the times have dates such as 3/4/2026, which can be read in two ways.
 pub fn has_year_last(rows: [Row], time: Int) -> Bool {
-  rows[..min(rows.size, rows_to_look_at)].any(row => day_and_month(row.cell(time)) is not none)
+  first_rows(rows).any(row => day_and_month(row.cell(time)) is not none)
 }
 
 fn looks_day_first(rows: [Row], time: Int) -> Bool {
