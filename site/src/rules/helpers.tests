@@ -1,5 +1,6 @@
 // Short ways to write visits and trails in tests, and a plain model of following a trail.
 import ./groups { Groups }
+import ./pages { Page, list_pages }
 import ./patterns { Pattern, read_pattern }
 import ./trail { Link, Trail }
 import ./visits { Event, Visit, divide }
@@ -23,6 +24,8 @@ pub fn events_of(pages: Str, visitor: Str = "ann", hour: Int = 0) -> List<Event>
 }
 
 pub fn visit_of(pages: Str) -> Visit { divide(events_of(pages), 30m)[0] }
+
+pub fn pages_of(visits: [Str]) -> List<Page> { list_pages(visits.map(pages => visit_of(pages))) }
 
 // The trail in a text such as "a → b … c".
 pub fn trail_of(text: Str) -> Trail {

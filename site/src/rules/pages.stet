@@ -1,6 +1,5 @@
 // The pages that the visits saw, and first guesses at which of them matter.
 import unicode
-import ./patterns { Pattern, is_match }
 import ./purchases { purchase_page }
 import ./visits { Visit }
 
@@ -8,7 +7,7 @@ pub data Page { key name: Text, visits: Int }
 
 spec fn sees(visit: Visit, name: Text) -> Bool { visit.names.has(name) }
 
-spec fn lists(pages: [Page], name: Text) -> Bool {
+pub spec fn lists(pages: [Page], name: Text) -> Bool {
   any page in pages { page.name == name }
 }
 
@@ -66,64 +65,7 @@ const purchase_words: List<Text> = [
   "checkoutcomplete", "purchase", "thankyou", "thanks", "confirmation", "receipt",
 ]
 
-// What someone has put in the purchase field.
-pub data Choice { pages: List<Text> = [], patterns: List<Pattern> = [] }
-
-spec fn is_chosen(name: Text, choice: Choice) -> Bool {
-  choice.pages.has(name) or any pattern in choice.patterns { is_match(pattern, name) }
-}
-
-// Whether the events have all its pages, and a match for each of its patterns.
-pub fn Choice.holds_for(self, pages: [Page]) -> Bool {
-  claim result
-    == ((every name in @pages { lists(pages, name) }) and every pattern in @patterns {
-      any page in pages { is_match(pattern, page.name) }
-    })
-
-  present = Set.of(pages.map(page => page.name))
-  @pages.all(name => present.has(name))
-    and @patterns.all(pattern => pages.any(page => pattern.matches(page.name)))
-}
-
-// The pattern replaces the listed pages that it matches.
-pub fn Choice.add_pattern(edit self, pattern: Pattern) {
-  claim @patterns == old @patterns + [pattern]
-  claim every name: Text {
-    @pages.has(name) == ((old @pages).has(name) and not is_match(pattern, name))
-  }
-
-  // No page stops being a purchase.
-  claim every name: Text {
-    is_chosen(name, self) == (is_chosen(name, old self) or is_match(pattern, name))
-  }
-
-  @pages.retain(name => not pattern.matches(name))
-  @patterns.push(pattern)
-}
-
-// The purchase pages for events that have these real `pages`. They're those that were chosen by
-// hand, if that choice holds, and are otherwise guessed from these events alone.
-pub fn purchase_pages_among(pages: [Page], chosen: Choice?) -> Set<Text> {
-  claim if chosen is some(choice) and choice.holds_for(pages) {
-    every name: Text {
-      result.has(name) == (lists(pages, name) and is_chosen(name, choice))
-    }
-  } else {
-    result == guess_purchase_pages(pages)
-  }
-
-  // The page only shows the purchase pages that the events have, so no other may be left in force.
-  claim every name in result { lists(pages, name) }
-
-  if chosen is some(choice) and choice.holds_for(pages) {
-    matched = pages.filter(page => choice.patterns.any(pattern => pattern.matches(page.name)))
-    return Set.of(choice.pages + matched.map(page => page.name))
-  }
-
-  guess_purchase_pages(pages)
-}
-
-fn guess_purchase_pages(pages: [Page]) -> Set<Text> {
+pub fn guess_purchase_pages(pages: [Page]) -> Set<Text> {
   claim every name in result { lists(pages, name) }
 
   if pages.any(page => page.name == purchase_page) { return Set.of([purchase_page]) }

@@ -6,6 +6,7 @@ import ../input/format { Format, column_count, guess_format }
 import ../input/sheet { split_rows }
 import ./dataset
 import ./explorer
+import ./purchase_pages
 
 const max_file_megabytes = 50
 
@@ -67,6 +68,7 @@ pub action open_file(chosen: File) {
 pub fn load() {
   @corrections.loaded = @correction else @corrections.latest
   dataset.load(:own(@file?.name else "Your events"), @log.events)
+  purchase_pages.adapt_to_dataset()
   explorer.adapt_to_dataset()
 }
 

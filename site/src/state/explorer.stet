@@ -7,8 +7,10 @@ import ../rules/neighbors { Tip, branches }
 import ../rules/pages { guess_start }
 import ../rules/patterns { Refusal }
 import ../rules/steps { tally_steps }
+import ../rules/tally { overall }
 import ../rules/trail { Link, Side, Trail }
 import ./dataset
+import ./purchase_pages
 
 // Long enough to outlast the recount of a large file.
 const notice_time = 15s
@@ -20,10 +22,13 @@ pub var history = undo.History<Trail>.new()
 var link_before = Link.direct
 var link_after = Link.direct
 
-pub live finding = find(dataset.visits, @trail, dataset.purchase_pages)
-pub live branches_before = branches(dataset.visits, tip(:before), dataset.purchase_pages)
-pub live branches_after = branches(dataset.visits, tip(:after), dataset.purchase_pages)
-pub live step_tallies = tally_steps(dataset.visits, @trail, dataset.purchase_pages)
+// All the visits and those that bought, which no group or merging can change.
+pub live baseline = overall(dataset.ungrouped_visits, purchase_pages.in_force)
+
+pub live finding = find(dataset.visits, @trail, purchase_pages.in_force)
+pub live branches_before = branches(dataset.visits, tip(:before), purchase_pages.in_force)
+pub live branches_after = branches(dataset.visits, tip(:after), purchase_pages.in_force)
+pub live step_tallies = tally_steps(dataset.visits, @trail, purchase_pages.in_force)
 
 pub fn link_at(side: Side) -> Link {
   if side == :before { @link_before } else { @link_after }

@@ -2,6 +2,7 @@
 import ../rules/tally { Tally, tally }
 import ../rules/trail { Trail }
 import ./dataset
+import ./purchase_pages
 
 pub data Pin { trail: Trail, tally: Tally }
 
@@ -15,7 +16,7 @@ pub var trails: List<Trail> = [
 // A pin is out of sight while any of its steps isn't on offer.
 pub live shown = @trails
   .filter(trail => dataset.offers_every_step(trail))
-  .map(trail => Pin { trail, tally: tally(dataset.visits, trail, dataset.purchase_pages) })
+  .map(trail => Pin { trail, tally: tally(dataset.visits, trail, purchase_pages.in_force) })
 
 // The hidden pins that would be back if their pages weren't in groups.
 pub live hidden_by_groups = @trails.count(trail => {

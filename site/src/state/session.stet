@@ -1,14 +1,15 @@
 // Keeps the work through a reload. It's stored for this tab alone, and goes when the tab is closed.
 import json { Json }
 import widgets/toasts
+import ../rules/choice { Choice }
 import ../rules/groups { Groups }
-import ../rules/pages { Choice }
 import ../rules/patterns { read_pattern }
 import ../rules/trail { Trail }
 import ./dataset { Origin }
 import ./draft { Corrections, Snapshot }
 import ./explorer
 import ./pins
+import ./purchase_pages { Decision }
 
 const workspace_key = "workspace"
 const events_key = "events"
@@ -16,17 +17,21 @@ const events_key = "events"
 data Workspace {
   origin: Origin,
   pause_minutes: Int,
-  purchase_pages: List<Text>?,  // This is none unless they were chosen by hand.
+  chosen_pages: List<Text>?,  // This is none unless the purchase pages were chosen by hand.
   trail: Trail,
   pins: List<Trail>,
   groups: List<Text> = [],
-  purchase_patterns: List<Text> = [],
+  chosen_patterns: List<Text> = [],
   is_merging: Bool = false,
   corrections: Corrections? = none,  // Older saves have these only along with their events.
   cleared_for: u32? = none,
 }
 
-Workspace is Json { is_saved = true }
+Workspace is Json {
+  is_saved = true
+  chosen_pages as "purchase_pages"
+  chosen_patterns as "purchase_patterns"
+}
 
 var is_restored = false
 pub var is_saved = true
@@ -34,14 +39,14 @@ pub var is_saved = true
 live workspace = Workspace {
   origin: dataset.origin,
   pause_minutes: dataset.pause_minutes,
-  purchase_pages: dataset.chosen_pages?.pages,
+  chosen_pages: purchase_pages.by_hand?.pages,
   trail: explorer.trail,
   pins: pins.trails,
   groups: dataset.groups.names(),
-  purchase_patterns: dataset.chosen_pages?.patterns.map(pattern => pattern.text) else [],
+  chosen_patterns: purchase_pages.by_hand?.patterns.map(pattern => pattern.text) else [],
   is_merging: dataset.is_merging,
   corrections: draft.corrections,
-  cleared_for: dataset.cleared_for,
+  cleared_for: if purchase_pages.decision is :cleared(checksum) { checksum } else { none },
 }
 
 task restore {
@@ -77,7 +82,7 @@ fn restore_workspace(saved: Workspace) {
   dataset.set_pause(saved.pause_minutes)
   dataset.set_merging(saved.is_merging)
   dataset.set_groups(read_groups(saved.groups))
-  dataset.restore_choice(read_choice(saved), saved.cleared_for)
+  purchase_pages.restore(read_decision(saved))
   pins.restore(saved.pins)
   explorer.restore(saved.trail)
 }
@@ -96,9 +101,11 @@ action say_events_are_lost(name: Text) {
 }
 
 // A choice that's been damaged gives way to the guess.
-fn read_choice(saved: Workspace) -> Choice? {
-  patterns = saved.purchase_patterns.map(text => read_pattern(text)) catch _ { return none }
-  Choice { pages: try saved.purchase_pages, patterns }
+fn read_decision(saved: Workspace) -> Decision {
+  pages = saved.chosen_pages else return :undecided
+  patterns = saved.chosen_patterns.map(text => read_pattern(text)) catch _ { return :undecided }
+  choice = Choice { pages, patterns }
+  if choice == Choice {} { :cleared(saved.cleared_for) } else { :chosen(choice) }
 }
 
 // Only a save that's been damaged has a group that's refused, and the others are still good.
@@ -127,5 +134,6 @@ pub fn load_draft() {
 pub fn load_new_sample() {
   say_events_are_lost.stop()
   dataset.load_sample(Random.below(1_000_000))
+  purchase_pages.adapt_to_dataset()
   explorer.adapt_to_dataset()
 }

@@ -6,7 +6,6 @@ import icons { Icon }
 import extra/data_table { column }
 import ../rules/rates { is_small, likely_range, percent, rate }
 import ../rules/trail { Trail }
-import ../state/dataset
 import ../state/explorer
 import ../state/pins { Pin }
 import ./figures { RateCell, TrailWords, VisitsCell, counted }
@@ -55,7 +54,7 @@ pub view Comparison() {
       <hgroup>
         <h2>"Compare trails"</h2>
         <p>
-          "The upright line is the {percent(rate(dataset.baseline))} of all visits that bought. A gap between trails doesn't show what caused it."
+          "The upright line is the {percent(rate(explorer.baseline))} of all visits that bought. A gap between trails doesn't show what caused it."
         </p>
       </hgroup>
       <button

@@ -1,5 +1,6 @@
 // Says what's loaded, and lets someone choose what counts as a visit, a view and a purchase.
 import ../state/dataset
+import ../state/purchase_pages
 import ./figures { counted }
 import ./purchase_field { PurchaseField }
 
@@ -36,7 +37,7 @@ pub view Definitions() {
     </label>
     <PurchaseField/>
   </section>
-  if dataset.purchase_pages.is_empty() {
+  if purchase_pages.in_force.is_empty() {
     <p class="alert warning" role="alert">
       "No page marks a purchase yet, so nobody is counted as buying. Choose one above, such as your order confirmation."
     </p>

@@ -8,6 +8,7 @@ import ../rules/story { Beat, View, tell }
 import ../rules/tally { Outcome }
 import ../state/dataset
 import ../state/explorer
+import ../state/purchase_pages
 import ./figures { counted, utc_text }
 
 const rows_on_a_page = 10
@@ -26,7 +27,7 @@ table OutcomeTab | title: Str           | outcome: Outcome? {
 fn OutcomeTab.lists(self, row: Row) -> Bool { @outcome is none or @outcome == row.outcome }
 
 fn trail_rows() -> List<Row> {
-  list_followers(dataset.visits, explorer.trail, dataset.purchase_pages).map(follower => {
+  list_followers(dataset.visits, explorer.trail, purchase_pages.in_force).map(follower => {
     first = dataset.visits[follower.index].first()
     Row {
       index: follower.index,
@@ -94,7 +95,7 @@ view Story(index: Int) {
   visit = dataset.visits.get(index) else return
 
   <ol class="story">
-    for at, beat in tell(visit, explorer.trail, dataset.purchase_pages) key at {
+    for at, beat in tell(visit, explorer.trail, purchase_pages.in_force) key at {
       match beat {
         :view(seen) => <PageView seen={seen}/>
         :folded(count) => <li class="folded">{counted(count, "other view")}</li>

@@ -3,7 +3,7 @@ import locale
 import ../rules/rates { is_small, likely_range, percent, rate, small_sample_limit }
 import ../rules/tally { Tally }
 import ../rules/trail { Trail }
-import ../state/dataset
+import ../state/explorer
 
 pub fn utc_text(at: Moment) -> Text { locale.date_time(at, zone: "UTC") }
 
@@ -32,7 +32,7 @@ pub view RatePlot(tally: Tally) {
     aria-label={@description}
     data-tip={@description}
   >
-    <span class="baseline" style.left="{hundredths(rate(dataset.baseline))}%"></span>
+    <span class="baseline" style.left="{hundredths(rate(explorer.baseline))}%"></span>
     <span
       class="range"
       style.left="{hundredths(@range.low)}%"

@@ -1,13 +1,12 @@
 // The answer at the top of the page: how often the trail's visits went on to buy.
 import ../rules/finding { Finding }
 import ../rules/rates { Headline, headline, share }
-import ../state/dataset
 import ../state/explorer
 import ./figures { SmallSampleBadge, TrailWords, counted, hundredths }
 
 pub view FindingCard() {
   live tally = explorer.finding.tally
-  live figures = headline(@tally, dataset.baseline)
+  live figures = headline(@tally, explorer.baseline)
 
   <section id="finding" class="finding" aria-label="Finding">
     <div class="answer" aria-live="polite">

@@ -1,8 +1,11 @@
 // The field that says which views are purchases, by their pages or by patterns.
 import text_search
 import widgets/combobox { MultiSelect, Option }
-import ../rules/patterns { Pattern, parts_of, read_pattern }
+import ../rules/choice { Entry }
+import ../rules/patterns { read_pattern }
 import ../state/dataset
+import ../state/purchase_pages
+import ../state/searches
 import ./figures { Address, counted }
 import ./page_list { PageList }
 
@@ -11,28 +14,19 @@ const most_page_chips = 4
 
 pub view PurchaseField() {
   var search = ""
-  live entries = dataset.purchase_entries
+  live entries = purchase_pages.entries
   live unshown = max(0, @entries.pages.size - most_page_chips)
-  live chips = @entries.patterns.map(pattern_option)
-    + @entries.pages[..@entries.pages.size - @unshown].map(page => page_option(page))
-  live patterns = patterns_found(@search.trim())
-  live offered = @patterns.map(found => pattern_option(found.pattern))
-    + dataset.search_unchosen(@search).map(page => page_option(page.name))
+  live chips = @entries.patterns.map(pattern => option_for(:pattern(pattern)))
+    + @entries.pages[..@entries.pages.size - @unshown].map(page => option_for(:page(page)))
+  live patterns = searches.purchase_patterns(@search)
+  live offered = @patterns.map(found => option_for(:pattern(found.pattern)))
+    + searches.unchosen_pages(@search).map(page => option_for(:page(page.name)))
 
   fn change(options: [Option]) {
     removed = @chips.filter(chip => not options.has(chip))
-    var choice = copy @entries
-    choice.pages.retain(page => not removed.has(page_option(page)))
-    choice.patterns.retain(pattern => not removed.has(pattern_option(pattern)))
-    for added in options.filter(option => not @chips.has(option)) {
-      if added == page_option(added.label) {
-        choice.pages.push(added.label)
-      } else {
-        choice.add_pattern(read_pattern(added.label))
-      }
-    }
-
-    dataset.choose_purchase_pages(choice)
+    added = options.filter(option => not @chips.has(option))
+    for option in removed { purchase_pages.remove(entry_for(option)) }
+    for option in added { purchase_pages.add(entry_for(option)) }
   }
 
   <div class="purchase-pages" class.several={@chips.size > 1}>
@@ -50,7 +44,8 @@ pub view PurchaseField() {
       view chip(option) { <Address text={option.label}/> }
       view row(option) {
         <Address text={option.label}/>
-        if @patterns.first_where(found => pattern_option(found.pattern) == option) is some(found) {
+        if @patterns.first_where(found => option_for(:pattern(found.pattern)) == option)
+            is some(found) {
           <small>{counted(found.pages, "page")}</small>
         }
       }
@@ -62,15 +57,9 @@ pub view PurchaseField() {
 // How many pages are purchases, which opens the list of them all.
 view Total(unshown: Int) {
   var is_open = false
-  live total = dataset.purchase_pages.size
+  live total = purchase_pages.in_force.size
 
-  fn remove(page: Str) {
-    var choice = copy dataset.purchase_entries
-    choice.pages.retain(other => other != page)
-    dataset.choose_purchase_pages(choice)
-  }
-
-  if @total > 1 or not dataset.purchase_entries.patterns.is_empty() {
+  if @total > 1 or not purchase_pages.entries.patterns.is_empty() {
     <span class="total">
       if unshown > 0 { "and {unshown.with_commas()} more · " }
       <button class="link" on.click={@is_open = true}>"{counted(@total, "page")} in all"</button>
@@ -79,50 +68,38 @@ view Total(unshown: Int) {
   if @is_open {
     <PageList
       title="Purchase pages"
-      pages={dataset.real_pages.filter(page => dataset.purchase_pages.has(page.name))}
-      removable={Set.of(dataset.purchase_entries.pages)}
-      on.remove={remove(value)}
+      pages={dataset.real_pages.filter(page => purchase_pages.in_force.has(page.name))}
+      removable={Set.of(purchase_pages.entries.pages)}
+      on.remove={purchase_pages.remove(:page(value))}
       on.close={@is_open = false}
     />
   }
 }
 
-// A real page's name may look like a pattern, so an option's value says which it is.
-fn page_option(page: Str) -> Option { Option { value: "page {page}", label: page } }
-
-fn pattern_option(pattern: Pattern) -> Option {
-  Option { value: "pattern {pattern.text}", label: pattern.text }
+// An option's value says which kind of entry it is, since a page and a pattern can read the same.
+fn option_for(entry: Entry) -> Option {
+  match entry {
+    :page(name) => Option { value: "page {name}", label: name }
+    :pattern(pattern) => Option { value: "pattern {pattern.text}", label: pattern.text }
+  }
 }
 
-data Found { pattern: Pattern, pages: Int = 0 }
-
-// The pattern that's been typed, and those of the groups whose names have this text. One with no
-// match would undo the whole choice, so it's left out.
-fn patterns_found(text: Str) -> List<Found> {
-  if text.is_empty() { return [] }
-  typed: List<Pattern> = [read_pattern(text)] catch _ { [] }
-  named = dataset.groups.patterns.filter(
-    pattern => pattern.text != text and text_search.contains(pattern.text, text)
-  )
-  var found = (typed + named).map(pattern => Found { pattern })
-  if found.is_empty() { return found }
-
-  for page in dataset.real_pages {
-    parts = parts_of(page.name)
-    for edit one in found { one.pages += Int(one.pattern.fits(parts)) }
+fn entry_for(option: Option) -> Entry {
+  if option.value.starts_with("page ") {
+    :page(option.label)
+  } else {
+    :pattern(read_pattern(option.label))
   }
-
-  found.filter(one => one.pages > 0)
 }
 
 fn why_nothing_is_offered(text: Str) -> Text {
   if not text.has('*') {
-    is_chosen = dataset.purchase_pages.any(page => text_search.contains(page, text))
+    is_chosen = purchase_pages.in_force.any(page => text_search.contains(page, text))
     return if is_chosen { "That already counts as a purchase." } else { "No page has that name." }
   }
 
   pattern = read_pattern(text) catch refusal { return refusal.reason }
-  if dataset.purchase_entries.patterns.has(pattern) {
+  if purchase_pages.entries.patterns.has(pattern) {
     "That already counts as a purchase."
   } else {
     "No page matches that pattern."

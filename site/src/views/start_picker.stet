@@ -1,8 +1,8 @@
 // The search field that starts a new trail from any page.
 import widgets/combobox { Combobox }
 import ../rules/trail { Trail }
-import ../state/dataset
 import ../state/explorer
+import ../state/searches
 import ./figures { counted }
 
 pub view StartPicker() {
@@ -13,7 +13,7 @@ pub view StartPicker() {
       aria-label="Start from any page"
       placeholder="Start from any page…"
       text={@search}
-      options={dataset.search_starts(@search)}
+      options={searches.starts(@search)}
       mode={:auto_highlight}
       no_options="No page has that name."
       on.input={@search = value}
