@@ -75,6 +75,16 @@ pub fn read_log(rows: [Row], format: Format) -> EventLog {
   EventLog { events: kept, skipped: skipped.sorted_by(left_out => left_out.line) }
 }
 
+// Whether `read_log` would find any event, which this can tell from the first one.
+pub fn has_events(rows: [Row], format: Format) -> Bool {
+  for row in rows[Int(has_header(rows))..] {
+    _ = read_event(row, format) catch _ { continue }
+    return true
+  }
+
+  false
+}
+
 spec fn event_in(row: Row, format: Format) -> Event? {
   read_event(row, format) catch _ { return none }
 }

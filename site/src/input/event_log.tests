@@ -60,6 +60,12 @@ test "a log that shows no direction keeps its order" {
 
 expect pages_in("a,1796306701,/y\na,1796306700,/x\na,1796306702,/z") == "/y /x /z"
 
+test "rows have events just if reading them finds some" {
+  lines: List<Text> = ["", "visitor,time,page", "null,1796306700,/a", "ann,1796306700,/a"]
+  rows = split_rows("{lines[each(0..4)]}\n{lines[each(0..4)]}\n{lines[each(0..4)]}")
+  expect has_events(rows, Format {}) == not read_log(rows, Format {}).events.is_empty()
+}
+
 test "no text can crash the reader of events" (text: Text) { _ = log_of(text) }
 
 test "a purchase far down the file is read, where page views have no type" {

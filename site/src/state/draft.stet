@@ -1,12 +1,11 @@
 // Events that have been pasted or opened, but not loaded yet. They outlast the dialog, so closing
 // it by mistake loses nothing.
 import json { Json }
+import ../input/corrections { Correction, Corrections }
 import ../input/event_log { read_log }
 import ../input/format { Format, column_count, guess_format }
 import ../input/sheet { split_rows }
-import ./dataset
-import ./explorer
-import ./purchase_pages
+import ../rules/visits { Event }
 
 const max_file_megabytes = 50
 
@@ -14,16 +13,9 @@ const max_file_megabytes = 50
 pub data OpenedFile { name: Text, text: Text }
 OpenedFile is Json
 
+// The text as it was last loaded, with the format that it was read in.
 pub data Snapshot { pasted: Text, file: OpenedFile?, format: Format }
 pub Snapshot is Json { is_saved = true }
-
-// A choice of columns only holds for text that begins with the row that it was made for.
-data Correction { first_row: List<Text>, format: Format }
-Correction is Json
-
-// `loaded` is kept apart, so that trying some other text can't change how the loaded events read.
-pub data Corrections { latest: Correction? = none, loaded: Correction? = none }
-pub Corrections is Json
 
 pub var pasted = ""
 pub var file: OpenedFile? = none
@@ -37,13 +29,9 @@ live guess = guess_format(@rows)
 // The number of columns to choose from. A guessed one may be beyond those that the first rows have.
 pub live columns = max(column_count(@rows), max(@guess.visitor, @guess.event_type else 0) + 1)
 
-live correction = fitting(@corrections.latest) else fitting(@corrections.loaded)
-pub live format = @correction?.format else @guess
+pub live format = @corrections.fitting(@first_row)?.format else @guess
 pub live log = read_log(@rows, @format)
-
-fn fitting(made: Correction?) -> Correction? {
-  if made?.first_row == @first_row { made } else { none }
-}
+pub live name: Text = @file?.name else "Your events"
 
 pub fn paste(text: Str) { (@pasted, @file, @file_problem) = (text, none, none) }
 pub fn close_file() { @file = none }
@@ -55,33 +43,30 @@ pub fn correct(chosen: Format) {
 pub action open_file(chosen: File) {
   restart if running
 
-  name = Files.name(chosen)
+  file_name = Files.name(chosen)
   if Files.size(chosen) > max_file_megabytes * 1_000_000 {
-    @file_problem = "{name} is over {max_file_megabytes} MB. Export fewer days, and try again."
+    @file_problem = "{file_name} is over {max_file_megabytes} MB. Export fewer days, and try again."
   } else if await Files.read_text(chosen) is some(text) {
-    (@file, @file_problem) = (OpenedFile { name, text }, none)
+    (@file, @file_problem) = (OpenedFile { name: file_name, text }, none)
   } else {
-    @file_problem = "{name} isn't plain text. Save it as CSV in UTF-8, and try again."
+    @file_problem = "{file_name} isn't plain text. Save it as CSV in UTF-8, and try again."
   }
 }
 
-pub fn load() {
-  @corrections.loaded = @correction else @corrections.latest
-  dataset.load(:own(@file?.name else "Your events"), @log.events)
-  purchase_pages.adapt_to_dataset()
-  explorer.adapt_to_dataset()
-}
+pub fn note_load() { @corrections.note_load(@first_row) }
 
 pub fn snapshot() -> Snapshot { Snapshot { pasted: @pasted, file: @file, format: @format } }
 
-pub fn restore(saved: Snapshot) {
-  (@pasted, @file) = (saved.pasted, saved.file)
-
-  // A mere guess mustn't be applied to the next text that has the same columns.
-  if saved.format != @format { correct(saved.format) }
-}
-
+pub fn restore_text(saved: Snapshot) { (@pasted, @file) = (saved.pasted, saved.file) }
 pub fn restore_corrections(saved: Corrections) { @corrections = saved }
 
-// Drops any correction that's been made since events were last loaded.
-pub fn revert_corrections() { @corrections.latest = none }
+// The events in this format, whatever the corrections. A large text isn't read twice.
+pub fn events_in(wanted: Format) -> List<Event> {
+  if wanted == @format { @log.events } else { read_log(@rows, wanted).events }
+}
+
+// The correction that gives this format. The guess needs none, since it mustn't be applied to the
+// next text that has the same columns.
+pub fn correction_to(wanted: Format) -> Correction? {
+  if wanted == @guess { none } else { Correction { first_row: @first_row, format: wanted } }
+}

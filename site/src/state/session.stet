@@ -1,12 +1,19 @@
 // Keeps the work through a reload. It's stored for this tab alone, and goes when the tab is closed.
+//
+// It's saved in two parts, since the browser may have no room for the larger. The `Snapshot` is the
+// text of the events, saved when they're loaded. The `Workspace` is all the rest, saved on each
+// change.
 import json { Json }
 import widgets/toasts
+import ../input/corrections { Corrections }
+import ../input/event_log { has_events }
+import ../input/format { Format }
 import ../rules/choice { Choice }
 import ../rules/groups { Groups }
 import ../rules/patterns { read_pattern }
 import ../rules/trail { Trail }
 import ./dataset { Origin }
-import ./draft { Corrections, Snapshot }
+import ./draft { Snapshot }
 import ./explorer
 import ./pins
 import ./purchase_pages { Decision }
@@ -23,7 +30,7 @@ data Workspace {
   groups: List<Text> = [],
   chosen_patterns: List<Text> = [],
   is_merging: Bool = false,
-  corrections: Corrections? = none,  // Older saves have these only along with their events.
+  corrections: Corrections? = none,  // This is none only in older saves.
   cleared_for: u32? = none,
 }
 
@@ -49,12 +56,6 @@ live workspace = Workspace {
   cleared_for: if purchase_pages.decision is :cleared(checksum) { checksum } else { none },
 }
 
-task restore {
-  if read_saved<Snapshot>(events_key) is some(snapshot) { draft.restore(snapshot) }
-  if read_saved<Workspace>(workspace_key) is some(saved) { restore_workspace(saved) }
-  @is_restored = true
-}
-
 task save {
   run while @is_restored
   restart on @workspace
@@ -62,23 +63,57 @@ task save {
   @is_saved = Storage.set(:session, workspace_key, json.encode(@workspace))
 }
 
+// Where a reload finds the events that were being explored.
+type Source = sample(seed: Int) | snapshot(Format) | lost(name: Text)
+
+task restore {
+  snapshot = read_saved<Snapshot>(events_key)
+  saved = read_saved<Workspace>(workspace_key)
+
+  // The text comes first, since it decides whether the events are lost.
+  if snapshot is some(text) { draft.restore_text(text) }
+  source = saved.map(work => source_of(work.origin, snapshot))
+
+  // Lost events have to be read the same way as before, once they're loaded again.
+  corrections = saved?.corrections else corrections_in_older_save(snapshot, source)
+  draft.restore_corrections(
+    if source is some(:lost(_)) { corrections.as_of_last_load() } else { corrections }
+  )
+
+  if source is some(found) { restore_events(found) }
+  if saved is some(work) { restore_choices(work) }
+  @is_restored = true
+}
+
 fn read_saved<T: Json + Owned>(key: Str) -> T? {
   json.try_decode<T>(try Storage.get(:session, key))
 }
 
-fn restore_workspace(saved: Workspace) {
-  is_lost = saved.origin is :own(_) and draft.log.events.is_empty()
-  match saved.origin {
-    :sample(seed) => dataset.load_sample(seed)
-    :own(name) if is_lost => say_events_are_lost(name)
-    :own(_) => draft.load()
+fn source_of(origin: Origin, snapshot: Snapshot?) -> Source {
+  match origin {
+    :sample(seed) => :sample(seed)
+    :own(_) if snapshot is some(kept) and has_events(draft.rows, kept.format) =>
+      :snapshot(kept.format)
+    :own(name) => :lost(name)
   }
+}
 
-  // Events that were kept have been read by now, in the format that they were loaded with. Those
-  // that were lost have to be read that way too, once they're back.
-  if saved.corrections is some(corrections) { draft.restore_corrections(corrections) }
-  if is_lost { draft.revert_corrections() }
+// Older saves have no corrections but the snapshot's format, and nor does a damaged workspace.
+fn corrections_in_older_save(snapshot: Snapshot?, source: Source?) -> Corrections {
+  made = if snapshot is some(kept) { draft.correction_to(kept.format) } else { none }
+  Corrections { latest: made, at_last_load: if source is some(:snapshot(_)) { made } else { none } }
+}
 
+fn restore_events(source: Source) {
+  match source {
+    :sample(seed) => dataset.load_sample(seed)
+    :snapshot(format) => dataset.load(:own(draft.name), draft.events_in(format))
+    :lost(name) => say_events_are_lost(name)
+  }
+}
+
+// None of these depends on another, or on the events.
+fn restore_choices(saved: Workspace) {
   dataset.set_pause(saved.pause_minutes)
   dataset.set_merging(saved.is_merging)
   dataset.set_groups(read_groups(saved.groups))
@@ -119,8 +154,9 @@ fn read_groups(names: [Text]) -> Groups {
 }
 
 pub fn load_draft() {
-  say_events_are_lost.stop()
-  draft.load()
+  draft.note_load()
+  dataset.load(:own(draft.name), draft.log.events)
+  adapt_to_new_events()
   if Storage.set(:session, events_key, json.encode(draft.snapshot())) { return }
 
   // A reload mustn't bring back some earlier events in place of these.
@@ -132,8 +168,12 @@ pub fn load_draft() {
 }
 
 pub fn load_new_sample() {
-  say_events_are_lost.stop()
   dataset.load_sample(Random.below(1_000_000))
+  adapt_to_new_events()
+}
+
+fn adapt_to_new_events() {
+  say_events_are_lost.stop()
   purchase_pages.adapt_to_dataset()
   explorer.adapt_to_dataset()
 }

@@ -1,8 +1,8 @@
 import test_tabs { BrowserTab, css, open_tab, wait }
 import ../views/helpers {
   add, add_group, choose_purchase, explore, group_rows, header, headline_text, lines_text, load,
-  load_text, merge_switch, open_file, open_pasted, open_small_shop, open_with_two_kinds_of_purchase,
-  paste, rows, start_from, tidy_box,
+  load_text, merge_switch, open_file, open_pasted, open_small_shop, open_with,
+  open_with_two_kinds_of_purchase, paste, rows, start_from, tidy_box,
 }
 
 with test_tabs
@@ -51,6 +51,18 @@ test "events that can't be kept say so, and a reload doesn't bring back earlier 
   wait(1m)
   expect tab.has_text(css(".toast"), "Your events couldn't be kept")
   expect tab.texts(css("p.source b")) == ["Sample shop"]
+}
+
+test "saved text that has no events is lost too, along with any correction that wasn't loaded" {
+  tab = open_with(["ann /a?b"])
+  tab.click("Use your own events")
+  tab.click(tidy_box)
+  saved = tab.stored(:session, "events") else panic("the page saves what it loads")
+  tab.store(:session, "events", saved.replace("ann", "null"))
+  tab.reload()
+  expect tab.has_text(css(".toast"), "Your events couldn't be kept")
+  tab.click("Use your own events")
+  expect tab.is_checked(tidy_box)
 }
 
 test "saved work that's damaged is ignored" {
