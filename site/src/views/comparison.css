@@ -23,9 +23,6 @@ header {
   --row-background: color-mix(in srgb, var(--primary) 9%, var(--sheet));
 }
 
-/* A rate is followed by its plot and that one's margins, which the heading has to clear. */
-.comparison :global(th:nth-child(4) button) { margin-inline-end: calc(var(--plot-width) + 0.65rem); }
-
 @media (width < 40rem) {
   .comparison { --plot-width: 12rem; }
   .comparison :global(td:has(.rate)) { grid-column: 1 / -1; flex-basis: 100%; }

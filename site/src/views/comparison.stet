@@ -1,28 +1,14 @@
 // The pinned trails in one table, on a shared scale.
 import browser
 import csv
-import fields
 import icons { Icon }
-import extra/data_table { column }
+import extra/data_table
 import ../rules/rates { is_small, likely_range, percent, rate }
 import ../rules/trail { Trail }
 import ../state/explorer
 import ../state/pins { Pin }
-import ./figures { RateCell, TrailWords, VisitsCell, counted }
-
-// `index` is the pin's place among those that are shown.
-data Row { index: Int, trail: Text, visits: Int, bought: Int, rate: F64 }
-pub Row is fields.Fields
-
-fn row_for(index: Int, pin: Pin) -> Row {
-  Row {
-    index,
-    trail: pin.trail.text(),
-    visits: pin.tally.visits,
-    bought: pin.tally.bought,
-    rate: rate(pin.tally),
-  }
-}
+import ./figures { TrailWords, counted }
+import ./tally_table { TallyTable, tally_columns, tally_rows }
 
 pub view PinButton() {
   live is_pinned = pins.trails.has(explorer.trail)
@@ -39,15 +25,9 @@ pub view PinButton() {
 }
 
 pub view Comparison() {
-  live columns = [
-    column("trail", "Trail", cell_class: "wrap"),
-    column("visits", "Visits"),
-    column("bought", "Later bought"),
-    column("rate", "Rate"),
-    data_table.actions_column("Unpin"),
-  ]
-  live rows = List.filled_by(pins.shown.size, index => row_for(index, pins.shown[index]))
-  live table = data_table.table(@rows, row => row.trail, @columns)
+  live columns = tally_columns("Trail") + [data_table.actions_column("Unpin")]
+  live rows = tally_rows(pins.shown.map(pin => (pin.trail.text(), pin.tally)))
+  live table = data_table.table(@rows, row => row.name, @columns)
 
   <section class="card panel comparison" aria-label="Pinned trails" tabindex="-1">
     <header>
@@ -65,15 +45,15 @@ pub view Comparison() {
         <Icon name={icons.download}/>"Download CSV"
       </button>
     </header>
-    <data_table.Table
+    <TallyTable
       table={@table}
       label="Pinned trails"
       empty="Pin a trail, and it will be listed here."
     >
-      view cell(row, field) {
+      view other_cell(row, field) {
         if pins.shown.get(row.index) is some(pin) { <PinCell pin={pin} field={field}/> }
       }
-    </data_table.Table>
+    </TallyTable>
     if @table.page_count > 1 { <data_table.Footer table={@table}/> }
     if pins.hidden_by_groups > 0 {
       <p class="hidden-pins">
@@ -90,7 +70,7 @@ pub view Comparison() {
 
 view PinCell(pin: Pin, field: Str) {
   match field {
-    "trail" => <button
+    "name" => <button
       class="plain open"
       aria-label="Open {pin.trail.text()}"
       aria-current={pin.trail == explorer.trail}
@@ -98,9 +78,6 @@ view PinCell(pin: Pin, field: Str) {
     >
       <TrailWords trail={pin.trail}/>
     </button>
-    "visits" => <VisitsCell tally={pin.tally}/>
-    "bought" => <span class="bought">{pin.tally.bought.with_commas()}</span>
-    "rate" => <RateCell tally={pin.tally}/>
     else => <button
       class="ghost icon small"
       aria-label="Unpin {pin.trail.text()}"

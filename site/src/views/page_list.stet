@@ -2,9 +2,9 @@
 import fields
 import icons { Icon }
 import extra/data_table { Column, column }
-import widgets/dialog
 import ../rules/pages { Page }
 import ./figures { Address }
+import ./table_dialog { TableDialog }
 
 data Row { page: Text, visits: Int }
 pub Row is fields.Fields
@@ -28,14 +28,7 @@ pub view PageList(
     default_sort: "-visits",
   )
 
-  <dialog.Dialog class="page-list" aria-label={title} on.close={on.close()}>
-    <div class="heading">
-      <h2>{title}</h2>
-      <data_table.Search table={@table} label="Find a page" autofocus/>
-      <button class="ghost icon" aria-label="Close" on.click={on.close()}>
-        <Icon name={icons.x}/>
-      </button>
-    </div>
+  <TableDialog class="page-list" title={title} table={@table} on.close={on.close()}>
     <data_table.Table table={@table} label={title} empty="There are no pages.">
       view cell(row, field) {
         match field {
@@ -53,6 +46,5 @@ pub view PageList(
         }
       }
     </data_table.Table>
-    <data_table.Footer table={@table}/>
-  </dialog.Dialog>
+  </TableDialog>
 }
