@@ -43,60 +43,66 @@ spec fn buys_on_return(
 }
 
 // The event at this position begins the view that first completed the trail.
-spec fn first_completes(end: Int, visit: Visit, trail: Trail) -> Bool {
+spec fn first_completes(completing_event: Int, visit: Visit, trail: Trail) -> Bool {
   (any route: List<Int> {
-    is_route(route, visit, trail) and visit.start_of(route[trail.links.size]) == end
+    is_route(route, visit, trail)
+      and visit.first_event_of(route[trail.links.size]) == completing_event
   })
     and every route: List<Int> {
-      if is_route(route, visit, trail) { end <= visit.start_of(route[trail.links.size]) }
+      if is_route(route, visit, trail) {
+        completing_event <= visit.first_event_of(route[trail.links.size])
+      }
     }
 }
 
 // From this event on there's a purchase whose page is the trail's last step, or is in its group.
 spec fn buys_in_last_step(
-  from: Int,
+  from_event: Int,
   visit: Visit,
   trail: Trail,
   purchase_pages: Set<Text>,
 ) -> Bool {
-  any at in from..visit.events.size {
-    is_purchase(at, visit, purchase_pages)
-      and visit.names[visit.view_of(Size(at))] == trail.pages[trail.links.size]
+  any event_at in from_event..visit.events.size {
+    is_purchase(event_at, visit, purchase_pages)
+      and visit.names[visit.view_of(Size(event_at))] == trail.pages[trail.links.size]
   }
 }
 
 fn is_decided_by_order(visit: Visit, trail: Trail, purchase_pages: Set<Text>) -> Bool {
   // The view that first completed the trail has the same time as the last purchase, and no
   // purchase that's credited could itself have been that step.
-  claim result == any end, completing in visit.events {
-    first_completes(end, visit, trail)
-      and not buys_in_last_step(end, visit, trail, purchase_pages)
-      and (any at, event in visit.events {
-        is_purchase(at, visit, purchase_pages) and event.time == completing.time
+  claim result == any completing_event, completing in visit.events {
+    first_completes(completing_event, visit, trail)
+      and not buys_in_last_step(completing_event, visit, trail, purchase_pages)
+      and (any event_at, event in visit.events {
+        is_purchase(event_at, visit, purchase_pages) and event.time == completing.time
       })
-      and every at, event in visit.events {
-        if is_purchase(at, visit, purchase_pages) { event.time <= completing.time }
+      and every event_at, event in visit.events {
+        if is_purchase(event_at, visit, purchase_pages) { event.time <= completing.time }
       }
   }
 
   // In every other visit that's credited, the clock bears it out, unless it has such a purchase.
   claim if buys_later(visit, trail, purchase_pages) and not result {
-    any end, completing in visit.events {
-      first_completes(end, visit, trail)
-        and (buys_in_last_step(end, visit, trail, purchase_pages) or any at, event in visit.events {
-          is_purchase(at, visit, purchase_pages) and event.time > completing.time
-        })
+    any completing_event, completing in visit.events {
+      first_completes(completing_event, visit, trail)
+        and (buys_in_last_step(completing_event, visit, trail, purchase_pages)
+          or any event_at, event in visit.events {
+            is_purchase(event_at, visit, purchase_pages) and event.time > completing.time
+          })
     }
   }
 
-  purchase = last_purchase(visit, purchase_pages) else return false
+  purchase_event = last_purchase(visit, purchase_pages) else return false
   route = earliest_route(visit, trail) else return false
-  completed = visit.start_of(route[trail.links.size])
-  if visit.events[completed].time != visit.events[purchase].time { return false }
+  completing_event = visit.first_event_of(route[trail.links.size])
+  if visit.events[completing_event].time != visit.events[purchase_event].time { return false }
 
   marks = mark_purchases(visit, purchase_pages)
-  for at in completed..marks.size {
-    if marks[at] and visit.names[visit.view_of(at)] == trail.end(:after) { return false }
+  for event_at in completing_event..marks.size {
+    if marks[event_at] and visit.names[visit.view_of(event_at)] == trail.end(:after) {
+      return false
+    }
   }
 
   true

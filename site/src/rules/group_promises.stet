@@ -62,7 +62,10 @@ pub proof fn groups_never_change_an_ungrouped_trail(
 
 proof fn the_routes_are_the_same(grouped: Visit, visit: Visit, groups: Groups, trail: Trail) {
   require grouped.events == visit.events, is_unmerged(grouped), is_ungrouped(visit)
-  require every at, event in grouped.events { grouped.names[at] == name_of(event.page, groups) }
+  require every event_at, event in grouped.events {
+    grouped.names[event_at] == name_of(event.page, groups)
+  }
+
   require every page in trail.pages { not is_grouped(page, groups) }
   claim every route: List<Int> {
     is_route(route, grouped, trail) == is_route(route, visit, trail)

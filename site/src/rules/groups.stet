@@ -83,7 +83,9 @@ pub spec fn is_regrouped(grouped: [Visit], visits: [Visit], groups: Groups) -> B
   grouped.size == visits.size and every index, visit in grouped {
     visit.events == visits[index].events
       and is_unmerged(visit)
-      and every at, event in visit.events { visit.names[at] == name_of(event.page, groups) }
+      and every event_at, event in visit.events {
+        visit.names[event_at] == name_of(event.page, groups)
+      }
   }
 }
 

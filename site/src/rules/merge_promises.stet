@@ -31,7 +31,7 @@ pub proof fn merging_loses_no_visit_or_purchase(
   claim if buys_later(visit, trail, purchase_pages) { buys_later(merged, trail, purchase_pages) }
 
   if earliest_route(visit, trail) is some(route) {
-    spec views = route.map(at => merged.view_of(Size(at)))
+    spec views = route.map(view_at => merged.view_of(Size(view_at)))
     prove is_route(views, merged, trail)
   }
 }
@@ -50,7 +50,7 @@ pub proof fn merging_credits_no_early_purchase(
   claim if buys_later(merged, trail, purchase_pages) { buys_later(visit, loose, purchase_pages) }
 
   if earliest_route(merged, trail) is some(route) {
-    prove is_route(route.map(at => merged.start_of(Size(at))), visit, loose)
+    prove is_route(route.map(view_at => merged.first_event_of(Size(view_at))), visit, loose)
   }
 }
 
@@ -90,7 +90,7 @@ spec fn is_seen_alike(page: Text, one: Visit, other: Visit) -> Bool {
   is_unmerged(one)
     and is_unmerged(other)
     and one.events == other.events
-    and every at, name in one.names { (name == page) == (other.names[at] == page) }
+    and every event_at, name in one.names { (name == page) == (other.names[event_at] == page) }
 }
 
 proof fn the_route_carries_over(one: Visit, other: Visit, trail: Trail, purchase_pages: Set<Text>) {
@@ -102,37 +102,48 @@ proof fn the_route_carries_over(one: Visit, other: Visit, trail: Trail, purchase
   claim if buys_later(from, trail, purchase_pages) { buys_later(to, trail, purchase_pages) }
 
   if earliest_route(from, trail) is some(route) {
-    spec views = route.map(at => to.view_of(from.start_of(Size(at))))
-    prove every step, at in route { is_same_run(from, Size(at), to, views[step]) } by {
-      the_run_is_the_same(one, other, Size(at))
+    spec views = route.map(view_at => to.view_of(from.first_event_of(Size(view_at))))
+    prove every step, view_at in route { is_same_run(from, Size(view_at), to, views[step]) } by {
+      the_run_is_the_same(one, other, Size(view_at))
     }
 
     prove is_route(views, to, trail)
   }
 }
 
-spec fn is_same_run(one: Visit, at: Size, other: Visit, other_at: Size) -> Bool {
-  at < one.names.size
-    and other_at < other.names.size
-    and one.names[at] == other.names[other_at]
-    and one.start_of(at) == other.start_of(other_at)
-    and one.end_of(at) == other.end_of(other_at)
+spec fn is_same_run(one: Visit, view_at: Size, other: Visit, other_view_at: Size) -> Bool {
+  view_at < one.names.size
+    and other_view_at < other.names.size
+    and one.names[view_at] == other.names[other_view_at]
+    and one.first_event_of(view_at) == other.first_event_of(other_view_at)
+    and one.event_after(view_at) == other.event_after(other_view_at)
 }
 
-proof fn the_run_is_the_same(one: Visit, other: Visit, at: Size) {
+proof fn the_run_is_the_same(one: Visit, other: Visit, view_at: Size) {
   spec from = one.merged()
   spec to = other.merged()
 
-  require at < from.names.size, is_seen_alike(from.names[at], one, other)
+  require view_at < from.names.size, is_seen_alike(from.names[view_at], one, other)
 
-  claim is_same_run(from, at, to, to.view_of(from.start_of(at)))
+  claim is_same_run(from, view_at, to, to.view_of(from.first_event_of(view_at)))
 
-  spec found = to.view_of(from.start_of(at))
-  prove to.names[found] == from.names[at]
+  spec found_view = to.view_of(from.first_event_of(view_at))
+  prove to.names[found_view] == from.names[view_at]
 
   // Just outside each run is some other name, so neither can reach further than the other.
-  prove if at > 0 { one.names[from.start_of(at) - 1] == from.names[at - 1] }
-  prove if found > 0 { other.names[to.start_of(found) - 1] == to.names[found - 1] }
-  prove if at + 1 < from.names.size { one.names[from.end_of(at)] == from.names[at + 1] }
-  prove if found + 1 < to.names.size { other.names[to.end_of(found)] == to.names[found + 1] }
+  prove if view_at > 0 {
+    one.names[from.first_event_of(view_at) - 1] == from.names[view_at - 1]
+  }
+
+  prove if found_view > 0 {
+    other.names[to.first_event_of(found_view) - 1] == to.names[found_view - 1]
+  }
+
+  prove if view_at + 1 < from.names.size {
+    one.names[from.event_after(view_at)] == from.names[view_at + 1]
+  }
+
+  prove if found_view + 1 < to.names.size {
+    other.names[to.event_after(found_view)] == to.names[found_view + 1]
+  }
 }

@@ -24,7 +24,7 @@ fn told(pages: Str, trail: Str) -> List<Beat> {
 test "a run is one view, and coming back after another page is a new one" {
   visit = merged(visit_of("a a /o/1 /o/2 /o/1 a b b"))
   expect visit.names == ["a", "/o/*", "a", "b"]
-  expect List.filled_by(4, at => visit.start_of(at)) == [0, 2, 5, 6]
+  expect List.filled_by(4, view_at => visit.first_event_of(view_at)) == [0, 2, 5, 6]
   expect visit.merged() == visit
 }
 

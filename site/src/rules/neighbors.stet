@@ -124,9 +124,9 @@ proof fn the_view_beside_a_route_extends_it(route: [Int], visit: Visit, tip: Tip
   require is_route(route, visit, tip.trail), not is_at_edge(route, visit, tip.side)
   claim not is_dead_end(visit, tip)
 
-  spec at = if tip.side == :before { route[0] - 1 } else { route[route.size - 1] + 1 }
-  spec longer = if tip.side == :before { [at] + route } else { route + [at] }
-  prove is_route(longer, visit, tip.grown(visit.names[at]))
+  spec view_at = if tip.side == :before { route[0] - 1 } else { route[route.size - 1] + 1 }
+  spec longer = if tip.side == :before { [view_at] + route } else { route + [view_at] }
+  prove is_route(longer, visit, tip.grown(visit.names[view_at]))
 }
 
 // The pages by which one visit went on from the tip, and what became of it by each.
@@ -137,9 +137,13 @@ fn steps_taken(visit: Visit, tip: Tip, purchase_pages: Set<Text>) -> Map<Text, O
   }
 
   var taken = Map<Text, Outcome>()
-  purchase = last_purchase(visit, purchase_pages)
-  credited = next_pages(visit, tip, if purchase is some(at) { visit.view_of(at) + 1 } else { 0 })
-  uncredited = if purchase is none { Outcome.did_not_buy } else { :bought_only_before }
+  purchase_event = last_purchase(visit, purchase_pages)
+  credited = next_pages(
+    visit,
+    tip,
+    if purchase_event is some(event_at) { visit.view_of(event_at) + 1 } else { 0 },
+  )
+  uncredited = if purchase_event is none { Outcome.did_not_buy } else { :bought_only_before }
   for page in next_pages(visit, tip, visit.names.size) {
     taken[page] = if credited.has(page) { :bought_later } else { uncredited }
   }

@@ -102,19 +102,19 @@ pub proof fn a_loose_link_never_counts_less(
 // By the clock, a credited visit made a purchase when it had already seen every page of the trail.
 pub proof fn credit_needs_every_page_first(visit: Visit, trail: Trail, purchase_pages: Set<Text>) {
   require outcome(visit, trail, purchase_pages) == :bought_later
-  claim any paid, purchase in visit.events {
-    is_purchase(paid, visit, purchase_pages) and every page in trail.pages {
-      any at, name in visit.names {
-        name == page and visit.events[visit.start_of(at)].time <= purchase.time
+  claim any paid_event, purchase in visit.events {
+    is_purchase(paid_event, visit, purchase_pages) and every page in trail.pages {
+      any view_at, name in visit.names {
+        name == page and visit.events[visit.first_event_of(view_at)].time <= purchase.time
       }
     }
   }
 
   spec route = earliest_route(visit, trail) else []
-  spec paid_at = last_purchase(visit, purchase_pages) else 0
+  spec paid_event = last_purchase(visit, purchase_pages) else 0
   prove every step, page in trail.pages {
     visit.names[route[step]] == page
-      and visit.events[visit.start_of(route[step])].time <= visit.events[paid_at].time
+      and visit.events[visit.first_event_of(route[step])].time <= visit.events[paid_event].time
   }
 }
 
@@ -128,15 +128,16 @@ pub proof fn an_earlier_purchase_is_never_credited(
   require outcome(visit, trail, purchase_pages) == :bought_later
   claim any route: List<Int> {
     is_route(route, visit, trail)
-      and has_new_order_from(visit.start_of(route[trail.links.size]), visit, purchase_pages)
+      and has_new_order_from(visit.first_event_of(route[trail.links.size]), visit, purchase_pages)
   }
 }
 
-spec fn has_new_order_from(from: Int, visit: Visit, purchase_pages: Set<Text>) -> Bool {
-  any at in from..visit.events.size {
-    page = visit.events[at].page
+spec fn has_new_order_from(from_event: Int, visit: Visit, purchase_pages: Set<Text>) -> Bool {
+  any event_at in from_event..visit.events.size {
+    page = visit.events[event_at].page
     purchase_pages.has(page)
-      and (page == "purchase" or every earlier in 0..from { visit.events[earlier].page != page })
+      and (page == "purchase"
+        or every earlier in 0..from_event { visit.events[earlier].page != page })
   }
 }
 

@@ -32,20 +32,25 @@ spec fn shows(beats: [Beat], purchase: Purchase) -> Bool {
   any beat in beats { beat is :view(shown) and shown.purchase == purchase }
 }
 
-// Whether the visit had taken every step of the trail by this position.
-spec fn is_complete_by(at: Int, visit: Visit, trail: Trail) -> Bool {
+// Whether the visit had taken every step of the trail by this view.
+spec fn is_complete_by(view_at: Int, visit: Visit, trail: Trail) -> Bool {
   any route: List<Int> {
-    is_route(route, visit, trail) and route[trail.links.size] <= at
+    is_route(route, visit, trail) and route[trail.links.size] <= view_at
   }
 }
 
-spec fn purchase_at(at: Int, visit: Visit, trail: Trail, purchase_pages: Set<Text>) -> Purchase? {
-  has_purchase = any within in visit.start_of(at)..visit.end_of(at) {
-    is_purchase(within, visit, purchase_pages)
+spec fn purchase_at(
+  view_at: Int,
+  visit: Visit,
+  trail: Trail,
+  purchase_pages: Set<Text>,
+) -> Purchase? {
+  has_purchase = any event_at in visit.first_event_of(view_at)..visit.event_after(view_at) {
+    is_purchase(event_at, visit, purchase_pages)
   }
 
   if not has_purchase { return none }
-  if is_complete_by(at, visit, trail) { :credited } else { :too_early }
+  if is_complete_by(view_at, visit, trail) { :credited } else { :too_early }
 }
 
 // A visit that didn't follow the trail has no story.
@@ -64,45 +69,45 @@ pub fn tell(visit: Visit, trail: Trail, purchase_pages: Set<Text>) -> List<Beat>
 
   // Each view is in its place, and no purchase is folded up or wrongly marked.
   claim if follows(visit, trail) {
-    unfolded(result).size == visit.names.size and every at, told in unfolded(result) {
-      told?.purchase == purchase_at(at, visit, trail, purchase_pages)
+    unfolded(result).size == visit.names.size and every view_at, told in unfolded(result) {
+      told?.purchase == purchase_at(view_at, visit, trail, purchase_pages)
         and if told is some(shown) {
-          shown.page == visit.events[visit.start_of(at)].page
-            and visit.start_of(at) + 1 + shown.more == visit.end_of(at)
+          shown.page == visit.events[visit.first_event_of(view_at)].page
+            and visit.first_event_of(view_at) + 1 + shown.more == visit.event_after(view_at)
         }
     }
   }
 
   // The steps are numbered where the visit first took them, and nowhere else.
   claim if earliest_route(visit, trail) is some(route) {
-    every at, told in unfolded(result) { told?.step == route.find(at) }
+    every view_at, told in unfolded(result) { told?.step == route.find(view_at) }
   }
 
   route = earliest_route(visit, trail) else return []
   marks = mark_purchases(visit, purchase_pages)
   var views = List<View>()
-  for at in 0..visit.names.size {
+  for view_at in 0..visit.names.size {
     invariant every earlier, told in views {
-      told.page == visit.events[visit.start_of(earlier)].page
-        and visit.start_of(earlier) + 1 + told.more == visit.end_of(earlier)
+      told.page == visit.events[visit.first_event_of(earlier)].page
+        and visit.first_event_of(earlier) + 1 + told.more == visit.event_after(earlier)
     }
 
-    (start, end) = (visit.start_of(at), visit.end_of(at))
-    purchase = if at >= route[trail.links.size] { Purchase.credited } else { :too_early }
+    (first_event, next_event) = (visit.first_event_of(view_at), visit.event_after(view_at))
+    purchase = if view_at >= route[trail.links.size] { Purchase.credited } else { :too_early }
     views.push(View {
-      page: visit.events[start].page,
-      more: end - start - 1,
-      step: route.find(at),
-      purchase: if marks[start..end].has(true) { purchase } else { none },
+      page: visit.events[first_event].page,
+      more: next_event - first_event - 1,
+      step: route.find(view_at),
+      purchase: if marks[first_event..next_event].has(true) { purchase } else { none },
     })
   }
 
-  prove every at, told in views {
-    told.purchase == purchase_at(at, visit, trail, purchase_pages)
+  prove every view_at, told in views {
+    told.purchase == purchase_at(view_at, visit, trail, purchase_pages)
   }
 
-  prove if last_purchase(visit, purchase_pages) is some(last) {
-    views[visit.view_of(last)].purchase
+  prove if last_purchase(visit, purchase_pages) is some(purchase_event) {
+    views[visit.view_of(purchase_event)].purchase
       == if outcome(visit, trail, purchase_pages) == :bought_later {
         Purchase.credited
       } else {
@@ -120,13 +125,13 @@ pub fn tell(visit: Visit, trail: Trail, purchase_pages: Set<Text>) -> List<Beat>
 
 fn fold(views: [View]) -> List<Beat> {
   claim unfolded(result).size == views.size
-  claim every at, told in unfolded(result) {
-    if told is some(shown) { shown == views[at] } else { not views[at].is_marked() }
+  claim every view_at, told in unfolded(result) {
+    if told is some(shown) { shown == views[view_at] } else { not views[view_at].is_marked() }
   }
 
   var beats = List<Beat>()
-  for at, shown in views {
-    invariant unfolded(beats).size == at
+  for view_at, shown in views {
+    invariant unfolded(beats).size == view_at
     invariant every earlier, told in unfolded(beats) {
       if told is some(kept) { kept == views[earlier] } else { not views[earlier].is_marked() }
     }
@@ -135,7 +140,7 @@ fn fold(views: [View]) -> List<Beat> {
       if beat is :folded(count) { count > 0 }
     }
 
-    nearby = views[max(0, at - context)..min(views.size, at + context + 1)]
+    nearby = views[max(0, view_at - context)..min(views.size, view_at + context + 1)]
     if nearby.any(it => it.is_marked()) or views.size <= longest_told_in_full {
       beats.push(:view(shown))
     } else if beats.last() is some(:folded(count)) {

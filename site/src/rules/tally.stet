@@ -16,8 +16,8 @@ pub spec fn buys(visit: Visit, purchase_pages: Set<Text>) -> Bool {
 pub spec fn buys_later(visit: Visit, trail: Trail, purchase_pages: Set<Text>) -> Bool {
   any route: List<Int> {
     is_route(route, visit, trail)
-      and any at in visit.start_of(route[trail.links.size])..visit.events.size {
-        is_purchase(at, visit, purchase_pages)
+      and any event_at in visit.first_event_of(route[trail.links.size])..visit.events.size {
+        is_purchase(event_at, visit, purchase_pages)
       }
   }
 }
@@ -34,9 +34,9 @@ pub fn outcome(visit: Visit, trail: Trail, purchase_pages: Set<Text>) -> Outcome
       and every event in visit.events { not purchase_pages.has(event.page) })
 
   route = try earliest_route(visit, trail)
-  purchase = last_purchase(visit, purchase_pages) else return :did_not_buy
-  completed = visit.start_of(route[trail.links.size])
-  if purchase >= completed { :bought_later } else { :bought_only_before }
+  purchase_event = last_purchase(visit, purchase_pages) else return :did_not_buy
+  completing_event = visit.first_event_of(route[trail.links.size])
+  if purchase_event >= completing_event { :bought_later } else { :bought_only_before }
 }
 
 pub data Tally { visits: Int = 0, bought: Int = 0 }

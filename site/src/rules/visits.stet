@@ -1,4 +1,7 @@
 // Divides page events into visits.
+//
+// A position in a visit is among its events or among its views, which differ once views are merged.
+// The rules say which in its name, as in `event_at` and `view_at`.
 
 // One view of one page.
 pub data Event { visitor: Text, time: Moment, page: Text }
@@ -28,25 +31,29 @@ pub type Visit {
 pub fn Visit.first(self) -> read Event { @events[0] }
 
 // The position of a view's first event.
-pub fn Visit.start_of(self, at: Size) -> Size {
-  require at < @names.size
+pub fn Visit.first_event_of(self, view_at: Size) -> Size {
+  require view_at < @names.size
 
-  if @starts is some(starts) { starts[at] } else { at }
+  if @starts is some(starts) { starts[view_at] } else { view_at }
 }
 
 // The position after a view's last event.
-pub fn Visit.end_of(self, at: Size) -> Size {
-  require at < @names.size
+pub fn Visit.event_after(self, view_at: Size) -> Size {
+  require view_at < @names.size
 
-  if at + 1 < @names.size { @start_of(at + 1) } else { @events.size }
+  if view_at + 1 < @names.size { @first_event_of(view_at + 1) } else { @events.size }
 }
 
 // The position of the view that an event is part of.
-pub fn Visit.view_of(self, event: Size) -> Size {
-  require event < @events.size
-  claim result < @names.size and @start_of(result) <= event < @end_of(result)
+pub fn Visit.view_of(self, event_at: Size) -> Size {
+  require event_at < @events.size
+  claim result < @names.size and @first_event_of(result) <= event_at < @event_after(result)
 
-  if @starts is some(starts) { starts.partition_point(start => start <= event) - 1 } else { event }
+  if @starts is some(starts) {
+    starts.partition_point(start => start <= event_at) - 1
+  } else {
+    event_at
+  }
 }
 
 // Makes each event a view of its own, under one of these names.
@@ -59,7 +66,8 @@ pub fn Visit.with_names(self, take names: List<Text>) -> Visit {
 pub spec fn is_unmerged(visit: Visit) -> Bool { visit.starts is none }
 
 pub spec fn is_ungrouped(visit: Visit) -> Bool {
-  is_unmerged(visit) and every at, event in visit.events { visit.names[at] == event.page }
+  is_unmerged(visit)
+    and every event_at, event in visit.events { visit.names[event_at] == event.page }
 }
 
 // This defines merging. No event is lost, each is in a view that has its name, and no view has the
@@ -67,10 +75,12 @@ pub spec fn is_ungrouped(visit: Visit) -> Bool {
 pub spec fn is_merged(merged: Visit, visit: Visit) -> Bool {
   is_unmerged(visit)
     and merged.events == visit.events
-    and (every at, name in merged.names {
-      every within in merged.start_of(at)..merged.end_of(at) { visit.names[within] == name }
+    and (every view_at, name in merged.names {
+      every event_at in merged.first_event_of(view_at)..merged.event_after(view_at) {
+        visit.names[event_at] == name
+      }
     })
-    and every at in 1..merged.names.size { merged.names[at] != merged.names[at - 1] }
+    and every view_at in 1..merged.names.size { merged.names[view_at] != merged.names[view_at - 1] }
 }
 
 // Makes one view of each run of views that have the same name.
@@ -78,24 +88,27 @@ pub fn Visit.merged(self) -> Visit {
   claim if is_unmerged(self) { is_merged(result, self) }
 
   var names = List<Text>(), starts = List<Size>()
-  for at, name in @names {
-    invariant names.size == starts.size <= at and names.last() == @names[..at].last()
-    invariant if at > 0 { starts.first() == 0 }
+  for view_at, name in @names {
+    invariant names.size == starts.size <= view_at and names.last() == @names[..view_at].last()
+    invariant if view_at > 0 { starts.first() == 0 }
     invariant every later, start in starts {
-      start <= @start_of(at - 1) and every earlier in 0..later { starts[earlier] < start }
+      start <= @first_event_of(view_at - 1)
+        and every earlier in 0..later { starts[earlier] < start }
     }
 
     invariant every kept in 1..names.size { names[kept] != names[kept - 1] }
-    invariant if names.size == at { names == @names[..at] }
+    invariant if names.size == view_at { names == @names[..view_at] }
     invariant if is_unmerged(self) {
       every kept, start in starts {
-        every within in start..(starts.get(kept + 1) else at) { @names[within] == names[kept] }
+        every event_at in start..(starts.get(kept + 1) else view_at) {
+          @names[event_at] == names[kept]
+        }
       }
     }
 
-    if at > 0 and name == @names[at - 1] { continue }
+    if view_at > 0 and name == @names[view_at - 1] { continue }
     names.push(name)
-    starts.push(@start_of(at))
+    starts.push(@first_event_of(view_at))
   }
 
   if names.size == @names.size { self } else { Visit { events: @events, names, starts } }
