@@ -1,7 +1,7 @@
 // What became of the visits that followed a trail, including the purchases that it isn't given.
-import ./purchases { is_purchase, last_purchase, mark_purchases }
-import ./route { earliest_route, is_route }
-import ./tally { Tally, buys, buys_later, follows, is_tally, outcome }
+import ./purchases { buys, is_purchase, last_purchase, mark_purchases }
+import ./route { first_completes, first_completing_event }
+import ./tally { Tally, buys_later, follows, is_tally, outcome }
 import ./trail { Trail }
 import ./visits { Visit }
 
@@ -40,19 +40,6 @@ spec fn buys_on_return(
   follows(visit, trail)
     and not buys(visit, purchase_pages)
     and buys_after(visit.events[0].visitor, visit.events[0].time, visits, purchase_pages)
-}
-
-// The event at this position begins the view that first completed the trail.
-spec fn first_completes(completing_event: Int, visit: Visit, trail: Trail) -> Bool {
-  (any route: List<Int> {
-    is_route(route, visit, trail)
-      and visit.first_event_of(route[trail.links.size]) == completing_event
-  })
-    and every route: List<Int> {
-      if is_route(route, visit, trail) {
-        completing_event <= visit.first_event_of(route[trail.links.size])
-      }
-    }
 }
 
 // From this event on there's a purchase whose page is the trail's last step, or is in its group.
@@ -94,8 +81,7 @@ fn is_decided_by_order(visit: Visit, trail: Trail, purchase_pages: Set<Text>) ->
   }
 
   purchase_event = last_purchase(visit, purchase_pages) else return false
-  route = earliest_route(visit, trail) else return false
-  completing_event = visit.first_event_of(route[trail.links.size])
+  completing_event = first_completing_event(visit, trail) else return false
   if visit.events[completing_event].time != visit.events[purchase_event].time { return false }
 
   marks = mark_purchases(visit, purchase_pages)

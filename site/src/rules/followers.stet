@@ -1,6 +1,7 @@
 // The visits that followed a trail, which the page lists so that the counts can be checked by eye.
 import ./finding { find }
-import ./tally { Outcome, buys, buys_later, follows, outcome }
+import ./purchases { buys }
+import ./tally { Outcome, buys_later, follows, outcome }
 import ./trail { Trail }
 import ./visits { Visit }
 

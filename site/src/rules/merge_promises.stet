@@ -2,7 +2,7 @@
 // prover.
 import ./groups { Groups, is_grouped, is_regrouped }
 import ./route { earliest_route, is_route }
-import ./tally { buys, buys_later, follows, outcome }
+import ./tally { buys_later, follows, outcome }
 import ./trail { Link, Trail }
 import ./visits { Visit, is_merged, is_ungrouped, is_unmerged }
 

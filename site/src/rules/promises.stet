@@ -1,6 +1,6 @@
 // What someone who reads the counts can rely on. Nothing here runs: it's all for the prover.
 import ./purchases { is_purchase, last_purchase }
-import ./route { earliest_route, is_route }
+import ./route { completing_event_of, earliest_route, is_route }
 import ./tally { Tally, buys_later, follows, outcome, tally }
 import ./trail { Link, Side, Trail }
 import ./visits { Visit }
@@ -21,8 +21,7 @@ pub proof fn adding_a_step_never_raises_a_count(
 ) {
   spec shorter = tally(visits, trail, purchase_pages)
   spec longer = tally(visits, trail.extended(side, link, page), purchase_pages)
-  claim longer.visits <= shorter.visits
-  claim longer.bought <= shorter.bought
+  claim is_within(longer, shorter)
 
   prove every visit in visits {
     (if follows(visit, trail.extended(side, link, page)) { follows(visit, trail) })
@@ -52,6 +51,12 @@ pub proof fn the_next_step_never_counts_more(
       if is_route(route, visit, trail.through(step)) {
         is_route(route[..step], visit, trail.through(step - 1))
       }
+    }
+  }
+
+  prove every visit in visits {
+    if buys_later(visit, trail.through(step), purchase_pages) {
+      buys_later(visit, trail.through(step - 1), purchase_pages)
     }
   }
 }
@@ -97,6 +102,10 @@ pub proof fn a_loose_link_never_counts_less(
       if is_route(route, visit, direct) { is_route(route, visit, loose) }
     }
   }
+
+  prove every visit in visits {
+    if buys_later(visit, direct, purchase_pages) { buys_later(visit, loose, purchase_pages) }
+  }
 }
 
 // By the clock, a credited visit made a purchase when it had already seen every page of the trail.
@@ -128,7 +137,7 @@ pub proof fn an_earlier_purchase_is_never_credited(
   require outcome(visit, trail, purchase_pages) == :bought_later
   claim any route: List<Int> {
     is_route(route, visit, trail)
-      and has_new_order_from(visit.first_event_of(route[trail.links.size]), visit, purchase_pages)
+      and has_new_order_from(completing_event_of(route, visit, trail), visit, purchase_pages)
   }
 }
 

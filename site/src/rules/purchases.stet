@@ -15,6 +15,11 @@ pub spec fn is_purchase(event_at: Int, visit: Visit, purchase_pages: Set<Text>) 
       or every earlier in 0..event_at { visit.events[earlier].page != page })
 }
 
+// Whether the visit saw a purchase page at any point.
+pub spec fn buys(visit: Visit, purchase_pages: Set<Text>) -> Bool {
+  any event in visit.events { purchase_pages.has(event.page) }
+}
+
 // For each of the visit's events, whether it's a purchase.
 pub fn mark_purchases(visit: Visit, purchase_pages: Set<Text>) -> List<Bool> {
   claim result.size == visit.events.size
@@ -41,7 +46,7 @@ pub fn mark_purchases(visit: Visit, purchase_pages: Set<Text>) -> List<Bool> {
 
 pub fn last_purchase(visit: Visit, purchase_pages: Set<Text>) -> Size? {
   // Any visit that saw a purchase page has a purchase.
-  claim (result is none) == every event in visit.events { not purchase_pages.has(event.page) }
+  claim (result is not none) == buys(visit, purchase_pages)
   claim if result is some(last_event) {
     last_event < visit.events.size and is_purchase(last_event, visit, purchase_pages)
   }

@@ -16,6 +16,34 @@ pub spec fn is_route(route: [Int], visit: Visit, trail: Trail) -> Bool {
     })
 }
 
+// This defines where a route completes its trail: at the first event of its last step's view. Only
+// a purchase from that event on can be credited.
+pub spec fn completing_event_of(route: [Int], visit: Visit, trail: Trail) -> Int {
+  visit.first_event_of(route[trail.links.size])
+}
+
+// No route completes the trail before this event, and some route does there.
+pub spec fn first_completes(event_at: Int, visit: Visit, trail: Trail) -> Bool {
+  (any route: List<Int> {
+    is_route(route, visit, trail) and completing_event_of(route, visit, trail) == event_at
+  })
+    and every route: List<Int> {
+      if is_route(route, visit, trail) { event_at <= completing_event_of(route, visit, trail) }
+    }
+}
+
+// The event at which the visit first completed the trail. This doesn't call `completing_event_of`,
+// so that one slip can't change both the counts and their definition.
+pub fn first_completing_event(visit: Visit, trail: Trail) -> Size? {
+  claim if result is some(event_at) { first_completes(event_at, visit, trail) }
+  claim if result is none {
+    every route: List<Int> { not is_route(route, visit, trail) }
+  }
+
+  route = try earliest_route(visit, trail)
+  visit.first_event_of(route[trail.links.size])
+}
+
 // Returns the route that takes each step as early as it can be taken.
 //
 // Taking the first match of each page would go wrong: in "a b a c", the trail "a → c" starts at the

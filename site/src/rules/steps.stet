@@ -13,10 +13,7 @@ pub fn tally_steps(visits: [Visit], trail: Trail, purchase_pages: Set<Text>) -> 
   claim is_tally(result[trail.links.size], visits, trail, purchase_pages)
 
   // Neither count ever rises down the trail.
-  claim every step in 1..result.size {
-    result[step].visits <= result[step - 1].visits
-      and result[step].bought <= result[step - 1].bought
-  }
+  claim every step in 1..result.size { is_within(result[step], result[step - 1]) }
 
   prove every step in 1..trail.pages.size {
     is_within(

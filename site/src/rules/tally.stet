@@ -1,6 +1,6 @@
 // Counts the visits that followed a trail, and those that went on to buy.
-import ./purchases { is_purchase, last_purchase }
-import ./route { earliest_route, is_route }
+import ./purchases { buys, is_purchase, last_purchase }
+import ./route { completing_event_of, first_completing_event, is_route }
 import ./trail { Link, Side, Trail }
 import ./visits { Visit }
 
@@ -8,15 +8,13 @@ pub spec fn follows(visit: Visit, trail: Trail) -> Bool {
   any route: List<Int> { is_route(route, visit, trail) }
 }
 
-pub spec fn buys(visit: Visit, purchase_pages: Set<Text>) -> Bool {
-  any event in visit.events { purchase_pages.has(event.page) }
-}
-
 // The purchase may be the trail's own last step, or be merged into it, but can't come before that.
 pub spec fn buys_later(visit: Visit, trail: Trail, purchase_pages: Set<Text>) -> Bool {
+  opaque
+
   any route: List<Int> {
     is_route(route, visit, trail)
-      and any event_at in visit.first_event_of(route[trail.links.size])..visit.events.size {
+      and any event_at in completing_event_of(route, visit, trail)..visit.events.size {
         is_purchase(event_at, visit, purchase_pages)
       }
   }
@@ -29,13 +27,10 @@ pub type Outcome = bought_later | bought_only_before | did_not_buy
 pub fn outcome(visit: Visit, trail: Trail, purchase_pages: Set<Text>) -> Outcome? {
   claim (result is not none) == follows(visit, trail)
   claim (result == :bought_later) == buys_later(visit, trail, purchase_pages)
-  claim (result == :did_not_buy)
-    == (follows(visit, trail)
-      and every event in visit.events { not purchase_pages.has(event.page) })
+  claim (result == :did_not_buy) == (follows(visit, trail) and not buys(visit, purchase_pages))
 
-  route = try earliest_route(visit, trail)
+  completing_event = try first_completing_event(visit, trail)
   purchase_event = last_purchase(visit, purchase_pages) else return :did_not_buy
-  completing_event = visit.first_event_of(route[trail.links.size])
   if purchase_event >= completing_event { :bought_later } else { :bought_only_before }
 }
 
@@ -69,8 +64,7 @@ pub fn tally(visits: [Visit], trail: Trail, purchase_pages: Set<Text>) -> Tally 
 // All the visits, and those of them that bought at any point.
 pub fn overall(visits: [Visit], purchase_pages: Set<Text>) -> Tally {
   claim result.visits == visits.size
-  claim result.bought
-    == visits.count(visit => visit.events.any(event => purchase_pages.has(event.page)))
+  claim result.bought == visits.count(visit => buys(visit, purchase_pages))
 
   Tally {
     visits: visits.size,
