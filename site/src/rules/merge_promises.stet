@@ -135,6 +135,7 @@ proof fn the_run_is_the_same(one: Visit, other: Visit, view_at: Size) {
     one.names[from.first_event_of(view_at) - 1] == from.names[view_at - 1]
   }
 
+  // The same goes for the other run.
   prove if found_view > 0 {
     other.names[to.first_event_of(found_view) - 1] == to.names[found_view - 1]
   }
