@@ -100,7 +100,8 @@ picture, paste as text.
   `(not set)`, `-` or `\N`, in any case of letters.
 - Events may have a column for their type, which is compared without its case, spaces or
   underscores. A line with any type but these is left out.
-  - A page view is `page_view`, `$pageview`, `page_viewed`, `screen_view`, `page`, `view` or a blank.
+  - A page view is `page_view`, `$pageview`, `page_viewed`, `screen_view`, `page`, `view` or a
+    blank.
   - A purchase is `purchase`, `purchased`, `buy`, `order`, `order_completed`, `checkout_completed`
     or `transaction`. It becomes a view of the page `purchase`.
 - With no header, the type's column is the first that has a cell reading `page_view` or `pageview`,
@@ -291,8 +292,8 @@ route.stet and `is_purchase` in purchases.stet, which define what's counted. Eac
 its function, or in a file whose name ends in promises.stet. The plain model of the page is in
 model.tests, and the tests' helpers are in views/helpers.tests and rules/helpers.tests.
 
-It uses Stet's look, icons, data table, sortable list, undo, uploads, dialog, tabs, combobox, toasts,
-tooltips and shortcuts. It leaves three parts that might seem to fit.
+It uses Stet's look, icons, data table, sortable list, undo, uploads, dialog, tabs, combobox,
+toasts, tooltips and shortcuts. It leaves three parts that might seem to fit.
 
 - The trail doesn't use `extra/sortable`, because it's grown from what visits did, and isn't
   rearranged.

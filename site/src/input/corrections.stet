@@ -15,9 +15,9 @@ pub fn Corrections.fitting(self, first_row: [Text]) -> Correction? {
   if @at_last_load?.first_row == first_row { @at_last_load } else { none }
 }
 
-// Notes that text with this first row has been loaded. If it needed no correction, the latest takes
-// the free place, though it's for other text. It was made before this load, so `as_of_last_load`
-// mustn't lose it.
+// Notes that text with this first row has been loaded. If it needed no correction, the latest is
+// kept instead, though that's for other text and may never have been loaded. It was made before
+// this load, so `as_of_last_load` mustn't lose it.
 pub fn Corrections.note_load(edit self, first_row: [Text]) {
   @at_last_load = @fitting(first_row) else @latest
 }
